@@ -1,0 +1,17 @@
+# Notes
+
+## Open questions
+The spec gives no engineering figures. Someone who answers for the mast's safety should confirm these.
+
+- **Which wind must a layout stand?** The site file gives two gust speeds, one with the banners up and one with them down.
+- **How much margin?** An anchor's pull is multiplied by 1.5, unless the site file gives another factor. Everything has a drag coefficient of 1.3, in air of 1.225 kg/m³, and always faces the wind.
+- **Does headroom apply in a wind?** It's taken to, even in the storm, and to slack ropes as well as tight ones.
+- **Which layout is best?** The one with the fewest sandbags, then the fewest ropes, then the least lean.
+
+## Rules that must always hold
+1. No rope comes below the headroom anywhere over the procession path, however the pole leans or the rope sags.
+2. No anchor lifts or slides. Its ballast is whole sandbags, rounded up, and resists both at once.
+3. No layout is offered if the pole has no stable rest in a wind from any tested direction.
+4. No rope carries more than its safe load, and the pole leans no more than its limit.
+5. The mast holds at every wind speed up to the one at which the banners come down.
+6. A mistake in the site file is refused, and never guessed at.
