@@ -1,0 +1,58 @@
+// What the volunteers measured. Lengths are in meters, weights and pulls in kilograms, and wind
+// speeds in km/h. Places are measured from the foot of the pole, on level ground.
+
+pub type Number = Decimal(3)
+pub type Coordinate = Number where -1000 <= it <= 1000
+pub type Length = Number where 0.001 <= it <= 100
+pub type BagWeight = Number where 1 <= it <= 2000
+pub type Friction = Number where 0.05 <= it <= 2
+pub type SafetyFactor = Number where 1 <= it <= 10
+
+pub const max_speed = 300
+pub type Speed = Int where 0 <= it <= max_speed
+
+pub data Place { east: Coordinate, north: Coordinate }
+
+pub data Pole {
+  height: Length,
+  collar: Length,  // the height at which the ropes are tied
+  diameter: Length,
+  weight: Number,
+  max_lean: Number,  // degrees
+}
+
+// A lamp or a banner. The height is that of its middle, and the area is in square meters.
+pub data Fitting { height: Length, area: Number, weight: Number }
+
+// The rope that every guy is cut from.
+pub data Rope {
+  stretch: Number,  // percent, under a pull of `stretch_at`
+  stretch_at: Number,
+  safe_load: Number,
+  diameter: Length,
+  weight: Number,  // of one meter
+  knots: Number,   // the length that each guy needs for tying
+  max_count: Int,
+}
+
+// The gusts that a layout has to stand, with the banners up and with them down.
+pub data Wind { banners: Speed, storm: Speed }
+
+pub data Sandbag { weight: BagWeight, safety: SafetyFactor }
+
+// A spot where an anchor may go.
+pub data Spot { name: Text, place: Place, friction: Friction, max_bags: Int? }
+
+// One straight stretch of a procession path. Its ends are rounded, so that corners are covered.
+pub data Leg { from: Place, to: Place, width: Length, headroom: Length }
+
+pub data Site {
+  pole: Pole,
+  lamps: List<Fitting>,
+  banners: List<Fitting>,
+  rope: Rope,
+  wind: Wind,
+  sandbag: Sandbag,
+  spots: List<Spot>,
+  legs: List<Leg>,
+}

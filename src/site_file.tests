@@ -1,0 +1,83 @@
+const sample = """
+  # A comment, and then a blank line.
+
+  pole height=9 collar=7.5 diameter=0.1 weight=40
+  banner weight=2 height=6 area=2.5  # Settings come in any order.
+  rope stretch=2 at=100 safe-load=300 diameter=0.012 weight=0.07
+  wind banners=35 storm=60
+  sandbag weight=25
+  anchor मंडप 5,-2.25 friction=0.5 max-bags=20
+  path width=3 headroom=2.5 -9,4 0,4 9,6
+  """
+
+// Returns the line and the message for the sample, with one part of it replaced.
+fn refusal(part: Str, replacement: Str) -> Text {
+  _ = parse(sample.replace(part, replacement)) catch e { return "{e.line else 0}: {e.message}" }
+  "accepted"
+}
+
+test "every part of a site is read, and what's left out gets its default" {
+  bend = Place { east: 0, north: 4 }
+  expect parse(sample) == Site {
+    pole: Pole { height: 9, collar: 7.5, diameter: 0.1, weight: 40, max_lean: 3 },
+    lamps: [],
+    banners: [Fitting { height: 6, area: 2.5, weight: 2 }],
+    rope: Rope {
+      stretch: 2,
+      stretch_at: 100,
+      safe_load: 300,
+      diameter: 0.012,
+      weight: 0.07,
+      knots: 2,
+      max_count: 4,
+    },
+    wind: Wind { banners: 35, storm: 60 },
+    sandbag: Sandbag { weight: 25, safety: 1.5 },
+    spots: [
+      Spot { name: "मंडप", place: Place { east: 5, north: -2.25 }, friction: 0.5, max_bags: 20 },
+    ],
+    legs: [
+      Leg { from: Place { east: -9, north: 4 }, to: bend, width: 3, headroom: 2.5 },
+      Leg { from: bend, to: Place { east: 9, north: 6 }, width: 3, headroom: 2.5 },
+    ],
+  }
+}
+
+test "a file from Notepad is read" {
+  expect parse("\u{feff}" + sample.replace("\n", "\r\n")) == parse(sample)
+}
+
+test "a misspelled, missing or repeated part is refused" {
+  expect refusal("banner ", "baner ").starts_with("4: a line starts with one of pole, lamp,")
+  expect refusal("max-bags", "maxbags") == "8: anchor has no setting maxbags="
+  expect refusal(" weight=40", "") == "3: pole needs weight="
+  expect refusal("weight=40", "weight=40 kg") == "3: expected name=value, but found kg"
+  expect refusal("weight=40", "weight=40 weight=4") == "3: weight= is given twice"
+  expect refusal("sandbag weight=25", "") == "0: there's no sandbag line"
+  expect refusal("sandbag", "wind") == "7: there's already a wind line"
+}
+
+test "a number that makes no sense is refused" {
+  expect refusal("collar=7.5", "collar=9.5")
+    .starts_with("3: collar= must be a number from 0.5 to 9,")
+  expect refusal("height=6", "height=10")
+    .starts_with("4: height= must be a number from 0.001 to 9,")
+  expect refusal("area=2.5", each("area=-1", "area=", "area=nan", "area=2,5", "area=2.5001"))
+    .starts_with("4: area= must be")
+  expect refusal("storm=60", "storm=30") == "6: storm= must be a whole number from 35 to 300"
+}
+
+test "anchors and paths need proper places" {
+  expect refusal("5,-2.25", each("5", "5,", "5,1001", "5,1,2")).contains("isn't a place")
+  expect refusal("5,-2.25", "0,0") == "8: 0,0 is the foot of the pole"
+  expect refusal("मंडप", "north gate").starts_with("8: anchor needs a one-word name")
+  expect refusal(" 0,4 9,6", "").starts_with("9: path needs at least two places")
+  expect refusal("path", "anchor मंडप 1,1 friction=1\npath") == "9: there's already an anchor मंडप"
+  expect refusal("path", "anchor b 5,-2.25 friction=1\npath") == "9: मंडप is already at that place"
+}
+
+test "a damaged file is read or refused, without a panic" (position: u16, byte: u8) {
+  var bytes = copy sample.bytes
+  bytes[Int(position) % bytes.size] = byte
+  _ = parse(bytes.utf8_lossy()) catch _ { return }
+}
