@@ -1,5 +1,6 @@
 // What the volunteers measured. Lengths are in meters, weights and pulls in kilograms, and wind
 // speeds in km/h. Places are measured from the foot of the pole, on level ground.
+import vectors { Vec2, vec2 }
 
 pub type Number = Decimal(3)
 pub type Coordinate = Number where -1000 <= it <= 1000
@@ -12,6 +13,8 @@ pub const max_speed = 300
 pub type Speed = Int where 0 <= it <= max_speed
 
 pub data Place { east: Coordinate, north: Coordinate }
+
+pub fn Place.vector(self) -> Vec2<F64> { vec2(F64(@east), F64(@north)) }
 
 pub data Pole {
   height: Length,
