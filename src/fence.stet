@@ -122,7 +122,7 @@ fn Fence.bound(self, collar: Point) -> Int {
     - @from_collar.up * collar.up
 }
 
-pub fn Fence.allows(self, collar: Point, length: Microns) -> Bool {
+pub fn Fence.allows(self, collar: Point, length: Int) -> Bool {
   claim if result { is_out_of_reach(@leg, @anchor, collar, length) }
 
   prove every detour: Detour {
@@ -133,7 +133,7 @@ pub fn Fence.allows(self, collar: Point, length: Microns) -> Bool {
     bound_is_low(self, collar, detour)
   }
 
-  length * unit < @bound(collar)
+  i128(length) * unit < @bound(collar)
 }
 
 proof fn bound_is_low(fence: Fence, collar: Point, detour: Detour) {

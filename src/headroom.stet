@@ -1,7 +1,7 @@
 // Keeps a rope out of the whole procession path. This module only aims the fences, so a slip in its
 // floating point could refuse a good rope, but couldn't allow a bad one.
 import vectors { Vec2, Vec3, vec2, vec3 }
-import ./fence { Bearing, Component, Fence, Microns, Point }
+import ./fence { Bearing, Component, Fence, Point }
 import ./site { Leg, Length, Place }
 
 // What the rope from one anchor has to stay clear of.
@@ -16,8 +16,9 @@ pub fn Clearance.new(legs: [Leg], anchor: Place, collar_height: Length) -> Clear
   Clearance { anchor, fences: legs.map(leg => aim_fence(leg, anchor, collar_height)) }
 }
 
-// Whether a rope of this length is sure to stay out of the procession, whatever shape it hangs in.
-pub fn Clearance.allows(self, collar: Point, length: Microns) -> Bool {
+// Whether a rope of this many microns is sure to stay out of the procession, whatever shape it
+// hangs in.
+pub fn Clearance.allows(self, collar: Point, length: Int) -> Bool {
   claim if result {
     every leg in @legs() { fence.is_out_of_reach(leg, @anchor, collar, length) }
   }
@@ -29,8 +30,8 @@ pub fn to_point(meters: Vec3<F64>) -> Point {
   Point { east: to_microns(meters.x), north: to_microns(meters.y), up: to_microns(meters.z) }
 }
 
-pub fn to_microns(meters: F64) -> Microns {
-  (meters * 1e6).round().to_int(-2_000_000_000, 2_000_000_000) else panic("a site is within 2 km")
+pub fn to_microns(meters: F64) -> Int {
+  (meters * 1e6).round().to_int() else panic("every length on a site is finite")
 }
 
 fn aim_fence(leg: Leg, anchor: Place, collar_height: Length) -> Fence {

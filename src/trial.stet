@@ -1,0 +1,204 @@
+// Puts a rigged pole in one wind, and judges where it comes to rest.
+import vectors { vec2 }
+import ./ballast { Grams, Pull }
+import ./fence { Point }
+import ./lean { Guy, Mast, Vector }
+import ./site { Fitting, Speed }
+import ./survey { Survey }
+import ./headroom
+
+const air_density = 1.225  // kg/m³
+const gravity = 9.80665    // m/s²
+const drag_coefficient = 1.3
+
+// The wind comes from this many directions, counted clockwise from the north.
+pub const directions = 72
+pub type Direction = Int where 0 <= it < directions
+
+// A pole that's held by one tight rope can swing to either side, and has a rest on each. So for
+// each wind it's let go twice, from its greatest allowed lean across the wind.
+pub type Side = left | right
+
+pub data Weather { speed: Speed, has_banners: Bool }
+
+// A rope to one of the site's spots. Its tension is set in whole kilograms, on the upright pole.
+pub data Stay { spot: Size, tension: Int }
+
+pub table Fault | complaint: Str {
+  unstable      | "had no stable rest in some wind"
+  leans         | "let the pole lean too far"
+  overloaded    | "put more than its safe load on a rope"
+  too_low       | "let a rope sag or swing into the headroom"
+  too_many_bags | "needed more sandbags than a spot can take"
+}
+
+pub data Rest {
+  tilt: Vector,
+  lean: F64,  // degrees
+  collar: Point,
+  ropes: List<RopeAtRest>,
+  foot_down: F64,
+  foot_sideways: F64,
+}
+
+// The length is in microns, along the curve that the rope hangs in.
+pub data RopeAtRest { tension: F64, pull: Pull, length: Int }
+
+pub type Trial {
+  pub readonly survey: read Survey,
+  pub readonly stays: [Stay],
+  mast: Mast,
+  weight: F64,  // all that stands on the foot
+  push: F64,    // the wind's force on all that the pole carries
+  push_moment: F64,
+  rope_drag: F64,  // the wind's force on a meter of rope
+}
+
+// The pull that would double the length of the site's rope.
+fn stiffness(rope: site.Rope) -> F64 { 100.0 * F64(rope.stretch_at) / F64(rope.stretch) }
+
+pub fn unstretched_length(survey: Survey, stay: Stay) -> F64 {
+  survey.span(stay.spot) / (1.0 + F64(stay.tension) / stiffness(survey.site.rope))
+}
+
+// Kilograms on each square meter that faces the wind.
+fn pressure(speed: Speed) -> F64 {
+  meters_per_second = F64(speed) / 3.6
+  drag_coefficient * 0.5 * air_density * meters_per_second * meters_per_second / gravity
+}
+
+data Load { height: F64, area: F64, weight: F64 }
+
+fn Load.of(fitting: Fitting) -> Load {
+  Load { height: F64(fitting.height), area: F64(fitting.area), weight: F64(fitting.weight) }
+}
+
+fn loads(survey: Survey, stays: [Stay], has_banners: Bool) -> List<Load> {
+  (pole, rope) = (survey.site.pole, survey.site.rope)
+
+  // The anchors take the other half.
+  carried_rope = stays.sum(stay => survey.span(stay.spot)) / 2.0
+  var all: List<Load> = [
+    Load {
+      height: F64(pole.height) / 2.0,
+      area: F64(pole.height) * F64(pole.diameter),
+      weight: F64(pole.weight),
+    },
+    Load {
+      height: F64(pole.collar),
+      area: carried_rope * F64(rope.diameter),
+      weight: carried_rope * F64(rope.weight),
+    },
+  ]
+
+  for lamp in survey.site.lamps { all.push(Load.of(lamp)) }
+  if has_banners {
+    for banner in survey.site.banners { all.push(Load.of(banner)) }
+  }
+
+  all
+}
+
+pub fn Trial.new(survey: Survey, stays: [Stay], weather: Weather) -> Trial {
+  claim identical(result.survey, survey) and result.stays == stays
+
+  carried = loads(survey, stays, weather.has_banners)
+  guys = stays.map(stay => Guy {
+    anchor: survey.site.spots[stay.spot].place.vector(),
+    unstretched: unstretched_length(survey, stay),
+  })
+
+  Trial {
+    survey,
+    stays,
+    mast: Mast {
+      collar: F64(survey.site.pole.collar),
+      stiffness: stiffness(survey.site.rope),
+      weight_moment: carried.sum(load => load.weight * load.height),
+      guys,
+    },
+    weight: carried.sum(load => load.weight),
+    push: pressure(weather.speed) * carried.sum(load => load.area),
+    push_moment: pressure(weather.speed) * carried.sum(load => load.area * load.height),
+    rope_drag: pressure(weather.speed) * F64(survey.site.rope.diameter),
+  }
+}
+
+fn downwind(from: Direction) -> Vector {
+  angle = (360.0 * F64(from) / F64(directions)).to_radians()
+  vec2(-angle.sin(), -angle.cos())
+}
+
+// The pole is stable and within its lean, and each rope is within its load and clear of the path.
+pub spec fn Trial.is_safe(self, from: Direction, rest: Rest) -> Bool {
+  @mast.is_stable_rest(downwind(from).scale(@push_moment), rest.tilt)
+    and lean.degrees(rest.tilt) <= F64(@survey.site.pole.max_lean)
+    and rest.ropes.size == @stays.size
+    and every i, stay in @stays { is_safe_rope(@survey.site, stay, rest.collar, rest.ropes[i]) }
+}
+
+spec fn is_safe_rope(on: site.Site, stay: Stay, collar: Point, rope: RopeAtRest) -> Bool {
+  stay.spot < on.spots.size and rope.tension <= F64(on.rope.safe_load) and every leg in on.legs {
+    fence.is_out_of_reach(leg, on.spots[stay.spot].place, collar, rope.length)
+  }
+}
+
+// Fails with the first rule that the rest breaks. It doesn't look at the ballast.
+pub fn Trial.rest(self, from: Direction, side: Side) -> Rest {
+  claim if succeeds { @is_safe(from, result) }
+
+  wind = downwind(from)
+  max_lean = F64(@survey.site.pole.max_lean)
+  start = wind.perpendicular().scale(max_lean.to_radians().sin())
+  tilt = @mast.settle(wind.scale(@push_moment), if side == :left { start } else { -start })
+    else fail Fault.unstable
+  degrees = lean.degrees(tilt)
+  if not (degrees <= max_lean) { fail Fault.leans }
+
+  collar = headroom.to_point(@mast.collar_at(tilt))
+  var ropes = List<RopeAtRest>(), down = @weight, sideways = wind.scale(@push)
+  for i, stay in @stays {
+    invariant ropes.size == i
+    invariant every j in 0..i { is_safe_rope(@survey.site, @stays[j], collar, ropes[j]) }
+
+    (rope, on_pole) = @rope_at(@mast.guys[i], tilt)
+    if not @survey.clearances[stay.spot].allows(collar, rope.length) { fail Fault.too_low }
+    ropes.push(rope)
+    down -= on_pole.z
+    sideways += on_pole.xy()
+  }
+
+  Rest { tilt, lean: degrees, collar, ropes, foot_down: down, foot_sideways: sideways.length() }
+}
+
+// Also returns the rope's force on the pole.
+fn Trial.rope_at(self, guy: Guy, tilt: Vector) -> (RopeAtRest, vectors.Vec3<F64>) {
+  claim if succeeds { result.0.tension <= F64(@survey.site.rope.safe_load) }
+
+  span = @mast.span(guy, tilt)
+  tension = @mast.tension(guy, span)
+  if not (tension <= F64(@survey.site.rope.safe_load)) { fail Fault.overloaded }
+
+  on_pole = (vectors.Vec3.of(guy.anchor, 0.0) - @mast.collar_at(tilt)).scale(tension / span)
+
+  // The anchor's half of the wind on the rope could act in any direction, so it's added to both.
+  drag = @rope_drag * span / 2.0
+  pull = Pull { lift: to_grams(drag - on_pole.z), slide: to_grams(drag + on_pole.xy().length()) }
+  length = headroom.to_microns(@hanging_length(guy, span))
+  (RopeAtRest { tension, pull, length }, on_pole)
+}
+
+// A rope's own weight and the wind bow it, and stretch it a little more. For a parabola, its excess
+// x over the span solves x = slack + bowing / √x. This returns the span plus an upper bound on x.
+fn Trial.hanging_length(self, guy: Guy, span: F64) -> F64 {
+  load = F64(@survey.site.rope.weight) + @rope_drag
+  bowing = guy.unstretched * load * span * span / (@mast.stiffness * (24.0 * span).sqrt())
+  excess_without_slack = (bowing * bowing).cbrt()
+  slack = guy.unstretched - span
+  if slack >= 0.0 { return span + slack + excess_without_slack }
+  span + min(excess_without_slack, bowing * bowing / (slack * slack))
+}
+
+fn to_grams(kilograms: F64) -> Grams {
+  (kilograms * 1000.0).ceil().to_int(0, 1_000_000_000) else panic("a safe load is at most 100 t")
+}

@@ -1,0 +1,76 @@
+import ./samples { square, surveyed }
+
+const breeze = Weather { speed: 36, has_banners: true }
+const east_wind = 18
+
+fn stays_at(tension: Int) -> List<Stay> { List.filled_by(4, spot => Stay { spot, tension }) }
+
+fn rest_in(text: Str, tension: Int, weather: Weather, from: Direction) -> Rest {
+  (yard, stays) = (surveyed(text), stays_at(tension))
+  Trial.new(yard, stays, weather).rest(from, :left)
+}
+
+test "in a calm, each rope has the tension that it was given" {
+  rest = rest_in(square, 50, Weather { speed: 0, has_banners: true }, 0)
+  expect rest.lean < 1e-6
+  for rope in rest.ropes {
+    expect rope.tension.is_near(50.0, 1e-6)
+    expect (rope.pull.lift - 40_000).abs() <= 1 and (rope.pull.slide - 30_000).abs() <= 1
+  }
+
+  expect rest.foot_down.is_near(40.0 + 2.0 + 1.4 + 4.0 * 40.0, 1e-6)
+}
+
+test "the loads in a wind agree with a calculation by hand" {
+  // 10 m/s gives 8.119 kg/m². The pole, the ropes and the banner have 1 × 5 + 0.2 × 8 + 3 × 6 =
+  // 24.6 m³ of area times height, so the moment is 199.7 kg·m. A rope's lever is 4.8 m, so the
+  // windward one needs 41.6 kg, and 0.2 kg more for the weight of the leaning pole.
+  rest = rest_in(square, 5, breeze, east_wind)
+  expect rest.ropes[1].tension.is_near(41.8, 0.1) and rest.ropes[3].tension == 0.0
+  expect rest.tilt.x < 0.0
+
+  // It lifts 0.8 of that and drags 0.6, with 0.4 kg of wind on the rope itself.
+  expect (rest.ropes[1].pull.lift - 33_800).abs() < 200
+  expect (rest.ropes[1].pull.slide - 25_550).abs() < 200
+
+  // The wind pushes with 34.10 kg. With the collar 3 cm downwind, the windward rope takes 25.20 kg
+  // of it, and the two side ropes take 0.03 kg.
+  expect rest.foot_sideways.is_near(8.87, 0.01)
+
+  // Without the banner there's 6.6 m³.
+  bare = rest_in(square, 5, Weather { ..breeze, has_banners: false }, east_wind)
+  expect bare.ropes[1].tension.is_near(11.2, 0.1)
+}
+
+test "each limit is enforced" {
+  expect rest_in(square.replace("weight=40", "weight=40 max-lean=0.1"), 5, breeze, 0) fails :leans
+  expect rest_in(square.replace("safe-load=300", "safe-load=41"), 5, breeze, 0) fails :overloaded
+  expect rest_in(square.replace("0,6", "1,-5"), 5, breeze, 0) fails :unstable
+}
+
+test "a rope that clears the path while it's tight is refused when the wind slackens it" {
+  // At the path's outer edge, the straight west rope is 3.33 m up.
+  text = square + "path width=1 headroom=2.9 -3,-9 -3,9"
+  expect not surveyed(text).is_blocked(3)
+  expect rest_in(text, 5, breeze, 3 * east_wind).ropes[3].tension > 40.0
+  expect rest_in(text, 5, breeze, east_wind) fails :too_low
+  expect rest_in(text, 60, breeze, east_wind).ropes[3].tension > 30.0
+  expect surveyed(text.replace("2.9", "3.4")).is_blocked(3)
+}
+
+test "a rope's hanging length is at least that of the elastic parabola" (
+  tension: u8,
+  from: Direction,
+) {
+  rest = rest_in(square, Int(tension) + 1, breeze, from)
+  for i, anchor in [vec2(0.0, 6.0), vec2(6.0, 0.0), vec2(0.0, -6.0), vec2(-6.0, 0.0)] {
+    span = (100.0 - 16.0 * anchor.dot(rest.tilt)).sqrt()
+    length = F64(rest.ropes[i].length + 1) / 1e6
+
+    // The pull that holds that much rope in a parabola mustn't stretch it to any more.
+    sag = (3.0 * span * (length - span) / 8.0).sqrt()
+    pull = (0.07 + 0.0811) * span * span / (8.0 * sag)
+    unstretched = 10.0 / (1.0 + (F64(tension) + 1.0) / 20_000.0)
+    expect unstretched * (1.0 + pull / 20_000.0) <= length
+  }
+}
