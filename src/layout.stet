@@ -1,0 +1,97 @@
+// A layout is a set of stays with their ballast. This module sizes the ballast, and has the check
+// that every printed plan has passed.
+import ./ballast
+import ./survey { Survey }
+import ./trial { Direction, Fault, Rest, Side, Stay, Trial, Weather }
+
+pub data Anchor { stay: Stay, bags: Size }
+
+// The lean is the greatest in the winds that the ballast was sized for, in degrees.
+pub data Layout { anchors: List<Anchor>, lean: F64 }
+
+// Lower is better: the sandbags, then the ropes, then the lean.
+pub type Cost = (Int, Int, F64)
+
+pub fn Layout.stays(self) -> List<Stay> { @anchors.map(anchor => anchor.stay) }
+
+pub fn Layout.bags(self) -> Int { @anchors.sum(anchor => anchor.bags) }
+
+pub fn Layout.cost(self) -> Cost { (@bags(), @anchors.size, @lean) }
+
+// Gives each stay the least ballast that holds it in all these weathers, from every direction.
+// Gives up and returns none as soon as it's clear that the layout won't cost less than `to_beat`.
+pub fn ballasted(survey: Survey, stays: [Stay], weathers: [Weather], to_beat: Cost?) -> Layout? {
+  var layout = Layout { anchors: stays.map(stay => Anchor { stay, bags: 0 }), lean: 0.0 }
+  for weather in weathers {
+    test_run = Trial.new(survey, stays, weather)
+    for step in 0..trial.directions {
+      // 29 shares no factor with 72, so this takes each direction once. It jumps around the compass
+      // to find a weak side early.
+      from = step * 29 % trial.directions
+      for side in Side.all { layout.add_ballast(survey, test_run.rest(from, side)) }
+      if to_beat is some(cost) and layout.cost() >= cost { return none }
+    }
+  }
+
+  layout
+}
+
+fn Layout.add_ballast(edit self, survey: Survey, rest: Rest) {
+  @lean = max(@lean, rest.lean)
+  for i, edit anchor in @anchors {
+    spot = survey.site.spots[anchor.stay.spot]
+    needed = ballast.bags_for(survey.site.sandbag, spot.friction, rest.ropes[i].pull)
+    if spot.max_bags is some(most) and needed > most { fail Fault.too_many_bags }
+    anchor.bags = max(anchor.bags, needed)
+  }
+}
+
+// In this weather, from every direction and on either side, the pole has a safe rest in which no
+// anchor lifts or slides.
+pub fn Layout.withstands(self, survey: Survey, weather: Weather) -> Bool {
+  claim if result {
+    every from: Direction, side: Side {
+      Trial.new(survey, @stays(), weather).rest(from, side) returns rest
+        and Trial.new(survey, @stays(), weather).is_safe(from, rest)
+        and @is_held_down(survey, rest)
+    }
+  }
+
+  stays = @stays()
+  test_run = Trial.new(survey, stays, weather)
+  for from in 0..trial.directions {
+    if not (@holds(test_run, from, :left) and @holds(test_run, from, :right)) { return false }
+  }
+
+  true
+}
+
+spec fn Layout.is_held_down(self, survey: Survey, rest: Rest) -> Bool {
+  rest.ropes.size == @anchors.size and every i, anchor in @anchors {
+    anchor.stay.spot < survey.site.spots.size
+      and ballast.resists(
+        anchor.bags,
+        survey.site.sandbag,
+        survey.site.spots[anchor.stay.spot].friction,
+        rest.ropes[i].pull,
+      )
+  }
+}
+
+fn Layout.holds(self, test_run: Trial, from: Direction, side: Side) -> Bool {
+  require test_run.stays.size == @anchors.size
+  claim if result {
+    test_run.rest(from, side) returns rest
+      and test_run.is_safe(from, rest)
+      and @is_held_down(test_run.survey, rest)
+  }
+
+  rest = test_run.rest(from, side) catch _ { return false }
+  site = test_run.survey.site
+  for i, anchor in @anchors {
+    friction = site.spots[anchor.stay.spot].friction
+    if anchor.bags < ballast.bags_for(site.sandbag, friction, rest.ropes[i].pull) { return false }
+  }
+
+  true
+}
