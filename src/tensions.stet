@@ -1,0 +1,62 @@
+// Initial tensions that cancel, so that the pole stands upright in a calm. Each function takes
+// spots in counterclockwise order around the pole.
+import ./site { Place }
+import ./survey { Survey }
+
+pub fn counterclockwise(survey: Survey, spots: [Size]) -> List<Size> {
+  spots.sorted_by(spot => {
+    place = survey.site.spots[spot].place.vector()
+    place.y.atan2(place.x)
+  })
+}
+
+// These are exact, so that two spots in line with the pole are never taken to surround it.
+fn cross(a: Place, b: Place) -> Int { a.east.units * b.north.units - a.north.units * b.east.units }
+fn dot(a: Place, b: Place) -> Int { a.east.units * b.east.units + a.north.units * b.north.units }
+
+// Returns tensions that cancel, of which the greatest is 1. Returns none unless every gap between
+// the spots is less than half a turn, since the pole would fall away from that gap.
+pub fn balanced(survey: Survey, spots: [Size]) -> List<F64>? {
+  // A level pull of tan(gap / 2) for the gap on each side gives the mean value coordinates.
+  var level_pulls = List.filled(spots.size, 0.0)
+  for i, spot in spots {
+    next = (i + 1) % spots.size
+    (a, b) = (survey.site.spots[spot].place, survey.site.spots[spots[next]].place)
+    if cross(a, b) < 0 or (cross(a, b) == 0 and dot(a, b) < 0) { return none }
+    share = (F64(cross(a, b)).atan2(F64(dot(a, b))) / 2.0).tan()
+    level_pulls[i] += share
+    level_pulls[next] += share
+  }
+
+  to_tensions(survey, spots, level_pulls)
+}
+
+// Ways to move tension among three neighbors without moving the pole. In each, the greatest change
+// is 1. Between them, they lead from one set of balanced tensions to the others.
+pub fn shifts(survey: Survey, spots: [Size]) -> List<List<F64>> {
+  var found = List<List<F64>>()
+  for i in 0..spots.size {
+    trio = [i, (i + 1) % spots.size, (i + 2) % spots.size]
+    places = trio.map(at => survey.site.spots[spots[at]].place)
+    var level_pulls = List.filled(spots.size, 0.0)
+    for k, at in trio {
+      opposite = cross(places[(k + 1) % 3], places[(k + 2) % 3])
+      level_pulls[at] = F64(opposite) * places[k].vector().length()
+    }
+
+    if to_tensions(survey, spots, level_pulls) is some(shift) { found.push(shift) }
+  }
+
+  found
+}
+
+// Returns none if every pull is zero, as it is for spots that are all in one line with the pole.
+fn to_tensions(survey: Survey, spots: [Size], level_pulls: [F64]) -> List<F64>? {
+  tensions = List.filled_by(spots.size, i => {
+    level_pulls[i] * survey.span(spots[i]) / survey.site.spots[spots[i]].place.vector().length()
+  })
+
+  greatest = try tensions.map(tension => tension.abs()).max()
+  if greatest == 0.0 { return none }
+  tensions.map(tension => tension / greatest)
+}

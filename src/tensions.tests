@@ -1,0 +1,51 @@
+import vectors { vec2 }
+import ./samples { square, surveyed }
+
+type Meters = Int where -4 <= it <= 4
+
+fn with_spots(places: [(Meters, Meters)]) -> Survey {
+  var text = square.replace("anchor", "#")
+  for i, (east, north) in places { text += "anchor a{i} {east},{north} friction=1\n" }
+  surveyed(text)
+}
+
+fn all_spots(yard: Survey) -> List<Size> {
+  counterclockwise(yard, List.filled_by(yard.site.spots.size, i => i))
+}
+
+fn cancels(yard: Survey, tensions: [F64]) -> Bool {
+  var total = vec2(0.0, 0.0)
+  for i, spot in all_spots(yard) {
+    total += yard.site.spots[spot].place.vector().scale(tensions[i] / yard.span(spot))
+  }
+
+  total.length() < 1e-9
+}
+
+test "four equal ropes share the tension equally" {
+  yard = surveyed(square)
+  expect (balanced(yard, all_spots(yard)) else []).count(share => share.is_near(1.0, 1e-9)) == 4
+}
+
+test "spots on one side, or in line with the pole, can't be balanced" {
+  yard = with_spots(
+    each([(1, 1), (2, 2), (3, 3)], [(1, 2), (-2, -4), (3, 0)], [(1, 1), (2, 0), (1, -3)])
+  )
+  expect balanced(yard, all_spots(yard)) is none
+}
+
+test "tensions are found just when the spots surround the pole, and they cancel" (
+  drawn: List<(Meters, Meters)>,
+) {
+  places = Set.of(drawn.filter(place => place != (0, 0))).keys()
+  if places.size < 3 { return }
+  yard = with_spots(places)
+
+  // If they don't surround it, a line through the pole and one of them has nothing on its left.
+  surrounds = places.all(a => places.any(b => a.0 * b.1 - a.1 * b.0 > 0))
+  found = balanced(yard, all_spots(yard))
+  expect (found is not none) == surrounds
+  tensions = found else return
+  expect cancels(yard, tensions) and tensions.all(tension => tension >= 0.0)
+  for shift in shifts(yard, all_spots(yard)) { expect cancels(yard, shift) }
+}
