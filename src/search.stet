@@ -1,0 +1,89 @@
+// Looks for cheap layouts. Nothing here is trusted: plan.stet checks whichever layout it offers.
+import ./layout { Cost, Layout }
+import ./survey { Survey }
+import ./tensions
+import ./trial { Fault, Stay, Weather }
+
+const finalist_count = 8
+const tension_ratio = 1.25  // from one tension that's tried to the next
+
+// The best layouts so far, cheapest first, and how many others broke each rule.
+pub type Findings {
+  pub readonly finalists: List<Layout> = [],
+  pub readonly rejected: Map<Fault, Int> = Map(),
+}
+
+// Tries every set of usable spots that surrounds the pole, from three up to the number of ropes.
+pub fn search(survey: Survey) -> Findings {
+  all = List.filled_by(survey.site.spots.size, spot => Size(spot))
+  usable = tensions.counterclockwise(survey, all.filter(spot => not survey.is_blocked(spot)))
+  var findings = Findings {}
+  for count in 3..=min(survey.site.rope.max_count, usable.size) {
+    var chosen = List<Size>()
+    findings.try_sets(survey, edit chosen, count, usable)
+  }
+
+  findings
+}
+
+// Tries each way to add `missing` spots from `rest` to those that are already chosen.
+fn Findings.try_sets(
+  edit self,
+  survey: Survey,
+  edit chosen: List<Size>,
+  missing: Int,
+  rest: [Size],
+) {
+  if missing == 0 { return @try_tensions(survey, chosen) }
+  for i in 0..=rest.size - missing {
+    chosen.push(rest[i])
+    @try_sets(survey, edit chosen, missing - 1, rest[i + 1..])
+    _ = chosen.pop()
+  }
+}
+
+// Tightens the ropes together, from 1 kg up to their safe load, and keeps the best.
+fn Findings.try_tensions(edit self, survey: Survey, spots: [Size]) {
+  shares = tensions.balanced(survey, spots) else return
+  var best: Layout? = none, tightest = 1.0
+  while tightest <= F64(survey.site.rope.safe_load) {
+    stays = to_stays(spots, shares.map(share => share * tightest))
+    to_beat = best.map(found => found.cost()) else @cost_to_qualify()
+    if @attempt(survey, stays, to_beat) is some(better) { best = better }
+    tightest = max(tightest + 1.0, (tightest * tension_ratio).round())
+  }
+
+  if best is some(found) { @keep(found) }
+}
+
+// Every rope is at least hand tight.
+fn to_stays(spots: [Size], kilograms: [F64]) -> List<Stay> {
+  List.filled_by(spots.size, i => {
+    tension = kilograms[i].round().to_int() else panic("a tension is finite")
+    Stay { spot: spots[i], tension: max(tension, 1) }
+  })
+}
+
+// Tries only the strongest and the calmest weathers, which nearly always decide the ballast.
+fn Findings.attempt(edit self, survey: Survey, stays: [Stay], to_beat: Cost?) -> Layout? {
+  weathers = [
+    Weather { speed: survey.site.wind.banners, has_banners: true },
+    Weather { speed: survey.site.wind.storm, has_banners: false },
+    Weather { speed: 0, has_banners: true },
+  ]
+
+  layout.ballasted(survey, stays, weathers, to_beat) catch fault {
+    @rejected.increment(fault)
+    none
+  }
+}
+
+fn Findings.cost_to_qualify(self) -> Cost? {
+  @finalists.get(finalist_count - 1).map(last => last.cost())
+}
+
+fn Findings.keep(edit self, take found: Layout) {
+  @finalists.push(found)
+  @finalists.sort_by(each => each.cost())
+  @finalists.truncate(finalist_count)
+}

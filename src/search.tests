@@ -1,0 +1,59 @@
+import ./samples { square, surveyed }
+
+fn best_of(text: Str) -> Layout {
+  search(surveyed(text)).finalists.first() else panic("there's a layout")
+}
+
+fn names(text: Str) -> List<Text> {
+  spots = surveyed(text).site.spots
+  best_of(text).anchors.map(anchor => spots[anchor.stay.spot].name).sorted()
+}
+
+test "no three corners of a square surround the pole, so all four are used" {
+  expect names(square) == ["east", "north", "south", "west"]
+  findings = search(surveyed(square.replace("weight=0.07", "weight=0.07 max-count=3")))
+  expect findings.finalists.is_empty() and findings.rejected.is_empty()
+}
+
+test "a spot with better grip is preferred, unless its rope would be too low over the path" {
+  text = square + "anchor lawn -7,0 friction=0.9\n"
+  expect names(text) == ["east", "lawn", "north", "south"]
+  expect names(text + "path width=1 headroom=2 -7.4,-9 -7.4,9")
+    == ["east", "north", "south", "west"]
+}
+
+test "ropes are tightened as far as it takes to meet the lean limit" {
+  stretchy = square.replace("stretch=1 ", "stretch=10 ")
+  strict = best_of(stretchy.replace("weight=40", "weight=40 max-lean=1.3"))
+  expect strict.lean <= 1.3 and strict.anchors.all(anchor => anchor.stay.tension >= 17)
+}
+
+test "when nothing works, the reasons are counted" {
+  findings = search(surveyed(square.replace("safe-load=300", "safe-load=30")))
+  expect findings.finalists.is_empty()
+  expect findings.rejected.keys() == [:overloaded]
+}
+
+test "giving up early on costly layouts doesn't lose the cheapest" {
+  yard = surveyed(
+    square + """
+      anchor a 5,5 friction=0.7
+      anchor b -4,7 friction=0.3
+      anchor c -6,-5 friction=0.6
+      anchor d 3,-8 friction=0.4
+      """
+  )
+
+  // Each set of three or four spots gets a search to itself, so that there's nothing to beat.
+  var costs = List<Cost>()
+  for mask in 0..256 {
+    spots = List.filled_by(8, i => Size(i)).filter(i => ((mask >> i) & 1) == 1)
+    if not (3 <= spots.size <= 4) { continue }
+    var alone = Findings {}
+    alone.try_tensions(yard, tensions.counterclockwise(yard, spots))
+    costs.extend(alone.finalists.map(found => found.cost()))
+  }
+
+  expect costs.size > 2 * finalist_count
+  expect search(yard).finalists.map(found => found.cost()) == costs.sorted()[..finalist_count]
+}
