@@ -1,0 +1,87 @@
+// Chooses a layout, and finds the winds that it's good for.
+import ./layout { Layout }
+import ./search
+import ./site { Speed }
+import ./survey { Survey }
+import ./trial { Fault, Weather }
+
+pub data Plan {
+  layout: Layout,
+  take_down: Speed,   // the strongest gust with the banners up
+  bare_limit: Speed,  // the strongest with them down
+}
+
+// How many of the layouts that were tried broke each rule.
+pub data NoLayout { rejected: Map<Fault, Int> }
+
+pub spec fn holds_up_to(rigged: Layout, survey: Survey, has_banners: Bool, top: Int) -> Bool {
+  every speed: Speed {
+    if speed <= top { rigged.withstands(survey, Weather { speed, has_banners }) }
+  }
+}
+
+pub fn make(survey: Survey) -> Plan {
+  claim if succeeds {
+    result.take_down >= survey.site.wind.banners and result.bare_limit >= survey.site.wind.storm
+  }
+
+  claim if succeeds {
+    holds_up_to(result.layout, survey, true, result.take_down)
+      and holds_up_to(result.layout, survey, false, result.bare_limit)
+  }
+
+  // Taking the banners down when the plan says to never leaves the mast in a wind it can't stand.
+  claim if succeeds { holds_up_to(result.layout, survey, false, result.take_down) }
+
+  chosen = choose(survey)
+  bare_limit = top_speed(chosen, survey, false, site.max_speed) else panic("it stands in a calm")
+  take_down = top_speed(chosen, survey, true, bare_limit) else panic("it stands in a calm")
+  if take_down < survey.site.wind.banners or bare_limit < survey.site.wind.storm {
+    panic("the ballast was sized for these winds")
+  }
+
+  Plan { layout: chosen, take_down, bare_limit }
+}
+
+// The search only tries the extremes, so each finalist is sized again for every speed between.
+fn choose(survey: Survey) -> Layout {
+  var weathers = List<Weather>()
+  for speed in reverse 0..=survey.site.wind.storm {
+    weathers.push(Weather { speed, has_banners: false })
+    if speed <= survey.site.wind.banners { weathers.push(Weather { speed, has_banners: true }) }
+  }
+
+  findings = search.search(survey)
+  var best: Layout? = none, rejected = copy findings.rejected
+  for finalist in findings.finalists {
+    to_beat = best.map(found => found.cost())
+    sized = layout.ballasted(survey, finalist.stays(), weathers, to_beat) catch fault {
+      rejected.increment(fault)
+      continue
+    }
+
+    if sized is some(better) { best = better }
+  }
+
+  best else fail NoLayout { rejected }
+}
+
+// Raises the wind 1 km/h at a time, since a layout that holds in one wind needn't in every lighter
+// one. Returns none if it fails in a calm.
+fn top_speed(rigged: Layout, survey: Survey, has_banners: Bool, ceiling: Speed) -> Speed? {
+  claim if result is some(top) {
+    top <= ceiling and holds_up_to(rigged, survey, has_banners, top)
+  }
+
+  claim if result is some(top) and top < ceiling {
+    not rigged.withstands(survey, Weather { speed: top + 1, has_banners })
+  }
+
+  for speed in 0..=ceiling {
+    invariant holds_up_to(rigged, survey, has_banners, speed - 1)
+
+    if not rigged.withstands(survey, Weather { speed, has_banners }) { return Speed.of(speed - 1) }
+  }
+
+  ceiling
+}
