@@ -5,6 +5,10 @@ import ./site { Number }
 // What's wrong with a site file. There's no line if the mistake is that one is missing.
 pub data Mistake { line: Int?, message: Text }
 
+pub fn Mistake.describe(self) -> Text {
+  if @line is some(line) { "line {line}: {@message}" } else { @message }
+}
+
 // Each setting or word is removed as it's read, so that `finish` can refuse whatever is left.
 pub type Statement {
   pub readonly line: Int,

@@ -1,0 +1,81 @@
+// Words a plan, or the lack of one, for the volunteers.
+import printf
+import unicode
+import ./plan { NoLayout, Plan }
+import ./site { Number }
+import ./survey { Survey }
+import ./trial { Fault, Stay }
+
+pub fn describe(survey: Survey, chosen: Plan) -> Text {
+  sections = [wind_limits(survey, chosen), rigging(survey, chosen), path_note(survey)]
+  sections.join("\n")
+}
+
+fn wind_limits(survey: Survey, chosen: Plan) -> Text {
+  limit = "the mast holds in gusts up to {chosen.bare_limit} km/h. Keep everyone away above that.\n"
+  if survey.site.banners.is_empty() { return "There are no banners, and {limit}" }
+  "Take the banners down before gusts pass {chosen.take_down} km/h.\nWithout them, {limit}"
+}
+
+fn rigging(survey: Survey, chosen: Plan) -> Text {
+  var rows: List<List<Text>> = [
+    ["Anchor", "Place", "Cut length", "Tight length", "Tension", "Sandbags"],
+  ]
+  for anchor in chosen.layout.anchors {
+    spot = survey.site.spots[anchor.stay.spot]
+    rows.push([
+      spot.name,
+      "{plain(spot.place.east)},{plain(spot.place.north)}",
+      "{(cut_decimeters(survey, anchor.stay) / 10.0).to_fixed(1)} m",
+      "{survey.span(anchor.stay.spot).to_fixed(2)} m",
+      "{anchor.stay.tension} kg",
+      "{anchor.bags}",
+    ])
+  }
+
+  rope = chosen.layout.anchors.sum(anchor => cut_decimeters(survey, anchor.stay)) / 10.0
+  unicode.format_table(rows, [:left, :left, :right, :right, :right, :right])
+    + "\nBring {chosen.layout.bags()} sandbags of {plain(survey.site.sandbag.weight)} kg and "
+    + "{rope.to_fixed(1)} m of rope, with {plain(survey.site.rope.knots)} m of each length for knots.\n"
+    + "Set the tensions in still air, with the pole upright.\n"
+}
+
+fn cut_decimeters(survey: Survey, stay: Stay) -> F64 {
+  (10.0 * (trial.unstretched_length(survey, stay) + F64(survey.site.rope.knots))).ceil()
+}
+
+fn path_note(survey: Survey) -> Text {
+  if survey.site.legs.is_empty() {
+    return "No procession path was given, so headroom wasn't checked.\n"
+  }
+
+  "Every rope clears the procession path, even when it's slack.\n" + blocked_note(survey)
+}
+
+fn blocked_note(survey: Survey) -> Text {
+  var names = List<Text>()
+  for i, spot in survey.site.spots {
+    if survey.is_blocked(i) { names.push(printf.replace_control_chars(spot.name)) }
+  }
+
+  if names.is_empty() { return "" }
+  "Left out, as a rope from there would be too low over the path: {names.join(", ")}.\n"
+}
+
+pub fn explain(survey: Survey, failure: NoLayout) -> Text {
+  var text = "No safe layout was found.\n"
+  if failure.rejected.is_empty() {
+    most = survey.site.rope.max_count
+    text += "No set of up to {most} usable anchors surrounds the pole, with every gap under 180°.\n"
+  } else {
+    text += "Of the anchor sets and tensions that were tried:\n"
+  }
+
+  for fault in Fault.all {
+    if failure.rejected.get(fault) is some(count) { text += "  {count} {fault.complaint}\n" }
+  }
+
+  text + blocked_note(survey)
+}
+
+fn plain(number: Number) -> Text { number.text().without_trailing_zeros() }
