@@ -13,8 +13,15 @@ pub type Findings {
   pub readonly rejected: Map<Fault, Int> = Map(),
 }
 
-// Tries every set of usable spots that surrounds the pole, from three up to the number of ropes.
 pub fn search(survey: Survey) -> Findings {
+  var findings = shortlist(survey)
+  rough = replace(edit findings.finalists, [])
+  for found in rough { findings.keep(findings.refined(survey, found)) }
+  findings
+}
+
+// Tries every set of usable spots that surrounds the pole, from three up to the number of ropes.
+fn shortlist(survey: Survey) -> Findings {
   all = List.filled_by(survey.site.spots.size, spot => Size(spot))
   usable = tensions.counterclockwise(survey, all.filter(spot => not survey.is_blocked(spot)))
   var findings = Findings {}
@@ -54,6 +61,33 @@ fn Findings.try_tensions(edit self, survey: Survey, spots: [Size]) {
   }
 
   if best is some(found) { @keep(found) }
+}
+
+// Tightens or eases all the ropes, or shifts tension among them, in ever smaller steps for as long
+// as that lowers the cost. The tensions are kept unrounded, so that they stay balanced.
+fn Findings.refined(edit self, survey: Survey, rough: Layout) -> Layout {
+  spots = rough.anchors.map(anchor => anchor.stay.spot)
+  shares = tensions.balanced(survey, spots) else panic("a finalist surrounds the pole")
+  tightest = F64(rough.anchors.map(anchor => anchor.stay.tension).max() else panic("it has ropes"))
+  moves = ([shares] + tensions.shifts(survey, spots)).flat_map(move => [
+    move,
+    move.map(change => -change),
+  ])
+
+  var best = rough, kilograms = shares.map(share => share * tightest), step = tightest
+  while step >= 0.5 {
+    var has_improved = false
+    for move in moves {
+      moved = List.filled_by(spots.size, i => kilograms[i] + step * move[i])
+      if moved.any(tension => tension < 0.0) { continue }
+      best = @attempt(survey, to_stays(spots, moved), best.cost()) else continue
+      (kilograms, has_improved) = (moved, true)
+    }
+
+    if not has_improved { step /= 2.0 }
+  }
+
+  best
 }
 
 // Every rope is at least hand tight.

@@ -55,5 +55,19 @@ test "giving up early on costly layouts doesn't lose the cheapest" {
   }
 
   expect costs.size > 2 * finalist_count
-  expect search(yard).finalists.map(found => found.cost()) == costs.sorted()[..finalist_count]
+  expect shortlist(yard).finalists.map(found => found.cost()) == costs.sorted()[..finalist_count]
+}
+
+test "refining the tensions lowers the cost, and keeps them balanced" {
+  text = square
+    .replace("6,0 friction=0.5", "6,0 friction=0.4")
+    .replace("0,6 ", "0,9 ")
+    .replace("0,-6 ", "0,-9 ")
+  rough = shortlist(surveyed(text)).finalists[0]
+  best = best_of(text)
+  expect best.cost() < rough.cost()
+
+  // Opposite ropes still balance.
+  expect best.anchors[0].stay.tension == best.anchors[2].stay.tension
+  expect best.anchors[1].stay.tension == best.anchors[3].stay.tension
 }
