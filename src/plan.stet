@@ -45,12 +45,7 @@ pub fn make(survey: Survey) -> Plan {
 
 // The search only tries the extremes, so each finalist is sized again for every speed between.
 fn choose(survey: Survey) -> Layout {
-  var weathers = List<Weather>()
-  for speed in reverse 0..=survey.site.wind.storm {
-    weathers.push(Weather { speed, has_banners: false })
-    if speed <= survey.site.wind.banners { weathers.push(Weather { speed, has_banners: true }) }
-  }
-
+  weathers = trial.weathers_up_to(survey.site.wind.banners, survey.site.wind.storm)
   findings = search.search(survey)
   var best: Layout? = none, rejected = copy findings.rejected
   for finalist in findings.finalists {

@@ -1,13 +1,19 @@
 // Words a plan, or the lack of one, for the volunteers.
 import printf
 import unicode
+import ./behavior
 import ./plan { NoLayout, Plan }
 import ./site { Number }
 import ./survey { Survey }
 import ./trial { Fault, Stay }
 
 pub fn describe(survey: Survey, chosen: Plan) -> Text {
-  sections = [wind_limits(survey, chosen), rigging(survey, chosen), path_note(survey)]
+  sections = [
+    wind_limits(survey, chosen),
+    rigging(survey, chosen),
+    path_note(survey),
+    behavior.describe(survey, chosen),
+  ]
   sections.join("\n")
 }
 

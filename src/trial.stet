@@ -21,6 +21,14 @@ pub type Side = left | right
 
 pub data Weather { speed: Speed, has_banners: Bool }
 
+// Every whole speed up to each limit, strongest first.
+pub fn weathers_up_to(with_banners: Speed, without: Speed) -> List<Weather> {
+  var weathers = List<Weather>()
+  for speed in reverse 0..=with_banners { weathers.push(Weather { speed, has_banners: true }) }
+  for speed in reverse 0..=without { weathers.push(Weather { speed, has_banners: false }) }
+  weathers
+}
+
 // A rope to one of the site's spots. Its tension is set in whole kilograms, on the upright pole.
 pub data Stay { spot: Size, tension: Int }
 

@@ -1,0 +1,58 @@
+// Words how a planned mast will behave in the wind, so that volunteers know what's normal.
+import unicode
+import ./plan { Plan }
+import ./survey { Survey }
+import ./trial { Direction, Rest, Side, Trial, Weather }
+
+const compass: List<Text> = ["N", "NE", "E", "SE", "S", "SW", "W", "NW"]
+
+pub fn describe(survey: Survey, chosen: Plan) -> Text {
+  "Lean and rope tensions at {chosen.take_down} km/h, with everything up:\n"
+    + compass_table(survey, chosen)
+    + "\n"
+    + extremes(survey, chosen)
+}
+
+fn rests(test_run: Trial, from: Direction) -> List<Rest> {
+  Side.all.map(side => test_run.rest(from, side) catch _ { panic("the plan withstands this wind") })
+}
+
+fn compass_table(survey: Survey, chosen: Plan) -> Text {
+  stays = chosen.layout.stays()
+  test_run = Trial.new(survey, stays, Weather { speed: chosen.take_down, has_banners: true })
+  var rows: List<List<Text>> = [["Wind from", "Lean"]]
+  for stay in stays { rows[0].push(survey.site.spots[stay.spot].name) }
+  for i, point in compass {
+    rest = rests(test_run, i * trial.directions / compass.size).max_by(each => each.lean)
+      else panic("there are two sides")
+    var row: List<Text> = [point, "{rest.lean.to_fixed(1)}°"]
+    for rope in rest.ropes {
+      row.push(if rope.tension == 0.0 { "slack" } else { "{rope.tension.ceil()} kg" })
+    }
+
+    rows.push(row)
+  }
+
+  unicode.format_table(rows, List.filled_by(rows[0].size, i => if i == 0 { :left } else { :right }))
+}
+
+// The worst over every wind that the plan allows, rounded up.
+fn extremes(survey: Survey, chosen: Plan) -> Text {
+  stays = chosen.layout.stays()
+  var lean = 0.0, tension = 0.0, down = 0.0, sideways = 0.0
+  for weather in trial.weathers_up_to(chosen.take_down, chosen.bare_limit) {
+    test_run = Trial.new(survey, stays, weather)
+    for from in 0..trial.directions {
+      for rest in rests(test_run, from) {
+        lean = max(lean, rest.lean)
+        down = max(down, rest.foot_down)
+        sideways = max(sideways, rest.foot_sideways)
+        for rope in rest.ropes { tension = max(tension, rope.tension) }
+      }
+    }
+  }
+
+  degrees = ((lean * 10.0).ceil() / 10.0).to_fixed(1)
+  "At worst, the pole leans {degrees}° and a rope carries {tension.ceil()} kg.\n"
+    + "The hinge and its base must take {down.ceil()} kg down and {sideways.ceil()} kg sideways.\n"
+}
