@@ -36,3 +36,35 @@ test "a pole that's too heavy for its ropes gets no plan" {
 
   panic("it was given a plan")
 }
+
+type Extreme = low | usual | high
+
+fn Extreme.pick(self, low: Str, usual: Str, high: Str) -> Text {
+  match self {
+    :low => low
+    :usual => usual
+    :high => high
+  }
+}
+
+test "numbers at the ends of their ranges give a plan or a refusal" (ends: [Extreme; 14]) {
+  (height, reach) = (ends[0].pick("1", "9", "100"), ends[1].pick("0.001", "6", "1000"))
+  speed = ends[2].pick("1", "30", "300")
+  friction = ends[3].pick("0.05", "0.5", "2")
+  pole = "collar={ends[4].pick("0.5", "1", height)} weight={ends[5].pick("0.1", "40", "10000")}"
+  stretch = "stretch={ends[6].pick("0.01", "1", "50")} at={ends[7].pick("1", "200", "100000")}"
+  rope = "{stretch} {ends[8].pick("weight=0.001", "weight=0.1", "weight=20")}"
+  yard = surveyed("""
+    pole height={height} {pole} diameter=0.1 max-lean={ends[9].pick("0.1", "3", "15")}
+    banner height={height} area={ends[10].pick("0", "2", "1000")} weight=1
+    rope {rope} diameter={ends[11].pick("0.001", "0.01", "0.2")} safe-load=100000
+    wind banners={speed} storm={speed}
+    sandbag weight={ends[12].pick("1", "25", "2000")} safety={ends[13].pick("1", "1.5", "10")}
+    anchor a 0,{reach} friction={friction}
+    anchor b {reach},-{reach} friction={friction}
+    anchor c -{reach},-{reach} friction={friction}
+    path width=0.001 headroom=0.001 -1000,1000 -900,1000
+    """)
+  plan = make(yard) catch _ { return }
+  expect plan.layout.anchors.all(anchor => anchor.bags >= 1 and anchor.stay.tension >= 1)
+}
