@@ -15,3 +15,14 @@ The spec gives no engineering figures. Someone who answers for the mast's safety
 4. No rope carries more than its safe load, and the pole leans no more than its limit.
 5. The mast holds at every wind speed up to the one at which the banners come down.
 6. A mistake in the site file is refused, and never guessed at.
+
+## Other rules
+- A rope is refused if it could reach the headroom in any shape, so one that would only just clear as it really hangs may be refused too.
+- A path's ends and corners are rounded, with a radius of half its width. With no path, a plan is still made, and says that headroom wasn't checked.
+- Anchors have to surround the pole, with every gap under 180°.
+- In each wind the pole is let go from its lean limit on both sides, across the wind. It has to settle safely both times.
+- Tensions are whole kilograms, and at least 1. Cut lengths are unstretched, and rounded up to 10 cm.
+- The banners' limit is never above the bare mast's, and neither is above 300 km/h.
+- Half the wind on a rope is carried by the pole. The other half is added to both the lift and the slide at its anchor.
+- Numbers have at most 3 decimal places, and places are within 1 km of the pole in each coordinate. A number that's out of range is refused with its range.
+- Two anchors can't share a name or a place.
