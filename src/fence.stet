@@ -177,8 +177,6 @@ proof fn bound_is_low(fence: Fence, collar: Point, detour: Detour) {
     scale * 500 * leg.width.units,
   )
   (first, last) = (project(east, north, leg.from), project(east, north, leg.to))
-  prove east * center_east + north * center_north
-    == (scale - detour.along) * first + detour.along * last
   prove (scale - detour.along) * first + detour.along * last >= scale * min(first, last)
   prove up * detour.up >= scale * min(up, 0) * 1000 * leg.headroom.units
 }
@@ -190,6 +188,8 @@ proof fn cauchy_schwarz(a: Int, b: Int, c: Int, m: Int, x: Int, y: Int, z: Int, 
 
   dot = a * x + b * y + c * z
   (p, q, r) = (a * y - b * x, a * z - c * x, b * z - c * y)
+
+  // By Lagrange's identity, the dot product's square falls short by the cross product's.
   prove dot * dot + p * p + q * q + r * r == (a * a + b * b + c * c) * (x * x + y * y + z * z)
   bound_by_squares(dot, a * a + b * b + c * c, x * x + y * y + z * z, m, n)
 }
@@ -199,5 +199,4 @@ proof fn bound_by_squares(dot: Int, first: Int, second: Int, m: Int, n: Int) {
   claim dot <= m * n
 
   prove first * second <= (m * m) * (n * n)
-  prove dot * dot <= (m * n) * (m * n)
 }

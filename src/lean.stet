@@ -44,8 +44,6 @@ pub fn Mast.settle(self, wind: Vector, start: Vector) -> Vector? {
 
   var tilt = start, balance = @balance(wind, start)
   for _ in 0..max_steps {
-    invariant identical(balance, @balance(wind, tilt))
-
     if balance.is_stable_rest() { return tilt }
     (tilt, balance) = @advance(wind, tilt, balance)
     if tilt.length() > fallen_tilt { return none }

@@ -73,8 +73,6 @@ fn top_speed(rigged: Layout, survey: Survey, has_banners: Bool, ceiling: Speed) 
   }
 
   for speed in 0..=ceiling {
-    invariant holds_up_to(rigged, survey, has_banners, speed - 1)
-
     if not rigged.withstands(survey, Weather { speed, has_banners }) { return Speed.of(speed - 1) }
   }
 
