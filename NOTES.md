@@ -13,12 +13,13 @@ The spec gives no engineering figures. Someone who answers for the mast's safety
 2. No anchor lifts or slides. Its ballast is whole sandbags, rounded up, and resists both at once.
 3. No layout is offered if the pole has no stable rest in a wind from any tested direction.
 4. No rope carries more than its safe load, and the pole leans no more than its limit.
-5. The mast holds at every wind speed up to the one at which the banners come down.
+5. The mast holds, from any direction, at every wind speed up to the one at which the banners come down.
 6. A mistake in the site file is refused, and never guessed at.
 
 ## Other rules
 - A rope is refused if it could reach the headroom in any shape, so one that would only just clear as it really hangs may be refused too.
 - A path's ends and corners are rounded, with a radius of half its width. With no path, a plan is still made, and says that headroom wasn't checked.
+- Every whole km/h is tried from 72 directions, with 0.1% more push on the pole to cover the directions between them. The winds that were asked for, and the printed limits, are also tried every quarter of a degree.
 - Anchors have to surround the pole, with every gap under 180°.
 - In each wind the pole is let go from its lean limit on both sides, across the wind. It has to settle safely both times.
 - Tensions are whole kilograms, and at least 1. Cut lengths are unstretched, and rounded up to 10 cm.

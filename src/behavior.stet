@@ -19,7 +19,8 @@ fn rests(test_run: Trial, from: Direction) -> List<Rest> {
 
 fn compass_table(survey: Survey, chosen: Plan) -> Text {
   stays = chosen.layout.stays()
-  test_run = Trial.new(survey, stays, Weather { speed: chosen.take_down, has_banners: true })
+  strongest = Weather { speed: chosen.take_down, has_banners: true, sweep: :fine }
+  test_run = Trial.new(survey, stays, strongest)
   var rows: List<List<Text>> = [["Wind from", "Lean"]]
   for stay in stays { rows[0].push(survey.site.spots[stay.spot].name) }
   for i, point in compass {
@@ -42,7 +43,7 @@ fn extremes(survey: Survey, chosen: Plan) -> Text {
   var lean = 0.0, tension = 0.0, down = 0.0, sideways = 0.0
   for weather in trial.weathers_up_to(chosen.take_down, chosen.bare_limit) {
     test_run = Trial.new(survey, stays, weather)
-    for from in 0..trial.directions {
+    for from in 0..trial.directions by weather.sweep.spacing {
       for rest in rests(test_run, from) {
         lean = max(lean, rest.lean)
         down = max(down, rest.foot_down)

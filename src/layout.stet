@@ -24,9 +24,9 @@ pub fn ballasted(survey: Survey, stays: [Stay], weathers: [Weather], to_beat: Co
   var layout = Layout { anchors: stays.map(stay => Anchor { stay, bags: 0 }), lean: 0.0 }
   for weather in weathers {
     test_run = Trial.new(survey, stays, weather)
-    for step in 0..trial.directions {
-      // 29 shares no factor with 72, so this takes each direction once. It jumps around the compass
-      // to find a weak side early.
+    for step in 0..trial.directions by weather.sweep.spacing {
+      // 29 shares no factor with 1440, so this takes each of the sweep's directions once. It jumps
+      // around the compass to find a weak side early.
       from = step * 29 % trial.directions
       for side in Side.all { layout.add_ballast(survey, test_run.rest(from, side)) }
       if to_beat is some(cost) and layout.cost() >= cost { return none }
@@ -46,20 +46,23 @@ fn Layout.add_ballast(edit self, survey: Survey, rest: Rest) {
   }
 }
 
-// In this weather, from every direction and on either side, the pole has a safe rest in which no
-// anchor lifts or slides.
+// From every direction of this weather's sweep and on either side, the pole has a safe rest in
+// which no anchor lifts or slides.
 pub fn Layout.withstands(self, survey: Survey, weather: Weather) -> Bool {
   claim if result {
     every from: Direction, side: Side {
-      Trial.new(survey, @stays(), weather).rest(from, side) returns rest
-        and Trial.new(survey, @stays(), weather).is_safe(from, rest)
-        and @is_held_down(survey, rest)
+      if from % weather.sweep.spacing == 0 {
+        Trial.new(survey, @stays(), weather).rest(from, side) returns rest
+          and Trial.new(survey, @stays(), weather).is_safe(from, rest)
+          and @is_held_down(survey, rest)
+      }
     }
   }
 
   stays = @stays()
   test_run = Trial.new(survey, stays, weather)
   for from in 0..trial.directions {
+    if from % weather.sweep.spacing != 0 { continue }
     if not (@holds(test_run, from, :left) and @holds(test_run, from, :right)) { return false }
   }
 

@@ -1,4 +1,4 @@
-import ./samples { square, surveyed }
+import ./samples { rigging, square, steel, surveyed, top_heavy }
 
 const breeze = Weather { speed: 36, has_banners: true }
 
@@ -41,4 +41,42 @@ test "the check passes the sized ballast, but not a bag less or a stronger wind"
 test "no ballast makes up for a side that has no rope" {
   anchors = List.filled_by(3, spot => Anchor { stay: Stay { spot, tension: 5 }, bags: 1000 })
   expect not Layout { anchors, lean: 0.0 }.withstands(surveyed(square), breeze)
+}
+
+test "a pole that stands in winds from 65° and 70°, but not from 67°, fails either sweep" {
+  (yard, rigged) = (surveyed(top_heavy), rigging([(73, 8), (24, 5), (121, 11)]))
+  (stays, gust) = (rigged.stays(), Weather { speed: 33, has_banners: true, sweep: :fine })
+  test_run = Trial.new(yard, stays, gust)
+  expect test_run.rest(4 * each(65, 70), :left).lean.is_near(0.7, 0.05)
+  expect test_run.rest(4 * 67, :left) fails :unstable
+  expect not rigged.withstands(yard, Weather { ..gust, sweep: each(trial.Sweep.all) })
+}
+
+test "a pull that peaks between two coarse directions is caught by the fine sweep" {
+  (yard, rigged) = (surveyed(steel), rigging([(1, 12), (49, 21), (23, 17), (69, 24)]))
+  storm = Weather { speed: 92, has_banners: false }
+  expect rigged.withstands(yard, storm)
+  expect not rigged.withstands(yard, Weather { ..storm, sweep: :fine })
+
+  resized = ballasted(yard, rigged.stays(), trial.weathers_up_to(1, 92), none) else panic("it fits")
+  expect resized.withstands(yard, Weather { ..storm, sweep: :fine })
+}
+
+type Tight = Int where 60 <= it <= 120
+type Offset = Int where -3 <= it <= 3
+
+test "while no rope goes slack, the coarse sweep's ballast holds in every direction" (
+  tension: Tight,
+  offset: Offset,
+) {
+  // Skewed anchors have their worst winds between the coarse directions, and small bags hide
+  // little.
+  yard = surveyed(
+    square
+      .replace("sandbag weight=25", "sandbag weight=1 safety=10")
+      .replace("north 0,6", "north {offset}.3,6")
+  )
+  stays = List.filled_by(4, spot => Stay { spot, tension })
+  rigged = ballasted(yard, stays, [breeze], none) else panic("there's nothing to beat")
+  expect rigged.withstands(yard, Weather { ..breeze, sweep: :fine })
 }

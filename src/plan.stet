@@ -20,22 +20,28 @@ pub spec fn holds_up_to(rigged: Layout, survey: Survey, has_banners: Bool, top: 
   }
 }
 
+// What a printed limit promises.
+pub spec fn is_safe_limit(rigged: Layout, survey: Survey, has_banners: Bool, top: Speed) -> Bool {
+  holds_up_to(rigged, survey, has_banners, top)
+    and rigged.withstands(survey, Weather { speed: top, has_banners, sweep: :fine })
+}
+
 pub fn make(survey: Survey) -> Plan {
   claim if succeeds {
     result.take_down >= survey.site.wind.banners and result.bare_limit >= survey.site.wind.storm
   }
 
   claim if succeeds {
-    holds_up_to(result.layout, survey, true, result.take_down)
-      and holds_up_to(result.layout, survey, false, result.bare_limit)
+    is_safe_limit(result.layout, survey, true, result.take_down)
+      and is_safe_limit(result.layout, survey, false, result.bare_limit)
   }
 
   // Taking the banners down when the plan says to never leaves the mast in a wind it can't stand.
   claim if succeeds { holds_up_to(result.layout, survey, false, result.take_down) }
 
   chosen = choose(survey)
-  bare_limit = top_speed(chosen, survey, false, site.max_speed) else panic("it stands in a calm")
-  take_down = top_speed(chosen, survey, true, bare_limit) else panic("it stands in a calm")
+  bare_limit = wind_limit(chosen, survey, false, site.max_speed) else panic("it stands in a calm")
+  take_down = wind_limit(chosen, survey, true, bare_limit) else panic("it stands in a calm")
   if take_down < survey.site.wind.banners or bare_limit < survey.site.wind.storm {
     panic("the ballast was sized for these winds")
   }
@@ -43,7 +49,7 @@ pub fn make(survey: Survey) -> Plan {
   Plan { layout: chosen, take_down, bare_limit }
 }
 
-// The search only tries the extremes, so each finalist is sized again for every speed between.
+// The search only sweeps the extremes, and coarsely, so each finalist is sized again in full.
 fn choose(survey: Survey) -> Layout {
   weathers = trial.weathers_up_to(survey.site.wind.banners, survey.site.wind.storm)
   findings = search.search(survey)
@@ -59,6 +65,20 @@ fn choose(survey: Survey) -> Layout {
   }
 
   best else fail NoLayout { rejected }
+}
+
+// The fine sweep is slow, so it starts from the highest speed that the coarse one allows.
+fn wind_limit(rigged: Layout, survey: Survey, has_banners: Bool, ceiling: Speed) -> Speed? {
+  claim if result is some(top) {
+    top <= ceiling and is_safe_limit(rigged, survey, has_banners, top)
+  }
+
+  highest = try top_speed(rigged, survey, has_banners, ceiling)
+  for speed in reverse 0..=highest {
+    if rigged.withstands(survey, Weather { speed, has_banners, sweep: :fine }) { return speed }
+  }
+
+  none
 }
 
 // Raises the wind 1 km/h at a time, since a layout that holds in one wind needn't in every lighter

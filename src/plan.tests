@@ -1,4 +1,4 @@
-import ./samples { square, surveyed }
+import ./samples { rigging, square, steel, surveyed, top_heavy }
 
 test "rounding the ballast up buys a little more wind than was asked for" {
   // With light tensions an anchor needs 127.5 kg at 36 km/h, so its 150 kg last until 39 km/h.
@@ -19,6 +19,23 @@ test "a plan's limits are the last speeds that it withstands" {
     speed: plan.bare_limit + 1,
     has_banners: false,
   })
+}
+
+test "a limit comes down until it holds between the coarse directions too" {
+  (yard, rigged) = (surveyed(steel), rigging([(1, 12), (49, 21), (23, 17), (69, 24)]))
+  expect top_speed(rigged, yard, false, 300) == 92
+  expect wind_limit(rigged, yard, false, 300) == 91
+}
+
+test "a pole that falls when one rope goes slack gets a plan that keeps that rope tight" {
+  yard = surveyed(top_heavy)
+  plan = make(yard)
+  stays = plan.layout.stays()
+  gust = Weather { speed: plan.take_down, has_banners: true, sweep: :fine }
+  test_run = trial.Trial.new(yard, stays, gust)
+  for from in 4 * 60..4 * 75 {
+    expect test_run.rest(from, :left).ropes.all(rope => rope.tension > 0.0)
+  }
 }
 
 test "the storm decides the ballast when it's the harder test" {

@@ -1,6 +1,8 @@
 // Sites that several modules' tests share.
+import ./layout { Anchor, Layout }
 import ./site_file
 import ./survey { Survey }
+import ./trial { Stay }
 
 // The collar is 8 m up and each anchor is 6 m out, so every rope spans 10 m.
 pub const square = """
@@ -15,5 +17,44 @@ pub const square = """
   anchor west -6,0 friction=0.5
 
   """
+
+// Ropes a and c are nearly in line, so the pole falls as soon as b goes slack.
+pub const top_heavy = """
+  pole height=7 collar=6.4 diameter=0.1 weight=90
+  lamp height=6.8 area=0.3 weight=33
+  banner height=6 area=2.3 weight=1
+  rope stretch=4 at=200 safe-load=800 diameter=0.012 weight=0.1
+  wind banners=33 storm=59
+  sandbag weight=40
+  anchor a -3.4,12.3 friction=0.5
+  anchor b -10.5,-6.7 friction=0.4
+  anchor c 2.2,-3.2 friction=0.5
+
+  """
+
+// These ropes are so stiff that one's pull peaks sharply in the wind that slackens another.
+pub const steel = """
+  pole height=9 collar=8.3 diameter=0.1 weight=151 max-lean=8
+  lamp height=8.8 area=0.3 weight=8
+  banner height=8 area=3.9 weight=1
+  rope stretch=0.05 at=200 safe-load=200 diameter=0.012 weight=0.1
+  wind banners=45 storm=83
+  sandbag weight=15
+  anchor a -10.8,-3.8 friction=0.5
+  anchor b -1.5,-7 friction=0.6
+  anchor c 11.3,2.9 friction=0.7
+  anchor d -1.5,3.6 friction=0.6
+
+  """
+
+// Takes the tension and the bags for each of a site's first spots.
+pub fn rigging(anchors: [(Int, Size)]) -> Layout {
+  Layout {
+    anchors: List.filled_by(anchors.size, spot => {
+      Anchor { stay: Stay { spot, tension: anchors[spot].0 }, bags: anchors[spot].1 }
+    }),
+    lean: 0.0,
+  }
+}
 
 pub fn surveyed(text: Str) -> Survey { Survey.new(site_file.parse(text)) }

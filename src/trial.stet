@@ -1,4 +1,5 @@
 // Puts a rigged pole in one wind, and judges where it comes to rest.
+import math { pi }
 import vectors { vec2 }
 import ./ballast { Grams, Pull }
 import ./fence { Point }
@@ -11,21 +12,30 @@ const air_density = 1.225  // kg/m³
 const gravity = 9.80665    // m/s²
 const drag_coefficient = 1.3
 
-// The wind comes from this many directions, counted clockwise from the north.
-pub const directions = 72
+// Where the wind comes from, in quarters of a degree clockwise from the north.
+pub const directions = 1440
 pub type Direction = Int where 0 <= it < directions
+
+// Which directions are tried. A load can peak sharply between two coarse ones, just where a rope
+// goes slack, so the strongest winds get the fine sweep too.
+pub table Sweep | spacing: Int {
+  coarse        | 20
+  fine          | 1
+}
 
 // A pole that's held by one tight rope can swing to either side, and has a rest on each. So for
 // each wind it's let go twice, from its greatest allowed lean across the wind.
 pub type Side = left | right
 
-pub data Weather { speed: Speed, has_banners: Bool }
+pub data Weather { speed: Speed, has_banners: Bool, sweep: Sweep = :coarse }
 
-// Every whole speed up to each limit, strongest first.
+// Every whole speed up to each limit, strongest first, and then the fine sweep at each limit.
 pub fn weathers_up_to(with_banners: Speed, without: Speed) -> List<Weather> {
   var weathers = List<Weather>()
   for speed in reverse 0..=with_banners { weathers.push(Weather { speed, has_banners: true }) }
   for speed in reverse 0..=without { weathers.push(Weather { speed, has_banners: false }) }
+  weathers.push(Weather { speed: with_banners, has_banners: true, sweep: :fine })
+  weathers.push(Weather { speed: without, has_banners: false, sweep: :fine })
   weathers
 }
 
@@ -75,6 +85,10 @@ fn pressure(speed: Speed) -> F64 {
   drag_coefficient * 0.5 * air_density * meters_per_second * meters_per_second / gravity
 }
 
+// Drawn as vectors, a sweep's winds are the corners of a polygon. They push this much harder so
+// that it encloses the winds from every other direction, which takes 0.1% for the coarse sweep.
+fn Sweep.allowance(self) -> F64 { 1.0 / (pi * F64(@spacing) / F64(directions)).cos() }
+
 data Load { height: F64, area: F64, weight: F64 }
 
 fn Load.of(fitting: Fitting) -> Load {
@@ -116,6 +130,7 @@ pub fn Trial.new(survey: Survey, stays: [Stay], weather: Weather) -> Trial {
     unstretched: unstretched_length(survey, stay),
   })
 
+  on_pole = pressure(weather.speed) * weather.sweep.allowance()
   Trial {
     survey,
     stays,
@@ -126,8 +141,8 @@ pub fn Trial.new(survey: Survey, stays: [Stay], weather: Weather) -> Trial {
       guys,
     },
     weight: carried.sum(load => load.weight),
-    push: pressure(weather.speed) * carried.sum(load => load.area),
-    push_moment: pressure(weather.speed) * carried.sum(load => load.area * load.height),
+    push: on_pole * carried.sum(load => load.area),
+    push_moment: on_pole * carried.sum(load => load.area * load.height),
     rope_drag: pressure(weather.speed) * F64(survey.site.rope.diameter),
   }
 }

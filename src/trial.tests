@@ -1,7 +1,8 @@
 import ./samples { square, surveyed }
 
-const breeze = Weather { speed: 36, has_banners: true }
-const east_wind = 18
+// The fine sweep's allowance is too small to show in a calculation by hand.
+const breeze = Weather { speed: 36, has_banners: true, sweep: :fine }
+const east_wind = 360
 
 fn stays_at(tension: Int) -> List<Stay> { List.filled_by(4, spot => Stay { spot, tension }) }
 
@@ -72,5 +73,19 @@ test "a rope's hanging length is at least that of the elastic parabola" (
     pull = (0.07 + 0.0811) * span * span / (8.0 * sag)
     unstretched = 10.0 / (1.0 + (F64(tension) + 1.0) / 20_000.0)
     expect unstretched * (1.0 + pull / 20_000.0) <= length
+  }
+}
+
+test "the winds that are tried come from every direction, clockwise from the north" {
+  for (from, toward) in [(0, vec2(0.0, -1.0)), (east_wind, vec2(-1.0, 0.0))] {
+    expect (downwind(from) - toward).length() < 1e-12
+  }
+
+  // The straight line from each of a sweep's winds to the next stays outside the true wind.
+  sweep = each(Sweep.all)
+  expect directions / sweep.spacing == if sweep == :fine { 1440 } else { 72 }
+  for from in 0..directions by sweep.spacing {
+    between = downwind(from).mix(downwind((from + sweep.spacing) % directions), 0.5)
+    expect (between.length() * sweep.allowance()).is_near(1.0, 1e-12)
   }
 }
