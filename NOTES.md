@@ -5,6 +5,7 @@ The spec gives no engineering figures. Someone who answers for the mast's safety
 
 - **Which wind must a layout stand?** The site file gives two gust speeds, one with the banners up and one with them down.
 - **How much margin?** An anchor's pull is multiplied by 1.5, unless the site file gives another factor. Everything has a drag coefficient of 1.3, in air of 1.225 kg/m³, and always faces the wind.
+- **How near to falling may the pole be?** It has to stay up in winds a tenth faster than the printed limits, leaning at most 5° past its limit. Only falling is checked in those winds, and not loads or headroom.
 - **Does headroom apply in a wind?** It's taken to, even in the storm, and to slack ropes as well as tight ones.
 - **Which layout is best?** The one with the fewest sandbags, then the fewest ropes, then the least lean.
 
@@ -14,7 +15,8 @@ The spec gives no engineering figures. Someone who answers for the mast's safety
 3. No layout is offered if the pole has no stable rest in a wind from any tested direction.
 4. No rope carries more than its safe load, and the pole leans no more than its limit.
 5. The mast holds, from any direction, at every wind speed up to the one at which the banners come down.
-6. A mistake in the site file is refused, and never guessed at.
+6. The pole doesn't fall in a wind that's up to a tenth faster than a printed limit, rounded up to whole km/h.
+7. A mistake in the site file is refused, and never guessed at.
 
 ## Other rules
 - A rope is refused if it could reach the headroom in any shape, so one that would only just clear as it really hangs may be refused too.

@@ -60,6 +60,6 @@ The pole is taken to be rigid, on level ground, and the ropes to be straight spr
 - For a given pull, the number of sandbags resists lifting and sliding together, with the safety factor, and one bag fewer wouldn't.
 - A rope of a given length, between its anchor and a given position of the collar, passes the headroom test only if it's too short to reach any point of the path below the headroom, whatever shape it hangs in.
 
-**Checked on every run,** and proved never to be skipped when a plan is made: at every whole km/h up to the plan's limits, from each of 72 directions, and at the limits themselves from 1,440, the pole has a stable rest within its lean limit, no rope is over its safe load, and every rope and anchor passes the two tests above. The limits are at least the winds that were asked for.
+**Checked on every run,** and proved never to be skipped when a plan is made: at every whole km/h up to the plan's limits, from each of 72 directions, and at the limits themselves from 1,440, the pole has a stable rest within its lean limit, no rope is over its safe load, and every rope and anchor passes the two tests above. The limits are at least the winds that were asked for, and the pole stays up in winds a tenth faster.
 
 **Only tested:** the floating-point physics that feeds those checks (wind loads, stability, pulls, and ropes' lengths), reading the site, `max-bags` and `max-count`, the search, and the printed text. test/audit.py checks printed plans against a separate model. The search tries a range of tensions and not all of them, so it may miss a cheaper layout, or one that only just works.

@@ -1,6 +1,6 @@
 // These tests run the real main on a simulated machine.
 import server/scenarios { CommandResult, run_command, start_command }
-import ./samples { square }
+import ./samples { square, top_heavy }
 
 const courtyard: [u8] = embed "../examples/courtyard.txt"
 const courtyard_plan: [u8] = embed "../examples/courtyard.out"
@@ -45,6 +45,14 @@ test "with no safe layout, it says why and exits with 1" with scenarios {
         5 put more than its safe load on a rope
 
       """)
+  })
+}
+
+test "a site where the pole would only just stand is refused" with scenarios {
+  with_tool(() => {
+    result = run_command("", input: top_heavy.replace("safe-load=800", "safe-load=170"))
+    expect result.exit_code == 1
+    expect result.stderr.contains(" would let the pole fall in a wind only a tenth faster\n")
   })
 }
 

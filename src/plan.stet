@@ -1,9 +1,10 @@
 // Chooses a layout, and finds the winds that it's good for.
-import ./layout { Layout }
+import ./layout { Cost, Layout }
+import ./reserve
 import ./search
 import ./site { Speed }
 import ./survey { Survey }
-import ./trial { Fault, Weather }
+import ./trial { Fault, Stay, Weather }
 
 pub data Plan {
   layout: Layout,
@@ -24,6 +25,7 @@ pub spec fn holds_up_to(rigged: Layout, survey: Survey, has_banners: Bool, top: 
 pub spec fn is_safe_limit(rigged: Layout, survey: Survey, has_banners: Bool, top: Speed) -> Bool {
   holds_up_to(rigged, survey, has_banners, top)
     and rigged.withstands(survey, Weather { speed: top, has_banners, sweep: :fine })
+    and reserve.is_kept(survey, rigged.stays(), has_banners, top)
 }
 
 pub fn make(survey: Survey) -> Plan {
@@ -51,12 +53,10 @@ pub fn make(survey: Survey) -> Plan {
 
 // The search only sweeps the extremes, and coarsely, so each finalist is sized again in full.
 fn choose(survey: Survey) -> Layout {
-  weathers = trial.weathers_up_to(survey.site.wind.banners, survey.site.wind.storm)
   findings = search.search(survey)
   var best: Layout? = none, rejected = copy findings.rejected
   for finalist in findings.finalists {
-    to_beat = best.map(found => found.cost())
-    sized = layout.ballasted(survey, finalist.stays(), weathers, to_beat) catch fault {
+    sized = sized_in_full(survey, finalist.stays(), best.map(found => found.cost())) catch fault {
       rejected.increment(fault)
       continue
     }
@@ -67,14 +67,28 @@ fn choose(survey: Survey) -> Layout {
   best else fail NoLayout { rejected }
 }
 
-// The fine sweep is slow, so it starts from the highest speed that the coarse one allows.
+fn sized_in_full(survey: Survey, stays: [Stay], to_beat: Cost?) -> Layout? {
+  wind = survey.site.wind
+  weathers = trial.weathers_up_to(wind.banners, wind.storm)
+  sized = try layout.ballasted(survey, stays, weathers, to_beat)
+  for (limit, has_banners) in [(wind.banners, true), (wind.storm, false)] {
+    if not reserve.keeps(survey, stays, has_banners, limit) { fail Fault.no_reserve }
+  }
+
+  sized
+}
+
+// Starts from the highest speed that the coarse sweep allows, and comes down until the slower
+// checks pass too.
 fn wind_limit(rigged: Layout, survey: Survey, has_banners: Bool, ceiling: Speed) -> Speed? {
   claim if result is some(top) {
     top <= ceiling and is_safe_limit(rigged, survey, has_banners, top)
   }
 
   highest = try top_speed(rigged, survey, has_banners, ceiling)
+  stays = rigged.stays()
   for speed in reverse 0..=highest {
+    if not reserve.keeps(survey, stays, has_banners, speed) { continue }
     if rigged.withstands(survey, Weather { speed, has_banners, sweep: :fine }) { return speed }
   }
 

@@ -27,11 +27,19 @@ test "a limit comes down until it holds between the coarse directions too" {
   expect wind_limit(rigged, yard, false, 300) == 91
 }
 
+test "a limit comes down until the pole has its reserve" {
+  (yard, rigged) = (surveyed(top_heavy), rigging([(73, 8), (24, 6), (121, 11)]))
+  expect top_speed(rigged, yard, true, 300) == 32
+  expect wind_limit(rigged, yard, true, 300) == 29
+  expect sized_in_full(yard, rigged.stays(), none) fails :unstable
+  expect sized_in_full(yard, rigging([(76, 0), (25, 0), (125, 0)]).stays(), none) fails :no_reserve
+}
+
 test "a pole that falls when one rope goes slack gets a plan that keeps that rope tight" {
   yard = surveyed(top_heavy)
   plan = make(yard)
   stays = plan.layout.stays()
-  gust = Weather { speed: plan.take_down, has_banners: true, sweep: :fine }
+  gust = Weather { speed: plan.take_down + each(0, 1, 4), has_banners: true, sweep: :fine }
   test_run = trial.Trial.new(yard, stays, gust)
   for from in 4 * 60..4 * 75 {
     expect test_run.rest(from, :left).ropes.all(rope => rope.tension > 0.0)

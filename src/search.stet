@@ -1,5 +1,6 @@
 // Looks for cheap layouts. Nothing here is trusted: plan.stet checks whichever layout it offers.
 import ./layout { Cost, Layout }
+import ./reserve
 import ./survey { Survey }
 import ./tensions
 import ./trial { Fault, Stay, Weather }
@@ -98,18 +99,29 @@ fn to_stays(spots: [Size], kilograms: [F64]) -> List<Stay> {
   })
 }
 
-// Tries only the strongest and the calmest weathers, which nearly always decide the ballast.
 fn Findings.attempt(edit self, survey: Survey, stays: [Stay], to_beat: Cost?) -> Layout? {
-  weathers = [
-    Weather { speed: survey.site.wind.banners, has_banners: true },
-    Weather { speed: survey.site.wind.storm, has_banners: false },
-    Weather { speed: 0, has_banners: true },
-  ]
-
-  layout.ballasted(survey, stays, weathers, to_beat) catch fault {
+  sized_for_extremes(survey, stays, to_beat) catch fault {
     @rejected.increment(fault)
     none
   }
+}
+
+// Tries only the strongest and the calmest weathers, which nearly always decide the ballast.
+fn sized_for_extremes(survey: Survey, stays: [Stay], to_beat: Cost?) -> Layout? {
+  wind = survey.site.wind
+  weathers = [
+    Weather { speed: wind.banners, has_banners: true },
+    Weather { speed: wind.storm, has_banners: false },
+    Weather { speed: 0, has_banners: true },
+  ]
+
+  sized = try layout.ballasted(survey, stays, weathers, to_beat)
+  for (limit, has_banners) in [(wind.banners, true), (wind.storm, false)] {
+    beyond = Weather { speed: reserve.top_gust(limit), has_banners }
+    if not reserve.stays_up(survey, stays, beyond) { fail Fault.no_reserve }
+  }
+
+  sized
 }
 
 fn Findings.cost_to_qualify(self) -> Cost? {

@@ -27,7 +27,10 @@ pub table Sweep | spacing: Int {
 // each wind it's let go twice, from its greatest allowed lean across the wind.
 pub type Side = left | right
 
-pub data Weather { speed: Speed, has_banners: Bool, sweep: Sweep = :coarse }
+// In km/h. It goes a tenth past the fastest wind that a plan can allow, for the reserve.
+pub type Gust = Int where 0 <= it <= site.max_speed + site.max_speed / 10
+
+pub data Weather { speed: Gust, has_banners: Bool, sweep: Sweep = :coarse }
 
 // Every whole speed up to each limit, strongest first, and then the fine sweep at each limit.
 pub fn weathers_up_to(with_banners: Speed, without: Speed) -> List<Weather> {
@@ -48,6 +51,7 @@ pub table Fault | complaint: Str {
   overloaded    | "put more than its safe load on a rope"
   too_low       | "let a rope sag or swing into the headroom"
   too_many_bags | "needed more sandbags than a spot can take"
+  no_reserve    | "would let the pole fall in a wind only a tenth faster"
 }
 
 pub data Rest {
@@ -80,7 +84,7 @@ pub fn unstretched_length(survey: Survey, stay: Stay) -> F64 {
 }
 
 // Kilograms on each square meter that faces the wind.
-fn pressure(speed: Speed) -> F64 {
+fn pressure(speed: Gust) -> F64 {
   meters_per_second = F64(speed) / 3.6
   drag_coefficient * 0.5 * air_density * meters_per_second * meters_per_second / gravity
 }
@@ -152,9 +156,35 @@ fn downwind(from: Direction) -> Vector {
   vec2(-angle.sin(), -angle.cos())
 }
 
+fn Trial.settle(self, from: Direction, side: Side) -> Vector? {
+  claim if result is some(tilt) { @is_balanced(from, tilt) }
+
+  wind = downwind(from)
+  start = wind.perpendicular().scale(F64(@survey.site.pole.max_lean).to_radians().sin())
+  @mast.settle(wind.scale(@push_moment), if side == :left { start } else { -start })
+}
+
+spec fn Trial.is_balanced(self, from: Direction, tilt: Vector) -> Bool {
+  @mast.is_stable_rest(downwind(from).scale(@push_moment), tilt)
+}
+
+// A pole counts as fallen if its ropes only catch it more than 5° past its lean limit.
+pub spec fn Trial.is_standing(self, from: Direction, side: Side) -> Bool {
+  @settle(from, side) is some(tilt)
+    and @is_balanced(from, tilt)
+    and lean.degrees(tilt) <= F64(@survey.site.pole.max_lean) + 5.0
+}
+
+pub fn Trial.stands(self, from: Direction, side: Side) -> Bool {
+  claim result == @is_standing(from, side)
+
+  tilt = @settle(from, side) else return false
+  lean.degrees(tilt) <= F64(@survey.site.pole.max_lean) + 5.0
+}
+
 // The pole is stable and within its lean, and each rope is within its load and clear of the path.
 pub spec fn Trial.is_safe(self, from: Direction, rest: Rest) -> Bool {
-  @mast.is_stable_rest(downwind(from).scale(@push_moment), rest.tilt)
+  @is_balanced(from, rest.tilt)
     and lean.degrees(rest.tilt) <= F64(@survey.site.pole.max_lean)
     and rest.ropes.size == @stays.size
     and every i, stay in @stays { is_safe_rope(@survey.site, stay, rest.collar, rest.ropes[i]) }
@@ -170,16 +200,12 @@ spec fn is_safe_rope(on: site.Site, stay: Stay, collar: Point, rope: RopeAtRest)
 pub fn Trial.rest(self, from: Direction, side: Side) -> Rest {
   claim if succeeds { @is_safe(from, result) }
 
-  wind = downwind(from)
-  max_lean = F64(@survey.site.pole.max_lean)
-  start = wind.perpendicular().scale(max_lean.to_radians().sin())
-  tilt = @mast.settle(wind.scale(@push_moment), if side == :left { start } else { -start })
-    else fail Fault.unstable
+  tilt = @settle(from, side) else fail Fault.unstable
   degrees = lean.degrees(tilt)
-  if not (degrees <= max_lean) { fail Fault.leans }
+  if not (degrees <= F64(@survey.site.pole.max_lean)) { fail Fault.leans }
 
   collar = headroom.to_point(@mast.collar_at(tilt))
-  var ropes = List<RopeAtRest>(), down = @weight, sideways = wind.scale(@push)
+  var ropes = List<RopeAtRest>(), down = @weight, sideways = downwind(from).scale(@push)
   for i, stay in @stays {
     invariant ropes.size == i
     invariant every j in 0..i { is_safe_rope(@survey.site, @stays[j], collar, ropes[j]) }

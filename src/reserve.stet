@@ -1,0 +1,44 @@
+// Ballast has a safety factor and rope has a working load, but a pole gives no warning before it
+// falls. So it also has to stay up in winds that are a tenth faster than a plan's limits.
+import ./site { Speed }
+import ./survey { Survey }
+import ./trial { Direction, Gust, Side, Stay, Trial, Weather }
+
+pub fn top_gust(limit: Speed) -> Gust { limit + limit.ceil_div(10) }
+
+// The pole stays up at every whole speed above the limit, as far as a tenth more, rounded up.
+pub spec fn is_kept(survey: Survey, stays: [Stay], has_banners: Bool, limit: Speed) -> Bool {
+  every speed: Gust {
+    if limit < speed and 10 * (speed - 1) < 11 * limit {
+      stays_up(survey, stays, Weather { speed, has_banners })
+    }
+  }
+}
+
+pub fn keeps(survey: Survey, stays: [Stay], has_banners: Bool, limit: Speed) -> Bool {
+  claim if result { is_kept(survey, stays, has_banners, limit) }
+
+  for speed in limit + 1..=top_gust(limit) {
+    if not stays_up(survey, stays, Weather { speed, has_banners }) { return false }
+  }
+
+  true
+}
+
+pub fn stays_up(survey: Survey, stays: [Stay], weather: Weather) -> Bool {
+  claim if result {
+    every from: Direction, side: Side {
+      if from % weather.sweep.spacing == 0 {
+        Trial.new(survey, stays, weather).is_standing(from, side)
+      }
+    }
+  }
+
+  test_run = Trial.new(survey, stays, weather)
+  for from in 0..trial.directions {
+    if from % weather.sweep.spacing != 0 { continue }
+    if not (test_run.stands(from, :left) and test_run.stands(from, :right)) { return false }
+  }
+
+  true
+}

@@ -1,0 +1,25 @@
+import ./samples { rigging, square, surveyed, top_heavy }
+
+test top_gust {
+  1   => 2
+  30  => 33
+  33  => 37
+  300 => 330
+}
+
+test "a pole that falls in a wind of 33 km/h keeps its reserve only up to 29" {
+  (yard, stays) = (surveyed(top_heavy), rigging([(73, 0), (24, 0), (121, 0)]).stays())
+  expect stays_up(yard, stays, Weather { speed: 32, has_banners: true })
+  expect not stays_up(yard, stays, Weather { speed: 33, has_banners: true })
+  expect keeps(yard, stays, true, 29) and not keeps(yard, stays, true, 30)
+  expect keeps(yard, stays, false, 30)
+}
+
+test "in its reserve a pole may pass its lean limit, but not by more than 5°" {
+  // On these ropes it leans between 7° and 7.5° in this wind.
+  stays = rigging([(5, 0), (5, 0), (5, 0), (5, 0)]).stays()
+  gale = Weather { speed: 65, has_banners: true }
+  stretchy = square.replace("stretch=1 ", "stretch=8 ")
+  expect stays_up(surveyed(stretchy.replace("weight=40", "weight=40 max-lean=2.5")), stays, gale)
+  expect not stays_up(surveyed(stretchy.replace("weight=40", "weight=40 max-lean=2")), stays, gale)
+}
