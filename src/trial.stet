@@ -1,4 +1,6 @@
 // Puts a rigged pole in one wind, and judges where it comes to rest.
+part safe_rest
+
 import math { pi }
 import vectors { vec2 }
 import ./ballast { Grams, Pull }
@@ -75,6 +77,7 @@ pub type Trial {
   push_moment: F64,
   rope_drag: F64,  // the wind's force on a meter of rope
 }
+  claim is_rigged_as(@mast, @survey.site, @stays)
 
 // The pull that would double the length of the site's rope.
 fn stiffness(rope: site.Rope) -> F64 { 100.0 * F64(rope.stretch_at) / F64(rope.stretch) }
@@ -182,20 +185,6 @@ pub fn Trial.stands(self, from: Direction, side: Side) -> Bool {
   lean.degrees(tilt) <= F64(@survey.site.pole.max_lean) + 5.0
 }
 
-// The pole is stable and within its lean, and each rope is within its load and clear of the path.
-pub spec fn Trial.is_safe(self, from: Direction, rest: Rest) -> Bool {
-  @is_balanced(from, rest.tilt)
-    and lean.degrees(rest.tilt) <= F64(@survey.site.pole.max_lean)
-    and rest.ropes.size == @stays.size
-    and every i, stay in @stays { is_safe_rope(@survey.site, stay, rest.collar, rest.ropes[i]) }
-}
-
-spec fn is_safe_rope(on: site.Site, stay: Stay, collar: Point, rope: RopeAtRest) -> Bool {
-  stay.spot < on.spots.size and rope.tension <= F64(on.rope.safe_load) and every leg in on.legs {
-    fence.is_out_of_reach(leg, on.spots[stay.spot].place, collar, rope.length)
-  }
-}
-
 // Fails with the first rule that the rest breaks. It doesn't look at the ballast.
 pub fn Trial.rest(self, from: Direction, side: Side) -> Rest {
   claim if succeeds { @is_safe(from, result) }
@@ -208,9 +197,9 @@ pub fn Trial.rest(self, from: Direction, side: Side) -> Rest {
   var ropes = List<RopeAtRest>(), down = @weight, sideways = downwind(from).scale(@push)
   for i, stay in @stays {
     invariant ropes.size == i
-    invariant every j in 0..i { is_safe_rope(@survey.site, @stays[j], collar, ropes[j]) }
+    invariant every j in 0..i { @is_safe_rope(@stays[j], tilt, collar, ropes[j]) }
 
-    (rope, on_pole) = @rope_at(@mast.guys[i], tilt)
+    (rope, on_pole) = @rope_at(i, tilt)
     if not @survey.clearances[stay.spot].allows(collar, rope.length) { fail Fault.too_low }
     ropes.push(rope)
     down -= on_pole.z
@@ -221,9 +210,12 @@ pub fn Trial.rest(self, from: Direction, side: Side) -> Rest {
 }
 
 // Also returns the rope's force on the pole.
-fn Trial.rope_at(self, guy: Guy, tilt: Vector) -> (RopeAtRest, vectors.Vec3<F64>) {
+fn Trial.rope_at(self, index: Size, tilt: Vector) -> (RopeAtRest, vectors.Vec3<F64>) {
+  require index < @stays.size
+  claim if succeeds { @follows_tilt(@stays[index], tilt, result.0) }
   claim if succeeds { result.0.tension <= F64(@survey.site.rope.safe_load) }
 
+  guy = @mast.guys[index]
   span = @mast.span(guy, tilt)
   tension = @mast.tension(guy, span)
   if not (tension <= F64(@survey.site.rope.safe_load)) { fail Fault.overloaded }
@@ -249,5 +241,7 @@ fn Trial.hanging_length(self, guy: Guy, span: F64) -> F64 {
 }
 
 fn to_grams(kilograms: F64) -> Grams {
+  claim F64(result) >= kilograms * 1000.0
+
   (kilograms * 1000.0).ceil().to_int(0, 1_000_000_000) else panic("a safe load is at most 100 t")
 }

@@ -89,3 +89,38 @@ test "the winds that are tried come from every direction, clockwise from the nor
     expect (between.length() * sweep.allowance()).is_near(1.0, 1e-12)
   }
 }
+
+type Breeze = Int where 0 <= it <= 60
+
+// The claims repeat the code's formulas, so this checks a rest against the laws behind them.
+test "the pulls on the anchors balance the wind and the weight, at the collar that's reported" (
+  tension: u8,
+  speed: Breeze,
+  from: Direction,
+) {
+  strong = square.replace("safe-load=300", "safe-load=1000")
+  rest = rest_in(strong, Int(tension) + 1, Weather { ..breeze, speed }, from)
+  collar =
+    vectors.vec3(F64(rest.collar.east), F64(rest.collar.north), F64(rest.collar.up)).scale(1e-6)
+  expect collar.length().is_near(8.0, 1e-5)
+  expect collar.xy().length().atan2(collar.z).to_degrees().is_near(rest.lean, 1e-4)
+
+  // 36 km/h gives 8.119 kg/m², on 24.6 m³ of area times height. The weights have 223.2 kg·m.
+  on_area = 8.119 * (F64(speed) / 36.0).powi(2)
+  bearing = (F64(from) / 4.0).to_radians()
+  push = vec2(-bearing.sin(), -bearing.cos()).scale(24.6 * on_area)
+  var moment = collar.scale(1.0 / 8.0).cross(vectors.Vec3.of(push, -223.2))
+  for i, anchor in [vec2(0.0, 6.0), vec2(6.0, 0.0), vec2(0.0, -6.0), vec2(-6.0, 0.0)] {
+    (rope, line) = (rest.ropes[i], vectors.Vec3.of(anchor, 0.0) - collar)
+    drag = on_area * 0.01 * line.length() / 2.0
+    (lift, slide) = (F64(rope.pull.lift) / 1000.0 - drag, F64(rope.pull.slide) / 1000.0 - drag)
+    expect lift.hypot(slide).is_near(rope.tension, 0.002)
+    moment += collar.cross(vectors.Vec3.of(line.xy().normalize_or_zero().scale(slide), -lift))
+
+    // A rope reaches the collar, and a slack one doesn't shrink.
+    unstretched = 10.0 / (1.0 + (F64(tension) + 1.0) / 20_000.0)
+    expect F64(rope.length) / 1e6 >= max(line.length(), unstretched) - 2e-6
+  }
+
+  expect moment.length() < 0.1
+}
