@@ -1,6 +1,7 @@
 // A layout is a set of stays with their ballast. This module sizes the ballast, and has the check
 // that every printed plan has passed.
 import ./ballast
+import ./site { Site }
 import ./survey { Survey }
 import ./trial { Direction, Fault, Rest, Side, Stay, Trial, Weather }
 
@@ -44,6 +45,34 @@ fn Layout.add_ballast(edit self, survey: Survey, rest: Rest) {
     if spot.max_bags is some(most) and needed > most { fail Fault.too_many_bags }
     anchor.bags = max(anchor.bags, needed)
   }
+}
+
+// It can be rigged with the ropes and the room that the site has.
+pub spec fn Layout.keeps_to(self, site: Site) -> Bool {
+  3 <= @anchors.size <= site.rope.max_count and every i, anchor in @anchors {
+    anchor.stay.spot < site.spots.size
+      and anchor.stay.tension >= 1
+      and (if site.spots[anchor.stay.spot].max_bags is some(most) { anchor.bags <= most })
+      and every j, other in @anchors {
+        if other.stay.spot == anchor.stay.spot { i == j }
+      }
+  }
+}
+
+pub fn Layout.fits(self, site: Site) -> Bool {
+  claim result == @keeps_to(site)
+
+  if not (3 <= @anchors.size <= site.rope.max_count) { return false }
+  for i, anchor in @anchors {
+    spot = site.spots.get(anchor.stay.spot) else return false
+    if anchor.stay.tension < 1 { return false }
+    if spot.max_bags is some(most) and anchor.bags > most { return false }
+    for j in 0..i {
+      if @anchors[j].stay.spot == anchor.stay.spot { return false }
+    }
+  }
+
+  true
 }
 
 // From every direction of this weather's sweep and on either side, the pole has a safe rest in

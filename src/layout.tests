@@ -22,6 +22,19 @@ test "a spot takes no more bags than it has room for" {
   expect sized(square.replace("east 6,0", "east 6,0 max-bags=5"), none) fails :too_many_bags
 }
 
+test "a layout fits only with three ropes to max-count, each on its own spot, within max-bags" {
+  site = surveyed(square.replace("east 6,0", "east 6,0 max-bags=6")).site
+  var rigged = rigging([(1, 9), (1, 6), (1, 9), (1, 9)])
+  expect rigged.fits(site) and rigging([(1, 9), (1, 6), (1, 9)]).fits(site)
+  expect not rigging([(1, 9), (1, 6)]).fits(site)
+  expect not rigging([(1, 9), (1, 7), (1, 9)]).fits(site)
+  expect not rigging([(0, 9), (1, 6), (1, 9)]).fits(site)
+  expect not rigged.fits(surveyed(square.replace("weight=0.07", "weight=0.07 max-count=3")).site)
+
+  rigged.anchors[3].stay.spot = each(0, 2, 4)
+  expect not rigged.fits(site)
+}
+
 test "only a layout that costs less is returned" {
   expect sized(square, (25, 3, 0.0)) is not none
   expect sized(square, (24, 4, 1.0)) is not none

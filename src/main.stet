@@ -39,6 +39,14 @@ fn report_error(exit_code: u8, message: Str) -> u8 {
 }
 
 fn main() -> u8 {
+  // The plan that's printed is the one that was checked, for the site that was read.
+  claim before report.describe(described, printed) {
+    (any read_site(_) returned entered { described.site == entered })
+      and any plan.make(checked) returned made {
+        identical(checked, described) and identical(made, printed)
+      }
+  }
+
   options = cli.read<Options>("guyropes") catch e { return cli.report(e) }
   measured = read_site(options.site) catch e {
     return report_error(2, match e {

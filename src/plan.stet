@@ -41,7 +41,10 @@ pub fn make(survey: Survey) -> Plan {
   // Taking the banners down when the plan says to never leaves the mast in a wind it can't stand.
   claim if succeeds { holds_up_to(result.layout, survey, false, result.take_down) }
 
+  claim if succeeds { result.layout.keeps_to(survey.site) }
+
   chosen = choose(survey)
+  if not chosen.fits(survey.site) { panic("the search keeps to the site's limits") }
   bare_limit = wind_limit(chosen, survey, false, site.max_speed) else panic("it stands in a calm")
   take_down = wind_limit(chosen, survey, true, bare_limit) else panic("it stands in a calm")
   if take_down < survey.site.wind.banners or bare_limit < survey.site.wind.storm {

@@ -51,6 +51,18 @@ test "the storm decides the ballast when it's the harder test" {
   expect plan.bare_limit >= 100 and plan.take_down > 50 and plan.layout.bags() > 24
 }
 
+test "two cramped spots share a side's ballast, but only if max-count allows another rope" {
+  cramped =
+    square.replace("east 6,0", "east 6,0 max-bags=4") + "anchor far 7,1 friction=0.5 max-bags=4\n"
+  expect make(surveyed(cramped)) fails NoLayout { .. }
+
+  plan = make(surveyed(cramped.replace("weight=0.07", "weight=0.07 max-count=5")))
+  expect plan.layout.anchors.map(anchor => Int(anchor.stay.spot)).sorted() == [0, 1, 2, 3, 4]
+  for anchor in plan.layout.anchors {
+    if anchor.stay.spot is 1 | 4 { expect anchor.bags <= 4 }
+  }
+}
+
 test "a pole that's too heavy for its ropes gets no plan" {
   text = square.replace("weight=40", "weight=4000").replace("stretch=1 at=200", "stretch=20 at=100")
   yard = surveyed(text)
