@@ -1,0 +1,98 @@
+"""The sites that audit.py plans. A lamp or a banner is its height, area and weight."""
+import math
+import random
+
+from model import DIAMETER, PATH_WIDTH
+
+# This pole falls if rope b goes slack, which first happens in a wind from about 67°.
+TOP_HEAVY = {
+    "height": 7, "collar": 6.4, "weight": 90, "max_lean": 3,
+    "lamps": [(6.8, 0.3, 33)], "banners": [(6, 2.3, 1)],
+    "stretch": 4, "safe_load": 800, "rope_weight": 0.1, "knots": 2, "max_count": 4,
+    "winds": (33, 59), "bag": 40, "safety": 1.5, "path": [],
+    "spots": {
+        "a": ((-3.4, 12.3), 0.5, 99),
+        "b": ((-10.5, -6.7), 0.4, 99),
+        "c": ((2.2, -3.2), 0.5, 99),
+    },
+}
+
+
+def courtyard(rng):
+    def place(angle, radius):
+        return round(radius * math.cos(angle), 2), round(radius * math.sin(angle), 2)
+
+    height = rng.randint(7, 12)
+    count = rng.randint(4, 8)
+    return {
+        "height": height,
+        "collar": height - rng.randint(1, 2),
+        "weight": rng.randint(20, 150),
+        "lamps": [(height, 0.2, 8)],
+        "banners": [(5, rng.randint(1, 6), 3)],
+        "stretch": rng.choice([0.05, 1, 4]),
+        "safe_load": rng.choice([150, 500]),
+        "headroom": rng.choice([2, 2.5, 3]),
+        "path": [place(rng.uniform(0, math.tau), radius) for radius in (12, 2, 12)],
+        "spots": {
+            f"a{i}": (
+                place(math.tau * (i + rng.random()) / count, rng.uniform(4, 11)),
+                rng.randint(3, 8) / 10,
+                rng.randint(8, 30),
+            )
+            for i in range(count)
+        },
+        "max_lean": 2, "rope_weight": 0.08, "knots": 2, "max_count": 5,
+        "winds": (35, 55), "bag": 20, "safety": 1.5,
+    }
+
+
+def varied(rng):
+    """A courtyard with other settings, no path, and room for bags so small that they hide little."""
+    site = courtyard(rng)
+
+    def fittings(most_area, most_weight):
+        return [
+            (rng.randint(4, site["height"]), rng.randint(1, most_area) / 10, rng.randint(1, most_weight))
+            for _ in range(rng.randint(0, 3))
+        ]
+
+    return site | {
+        "lamps": fittings(4, 25),
+        "banners": fittings(25, 3),
+        "path": [],
+        "spots": {name: (*spot[:2], 9999) for name, spot in site["spots"].items()},
+        "max_lean": rng.choice([0.5, 3, 8]),
+        "knots": rng.choice([0, 1.25, 3]),
+        "max_count": rng.randint(3, 6),
+        "winds": (rng.randint(15, 45), rng.randint(45, 90)),
+        "bag": rng.choice([1, 2.5]),
+        "safety": rng.choice([1, 1.5, 2.25]),
+    }
+
+
+def drawn(count):
+    sites = {"top-heavy": TOP_HEAVY}
+    sites |= {f"courtyard {seed}": courtyard(random.Random(seed)) for seed in range(count)}
+    sites |= {f"varied {seed}": varied(random.Random(-1 - seed)) for seed in range(count // 3)}
+    return sites
+
+
+def site_text(site):
+    lines = [
+        f"pole height={site['height']} collar={site['collar']} diameter=0.1"
+        f" weight={site['weight']} max-lean={site['max_lean']}",
+        f"rope stretch={site['stretch']} at=200 safe-load={site['safe_load']} diameter={DIAMETER}"
+        f" weight={site['rope_weight']} knots={site['knots']} max-count={site['max_count']}",
+        "wind banners={} storm={}".format(*site["winds"]),
+        f"sandbag weight={site['bag']} safety={site['safety']}",
+    ]
+    for kind in ("lamp", "banner"):
+        for height, area, weight in site[kind + "s"]:
+            lines.append(f"{kind} height={height} area={area} weight={weight}")
+    if site["path"]:
+        places = " ".join(f"{x},{y}" for x, y in site["path"])
+        lines.append(f"path width={PATH_WIDTH} headroom={site['headroom']} {places}")
+    for name, ((x, y), friction, most) in site["spots"].items():
+        lines.append(f"anchor {name} {x},{y} friction={friction} max-bags={most}")
+    return "\n".join(lines)
