@@ -16,6 +16,14 @@ from sites import drawn, site_text
 
 ALLOWANCE = 1 / math.cos(math.radians(2.5))
 SIDES = (-1, 1)
+COMPASS = ["N", "NE", "E", "SE", "S", "SW", "W", "NW"]
+
+
+def is_rounded(printed, value, step, up):
+    """Allows for the model's own error, and for the fine sweep's allowance of 2.4 in a million."""
+    error = 1e-5 * max(value, step)
+    least = value if up else value - step / 2
+    return least - error <= float(printed) <= least + step + error
 
 
 class Audit:
@@ -88,13 +96,54 @@ class Audit:
     def check_rigging(self):
         site = self.site
         assert 3 <= len(set(self.names)) == len(self.names) <= site["max_count"]
-        for i, (name, _, cut, _, _, _) in enumerate(self.rows):
-            needed = self.mast.ropes[i].length + site["knots"]
+        for i, (name, place, cut, tight, _, _) in enumerate(self.rows):
+            rope = self.mast.ropes[i]
+            assert tuple(map(float, place.split(","))) == rope.anchor[:2], f"{name} is misplaced"
+            needed = rope.length + site["knots"]
             assert needed <= float(cut) < needed + 0.1, f"{name} is cut wrong"
+            assert tight == f"{rope.span:.2f}", f"{name}'s tight length"
 
             ballast = self.worst(lambda rest: rest.ballasts[i], site["winds"])
             most = site["spots"][name][2]
             assert self.bags[i] == math.ceil(ballast / site["bag"]) <= most, f"{name}'s bags"
+
+        total = sum(float(row[2]) for row in self.rows)
+        assert (
+            f"\nBring {sum(self.bags)} sandbags of {site['bag']} kg and {total:.1f} m of rope,"
+            f" with {site['knots']} m of each length for knots.\n"
+        ) in self.text, "the totals are wrong"
+
+    def check_compass(self):
+        table = self.text.split("with everything up:\n")[1].split("\n\n")[0]
+        heading, *rows = [re.split(r"  +", line) for line in table.splitlines()]
+        assert heading == ["Wind from", "Lean", *self.names]
+        assert [row[0] for row in rows] == COMPASS
+        for i, (point, lean, *cells) in enumerate(rows):
+            wind = Wind(self.limits[0], True, 45 * i)
+            rest = max((self.rest(wind, side) for side in SIDES), key=lambda rest: rest.lean)
+            assert is_rounded(lean.removesuffix("°"), rest.lean, 0.1, up=False), f"{point}'s lean"
+            for name, cell, tension in zip(self.names, cells, rest.tensions, strict=True):
+                if cell == "slack":
+                    assert tension == 0, f"{name} isn't slack from {point}"
+                else:
+                    assert tension > 0, f"{name} is slack from {point}"
+                    assert is_rounded(cell.removesuffix(" kg"), tension, 1, up=True), f"{name}, {point}"
+
+    def check_extremes(self):
+        printed = re.search(
+            r"\nAt worst, the pole leans (\S+)° and a rope carries (\d+) kg\.\n"
+            r"The hinge and its base must take (\d+) kg down and (\d+) kg sideways\.\n\Z",
+            self.text,
+        )
+        figures = [
+            ("lean", 0.1, lambda rest: rest.lean),
+            ("tension", 1, lambda rest: max(rest.tensions)),
+            ("load down", 1, lambda rest: rest.down),
+            ("load sideways", 1, lambda rest: rest.sideways),
+        ]
+        for figure, (title, step, measure) in zip(printed.groups(), figures):
+            worst = self.worst(measure, self.limits)
+            assert is_rounded(figure, worst, step, up=True), f"the worst {title} is {worst}"
 
 
 def audit(title, site):
@@ -111,6 +160,8 @@ def audit(title, site):
         plan = Audit(site, run.stdout)
         plan.check_rules()
         plan.check_rigging()
+        plan.check_compass()
+        plan.check_extremes()
     except AssertionError as error:
         raise AssertionError(f"{title}: {error}\n{site_text(site)}\n\n{run.stdout}") from error
     return plan.seen
