@@ -28,4 +28,5 @@ The spec gives no engineering figures. Someone who answers for the mast's safety
 - The banners' limit is never above the bare mast's, and neither is above 300 km/h.
 - Half the wind on a rope is carried by the pole. The other half is added to both the lift and the slide at its anchor.
 - Numbers have at most 3 decimal places, and places are within 1 km of the pole in each coordinate. A number that's out of range is refused with its range.
+- Lines end with LF or CR LF. Any other line break inside a line is refused, even in a comment.
 - Two anchors can't share a name or a place.

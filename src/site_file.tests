@@ -47,6 +47,13 @@ test "a file from Notepad is read" {
   expect parse("\u{feff}" + sample.replace("\n", "\r\n")) == parse(sample)
 }
 
+test "a comment can't hide what looks like the next line" {
+  mark = each("\r", "\u{b}", "\u{c}", "\u{85}", "\u{2028}", "\u{2029}")
+  expect refusal("banner ", "# The big one.{mark}banner ")
+    == "4: lines have to end with LF or CR LF, and this one hides another"
+  expect refusal("\nwind", "\r\r\nwind") == "accepted"
+}
+
 test "a misspelled, missing or repeated part is refused" {
   expect refusal("banner ", "baner ").starts_with("4: a line starts with one of pole, lamp,")
   expect refusal("max-bags", "maxbags") == "8: anchor has no setting maxbags="

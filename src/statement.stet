@@ -17,8 +17,16 @@ pub type Statement {
   words: List<Text> = [],
 }
 
+// An editor may start a new line at any of these, so what follows one after a # wouldn't look like
+// part of the comment.
+const other_line_breaks: List<Text> = ["\r", "\u{b}", "\u{c}", "\u{85}", "\u{2028}", "\u{2029}"]
+
 // Returns none for a line that's blank, or is only a comment.
 pub fn Statement.parse(line: Int, text: Str) -> Statement? {
+  if other_line_breaks.any(mark => text.trim().contains(mark)) {
+    fail Mistake { line, message: "lines have to end with LF or CR LF, and this one hides another" }
+  }
+
   (content, _) = text.cut('#')
   words = content.words().list()
   var statement = Statement { line, keyword: try words.first() }
