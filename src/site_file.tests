@@ -74,6 +74,92 @@ test "a number that makes no sense is refused" {
   expect refusal("storm=60", "storm=30") == "6: storm= must be a whole number from 35 to 300"
 }
 
+// Every setting is given, at a value that leaves the others their whole range.
+const full = """
+  pole height=100 collar=0.5 diameter=0.1 weight=40 max-lean=2
+  lamp height=0.1 area=0.2 weight=8
+  banner height=0.2 area=2.5 weight=2
+  rope stretch=2 at=100 safe-load=300 diameter=0.012 weight=0.07 knots=1.5 max-count=5
+  wind banners=1 storm=300
+  sandbag weight=25 safety=1.75
+  anchor well 5,-2 friction=0.5 max-bags=20
+  path width=3 headroom=2.5 -9,4 0,4
+
+  """
+
+data Range { setting: Text, low: Number, high: Number, step: Number = 0.001 }
+
+const ranges: List<Range> = [
+  Range { setting: "height=100", low: 1, high: 100 },
+  Range { setting: "collar=0.5", low: 0.5, high: 100 },
+  Range { setting: "diameter=0.1", low: 0.001, high: 2 },
+  Range { setting: "weight=40", low: 0.1, high: 10_000 },
+  Range { setting: "max-lean=2", low: 0.1, high: 15 },
+  Range { setting: "height=0.1", low: 0.001, high: 100 },
+  Range { setting: "area=0.2", low: 0, high: 1000 },
+  Range { setting: "weight=8", low: 0, high: 10_000 },
+  Range { setting: "stretch=2", low: 0.01, high: 50 },
+  Range { setting: "at=100", low: 1, high: 100_000 },
+  Range { setting: "safe-load=300", low: 1, high: 100_000 },
+  Range { setting: "diameter=0.012", low: 0.001, high: 0.2 },
+  Range { setting: "weight=0.07", low: 0.001, high: 20 },
+  Range { setting: "knots=1.5", low: 0, high: 100 },
+  Range { setting: "max-count=5", low: 3, high: 100, step: 1 },
+  Range { setting: "banners=1", low: 1, high: 300, step: 1 },
+  Range { setting: "storm=300", low: 1, high: 300, step: 1 },
+  Range { setting: "weight=25", low: 1, high: 2000 },
+  Range { setting: "safety=1.75", low: 1, high: 10 },
+  Range { setting: "friction=0.5", low: 0.05, high: 2 },
+  Range { setting: "max-bags=20", low: 1, high: 1_000_000, step: 1 },
+  Range { setting: "width=3", low: 0.001, high: 100 },
+  Range { setting: "headroom=2.5", low: 0.001, high: 100 },
+]
+
+fn Range.site_with(self, value: Number) -> Site {
+  parse(full.replace(@setting, "{@setting.cut('=').0}={value.text().without_trailing_zeros()}"))
+}
+
+test "each setting takes both ends of its range, and nothing past them" {
+  for range in ranges {
+    expect range.site_with(range.low) != range.site_with(range.high)
+    expect range.site_with(range.low - range.step) fails Mistake { .. }
+    expect range.site_with(range.high + range.step) fails Mistake { .. }
+  }
+}
+
+test "the optional settings are read when they're given" {
+  given = parse(full)
+  expect given.pole.max_lean == 2 and given.sandbag.safety == 1.75
+  expect given.rope.knots == 1.5 and given.rope.max_count == 5
+}
+
+test "every kind of line refuses a stray setting or word" {
+  var lines = full.lines().map(line => "{line}")
+  index = each(0..keywords.size)
+  lines[index] += each(" color=red", " red")
+  _ = parse(lines.join("\n")) catch mistake {
+    expect mistake.line == index + 1
+    return
+  }
+
+  panic("it was accepted")
+}
+
+test "every lamp, banner, anchor and path is kept" {
+  more = parse(
+    full + """
+      path width=1 headroom=4 1,1 2,2 3,3
+      anchor gate 0,9 friction=1
+      banner height=4 area=1 weight=1
+      lamp height=3 area=1 weight=1
+      """
+  )
+  expect more.lamps.map(lamp => lamp.height) == [0.1, 3]
+  expect more.banners.map(banner => banner.height) == [0.2, 4]
+  expect more.spots.map(spot => spot.name) == ["well", "gate"]
+  expect more.legs.map(leg => Number(leg.headroom)) == [2.5, 4, 4]
+}
+
 test "anchors and paths need proper places" {
   expect refusal("5,-2.25", each("5", "5,", "5,1001", "5,1,2")).contains("isn't a place")
   expect refusal("5,-2.25", "0,0") == "8: 0,0 is the foot of the pole"
