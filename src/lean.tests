@@ -88,3 +88,22 @@ test "a well-guyed pole finds a rest, where the moments cancel and every nudge i
     expect push.dot(pole.collar_at(tilt).cross(pole.collar_at(tilt + nudge))) < 0.0
   }
 }
+
+type Hundredths = Int where -50 <= it <= 50
+
+test "the curvature that decides stability is the rate at which the slope changes, at any lean" (
+  east: Hundredths,
+  north: Hundredths,
+  direction: u16,
+) {
+  pole = mast([10.0, 130.0, 250.0], 33.3, 500.0, 300.0)
+  (tilt, nudge) = (vec2(F64(east), F64(north)).scale(0.01), toward(F64(direction)))
+  here = pole.balance(upright, tilt)
+  change = (pole.balance(upright, tilt + nudge.scale(1e-8)).slope - here.slope).scale(1e8)
+  curvature = here.ropes.plus(here.gravity, -1.0)
+  expected = vec2(
+    curvature.xx * nudge.x + curvature.xy * nudge.y,
+    curvature.xy * nudge.x + curvature.yy * nudge.y,
+  )
+  expect (change - expected).length() < 0.01
+}

@@ -35,6 +35,13 @@ test "a limit comes down until the pole has its reserve" {
   expect sized_in_full(yard, rigging([(76, 0), (25, 0), (125, 0)]).stays(), none) fails :no_reserve
 }
 
+test "the bare pole needs its reserve too" {
+  yard = surveyed(top_heavy.replace("banners=33", "banners=10"))
+  stays = rigging([(76, 0), (25, 0), (125, 0)]).stays()
+  expect sized_in_full(yard, stays, none) fails :no_reserve
+  expect reserve.keeps(yard, make(yard).layout.stays(), false, 59)
+}
+
 test "a pole that falls when one rope goes slack gets a plan that keeps that rope tight" {
   yard = surveyed(top_heavy)
   plan = make(yard)

@@ -124,3 +124,23 @@ test "the pulls on the anchors balance the wind and the weight, at the collar th
 
   expect moment.length() < 0.1
 }
+
+test "a pole on one tight rope is tried at the rest on each side" {
+  yard = surveyed(square.replace("east 6,0", "east 5,-3").replace("south 0,-6", "south -5,-3"))
+  stays = stays_at(1)[..3]
+  test_run = Trial.new(yard, stays, breeze)
+  (left, right) = (test_run.rest(0, :left), test_run.rest(0, :right))
+  expect left.tilt.x > 0.001 and right.tilt.x.is_near(-left.tilt.x, 1e-9)
+}
+
+test "ballast is sized at every speed up to each limit, and finely at the limits" {
+  expect weathers_up_to(1, 2).map(each => (Int(each.speed), each.has_banners, each.sweep)) == [
+    (1, true, :coarse),
+    (0, true, :coarse),
+    (2, false, :coarse),
+    (1, false, :coarse),
+    (0, false, :coarse),
+    (1, true, :fine),
+    (2, false, :fine),
+  ]
+}

@@ -30,7 +30,8 @@ class Audit:
     """One printed plan, and the model's pole rigged as it says."""
 
     def __init__(self, site, text):
-        self.site, self.text, self.seen = site, text, set()
+        self.site, self.text = site, text
+        self.seen = {f"{min(len(site[kind]), 2)} {kind}" for kind in ("lamps", "banners")}
         speeds = [int(speed) for speed in re.findall(r"(\d+) km/h", text)]
         self.limits = (speeds[-1], speeds[-2])  # with the banners up, and down
         if site["banners"]:
@@ -91,7 +92,9 @@ class Audit:
                 self.check_wind(Wind(limit * rng.random() ** 0.3, has_banners, bearing), i % 3 - 1)
 
                 gust = Wind(limit + math.ceil(limit / 10) * rng.random() ** 0.1, has_banners, bearing)
-                assert self.rest(gust, 0).lean <= self.site["max_lean"] + 5, f"it falls in {gust}"
+                fallen = self.site["max_lean"] + 5
+                if self.rest(gust, 0).lean > fallen:
+                    assert self.mast.rest_as_it_rises(gust).lean <= fallen, f"it falls in {gust}"
 
     def check_rigging(self):
         site = self.site
@@ -176,7 +179,11 @@ def main():
     print(f"audited {len(planned)} plans")
     for kind, least in (("top-heavy", 1), ("courtyard", 10), ("varied", 5)):
         assert planned.count(kind) >= least, f"too few plans for {kind} sites"
-    assert len(set().union(*filter(None, results.values()))) == 2, "too few ropes cross a path"
+
+    wanted = {f"{count} {kind}" for count in range(3) for kind in ("lamps", "banners")}
+    wanted |= {"slack over the path", "tight over the path"}
+    missing = wanted.difference(*filter(None, results.values()))
+    assert not missing, f"no plan had {missing}"
 
 
 if __name__ == "__main__":

@@ -14,9 +14,13 @@ Rope = namedtuple("Rope", "anchor span length")
 Rest = namedtuple("Rest", "lean collar tensions ballasts down sideways")
 
 
-def minimize(energy, best):
+def unit_vector(bearing):
+    return complex(math.sin(math.radians(bearing)), math.cos(math.radians(bearing)))
+
+
+def minimize(energy, best, first_step):
     """Nelder and Mead's method, started again from its answer in case the triangle collapsed."""
-    for size in (1e-3, 1e-4):
+    for size in (first_step, first_step / 10):
         corners = [(energy(p), p) for p in (best, best + size, best + size * 1j)]
         for _ in range(400):
             corners.sort(key=lambda corner: corner[0])
@@ -84,11 +88,21 @@ class Mast:
 
     def rest(self, wind, side):
         """Lets the pole go upright if `side` is 0, or at its lean limit across the wind."""
+        across = -1j * unit_vector(wind.bearing)
+        return self.settle(wind, side * across * math.sin(math.radians(self.site["max_lean"])), 1e-3)
+
+    def rest_as_it_rises(self, wind):
+        """Raises the wind in ever smaller steps, since `rest` can step out of a very narrow dip."""
+        tilt = 0j
+        for left in (0.7**step for step in range(1, 25)):
+            rest = self.settle(wind._replace(speed=wind.speed * (1 - left)), tilt, 1e-3 * left)
+            tilt = complex(*rest.collar[:2]) / self.site["collar"]
+        return self.settle(wind, tilt, 1e-3 * left)
+
+    def settle(self, wind, start, first_step):
         site, stiffness, loads = self.site, self.stiffness, self.loads(wind.has_banners)
         pressure = 1.3 * 0.5 * 1.225 * (wind.speed / 3.6) ** 2 / 9.80665
-        bearing = math.radians(wind.bearing)
-        downwind = -complex(math.sin(bearing), math.cos(bearing))
-        push = downwind * pressure * wind.allowance
+        push = -unit_vector(wind.bearing) * pressure * wind.allowance
         push_moment = push * sum(height * area for height, area, _ in loads)
         weight_moment = sum(height * weight for height, _, weight in loads)
         height = site["collar"]
@@ -108,7 +122,7 @@ class Mast:
                     total += stiffness / length * stretch * stretch / 2
             return total
 
-        tilt = minimize(energy, side * 1j * downwind * math.sin(math.radians(site["max_lean"])))
+        tilt = minimize(energy, start, first_step)
         collar = collar_at(tilt)
         down = sum(weight for _, _, weight in loads)
         sideways = push * sum(area for _, area, _ in loads)

@@ -29,5 +29,8 @@ expect_text err 'No safe layout was found'
 expect_exit 2 "$PROGRAM" missing
 expect_text err 'no such file or folder'
 
+expect_exit 3 sh -c '"$0" "$1" > /dev/full' "$PROGRAM" "$examples/courtyard.txt"
+expect_text err 'the output is incomplete'
+
 expect_exit 0 "$PROGRAM" --help
 expect_text out usage

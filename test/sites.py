@@ -62,6 +62,7 @@ def varied(rng):
         "banners": fittings(25, 3),
         "path": [],
         "spots": {name: (*spot[:2], 9999) for name, spot in site["spots"].items()},
+        "safe_load": 800,
         "max_lean": rng.choice([0.5, 3, 8]),
         "knots": rng.choice([0, 1.25, 3]),
         "max_count": rng.randint(3, 6),
@@ -72,9 +73,9 @@ def varied(rng):
 
 
 def drawn(count):
-    sites = {"top-heavy": TOP_HEAVY}
+    sites = {"top-heavy": TOP_HEAVY, "bannerless": TOP_HEAVY | {"banners": []}}
     sites |= {f"courtyard {seed}": courtyard(random.Random(seed)) for seed in range(count)}
-    sites |= {f"varied {seed}": varied(random.Random(-1 - seed)) for seed in range(count // 3)}
+    sites |= {f"varied {seed}": varied(random.Random(-1 - seed)) for seed in range(count * 2 // 3)}
     return sites
 
 
