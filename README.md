@@ -60,6 +60,22 @@ The pole is taken to be rigid, on level ground, and the ropes to be straight spr
 - For a given pull, the number of sandbags resists lifting and sliding together, with the safety factor, and one bag fewer wouldn't.
 - A rope of a given length, between its anchor and a given position of the collar, passes the headroom test only if it's too short to reach any point of the path below the headroom, whatever shape it hangs in.
 
-**Checked on every run,** and proved never to be skipped when a plan is made: at every whole km/h up to the plan's limits, from each of 72 directions, and at the limits themselves from 1,440, the pole has a stable rest within its lean limit, no rope is over its safe load, and every rope and anchor passes the two tests above. The limits are at least the winds that were asked for, and the pole stays up in winds a tenth faster.
+Those proofs stop at the pull and the length that they're given. Working those out takes floating point.
 
-**Only tested:** the floating-point physics that feeds those checks (wind loads, stability, pulls, and ropes' lengths), reading the site, `max-bags` and `max-count`, the search, and the printed text. test/audit.py checks printed plans against a separate model. The search tries a range of tensions and not all of them, so it may miss a cheaper layout, or one that only just works.
+**Checked on every run,** and proved never to be skipped for a plan that's printed:
+- The plan is for the site that was read. It has from 3 to `max-count` ropes, each to a different spot, and no spot has more than its `max-bags`.
+- Its wind limits are at least the winds that were asked for.
+- The pole has a stable rest within its lean limit, no rope is over its safe load, and every rope and anchor passes the two tests above. That's checked at every whole km/h up to each limit from 72 directions, and at the limit itself from 1,440.
+- The collar's position and the ropes' tensions, pulls and lengths in those checks are the ones that the formulas give for that rest's tilt and the site's measurements. Rounding a pull to grams never lowers it.
+- At every whole km/h up to a tenth over each limit, from 72 directions, the pole still has a stable rest, at most 5° past its lean limit. Nothing else is checked in those winds.
+
+**Only tested:**
+- That the formulas are right, and accurate enough in floating point. The proofs take the wind's directions and loads, the test of stability and a sagging rope's length from the code as they are. They repeat its formulas for the collar, the tensions and the pulls.
+- Winds between the directions and speeds that are checked. The checked winds push 0.1% harder, which covers a load that changes smoothly with the direction, and the 1,440 directions are for one that peaks as a rope goes slack. Neither is a proof, and a sharp peak could still be missed by a hair.
+- Reading the site, the search, and the printed text, including the compass table, the worst figures and the load on the hinge.
+
+The search tries a range of tensions and not all of them, so it may miss a cheaper layout, or one that only just works.
+
+test/audit.py plans drawn sites, and compares every figure that's printed with a separate model. It also tries each plan at bearings and speeds that the program doesn't check. To audit more sites, which takes about four minutes:
+
+    SITES=450 PROGRAM=tmp/main test/audit.py
