@@ -21,7 +21,7 @@ The spec gives no engineering figures. Someone who answers for the mast's safety
 ## Other rules
 - A rope is refused if it could reach the headroom in any shape, so one that would only just clear as it really hangs may be refused too.
 - A path's ends and corners are rounded, with a radius of half its width. With no path, a plan is still made, and says that headroom wasn't checked.
-- Every whole km/h is tried from 72 directions, with 0.1% more push on the pole to cover the directions between them. The winds that were asked for, and the printed limits, are also tried every quarter of a degree. The ballast, the worst figures and the load on the hinge cover all of those.
+- Every whole km/h is tried from 72 directions, with 0.1% more push on the pole to cover the directions between them. The winds that were asked for, and the printed limits, are also tried every quarter of a degree. The ballast, the worst figures and the load on the hinge include that 0.1%.
 - Anchors have to surround the pole, with every gap under 180°.
 - In each wind the pole is let go from its lean limit on both sides, across the wind. It has to settle safely both times.
 - Tensions are whole kilograms, and at least 1. Cut lengths are unstretched, and rounded up to 10 cm.

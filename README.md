@@ -76,6 +76,6 @@ Those proofs stop at the pull and the length that they're given. Working those o
 
 The search tries a range of tensions and not all of them, so it may miss a cheaper layout, or one that only just works.
 
-test/audit.py plans drawn sites, and compares every figure that's printed with a separate model. It also tries each plan at bearings and speeds that the program doesn't check. To audit more sites, which takes about four minutes:
+test/audit.py plans drawn sites, and checks each plan's printed figures against a separate model. It checks that the wind limits are safe, but not that they're the highest. It also tries each plan at bearings and speeds that the program doesn't check. To audit more sites, which takes about four minutes:
 
     SITES=450 PROGRAM=tmp/main test/audit.py
