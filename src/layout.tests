@@ -1,4 +1,4 @@
-import ./samples { rigging, square, steel, surveyed, top_heavy }
+import ./samples { rigging, square, steel, surveyed, top_heavy, wire }
 
 const breeze = Weather { speed: 36, has_banners: true }
 
@@ -73,6 +73,25 @@ test "a pull that peaks between two coarse directions is caught by the fine swee
 
   resized = ballasted(yard, rigged.stays(), trial.weathers_up_to(1, 92), none) else panic("it fits")
   expect resized.withstands(yard, Weather { ..storm, sweep: :fine })
+}
+
+test "a heavy rope that's set loosely hangs into the path, even in a calm" {
+  // Straight, the west rope is 2.67 m up at the path's edge. But it weighs 5 kg, so under a pull of
+  // 6 kg it hangs about 0.7 m lower there.
+  yard = surveyed(
+    wire.replace("weight=0.1", "weight=0.5") + "path width=1.5 headroom=2.4 -3.25,-9 -3.25,9"
+  )
+  calm = Weather { speed: 0, has_banners: true }
+  expect not rigging([(6, 99), (6, 99), (6, 99), (6, 99)]).withstands(yard, calm)
+  expect rigging([(60, 99), (60, 99), (60, 99), (60, 99)]).withstands(yard, calm)
+}
+
+test "a rope that the wind bows pulls harder on its anchor" {
+  // At 65 km/h the wind puts 3.2 kg on a rope that's across it, and this one is too short to hold
+  // that with less than 50 kg. So it lifts 40 kg and drags 30, which takes 6 bags or more.
+  (yard, storm) = (surveyed(wire), Weather { speed: 65, has_banners: false })
+  expect not rigging([(19, 5), (19, 5), (19, 5), (19, 5)]).withstands(yard, storm)
+  expect rigging([(19, 10), (19, 10), (19, 10), (19, 10)]).withstands(yard, storm)
 }
 
 type Tight = Int where 60 <= it <= 120

@@ -47,6 +47,20 @@ pub const steel = """
 
   """
 
+// The square again, with a rope that hardly stretches, so that a little sag takes a hard pull.
+pub const wire = """
+  pole height=10 collar=8 diameter=0.1 weight=40
+  banner height=6 area=1 weight=2
+  rope stretch=0.05 at=200 safe-load=500 diameter=0.012 weight=0.1
+  wind banners=25 storm=60
+  sandbag weight=25
+  anchor north 0,6 friction=0.5
+  anchor east 6,0 friction=0.5
+  anchor south 0,-6 friction=0.5
+  anchor west -6,0 friction=0.5
+
+  """
+
 // Takes the tension and the bags for each of a site's first spots.
 pub fn rigging(anchors: [(Int, Size)]) -> Layout {
   Layout {
