@@ -1,5 +1,5 @@
 #!/usr/bin/env python3
-"""Plans drawn sites with the built program, and audits what it prints with model.py.
+"""Plans drawn sites with the built program, and audits what it prints with model.py and catenary.py.
 
 Set SITES to draw more of them.
 """
@@ -11,7 +11,8 @@ import random
 import re
 import subprocess
 
-from model import Mast, Wind
+import catenary
+from model import Mast, Wind, is_over_path
 from sites import drawn, site_text
 
 ALLOWANCE = 1 / math.cos(math.radians(2.5))
@@ -39,7 +40,8 @@ class Audit:
         self.rows = re.findall(r"^(\w+) +(\S+) +(\S+) m +(\S+) m +(\d+) kg +(\d+)$", text, re.M)
         self.names = [row[0] for row in self.rows]
         self.bags = [int(row[5]) for row in self.rows]
-        self.mast = Mast(site, {row[0]: int(row[4]) for row in self.rows})
+        self.tensions = {row[0]: int(row[4]) for row in self.rows}
+        self.mast = Mast(site, self.tensions)
         self.rest = functools.cache(self.mast.rest)
 
     def worst(self, measure, speeds):
@@ -95,6 +97,24 @@ class Audit:
                 fallen = self.site["max_lean"] + 5
                 if self.rest(gust, 0).lean > fallen:
                     assert self.mast.rest_as_it_rises(gust).lean <= fallen, f"it falls in {gust}"
+
+    def check_real_ropes(self):
+        """Rigged as the plan says, with ropes that really hang, the mast keeps every rule."""
+        site, rng = self.site, random.Random(0)
+        mast, winds = catenary.Mast(site, self.tensions), [Wind(0, True, 0)]
+        for limit, has_banners in zip(self.limits, (True, False)):
+            winds += [Wind(limit, has_banners, 30 * (i + rng.random())) for i in range(12)]
+
+        for wind in winds:
+            lean, ropes = mast.rest(wind)
+            assert lean <= site["max_lean"], f"it really leans {lean}° in {wind}"
+            for name, bags, (pull, tension, points) in zip(self.names, self.bags, ropes):
+                ballast = site["safety"] * (pull[2] + math.hypot(*pull[:2]) / site["spots"][name][1])
+                assert ballast <= bags * site["bag"], f"{name} really needs {ballast} kg in {wind}"
+                assert tension <= site["safe_load"], f"{name} really carries {tension} kg in {wind}"
+                for x, y, z in points:
+                    if is_over_path(complex(x, y), site["path"]):
+                        assert z >= site["headroom"], f"{name} really hangs at {z} m in {wind}"
 
     def check_rigging(self):
         site = self.site
@@ -162,6 +182,7 @@ def audit(title, site):
         assert run.returncode == 0, run.stderr
         plan = Audit(site, run.stdout)
         plan.check_rules()
+        plan.check_real_ropes()
         plan.check_rigging()
         plan.check_compass()
         plan.check_extremes()
@@ -177,7 +198,7 @@ def main():
 
     planned = [title.split()[0] for title, seen in results.items() if seen is not None]
     print(f"audited {len(planned)} plans")
-    for kind, least in (("top-heavy", 1), ("courtyard", 10), ("varied", 5)):
+    for kind, least in (("top-heavy", 1), ("courtyard", 10), ("varied", 5), ("sagging", 5)):
         assert planned.count(kind) >= least, f"too few plans for {kind} sites"
 
     wanted = {f"{count} {kind}" for count in range(3) for kind in ("lamps", "banners")}

@@ -18,6 +18,10 @@ def unit_vector(bearing):
     return complex(math.sin(math.radians(bearing)), math.cos(math.radians(bearing)))
 
 
+def pressure(speed):
+    return 1.3 * 0.5 * 1.225 * (speed / 3.6) ** 2 / 9.80665
+
+
 def minimize(energy, best, first_step):
     """Nelder and Mead's method, started again from its answer in case the triangle collapsed."""
     for size in (first_step, first_step / 10):
@@ -101,8 +105,7 @@ class Mast:
 
     def settle(self, wind, start, first_step):
         site, stiffness, loads = self.site, self.stiffness, self.loads(wind.has_banners)
-        pressure = 1.3 * 0.5 * 1.225 * (wind.speed / 3.6) ** 2 / 9.80665
-        push = -unit_vector(wind.bearing) * pressure * wind.allowance
+        push = -unit_vector(wind.bearing) * pressure(wind.speed) * wind.allowance
         push_moment = push * sum(height * area for height, area, _ in loads)
         weight_moment = sum(height * weight for height, _, weight in loads)
         height = site["collar"]
@@ -132,7 +135,7 @@ class Mast:
             tension = stiffness * max(span / length - 1, 0)
             lift = tension * collar[2] / span
             slide = tension * (complex(*anchor[:2]) - complex(*collar[:2])) / span
-            drag = pressure * DIAMETER * span / 2
+            drag = pressure(wind.speed) * DIAMETER * span / 2
             tensions.append(tension)
             ballasts.append(site["safety"] * (lift + drag + (abs(slide) + drag) / friction))
             down += lift

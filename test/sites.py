@@ -72,10 +72,22 @@ def varied(rng):
     }
 
 
+def sagging(rng):
+    """A light mast on heavy ropes, whose weight counts for much beside their tension."""
+    return courtyard(rng) | {
+        "weight": rng.randint(10, 60),
+        "banners": [(5, rng.randint(1, 3), 1)],
+        "stretch": rng.choice([0.05, 0.3, 4]),
+        "rope_weight": rng.choice([0.2, 0.5]),
+        "winds": (rng.randint(10, 30), rng.randint(30, 60)),
+    }
+
+
 def drawn(count):
     sites = {"top-heavy": TOP_HEAVY, "bannerless": TOP_HEAVY | {"banners": []}}
     sites |= {f"courtyard {seed}": courtyard(random.Random(seed)) for seed in range(count)}
     sites |= {f"varied {seed}": varied(random.Random(-1 - seed)) for seed in range(count * 2 // 3)}
+    sites |= {f"sagging {seed}": sagging(random.Random(seed + 0.5)) for seed in range(count // 2)}
     return sites
 
 
