@@ -21,10 +21,14 @@ The spec gives no engineering figures. Someone who answers for the mast's safety
 ## Other rules
 - A rope is refused if it could reach the headroom in any shape, so one that would only just clear as it really hangs may be refused too.
 - A path's ends and corners are rounded, with a radius of half its width. With no path, a plan is still made, and says that headroom wasn't checked.
-- Every whole km/h is tried from 72 directions, with 0.1% more push on the pole to cover the directions between them. The winds that were asked for, and the printed limits, are also tried every quarter of a degree. The ballast, the worst figures and the load on the hinge include that 0.1%.
+- Every whole km/h is tried from 72 directions, with 0.1% more push to cover the directions between them. The winds that were asked for, and the printed limits, are also tried every quarter of a degree. The ballast, the worst figures and the load on the hinge include that 0.1%.
 - Anchors have to surround the pole, with every gap under 180°.
 - In each wind the pole is let go from its lean limit on both sides, across the wind. It has to settle safely both times.
-- Tensions are whole kilograms, and at least 1. Cut lengths are unstretched, and rounded up to 10 cm.
+- Tensions are set at the anchor, in whole kilograms. Each is within 1 kg of a set that balances with the pole upright.
+- A rope's least tension is the one at which it would sag by an eighth of the collar's height, rounded up. So a long or heavy rope can't be left hand tight.
+- Cut lengths are unstretched, and rounded up to 10 cm. A tight length is the straight distance from the anchor to the collar.
+- A real rope isn't quite a parabola, so its pull is taken to be 2% more for the ballast and the safe load, and the lean a tenth more for its limit. The worst lean and tension include those margins. The compass table, the load on the hinge and rule 6 don't.
+- The compass table gives the tension at a rope's middle. A slack rope still pulls a little, so it shows as a few kilograms.
 - The banners' limit is never above the bare mast's, and neither is above 300 km/h.
 - Half the wind on a rope is carried by the pole. The other half is added to both the lift and the slide at its anchor.
 - Numbers have at most 3 decimal places, and places are within 1 km of the pole in each coordinate. A number that's out of range is refused with its range.

@@ -7,32 +7,32 @@ Chooses anchors and rope tensions for a temporary lighting mast. It solves the h
 
 That prints:
 
-    Take the banners down before gusts pass 35 km/h.
-    Without them, the mast holds in gusts up to 61 km/h. Keep everyone away above that.
+    Take the banners down before gusts pass 36 km/h.
+    Without them, the mast holds in gusts up to 60 km/h. Keep everyone away above that.
 
     Anchor  Place  Cut length  Tight length  Tension  Sandbags
-    neem    -2,-7      12.5 m       10.45 m    33 kg         6
-    tulsi   6,3        12.1 m       10.06 m    25 kg         7
-    bell    -4,7       13.0 m       11.01 m    23 kg         7
+    neem    -2,-7      12.5 m       10.45 m    35 kg         7
+    tulsi   6,3        12.1 m       10.06 m    26 kg         8
+    bell    -4,7       13.0 m       11.01 m    24 kg         8
 
-    Bring 20 sandbags of 25 kg and 37.6 m of rope, with 2 m of each length for knots.
-    Set the tensions in still air, with the pole upright.
+    Bring 23 sandbags of 25 kg and 37.6 m of rope, with 2 m of each length for knots.
+    Set the tensions at the anchors, in still air, with the pole upright.
 
     Every rope clears the procession path, even when it's slack.
 
-    Lean and rope tensions at 35 km/h, with everything up:
+    Lean and rope tensions at 36 km/h, with everything up:
     Wind from  Lean   neem  tulsi   bell
-    N          0.2°  16 kg  31 kg  42 kg
-    NE         0.2°  17 kg  50 kg  23 kg
-    E          0.3°  27 kg  54 kg   4 kg
-    SE         0.4°  48 kg  46 kg  slack
-    S          0.2°  52 kg  20 kg   5 kg
-    SW         0.2°  51 kg   1 kg  25 kg
-    W          0.4°  45 kg  slack  48 kg
-    NW         0.3°  25 kg   9 kg  51 kg
+    N          0.2°  17 kg  33 kg  45 kg
+    NE         0.2°  18 kg  53 kg  25 kg
+    E          0.4°  34 kg  61 kg   7 kg
+    SE         0.4°  53 kg  51 kg   2 kg
+    S          0.2°  56 kg  22 kg   7 kg
+    SW         0.3°  57 kg   3 kg  28 kg
+    W          0.5°  51 kg   3 kg  53 kg
+    NW         0.3°  29 kg  11 kg  56 kg
 
-    At worst, the pole leans 0.5° and a rope carries 55 kg.
-    The hinge and its base must take 123 kg down and 8 kg sideways.
+    At worst, the pole leans 0.6° and a rope carries 63 kg.
+    The hinge and its base must take 135 kg down and 8 kg sideways.
 
 It reads standard input if no file is named. It exits with 0 for a plan, 1 if it finds no safe layout (and says why), 2 if the site can't be read, and 3 if the output was lost.
 
@@ -53,7 +53,7 @@ Start from [examples/courtyard.txt](examples/courtyard.txt). Lengths are in mete
 Every set of anchors is tried, so the time grows quickly with `max-count`. 30 spots take under a second with 4 ropes, and about 13 seconds with 6.
 
 ## What it leaves to you
-The pole is taken to be rigid, on level ground, and the ropes to be straight springs that don't creep. It doesn't check that the pole won't bend or buckle, that the hinge, collar and knots hold, or that lamps and banners clear the procession. Wind is a steady push, with no flapping or shock. Have someone competent look over the plan, and check the tensions each day.
+The pole is taken to be rigid, on level ground, and the ropes to be springs that don't creep, bowed into parabolas by their weight and the wind. It doesn't check that the pole won't bend or buckle, that the hinge, collar and knots hold, or that lamps and banners clear the procession. Wind is a steady push, with no flapping or shock. Have someone competent look over the plan, and check the tensions each day.
 
 ## How far it's checked
 **Proved,** in exact arithmetic:
@@ -63,19 +63,19 @@ The pole is taken to be rigid, on level ground, and the ropes to be straight spr
 Those proofs stop at the pull and the length that they're given. Working those out takes floating point.
 
 **Checked on every run,** and proved never to be skipped for a plan that's printed:
-- The plan is for the site that was read. It has from 3 to `max-count` ropes, each to a different spot, and no spot has more than its `max-bags`.
+- The plan is for the site that was read. It has from 3 to `max-count` ropes, each to a different spot and set to at least its least tension, and no spot has more than its `max-bags`.
 - Its wind limits are at least the winds that were asked for.
 - The pole has a stable rest within its lean limit, no rope is over its safe load, and every rope and anchor passes the two tests above. That's checked at every whole km/h up to each limit from 72 directions, and at the limit itself from 1,440.
 - The collar's position and the ropes' tensions, pulls and lengths in those checks are the ones that the formulas give for that rest's tilt and the site's measurements. Rounding a pull to grams never lowers it.
 - At every whole km/h up to a tenth over each limit, from 72 directions, the pole still has a stable rest, at most 5° past its lean limit. Nothing else is checked in those winds.
 
 **Only tested:**
-- That the formulas are right, and accurate enough in floating point. The proofs take the wind's directions and loads, the test of stability and a sagging rope's length from the code as they are. They repeat its formulas for the collar, the tensions and the pulls.
+- That the formulas are right, and accurate enough in floating point. The proofs take the wind's directions and loads, the test of stability and all of a rope's sag from the code as they are. They repeat its formulas for the collar, the stretch and the pulls.
 - Winds between the directions and speeds that are checked. The checked winds push 0.1% harder, which covers a load that changes smoothly with the direction, and the 1,440 directions are for one that peaks as a rope goes slack. Neither is a proof, and a sharp peak could still be missed by a hair.
 - Reading the site, the search, and the printed text, including the compass table, the worst figures and the load on the hinge.
 
 The search tries a range of tensions and not all of them, so it may miss a cheaper layout, or one that only just works.
 
-test/audit.py plans drawn sites, and checks each plan's printed figures against a separate model. It checks that the wind limits are safe, but not that they're the highest. It also tries each plan at bearings and speeds that the program doesn't check. To audit more sites, which takes about four minutes:
+test/audit.py plans drawn sites, and checks each plan's printed figures against a separate model. It checks that the wind limits are safe, but not that they're the highest. It also tries each plan at bearings and speeds that the program doesn't check, and with ropes that hang as exact catenaries. To audit more sites, which takes about four minutes:
 
-    SITES=450 PROGRAM=tmp/main test/audit.py
+    SITES=300 PROGRAM=tmp/main test/audit.py

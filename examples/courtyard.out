@@ -1,26 +1,26 @@
-Take the banners down before gusts pass 35 km/h.
-Without them, the mast holds in gusts up to 61 km/h. Keep everyone away above that.
+Take the banners down before gusts pass 36 km/h.
+Without them, the mast holds in gusts up to 60 km/h. Keep everyone away above that.
 
 Anchor  Place  Cut length  Tight length  Tension  Sandbags
-neem    -2,-7      12.5 m       10.45 m    33 kg         6
-tulsi   6,3        12.1 m       10.06 m    25 kg         7
-bell    -4,7       13.0 m       11.01 m    23 kg         7
+neem    -2,-7      12.5 m       10.45 m    35 kg         7
+tulsi   6,3        12.1 m       10.06 m    26 kg         8
+bell    -4,7       13.0 m       11.01 m    24 kg         8
 
-Bring 20 sandbags of 25 kg and 37.6 m of rope, with 2 m of each length for knots.
-Set the tensions in still air, with the pole upright.
+Bring 23 sandbags of 25 kg and 37.6 m of rope, with 2 m of each length for knots.
+Set the tensions at the anchors, in still air, with the pole upright.
 
 Every rope clears the procession path, even when it's slack.
 
-Lean and rope tensions at 35 km/h, with everything up:
+Lean and rope tensions at 36 km/h, with everything up:
 Wind from  Lean   neem  tulsi   bell
-N          0.2°  16 kg  31 kg  42 kg
-NE         0.2°  17 kg  50 kg  23 kg
-E          0.3°  27 kg  54 kg   4 kg
-SE         0.4°  48 kg  46 kg  slack
-S          0.2°  52 kg  20 kg   5 kg
-SW         0.2°  51 kg   1 kg  25 kg
-W          0.4°  45 kg  slack  48 kg
-NW         0.3°  25 kg   9 kg  51 kg
+N          0.2°  17 kg  33 kg  45 kg
+NE         0.2°  18 kg  53 kg  25 kg
+E          0.4°  34 kg  61 kg   7 kg
+SE         0.4°  53 kg  51 kg   2 kg
+S          0.2°  56 kg  22 kg   7 kg
+SW         0.3°  57 kg   3 kg  28 kg
+W          0.5°  51 kg   3 kg  53 kg
+NW         0.3°  29 kg  11 kg  56 kg
 
-At worst, the pole leans 0.5° and a rope carries 55 kg.
-The hinge and its base must take 123 kg down and 8 kg sideways.
+At worst, the pole leans 0.6° and a rope carries 63 kg.
+The hinge and its base must take 135 kg down and 8 kg sideways.

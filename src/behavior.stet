@@ -27,10 +27,7 @@ fn compass_table(survey: Survey, chosen: Plan) -> Text {
     rest = rests(test_run, i * trial.directions / compass.size).max_by(each => each.lean)
       else panic("there are two sides")
     var row: List<Text> = [point, "{rest.lean.to_fixed(1)}°"]
-    for rope in rest.ropes {
-      row.push(if rope.tension == 0.0 { "slack" } else { "{rope.tension.ceil()} kg" })
-    }
-
+    for rope in rest.ropes { row.push("{rope.tension.ceil()} kg") }
     rows.push(row)
   }
 
@@ -45,10 +42,10 @@ fn extremes(survey: Survey, chosen: Plan) -> Text {
     test_run = Trial.new(survey, stays, weather)
     for from in 0..trial.directions by weather.sweep.spacing {
       for rest in rests(test_run, from) {
-        lean = max(lean, rest.lean)
+        lean = max(lean, rest.lean * trial.lean_margin)
         down = max(down, rest.foot_down)
         sideways = max(sideways, rest.foot_sideways)
-        for rope in rest.ropes { tension = max(tension, rope.tension) }
+        for rope in rest.ropes { tension = max(tension, rope.peak) }
       }
     }
   }

@@ -52,6 +52,7 @@ pub spec fn Layout.keeps_to(self, site: Site) -> Bool {
   3 <= @anchors.size <= site.rope.max_count and every i, anchor in @anchors {
     anchor.stay.spot < site.spots.size
       and anchor.stay.tension >= 1
+      and anchor.stay.tension >= site.least_tension(site.spots[anchor.stay.spot].place)
       and (if site.spots[anchor.stay.spot].max_bags is some(most) { anchor.bags <= most })
       and every j, other in @anchors {
         if other.stay.spot == anchor.stay.spot { i == j }
@@ -65,7 +66,7 @@ pub fn Layout.fits(self, site: Site) -> Bool {
   if not (3 <= @anchors.size <= site.rope.max_count) { return false }
   for i, anchor in @anchors {
     spot = site.spots.get(anchor.stay.spot) else return false
-    if anchor.stay.tension < 1 { return false }
+    if anchor.stay.tension < max(site.least_tension(spot.place), 1) { return false }
     if spot.max_bags is some(most) and anchor.bags > most { return false }
     for j in 0..i {
       if @anchors[j].stay.spot == anchor.stay.spot { return false }

@@ -11,8 +11,8 @@ fn bags_at_each(text: Str) -> List<Int> {
 }
 
 test "each anchor gets the ballast for its own worst wind, on its own ground" {
-  // The windward rope lifts 33.8 kg and drags 25.6 kg, so it needs 1.5 × (33.8 + 25.6 / 0.5) =
-  // 127.5 kg. Where the friction is 0.25, it needs 204.3 kg.
+  // The windward rope lifts 35.4 kg and drags 26.8 kg, so it needs 1.5 × (35.4 + 26.8 / 0.5) =
+  // 133.5 kg. Where the friction is 0.25, it needs 213.9 kg.
   expect bags_at_each(square) == [6, 6, 6, 6]
   expect bags_at_each(square.replace("0,-6 friction=0.5", "0,-6 friction=0.25")) == [6, 6, 9, 6]
 }
@@ -33,6 +33,13 @@ test "a layout fits only with three ropes to max-count, each on its own spot, wi
 
   rigged.anchors[3].stay.spot = each(0, 2, 4)
   expect not rigged.fits(site)
+}
+
+test "a layout fits only if each rope is tight enough for its weight" {
+  // A 10 m rope that weighs 5 kg sags by an eighth of the collar's 8 m under 5 × 10 / 8 = 6.25 kg.
+  site = surveyed(square.replace("weight=0.07", "weight=0.5")).site
+  expect rigging([(7, 9), (7, 9), (7, 9)]).fits(site)
+  expect not rigging([(7, 9), (6, 9), (7, 9)]).fits(site)
 }
 
 test "only a layout that costs less is returned" {
@@ -60,19 +67,19 @@ test "a pole that stands in winds from 65° and 70°, but not from 67°, fails e
   (yard, rigged) = (surveyed(top_heavy), rigging([(73, 8), (24, 5), (121, 11)]))
   (stays, gust) = (rigged.stays(), Weather { speed: 33, has_banners: true, sweep: :fine })
   test_run = Trial.new(yard, stays, gust)
-  expect test_run.rest(4 * each(65, 70), :left).lean.is_near(0.7, 0.05)
+  expect test_run.rest(4 * each(65, 70), :left).lean.is_near(0.9, 0.05)
   expect test_run.rest(4 * 67, :left) fails :unstable
   expect not rigged.withstands(yard, Weather { ..gust, sweep: each(trial.Sweep.all) })
 }
 
 test "a pull that peaks between two coarse directions is caught by the fine sweep" {
-  (yard, rigged) = (surveyed(steel), rigging([(1, 12), (49, 21), (23, 17), (69, 24)]))
-  storm = Weather { speed: 92, has_banners: false }
-  expect rigged.withstands(yard, storm)
-  expect not rigged.withstands(yard, Weather { ..storm, sweep: :fine })
+  (yard, rigged) = (surveyed(steel), rigging([(73, 16), (47, 13), (28, 15), (6, 18)]))
+  gust = Weather { speed: 38, has_banners: true }
+  expect rigged.withstands(yard, gust)
+  expect not rigged.withstands(yard, Weather { ..gust, sweep: :fine })
 
-  resized = ballasted(yard, rigged.stays(), trial.weathers_up_to(1, 92), none) else panic("it fits")
-  expect resized.withstands(yard, Weather { ..storm, sweep: :fine })
+  resized = ballasted(yard, rigged.stays(), trial.weathers_up_to(38, 1), none) else panic("it fits")
+  expect resized.withstands(yard, Weather { ..gust, sweep: :fine })
 }
 
 test "a heavy rope that's set loosely hangs into the path, even in a calm" {

@@ -1,14 +1,16 @@
-// Finds where a rigid pole on a ball hinge comes to rest. Its ropes are straight springs that can
-// pull but can't push. Forces are in kilograms, and lengths in meters.
+// Finds where a rigid pole on a ball hinge comes to rest. Its ropes stretch and sag, and can pull
+// but can't push. Forces are in kilograms, and lengths in meters.
 //
 // The pole's position is its tilt: the level part of a unit vector along it. Its energy is that of
 // the stretched ropes and of its raised weight, less the wind's work, and a stable rest is a
 // minimum.
 import vectors { Vec2, Vec3, vec2 }
+import ./sag
 
 pub type Vector = Vec2<F64>
 
-pub data Guy { anchor: Vector, unstretched: F64 }
+// `bow` is as sag.bow gives it, and is 0 for a straight rope.
+pub data Guy { anchor: Vector, unstretched: F64, bow: F64 = 0.0 }
 
 pub data Mast {
   collar: F64,
@@ -33,8 +35,33 @@ pub fn Mast.span(self, guy: Guy, tilt: Vector) -> F64 {
   (@collar * @collar + guy.anchor.length_squared() - 2.0 * @collar * guy.anchor.dot(tilt)).sqrt()
 }
 
+// The same mast, with this force on each meter of its ropes. It leans too little to change how much
+// of that is across them.
+pub fn Mast.bowed_by(self, load: Vec3<F64>) -> Mast {
+  guys = @guys.map(guy => {
+    line = Vec3.of(-guy.anchor, @collar)
+    Guy {
+      ..guy,
+      bow: sag.bow(line.length(), line.cross(load).length(), @stiffness, guy.unstretched),
+    }
+  })
+
+  Mast { collar: @collar, stiffness: @stiffness, weight_moment: @weight_moment, guys }
+}
+
+// The pull along the straight line between a rope's ends. Each end also takes half of its load.
 pub fn Mast.tension(self, guy: Guy, span: F64) -> F64 {
-  if span > guy.unstretched { @stiffness * (span / guy.unstretched - 1.0) } else { 0.0 }
+  sag.tension(@straight_tension(guy, span), guy.bow)
+}
+
+// The longest that a rope can be stretched to by this load, which is when it's all across the rope.
+pub fn Mast.hanging_length(self, guy: Guy, span: F64, load: F64) -> F64 {
+  bowed = Guy { ..guy, bow: sag.bow(span, load, @stiffness, guy.unstretched) }
+  guy.unstretched * (1.0 + @tension(bowed, span) / @stiffness)
+}
+
+fn Mast.straight_tension(self, guy: Guy, span: F64) -> F64 {
+  @stiffness * (span / guy.unstretched - 1.0)
 }
 
 // Lets the pole go from `start`, and returns where it stops, or none if it finds no stable rest.
@@ -87,10 +114,12 @@ fn Mast.balance(self, wind: Vector, tilt: Vector) -> Balance {
   var slope = -wind - tilt.scale(tipping), ropes = Symmetric { xx: 0.0, xy: 0.0, yy: 0.0 }
   for guy in @guys {
     span = @span(guy, tilt)
-    if span <= guy.unstretched { continue }
+    tension = @tension(guy, span)
+    if tension == 0.0 { continue }
     lever = guy.anchor.scale(@collar / span)
-    slope -= lever.scale(@tension(guy, span))
-    ropes = ropes.plus(Symmetric.outer(lever), @stiffness / span)
+    slope -= lever.scale(tension)
+    spring = sag.tension_rate(@straight_tension(guy, span), tension) * @stiffness / guy.unstretched
+    ropes = ropes.plus(Symmetric.outer(lever), spring - tension / span)
   }
 
   Balance { slope, ropes, gravity }

@@ -96,7 +96,8 @@ test "the curvature that decides stability is the rate at which the slope change
   north: Hundredths,
   direction: u16,
 ) {
-  pole = mast([10.0, 130.0, 250.0], 33.3, 500.0, 300.0)
+  load = vec3(0.3, -0.2, -0.5).scale(each(0.0, 1.0))
+  pole = mast([10.0, 130.0, 250.0], 33.3, 500.0, 300.0).bowed_by(load)
   (tilt, nudge) = (vec2(F64(east), F64(north)).scale(0.01), toward(F64(direction)))
   here = pole.balance(upright, tilt)
   change = (pole.balance(upright, tilt + nudge.scale(1e-8)).slope - here.slope).scale(1e8)

@@ -50,7 +50,7 @@ test "with no safe layout, it says why and exits with 1" with scenarios {
 
 test "a site where the pole would only just stand is refused" with scenarios {
   with_tool(() => {
-    result = run_command("", input: top_heavy.replace("safe-load=800", "safe-load=170"))
+    result = run_command("", input: top_heavy.replace("safe-load=800", "safe-load=175"))
     expect result.exit_code == 1
     expect result.stderr.contains(" would let the pole fall in a wind only a tenth faster\n")
   })

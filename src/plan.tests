@@ -1,11 +1,11 @@
 import ./samples { rigging, square, steel, surveyed, top_heavy }
 
 test "rounding the ballast up buys a little more wind than was asked for" {
-  // With light tensions an anchor needs 127.5 kg at 36 km/h, so its 150 kg last until 39 km/h.
+  // With light tensions an anchor needs 133.5 kg at 36 km/h, so its 150 kg last until 38 km/h.
   yard = surveyed(square)
   anchors =
     List.filled_by(4, spot => layout.Anchor { stay: trial.Stay { spot, tension: 5 }, bags: 6 })
-  expect top_speed(Layout { anchors, lean: 0.0 }, yard, true, 300) == 39
+  expect top_speed(Layout { anchors, lean: 0.0 }, yard, true, 300) == 38
   expect top_speed(Layout { anchors, lean: 0.0 }, yard, true, 20) == 20
   expect top_speed(Layout { anchors: anchors[..3], lean: 0.0 }, yard, true, 300) is none
 }
@@ -22,9 +22,9 @@ test "a plan's limits are the last speeds that it withstands" {
 }
 
 test "a limit comes down until it holds between the coarse directions too" {
-  (yard, rigged) = (surveyed(steel), rigging([(1, 12), (49, 21), (23, 17), (69, 24)]))
-  expect top_speed(rigged, yard, false, 300) == 92
-  expect wind_limit(rigged, yard, false, 300) == 91
+  (yard, rigged) = (surveyed(steel), rigging([(73, 16), (47, 13), (28, 15), (6, 18)]))
+  expect top_speed(rigged, yard, true, 300) == 38
+  expect wind_limit(rigged, yard, true, 300) == 37
 }
 
 test "a limit comes down until the pole has its reserve" {
@@ -49,7 +49,12 @@ test "a pole that falls when one rope goes slack gets a plan that keeps that rop
   gust = Weather { speed: plan.take_down + each(0, 1, 4), has_banners: true, sweep: :fine }
   test_run = trial.Trial.new(yard, stays, gust)
   for from in 4 * 60..4 * 75 {
-    expect test_run.rest(from, :left).ropes.all(rope => rope.tension > 0.0)
+    tilt = test_run.rest(from, :left).tilt
+    for stay in stays {
+      toward = yard.site.spots[stay.spot].place.vector().dot(tilt)
+      span = (yard.span(stay.spot).powi(2) - 2.0 * 6.4 * toward).sqrt()
+      expect span > trial.unstretched_length(yard, stay)
+    }
   }
 }
 

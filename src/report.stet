@@ -43,7 +43,7 @@ fn rigging(survey: Survey, chosen: Plan) -> Text {
   unicode.format_table(rows, [:left, :left, :right, :right, :right, :right])
     + "\nBring {chosen.layout.bags()} sandbags of {plain(survey.site.sandbag.weight)} kg and "
     + "{rope.to_fixed(1)} m of rope, with {plain(survey.site.rope.knots)} m of each length for knots.\n"
-    + "Set the tensions in still air, with the pole upright.\n"
+    + "Set the tensions at the anchors, in still air, with the pole upright.\n"
 }
 
 fn cut_decimeters(survey: Survey, stay: Stay) -> F64 {

@@ -18,12 +18,14 @@ pub const square = """
 
   """
 
-// Ropes a and c are nearly in line, so the pole falls as soon as b goes slack.
+// Ropes a and c are nearly in line, so the pole falls as soon as b goes slack. They're threads,
+// which go slack all at once, and the second lamp stands for the load of a thicker rope.
 pub const top_heavy = """
   pole height=7 collar=6.4 diameter=0.1 weight=90
   lamp height=6.8 area=0.3 weight=33
+  lamp height=6.4 area=0.17 weight=1.77
   banner height=6 area=2.3 weight=1
-  rope stretch=4 at=200 safe-load=800 diameter=0.012 weight=0.1
+  rope stretch=4 at=200 safe-load=800 diameter=0.001 weight=0.001
   wind banners=33 storm=59
   sandbag weight=40
   anchor a -3.4,12.3 friction=0.5
@@ -32,12 +34,13 @@ pub const top_heavy = """
 
   """
 
-// These ropes are so stiff that one's pull peaks sharply in the wind that slackens another.
+// These ropes are so stiff and thin that one's pull peaks sharply in the wind that slackens
+// another.
 pub const steel = """
   pole height=9 collar=8.3 diameter=0.1 weight=151 max-lean=8
   lamp height=8.8 area=0.3 weight=8
   banner height=8 area=3.9 weight=1
-  rope stretch=0.05 at=200 safe-load=200 diameter=0.012 weight=0.1
+  rope stretch=0.05 at=200 safe-load=200 diameter=0.001 weight=0.001
   wind banners=45 storm=83
   sandbag weight=15
   anchor a -10.8,-3.8 friction=0.5

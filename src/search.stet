@@ -55,9 +55,9 @@ fn Findings.try_tensions(edit self, survey: Survey, spots: [Size]) {
   shares = tensions.balanced(survey, spots) else return
   var best: Layout? = none, tightest = 1.0
   while tightest <= F64(survey.site.rope.safe_load) {
-    stays = to_stays(spots, shares.map(share => share * tightest))
+    kilograms = shares.map(share => share * tightest)
     to_beat = best.map(found => found.cost()) else @cost_to_qualify()
-    if @attempt(survey, stays, to_beat) is some(better) { best = better }
+    if @attempt(survey, spots, kilograms, to_beat) is some(better) { best = better }
     tightest = max(tightest + 1.0, (tightest * tension_ratio).round())
   }
 
@@ -81,7 +81,7 @@ fn Findings.refined(edit self, survey: Survey, rough: Layout) -> Layout {
     for move in moves {
       moved = List.filled_by(spots.size, i => kilograms[i] + step * move[i])
       if moved.any(tension => tension < 0.0) { continue }
-      best = @attempt(survey, to_stays(spots, moved), best.cost()) else continue
+      best = @attempt(survey, spots, moved, best.cost()) else continue
       (kilograms, has_improved) = (moved, true)
     }
 
@@ -91,16 +91,24 @@ fn Findings.refined(edit self, survey: Survey, rough: Layout) -> Layout {
   best
 }
 
-// Every rope is at least hand tight.
-fn to_stays(spots: [Size], kilograms: [F64]) -> List<Stay> {
+// No tension moves by more than 1 kg, or they'd no longer balance with the pole upright.
+fn to_stays(survey: Survey, spots: [Size], kilograms: [F64]) -> List<Stay> {
   List.filled_by(spots.size, i => {
     tension = kilograms[i].round().to_int() else panic("a tension is finite")
-    Stay { spot: spots[i], tension: max(tension, 1) }
+    least = survey.site.least_tension(survey.site.spots[spots[i]].place)
+    if kilograms[i] < F64(least - 1) { fail Fault.too_loose }
+    Stay { spot: spots[i], tension: max(tension, least) }
   })
 }
 
-fn Findings.attempt(edit self, survey: Survey, stays: [Stay], to_beat: Cost?) -> Layout? {
-  sized_for_extremes(survey, stays, to_beat) catch fault {
+fn Findings.attempt(
+  edit self,
+  survey: Survey,
+  spots: [Size],
+  kilograms: [F64],
+  to_beat: Cost?,
+) -> Layout? {
+  sized_for_extremes(survey, to_stays(survey, spots, kilograms), to_beat) catch fault {
     @rejected.increment(fault)
     none
   }

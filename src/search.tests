@@ -23,8 +23,9 @@ test "a spot with better grip is preferred, unless its rope would be too low ove
 }
 
 test "ropes are tightened as far as it takes to meet the lean limit" {
+  // With its margin of a tenth, this limit allows 1.3°.
   stretchy = square.replace("stretch=1 ", "stretch=10 ")
-  strict = best_of(stretchy.replace("weight=40", "weight=40 max-lean=1.3"))
+  strict = best_of(stretchy.replace("weight=40", "weight=40 max-lean=1.43"))
   expect strict.lean <= 1.3 and strict.anchors.all(anchor => anchor.stay.tension >= 17)
 }
 

@@ -59,3 +59,10 @@ pub data Site {
   spots: List<Spot>,
   legs: List<Leg>,
 }
+
+// In whole kilograms. With any less, a rope could sag by more than an eighth of the collar's
+// height. Much less would leave it on the ground, where a pull no longer says how long it is.
+pub fn Site.least_tension(self, place: Place) -> Int {
+  (east, north, up) = (place.east.units, place.north.units, @pole.collar.units)
+  (@rope.weight.units * (east * east + north * north + up * up)).ceil_div(1_000_000 * up)
+}

@@ -6,6 +6,7 @@ import vectors { vec2 }
 import ./ballast { Grams, Pull }
 import ./fence { Point }
 import ./lean { Guy, Mast, Vector }
+import ./sag
 import ./site { Fitting, Speed }
 import ./survey { Survey }
 import ./headroom
@@ -13,6 +14,11 @@ import ./headroom
 const air_density = 1.225  // kg/m³
 const gravity = 9.80665    // m/s²
 const drag_coefficient = 1.3
+
+// A rope doesn't hang in quite a parabola. These cover what that's been seen to add to its pull,
+// and to the pole's lean.
+const pull_margin = 1.02
+pub const lean_margin = 1.1
 
 // Where the wind comes from, in quarters of a degree clockwise from the north.
 pub const directions = 1440
@@ -44,10 +50,12 @@ pub fn weathers_up_to(with_banners: Speed, without: Speed) -> List<Weather> {
   weathers
 }
 
-// A rope to one of the site's spots. Its tension is set in whole kilograms, on the upright pole.
+// A rope to one of the site's spots. Its tension is set in whole kilograms, at the anchor, with the
+// pole upright in a calm.
 pub data Stay { spot: Size, tension: Int }
 
 pub table Fault | complaint: Str {
+  too_loose     | "left a rope too loose for its own weight"
   unstable      | "had no stable rest in some wind"
   leans         | "let the pole lean too far"
   overloaded    | "put more than its safe load on a rope"
@@ -65,13 +73,17 @@ pub data Rest {
   foot_sideways: F64,
 }
 
-// The length is in microns, along the curve that the rope hangs in.
-pub data RopeAtRest { tension: F64, pull: Pull, length: Int }
+pub data RopeAtRest {
+  tension: F64,  // at its middle
+  peak: F64,     // no part of it carries more
+  pull: Pull,
+  length: Int,  // microns, along the curve that it hangs in
+}
 
 pub type Trial {
   pub readonly survey: read Survey,
   pub readonly stays: [Stay],
-  mast: Mast,
+  mast: Mast,   // before its ropes are bowed, which depends on the wind's direction
   weight: F64,  // all that stands on the foot
   push: F64,    // the wind's force on all that the pole carries
   push_moment: F64,
@@ -83,7 +95,13 @@ pub type Trial {
 fn stiffness(rope: site.Rope) -> F64 { 100.0 * F64(rope.stretch_at) / F64(rope.stretch) }
 
 pub fn unstretched_length(survey: Survey, stay: Stay) -> F64 {
-  survey.span(stay.spot) / (1.0 + F64(stay.tension) / stiffness(survey.site.rope))
+  (rope, place) = (survey.site.rope, survey.site.spots[stay.spot].place)
+  across = F64(rope.weight) * place.vector().length()
+  along = F64(rope.weight) * F64(survey.site.pole.collar)
+
+  // The pull at the anchor is that at the middle, less the weight of the rope's lower half.
+  middle = (F64(stay.tension).powi(2) - across * across / 4.0).sqrt() + along / 2.0
+  sag.unstretched(survey.span(stay.spot), across, stiffness(rope), middle)
 }
 
 // Kilograms on each square meter that faces the wind.
@@ -137,7 +155,7 @@ pub fn Trial.new(survey: Survey, stays: [Stay], weather: Weather) -> Trial {
     unstretched: unstretched_length(survey, stay),
   })
 
-  on_pole = pressure(weather.speed) * weather.sweep.allowance()
+  on_area = pressure(weather.speed) * weather.sweep.allowance()
   Trial {
     survey,
     stays,
@@ -148,9 +166,9 @@ pub fn Trial.new(survey: Survey, stays: [Stay], weather: Weather) -> Trial {
       guys,
     },
     weight: carried.sum(load => load.weight),
-    push: on_pole * carried.sum(load => load.area),
-    push_moment: on_pole * carried.sum(load => load.area * load.height),
-    rope_drag: pressure(weather.speed) * F64(survey.site.rope.diameter),
+    push: on_area * carried.sum(load => load.area),
+    push_moment: on_area * carried.sum(load => load.area * load.height),
+    rope_drag: on_area * F64(survey.site.rope.diameter),
   }
 }
 
@@ -159,21 +177,27 @@ fn downwind(from: Direction) -> Vector {
   vec2(-angle.sin(), -angle.cos())
 }
 
-fn Trial.settle(self, from: Direction, side: Side) -> Vector? {
-  claim if result is some(tilt) { @is_balanced(from, tilt) }
+fn Trial.bowed(self, from: Direction) -> Mast {
+  @mast.bowed_by(vectors.Vec3.of(downwind(from).scale(@rope_drag), -F64(@survey.site.rope.weight)))
+}
+
+fn Trial.settle(self, bowed: Mast, from: Direction, side: Side) -> Vector? {
+  claim if result is some(tilt) {
+    bowed.is_stable_rest(downwind(from).scale(@push_moment), tilt)
+  }
 
   wind = downwind(from)
   start = wind.perpendicular().scale(F64(@survey.site.pole.max_lean).to_radians().sin())
-  @mast.settle(wind.scale(@push_moment), if side == :left { start } else { -start })
+  bowed.settle(wind.scale(@push_moment), if side == :left { start } else { -start })
 }
 
 spec fn Trial.is_balanced(self, from: Direction, tilt: Vector) -> Bool {
-  @mast.is_stable_rest(downwind(from).scale(@push_moment), tilt)
+  @bowed(from).is_stable_rest(downwind(from).scale(@push_moment), tilt)
 }
 
 // A pole counts as fallen if its ropes only catch it more than 5° past its lean limit.
 pub spec fn Trial.is_standing(self, from: Direction, side: Side) -> Bool {
-  @settle(from, side) is some(tilt)
+  @settle(@bowed(from), from, side) is some(tilt)
     and @is_balanced(from, tilt)
     and lean.degrees(tilt) <= F64(@survey.site.pole.max_lean) + 5.0
 }
@@ -181,7 +205,7 @@ pub spec fn Trial.is_standing(self, from: Direction, side: Side) -> Bool {
 pub fn Trial.stands(self, from: Direction, side: Side) -> Bool {
   claim result == @is_standing(from, side)
 
-  tilt = @settle(from, side) else return false
+  tilt = @settle(@bowed(from), from, side) else return false
   lean.degrees(tilt) <= F64(@survey.site.pole.max_lean) + 5.0
 }
 
@@ -189,17 +213,20 @@ pub fn Trial.stands(self, from: Direction, side: Side) -> Bool {
 pub fn Trial.rest(self, from: Direction, side: Side) -> Rest {
   claim if succeeds { @is_safe(from, result) }
 
-  tilt = @settle(from, side) else fail Fault.unstable
+  bowed = @bowed(from)
+  tilt = @settle(bowed, from, side) else fail Fault.unstable
   degrees = lean.degrees(tilt)
-  if not (degrees <= F64(@survey.site.pole.max_lean)) { fail Fault.leans }
+  if not (degrees * lean_margin <= F64(@survey.site.pole.max_lean)) { fail Fault.leans }
 
   collar = headroom.to_point(@mast.collar_at(tilt))
   var ropes = List<RopeAtRest>(), down = @weight, sideways = downwind(from).scale(@push)
   for i, stay in @stays {
     invariant ropes.size == i
-    invariant every j in 0..i { @is_safe_rope(@stays[j], tilt, collar, ropes[j]) }
+    invariant every j in 0..i {
+      @is_safe_rope(@stays[j], bowed.guys[j].bow, tilt, collar, ropes[j])
+    }
 
-    (rope, on_pole) = @rope_at(i, tilt)
+    (rope, on_pole) = @rope_at(i, bowed.guys[i].bow, tilt)
     if not @survey.clearances[stay.spot].allows(collar, rope.length) { fail Fault.too_low }
     ropes.push(rope)
     down -= on_pole.z
@@ -210,34 +237,26 @@ pub fn Trial.rest(self, from: Direction, side: Side) -> Rest {
 }
 
 // Also returns the rope's force on the pole.
-fn Trial.rope_at(self, index: Size, tilt: Vector) -> (RopeAtRest, vectors.Vec3<F64>) {
+fn Trial.rope_at(self, index: Size, bow: F64, tilt: Vector) -> (RopeAtRest, vectors.Vec3<F64>) {
   require index < @stays.size
-  claim if succeeds { @follows_tilt(@stays[index], tilt, result.0) }
-  claim if succeeds { result.0.tension <= F64(@survey.site.rope.safe_load) }
+  claim if succeeds { @follows_tilt(@stays[index], bow, tilt, result.0) }
+  claim if succeeds { result.0.peak <= F64(@survey.site.rope.safe_load) }
 
-  guy = @mast.guys[index]
+  guy = Guy { ..@mast.guys[index], bow }
   span = @mast.span(guy, tilt)
   tension = @mast.tension(guy, span)
-  if not (tension <= F64(@survey.site.rope.safe_load)) { fail Fault.overloaded }
+  load = (F64(@survey.site.rope.weight) + @rope_drag) * span
+  peak = tension * pull_margin + load / 2.0
+  if not (peak <= F64(@survey.site.rope.safe_load)) { fail Fault.overloaded }
 
   on_pole = (vectors.Vec3.of(guy.anchor, 0.0) - @mast.collar_at(tilt)).scale(tension / span)
 
   // The anchor's half of the wind on the rope could act in any direction, so it's added to both.
   drag = @rope_drag * span / 2.0
-  pull = Pull { lift: to_grams(drag - on_pole.z), slide: to_grams(drag + on_pole.xy().length()) }
-  length = headroom.to_microns(@hanging_length(guy, span))
-  (RopeAtRest { tension, pull, length }, on_pole)
-}
-
-// A rope's own weight and the wind bow it, and stretch it a little more. For a parabola, its excess
-// x over the span solves x = slack + bowing / √x. This returns the span plus an upper bound on x.
-fn Trial.hanging_length(self, guy: Guy, span: F64) -> F64 {
-  load = F64(@survey.site.rope.weight) + @rope_drag
-  bowing = guy.unstretched * load * span * span / (@mast.stiffness * (24.0 * span).sqrt())
-  excess_without_slack = (bowing * bowing).cbrt()
-  slack = guy.unstretched - span
-  if slack >= 0.0 { return span + slack + excess_without_slack }
-  span + min(excess_without_slack, bowing * bowing / (slack * slack))
+  most = on_pole.scale(pull_margin)
+  pull = Pull { lift: to_grams(drag - most.z), slide: to_grams(drag + most.xy().length()) }
+  length = headroom.to_microns(@mast.hanging_length(guy, span, load))
+  (RopeAtRest { tension, peak, pull, length }, on_pole)
 }
 
 fn to_grams(kilograms: F64) -> Grams {

@@ -11,36 +11,50 @@ fn rest_in(text: Str, tension: Int, weather: Weather, from: Direction) -> Rest {
   Trial.new(yard, stays, weather).rest(from, :left)
 }
 
+// One of the square's ropes. 0.42 kg of its weight is across it, and its lower half has 0.28 kg
+// along it.
+fn unstretched_at(tension: F64) -> F64 {
+  middle = (tension * tension - 0.21 * 0.21).sqrt() + 0.28
+  10.0 * (1.0 + (0.42 / middle).powi(2) / 24.0) / (1.0 + middle / 20_000.0)
+}
+
 test "in a calm, each rope has the tension that it was given" {
   rest = rest_in(square, 50, Weather { speed: 0, has_banners: true }, 0)
   expect rest.lean < 1e-6
   for rope in rest.ropes {
-    expect rope.tension.is_near(50.0, 1e-6)
-    expect (rope.pull.lift - 40_000).abs() <= 1 and (rope.pull.slide - 30_000).abs() <= 1
+    // It's given at the anchor, which holds up half of the rope's 0.7 kg.
+    expect (0.8 * rope.tension - 0.35).hypot(0.6 * rope.tension).is_near(50.0, 1e-6)
+
+    // That's 50.28 kg at the middle, and the ballast is sized for 2% more.
+    expect (rope.pull.lift - 41_028).abs() <= 1 and (rope.pull.slide - 30_771).abs() <= 1
   }
 
-  expect rest.foot_down.is_near(40.0 + 2.0 + 1.4 + 4.0 * 40.0, 1e-6)
+  expect rest.foot_down.is_near(40.0 + 2.0 + 1.4 + 4.0 * 0.8 * 50.279559, 1e-6)
 }
 
 test "the loads in a wind agree with a calculation by hand" {
+  // The leeward rope has 2.2 cm to spare and 0.23 kg across it, so it still pulls with
+  // 0.23 × √(10 / (24 × 0.022)) = 1 kg.
+  rest = rest_in(square, 5, breeze, east_wind)
+  expect rest.ropes[3].tension.is_near(1.0, 0.01)
+
   // 10 m/s gives 8.119 kg/m². The pole, the ropes and the banner have 1 × 5 + 0.2 × 8 + 3 × 6 =
   // 24.6 m³ of area times height, so the moment is 199.7 kg·m. A rope's lever is 4.8 m, so the
-  // windward one needs 41.6 kg, and 0.2 kg more for the weight of the leaning pole.
-  rest = rest_in(square, 5, breeze, east_wind)
-  expect rest.ropes[1].tension.is_near(41.8, 0.1) and rest.ropes[3].tension == 0.0
+  // windward one needs 41.6 kg, 0.3 kg more for the pole's lean, and 1 kg for the leeward rope.
+  expect rest.ropes[1].tension.is_near(42.9, 0.1)
   expect rest.tilt.x < 0.0
 
-  // It lifts 0.8 of that and drags 0.6, with 0.4 kg of wind on the rope itself.
-  expect (rest.ropes[1].pull.lift - 33_800).abs() < 200
-  expect (rest.ropes[1].pull.slide - 25_550).abs() < 200
+  // With its 2%, it lifts 0.8 of that and drags 0.6, with 0.4 kg of wind on the rope itself.
+  expect (rest.ropes[1].pull.lift - 35_400).abs() < 200
+  expect (rest.ropes[1].pull.slide - 26_650).abs() < 200
 
-  // The wind pushes with 34.10 kg. With the collar 3 cm downwind, the windward rope takes 25.20 kg
-  // of it, and the two side ropes take 0.03 kg.
-  expect rest.foot_sideways.is_near(8.87, 0.01)
+  // The wind pushes with 34.10 kg, and the leeward rope adds 0.60 kg. With the collar 3.5 cm
+  // downwind, the windward rope takes 25.85 kg of that, and the two side ropes take 0.06 kg.
+  expect rest.foot_sideways.is_near(8.79, 0.01)
 
-  // Without the banner there's 6.6 m³.
+  // Without the banner there's 6.6 m³, which takes 11.2 kg, and the leeward rope pulls with 2.1 kg.
   bare = rest_in(square, 5, Weather { ..breeze, has_banners: false }, east_wind)
-  expect bare.ropes[1].tension.is_near(11.2, 0.1)
+  expect bare.ropes[1].tension.is_near(13.3, 0.1)
 }
 
 test "each limit is enforced" {
@@ -71,7 +85,7 @@ test "a rope's hanging length is at least that of the elastic parabola" (
     // The pull that holds that much rope in a parabola mustn't stretch it to any more.
     sag = (3.0 * span * (length - span) / 8.0).sqrt()
     pull = (0.07 + 0.0811) * span * span / (8.0 * sag)
-    unstretched = 10.0 / (1.0 + (F64(tension) + 1.0) / 20_000.0)
+    unstretched = unstretched_at(F64(tension) + 1.0)
     expect unstretched * (1.0 + pull / 20_000.0) <= length
   }
 }
@@ -113,12 +127,13 @@ test "the pulls on the anchors balance the wind and the weight, at the collar th
   for i, anchor in [vec2(0.0, 6.0), vec2(6.0, 0.0), vec2(0.0, -6.0), vec2(-6.0, 0.0)] {
     (rope, line) = (rest.ropes[i], vectors.Vec3.of(anchor, 0.0) - collar)
     drag = on_area * 0.01 * line.length() / 2.0
-    (lift, slide) = (F64(rope.pull.lift) / 1000.0 - drag, F64(rope.pull.slide) / 1000.0 - drag)
+    lift = (F64(rope.pull.lift) / 1000.0 - drag) / 1.02
+    slide = (F64(rope.pull.slide) / 1000.0 - drag) / 1.02
     expect lift.hypot(slide).is_near(rope.tension, 0.002)
     moment += collar.cross(vectors.Vec3.of(line.xy().normalize_or_zero().scale(slide), -lift))
 
     // A rope reaches the collar, and a slack one doesn't shrink.
-    unstretched = 10.0 / (1.0 + (F64(tension) + 1.0) / 20_000.0)
+    unstretched = unstretched_at(F64(tension) + 1.0)
     expect F64(rope.length) / 1e6 >= max(line.length(), unstretched) - 2e-6
   }
 
@@ -126,7 +141,11 @@ test "the pulls on the anchors balance the wind and the weight, at the collar th
 }
 
 test "a pole on one tight rope is tried at the rest on each side" {
-  yard = surveyed(square.replace("east 6,0", "east 5,-3").replace("south 0,-6", "south -5,-3"))
+  // Slack ropes still pull a little, and would hold a lighter pole in the middle.
+  threads = square
+    .replace("weight=40", "weight=200")
+    .replace("diameter=0.01 weight=0.07", "diameter=0.001 weight=0.001")
+  yard = surveyed(threads.replace("east 6,0", "east 5,-3").replace("south 0,-6", "south -5,-3"))
   stays = stays_at(1)[..3]
   test_run = Trial.new(yard, stays, breeze)
   (left, right) = (test_run.rest(0, :left), test_run.rest(0, :right))

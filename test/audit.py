@@ -12,7 +12,7 @@ import re
 import subprocess
 
 import catenary
-from model import Mast, Wind, is_over_path
+from model import LEAN_MARGIN, Mast, Wind, is_over_path
 from sites import drawn, site_text
 
 ALLOWANCE = 1 / math.cos(math.radians(2.5))
@@ -68,9 +68,9 @@ class Audit:
     @functools.cache
     def safe_rest(self, wind, side):
         site, rest = self.site, self.rest(wind, side)
-        assert rest.lean <= site["max_lean"], f"it leans too far in {wind}"
-        for name, bags, tension, ballast in zip(self.names, self.bags, rest.tensions, rest.ballasts):
-            assert tension <= site["safe_load"], f"{name} is overloaded in {wind}"
+        assert LEAN_MARGIN * rest.lean <= site["max_lean"], f"it leans too far in {wind}"
+        for name, bags, peak, ballast in zip(self.names, self.bags, rest.peaks, rest.ballasts):
+            assert peak <= site["safe_load"], f"{name} is overloaded in {wind}"
             assert ballast <= bags * site["bag"], f"{name} moves in {wind}"
         return rest
 
@@ -130,6 +130,10 @@ class Audit:
             most = site["spots"][name][2]
             assert self.bags[i] == math.ceil(ballast / site["bag"]) <= most, f"{name}'s bags"
 
+        outward = [complex(*rope.anchor[:2]) / rope.span for rope in self.mast.ropes]
+        net = sum(way * tension for way, tension in zip(outward, self.tensions.values()))
+        assert abs(net) <= sum(map(abs, outward)), "the tensions don't balance, to within 1 kg each"
+
         total = sum(float(row[2]) for row in self.rows)
         assert (
             f"\nBring {sum(self.bags)} sandbags of {site['bag']} kg and {total:.1f} m of rope,"
@@ -146,11 +150,7 @@ class Audit:
             rest = max((self.rest(wind, side) for side in SIDES), key=lambda rest: rest.lean)
             assert is_rounded(lean.removesuffix("°"), rest.lean, 0.1, up=False), f"{point}'s lean"
             for name, cell, tension in zip(self.names, cells, rest.tensions, strict=True):
-                if cell == "slack":
-                    assert tension == 0, f"{name} isn't slack from {point}"
-                else:
-                    assert tension > 0, f"{name} is slack from {point}"
-                    assert is_rounded(cell.removesuffix(" kg"), tension, 1, up=True), f"{name}, {point}"
+                assert is_rounded(cell.removesuffix(" kg"), tension, 1, up=True), f"{name}, {point}"
 
     def check_extremes(self):
         printed = re.search(
@@ -159,8 +159,8 @@ class Audit:
             self.text,
         )
         figures = [
-            ("lean", 0.1, lambda rest: rest.lean),
-            ("tension", 1, lambda rest: max(rest.tensions)),
+            ("lean", 0.1, lambda rest: LEAN_MARGIN * rest.lean),
+            ("tension", 1, lambda rest: max(rest.peaks)),
             ("load down", 1, lambda rest: rest.down),
             ("load sideways", 1, lambda rest: rest.sideways),
         ]

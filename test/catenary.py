@@ -6,7 +6,7 @@ its figures follow the program's formulas. Vectors are tuples of east, north and
 import math
 from collections import namedtuple
 
-from model import DIAMETER, pressure, unit_vector
+from model import DIAMETER, pressure, settle, unit_vector
 
 # `pull` is the rope's force on its anchor, and `tension` is the most that any part of it carries.
 Hanging = namedtuple("Hanging", "pull tension points")
@@ -107,29 +107,8 @@ class Mast:
                 level, down = level - height * complex(x, y), down + height * z
             return level + down * tilt / math.sqrt(1 - abs(tilt) ** 2)
 
-        tilt = settle(moment)
+        tilt = settle(moment, 0)
         return math.degrees(math.asin(abs(tilt))), [
             hang(anchor, pull, on_rope, length, self.stiffness)
             for anchor, pull, length in zip(self.anchors, pulls(tilt), self.lengths)
         ]
-
-
-def settle(moment):
-    """Newton's method in short steps, turned downhill wherever the pole is unstable."""
-    tilt = 1e-7 + 2e-7j
-    for _ in range(500):
-        here = moment(tilt)
-        east, north = ((here - moment(tilt + nudge)) / 1e-8 for nudge in (1e-8, 1e-8j))
-        xx, xy, yy = east.real, (east.imag + north.real) / 2, north.imag
-        weakest = (xx + yy) / 2 - math.hypot((xx - yy) / 2, xy)
-        xx, yy = xx - 2 * min(weakest, 0), yy - 2 * min(weakest, 0)
-        step = complex(yy * here.real - xy * here.imag, xx * here.imag - xy * here.real)
-        step /= xx * yy - xy * xy
-        if weakest > 0 and abs(step) < 1e-9:
-            return tilt
-        step *= min(1, 0.005 / abs(step))
-        while (moment(tilt + step) / step).real < -0.3 * (here / step).real:
-            step /= 2
-        tilt += step
-        assert abs(tilt) < 0.8, "it falls"
-    raise AssertionError("it finds no rest")

@@ -1,17 +1,19 @@
 """A model of a rigged pole that shares no code with the program.
 
-It minimizes the pole's energy with no derivatives, and hangs slack ropes as catenaries. Level
-vectors are complex numbers, east + north * 1j.
+It follows the rules in NOTES.md, so it can check each printed figure. Its ropes pull as parabolas do,
+and hang over the path as catenaries. Level vectors are complex numbers, east + north * 1j.
 """
 import math
 from collections import namedtuple
 
 DIAMETER, PATH_WIDTH = 0.012, 1.5
+PULL_MARGIN, LEAN_MARGIN = 1.02, 1.1
+FALLEN_TILT = 0.8
 
-# `allowance` multiplies the wind's push on the pole, as NOTES.md describes.
+# `allowance` multiplies the wind's push, as NOTES.md describes.
 Wind = namedtuple("Wind", "speed has_banners bearing allowance", defaults=[1])
 Rope = namedtuple("Rope", "anchor span length")
-Rest = namedtuple("Rest", "lean collar tensions ballasts down sideways")
+Rest = namedtuple("Rest", "lean collar tensions peaks ballasts down sideways")
 
 
 def unit_vector(bearing):
@@ -22,23 +24,38 @@ def pressure(speed):
     return 1.3 * 0.5 * 1.225 * (speed / 3.6) ** 2 / 9.80665
 
 
-def minimize(energy, best, first_step):
-    """Nelder and Mead's method, started again from its answer in case the triangle collapsed."""
-    for size in (first_step, first_step / 10):
-        corners = [(energy(p), p) for p in (best, best + size, best + size * 1j)]
-        for _ in range(400):
-            corners.sort(key=lambda corner: corner[0])
-            (_, best), (_, second), (worst_energy, worst) = corners
-            if abs(best - worst) < 1e-10:
-                break
-            middle = (best + second) / 2
-            tries = [middle + reach * (middle - worst) for reach in (2, 1, -0.5)]
-            new = min(((energy(p), p) for p in tries), key=lambda corner: corner[0])
-            if new[0] < worst_energy:
-                corners[2] = new
-            else:
-                corners[1:] = [(energy(p), p) for p in (middle, (best + worst) / 2)]
-    return best
+def settle(moment, start):
+    """Newton's method in short steps, turned downhill wherever the pole is unstable."""
+    tilt = start + 1e-7 + 2e-7j
+    for _ in range(500):
+        here = moment(tilt)
+        east, north = ((here - moment(tilt + nudge)) / 1e-8 for nudge in (1e-8, 1e-8j))
+        xx, xy, yy = east.real, (east.imag + north.real) / 2, north.imag
+        weakest = (xx + yy) / 2 - math.hypot((xx - yy) / 2, xy)
+        xx, yy = xx - 2 * min(weakest, 0), yy - 2 * min(weakest, 0)
+        step = complex(yy * here.real - xy * here.imag, xx * here.imag - xy * here.real)
+        step /= xx * yy - xy * xy
+        if weakest > 0 and abs(step) < 1e-9:
+            return tilt + step
+        step *= min(1, 0.005 / abs(step))
+        while (moment(tilt + step) / step).real < -0.3 * (here / step).real:
+            step /= 2
+        tilt += step
+        if abs(tilt) > FALLEN_TILT:
+            return tilt
+    raise AssertionError("it finds no rest")
+
+
+def parabola_tension(span, length, stiffness, bowing):
+    """Solves length × (1 + T / stiffness) = span + bowing / T², coming down from too high a T."""
+    give = length / stiffness
+    tension = max(span - length, 0) / give + (bowing / give) ** (1 / 3)
+    while True:
+        excess = length - span + give * tension
+        step = (excess * tension**2 - bowing) / (2 * excess * tension + give * tension**2)
+        tension -= step
+        if step < 1e-9 * tension:
+            return tension
 
 
 def rope_points(anchor, collar, length):
@@ -79,7 +96,12 @@ class Mast:
         for name, tension in tensions.items():
             anchor = (*site["spots"][name][0], 0)
             span = math.dist(anchor, (0, 0, site["collar"]))
-            self.ropes.append(Rope(anchor, span, span / (1 + tension / self.stiffness)))
+            half_weight = site["rope_weight"] * span / 2
+            slope = math.asin(site["collar"] / span)
+            droop = math.asin(half_weight * math.cos(slope) / tension)  # at the anchor
+            middle = tension * math.cos(droop) + half_weight * math.sin(slope)
+            hanging = span * (1 + (half_weight * math.cos(slope) / middle) ** 2 / 6)
+            self.ropes.append(Rope(anchor, span, hanging / (1 + middle / self.stiffness)))
 
     def loads(self, has_banners):
         """The height, area and weight of each thing that the pole carries."""
@@ -93,59 +115,65 @@ class Mast:
     def rest(self, wind, side):
         """Lets the pole go upright if `side` is 0, or at its lean limit across the wind."""
         across = -1j * unit_vector(wind.bearing)
-        return self.settle(wind, side * across * math.sin(math.radians(self.site["max_lean"])), 1e-3)
+        return self.settle(wind, side * across * math.sin(math.radians(self.site["max_lean"])))
 
     def rest_as_it_rises(self, wind):
         """Raises the wind in ever smaller steps, since `rest` can step out of a very narrow dip."""
         tilt = 0j
         for left in (0.7**step for step in range(1, 25)):
-            rest = self.settle(wind._replace(speed=wind.speed * (1 - left)), tilt, 1e-3 * left)
+            rest = self.settle(wind._replace(speed=wind.speed * (1 - left)), tilt)
             tilt = complex(*rest.collar[:2]) / self.site["collar"]
-        return self.settle(wind, tilt, 1e-3 * left)
+        return self.settle(wind, tilt)
 
-    def settle(self, wind, start, first_step):
+    def settle(self, wind, start):
         site, stiffness, loads = self.site, self.stiffness, self.loads(wind.has_banners)
         push = -unit_vector(wind.bearing) * pressure(wind.speed) * wind.allowance
         push_moment = push * sum(height * area for height, area, _ in loads)
         weight_moment = sum(height * weight for height, _, weight in loads)
         height = site["collar"]
+        on_rope = (push.real * DIAMETER, push.imag * DIAMETER, -site["rope_weight"])
+        bowings = []
+        for (x, y, _), span, _ in self.ropes:
+            along = height * on_rope[2] - x * on_rope[0] - y * on_rope[1]
+            bowings.append(span * ((math.hypot(*on_rope) * span) ** 2 - along**2) / 24)
 
         def collar_at(tilt):
             return height * tilt.real, height * tilt.imag, height * math.sqrt(1 - abs(tilt) ** 2)
 
-        def energy(tilt):
-            if abs(tilt) > 0.9:
-                return math.inf
-            x, y, z = collar = collar_at(tilt)
-            total = weight_moment * (z - height) - push_moment.real * x - push_moment.imag * y
-            total /= height
-            for anchor, _, length in self.ropes:
-                stretch = math.dist(anchor, collar) - length
-                if stretch > 0:
-                    total += stiffness / length * stretch * stretch / 2
-            return total
+        def pulls(tilt):
+            """Each rope's span and tension, and its pulls on the collar, down and level."""
+            collar = collar_at(tilt)
+            for (anchor, _, length), bowing in zip(self.ropes, bowings):
+                span = math.dist(anchor, collar)
+                tension = parabola_tension(span, length, stiffness, bowing)
+                outward = complex(*anchor[:2]) - height * tilt
+                yield span, tension, tension * collar[2] / span, tension * outward / span
 
-        tilt = minimize(energy, start, first_step)
-        collar = collar_at(tilt)
+        def moment(tilt):
+            level, down = push_moment, weight_moment
+            for _, _, lift, slide in pulls(tilt):
+                level, down = level + height * slide, down + height * lift
+            return level + down * tilt / math.sqrt(1 - abs(tilt) ** 2)
+
+        tilt = settle(moment, start)
         down = sum(weight for _, _, weight in loads)
         sideways = push * sum(area for _, area, _ in loads)
-        tensions, ballasts = [], []
-        for (anchor, _, length), friction in zip(self.ropes, self.frictions):
-            span = math.dist(anchor, collar)
-            tension = stiffness * max(span / length - 1, 0)
-            lift = tension * collar[2] / span
-            slide = tension * (complex(*anchor[:2]) - complex(*collar[:2])) / span
-            drag = pressure(wind.speed) * DIAMETER * span / 2
+        tensions, peaks, ballasts = [], [], []
+        for (span, tension, lift, slide), friction in zip(pulls(tilt), self.frictions):
+            drag = abs(push) * DIAMETER * span / 2
+            up, along = PULL_MARGIN * lift + drag, PULL_MARGIN * abs(slide) + drag
             tensions.append(tension)
-            ballasts.append(site["safety"] * (lift + drag + (abs(slide) + drag) / friction))
+            peaks.append(PULL_MARGIN * tension + drag + site["rope_weight"] * span / 2)
+            ballasts.append(site["safety"] * (up + along / friction))
             down += lift
             sideways += slide
         lean = math.degrees(math.asin(abs(tilt)))
-        return Rest(lean, collar, tensions, ballasts, down, abs(sideways))
+        return Rest(lean, collar_at(tilt), tensions, peaks, ballasts, down, abs(sideways))
 
     def heights_over_path(self, rest):
-        """Each sampled height of a rope over the path, and whether that rope is slack."""
+        """Each sampled height of a rope over the path, and whether it's longer than its span."""
         for rope, tension in zip(self.ropes, rest.tensions):
-            for point, height in rope_points(rope.anchor, rest.collar, rope.length):
+            stretched = rope.length * (1 + tension / self.stiffness)
+            for point, height in rope_points(rope.anchor, rest.collar, stretched):
                 if is_over_path(point, self.site["path"]):
-                    yield height, tension == 0
+                    yield height, rope.length > math.dist(rope.anchor, rest.collar)
