@@ -75,6 +75,22 @@ test "two cramped spots share a side's ballast, but only if max-count allows ano
   }
 }
 
+test "a site gets its plan when only a narrow range of tensions works" {
+  // With rope c at 149 kg the pole has no reserve, and at 186 kg a rope is overloaded.
+  yard = surveyed(top_heavy.replace("safe-load=800", "safe-load=200"))
+  expect sized_in_full(yard, rigging([(97, 0), (32, 0), (160, 0)]).stays(), none) is not none
+  expect make(yard).take_down >= 33
+}
+
+test "a site gets its plan when one pair of ropes has to be much tighter than the other" {
+  // The west rope has to be tight to clear the path, and the north spot has little room.
+  cramped = square.replace("north 0,6", "north 0,6 max-bags=6")
+  yard = surveyed(cramped + "path width=1 headroom=3.1 -3,-9 -3,9")
+  stays = rigging([(10, 0), (60, 0), (10, 0), (60, 0)]).stays()
+  expect sized_in_full(yard, stays, none) is not none
+  expect make(yard).take_down >= 36
+}
+
 test "a pole that's too heavy for its ropes gets no plan" {
   text = square.replace("weight=40", "weight=4000").replace("stretch=1 at=200", "stretch=20 at=100")
   yard = surveyed(text)
