@@ -1,4 +1,5 @@
 import ./samples { rigging, square, steel, surveyed, top_heavy }
+import ./tensions
 
 test "rounding the ballast up buys a little more wind than was asked for" {
   // With light tensions an anchor needs 133.5 kg at 36 km/h, so its 150 kg last until 38 km/h.
@@ -89,6 +90,42 @@ test "a site gets its plan when one pair of ropes has to be much tighter than th
   stays = rigging([(10, 0), (60, 0), (10, 0), (60, 0)]).stays()
   expect sized_in_full(yard, stays, none) is not none
   expect make(yard).take_down >= 36
+}
+
+type Skew = Int where 0 <= it <= 9
+
+test "three anchors get a plan even if the rope is only just strong enough" (skews: [Skew; 3]) {
+  text = top_heavy
+    .replace("a -3.4", "a -3.{skews[0]}")
+    .replace("c 2.2", "c 2.{skews[1]}")
+    .replace("weight=90", "weight=1{skews[2]}0")
+    .replace("banners=33 storm=59", "banners=20 storm=20")
+  yard = surveyed(text)
+  shares = tensions.balanced(yard, [0, 1, 2]) else panic("they surround the pole")
+  for tightest in 1..=150 {
+    kilograms = shares.map(share => (share * F64(tightest)).round().to_int_clamped(1, 150))
+    stays = rigging(kilograms.map(tension => (tension, Size(0)))).stays()
+    _ = sized_in_full(yard, stays, none) catch _ { continue }
+    weak = text.replace("safe-load=800", "safe-load={greatest_pull(yard, stays).ceil()}")
+    expect make(surveyed(weak)).take_down >= 20
+    return
+  }
+
+  panic("some tension holds it up")
+}
+
+fn greatest_pull(yard: Survey, stays: [Stay]) -> F64 {
+  var greatest = 0.0
+  for weather in trial.weathers_up_to(yard.site.wind.banners, yard.site.wind.storm) {
+    test_run = trial.Trial.new(yard, stays, weather)
+    for from in 0..trial.directions by weather.sweep.spacing {
+      for side in trial.Side.all {
+        for rope in test_run.rest(from, side).ropes { greatest = max(greatest, rope.peak) }
+      }
+    }
+  }
+
+  greatest
 }
 
 test "a pole that's too heavy for its ropes gets no plan" {
