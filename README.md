@@ -50,7 +50,7 @@ Start from [examples/courtyard.txt](examples/courtyard.txt). Lengths are in mete
 | `anchor NAME PLACE friction= [max-bags=]` | three or more | A spot where an anchor may go. `friction` is the pull that drags a bag over that ground, divided by the bag's weight. Measure it wet. |
 | `path width= headroom= PLACE PLACE …` | any | The center line of a procession path. Add to its width if piles of bags need room beside it. |
 
-Every set of anchors is tried, so the time grows quickly with `max-count`. 30 spots take under a second with 4 ropes, and about 13 seconds with 6.
+Every set of anchors is tried, so the time grows quickly with `max-count`. 30 spots take about 2 seconds with 4 ropes, and a minute with 6. Before it refuses a site it searches again more closely, which takes about 10 seconds for 30 spots and 4 ropes.
 
 ## What it leaves to you
 The pole is taken to be rigid, on level ground, and the ropes to be springs that don't creep, bowed into parabolas by their weight and the wind. It doesn't check that the pole won't bend or buckle, that the hinge, collar and knots hold, or that lamps and banners clear the procession. Wind is a steady push, with no flapping or shock. Have someone competent look over the plan, and check the tensions each day.
@@ -74,7 +74,7 @@ Those proofs stop at the pull and the length that they're given. Working those o
 - Winds between the directions and speeds that are checked. The checked winds push 0.1% harder, which covers a load that changes smoothly with the direction, and the 1,440 directions are for one that peaks as a rope goes slack. Neither is a proof, and a sharp peak could still be missed by a hair.
 - Reading the site, the search, and the printed text, including the compass table, the worst figures and the load on the hinge.
 
-The search tries a range of tensions and not all of them, so it may miss a cheaper layout, or one that only just works.
+The search tries a range of tensions and not all of them, so it may miss a cheaper layout, or refuse a site where one only just works. That's likelier with four ropes or more, which can balance in many proportions.
 
 test/audit.py plans drawn sites, and checks each plan's printed figures against a separate model. It checks that the wind limits are safe, but not that they're the highest. It also tries each plan at bearings and speeds that the program doesn't check, and with ropes that hang as exact catenaries. To audit more sites, which takes about four minutes:
 

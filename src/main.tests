@@ -42,7 +42,7 @@ test "with no safe layout, it says why and exits with 1" with scenarios {
     expect run_command("", input: square.replace("safe-load=300", "safe-load=5")) == refused(1, """
       No safe layout was found.
       Of the anchor sets and tensions that were tried:
-        5 put more than its safe load on a rope
+        25 put more than its safe load on a rope
 
       """)
   })
@@ -50,7 +50,7 @@ test "with no safe layout, it says why and exits with 1" with scenarios {
 
 test "a site where the pole would only just stand is refused" with scenarios {
   with_tool(() => {
-    result = run_command("", input: top_heavy.replace("safe-load=800", "safe-load=175"))
+    result = run_command("", input: top_heavy.replace("safe-load=800", "safe-load=165"))
     expect result.exit_code == 1
     expect result.stderr.contains(" would let the pole fall in a wind only a tenth faster\n")
   })

@@ -6,7 +6,10 @@ import ./tensions
 import ./trial { Fault, Stay, Weather }
 
 const finalist_count = 8
-const tension_ratio = 1.25  // from one tension that's tried to the next
+const coarse_ratio = 1.25  // from one tension that's tried to the next
+const fine_ratio = 1.01
+
+type Effort = quick | thorough
 
 // The best layouts so far, cheapest first, and how many others broke each rule.
 pub type Findings {
@@ -14,21 +17,23 @@ pub type Findings {
   pub readonly rejected: Map<Fault, Int> = Map(),
 }
 
+// A thorough search takes over ten times as long, so it's only made before a site is refused.
 pub fn search(survey: Survey) -> Findings {
-  var findings = shortlist(survey)
+  var findings = shortlist(survey, :quick)
+  if findings.finalists.is_empty() { return shortlist(survey, :thorough) }
   rough = replace(edit findings.finalists, [])
   for found in rough { findings.keep(findings.refined(survey, found)) }
   findings
 }
 
 // Tries every set of usable spots that surrounds the pole, from three up to the number of ropes.
-fn shortlist(survey: Survey) -> Findings {
+fn shortlist(survey: Survey, effort: Effort) -> Findings {
   all = List.filled_by(survey.site.spots.size, spot => Size(spot))
   usable = tensions.counterclockwise(survey, all.filter(spot => not survey.is_blocked(spot)))
   var findings = Findings {}
   for count in 3..=min(survey.site.rope.max_count, usable.size) {
     var chosen = List<Size>()
-    findings.try_sets(survey, edit chosen, count, usable)
+    findings.try_sets(survey, effort, edit chosen, count, usable)
   }
 
   findings
@@ -38,27 +43,40 @@ fn shortlist(survey: Survey) -> Findings {
 fn Findings.try_sets(
   edit self,
   survey: Survey,
+  effort: Effort,
   edit chosen: List<Size>,
   missing: Int,
   rest: [Size],
 ) {
-  if missing == 0 { return @try_tensions(survey, chosen) }
+  if missing == 0 { return @try_tensions(survey, effort, chosen) }
   for i in 0..=rest.size - missing {
     chosen.push(rest[i])
-    @try_sets(survey, edit chosen, missing - 1, rest[i + 1..])
+    @try_sets(survey, effort, edit chosen, missing - 1, rest[i + 1..])
     _ = chosen.pop()
   }
 }
 
 // Tightens the ropes together, from 1 kg up to their safe load, and keeps the best.
-fn Findings.try_tensions(edit self, survey: Survey, spots: [Size]) {
-  shares = tensions.balanced(survey, spots) else return
-  var best: Layout? = none, tightest = 1.0
-  while tightest <= F64(survey.site.rope.safe_load) {
-    kilograms = shares.map(share => share * tightest)
-    to_beat = best.map(found => found.cost()) else @cost_to_qualify()
-    if @attempt(survey, spots, kilograms, to_beat) is some(better) { best = better }
-    tightest = max(tightest + 1.0, (tightest * tension_ratio).round())
+fn Findings.try_tensions(edit self, survey: Survey, effort: Effort, spots: [Size]) {
+  even = tensions.balanced(survey, spots) else return
+  var ladders: List<(List<F64>, F64)> = [
+    (even, if effort == :quick { coarse_ratio } else { fine_ratio }),
+  ]
+
+  // Three ropes balance in only one proportion.
+  if effort == :thorough and spots.size > 3 {
+    for shares in tensions.uneven(survey, spots, even) { ladders.push((shares, coarse_ratio)) }
+  }
+
+  var best: Layout? = none
+  for (shares, ratio) in ladders {
+    var tightest = 1.0
+    while tightest <= F64(survey.site.rope.safe_load) {
+      kilograms = shares.map(share => share * tightest)
+      to_beat = best.map(found => found.cost()) else @cost_to_qualify()
+      if @attempt(survey, spots, kilograms, to_beat) is some(better) { best = better }
+      tightest = max(tightest + 1.0, (tightest * ratio).round())
+    }
   }
 
   if best is some(found) { @keep(found) }

@@ -51,12 +51,13 @@ test "giving up early on costly layouts doesn't lose the cheapest" {
     spots = List.filled_by(8, i => Size(i)).filter(i => ((mask >> i) & 1) == 1)
     if not (3 <= spots.size <= 4) { continue }
     var alone = Findings {}
-    alone.try_tensions(yard, tensions.counterclockwise(yard, spots))
+    alone.try_tensions(yard, :quick, tensions.counterclockwise(yard, spots))
     costs.extend(alone.finalists.map(found => found.cost()))
   }
 
   expect costs.size > 2 * finalist_count
-  expect shortlist(yard).finalists.map(found => found.cost()) == costs.sorted()[..finalist_count]
+  expect shortlist(yard, :quick).finalists.map(found => found.cost())
+    == costs.sorted()[..finalist_count]
 }
 
 test "refining the tensions lowers the cost, and keeps them balanced" {
@@ -64,7 +65,7 @@ test "refining the tensions lowers the cost, and keeps them balanced" {
     .replace("6,0 friction=0.5", "6,0 friction=0.4")
     .replace("0,6 ", "0,9 ")
     .replace("0,-6 ", "0,-9 ")
-  rough = shortlist(surveyed(text)).finalists[0]
+  rough = shortlist(surveyed(text), :quick).finalists[0]
   best = best_of(text)
   expect best.cost() < rough.cost()
 

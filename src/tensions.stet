@@ -50,6 +50,23 @@ pub fn shifts(survey: Survey, spots: [Size]) -> List<List<F64>> {
   found
 }
 
+// Other tensions that cancel, of which the greatest is 1. Each follows a shift from `even`, one way
+// or the other, until some rope has a quarter of its tension left.
+pub fn uneven(survey: Survey, spots: [Size], even: [F64]) -> List<List<F64>> {
+  var found = List<List<F64>>()
+  for shift in shifts(survey, spots) {
+    for sign in [1.0, -1.0] {
+      eased = List.filled_by(spots.size, i => i).filter(i => sign * shift[i] < 0.0)
+      room = eased.map(i => even[i] / shift[i].abs()).min() else continue
+      moved = List.filled_by(spots.size, i => even[i] + 0.75 * room * sign * shift[i])
+      greatest = moved.max() else panic("there are spots")
+      found.push(moved.map(tension => tension / greatest))
+    }
+  }
+
+  found
+}
+
 // Returns none if every pull is zero, as it is for spots that are all in one line with the pole.
 fn to_tensions(survey: Survey, spots: [Size], level_pulls: [F64]) -> List<F64>? {
   tensions = List.filled_by(spots.size, i => {

@@ -48,4 +48,7 @@ test "tensions are found just when the spots surround the pole, and they cancel"
   tensions = found else return
   expect cancels(yard, tensions) and tensions.all(tension => tension >= 0.0)
   for shift in shifts(yard, all_spots(yard)) { expect cancels(yard, shift) }
+  for other in uneven(yard, all_spots(yard), tensions) {
+    expect cancels(yard, other) and other.all(tension => tension >= 0.0) and other.max() == 1.0
+  }
 }
