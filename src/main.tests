@@ -48,6 +48,24 @@ test "with no safe layout, it says why and exits with 1" with scenarios {
   })
 }
 
+test "a rope that crosses the path at knee height is never said to clear it" with scenarios {
+  site_text = """
+    pole height=10 collar=8 diameter=0.1 weight=40
+    rope stretch=0.01 at=100000 safe-load=3000 diameter=0.001 weight=0.001
+    wind banners=3 storm=3
+    sandbag weight=25
+    anchor a 0,6.12 friction=0.5
+    anchor b 5,-3 friction=0.5
+    anchor c -5,-3 friction=0.5
+    path width=1 headroom=2.5 -3,5.4 3,5.4
+    """
+  with_tool(() => {
+    result = run_command("", input: site_text)
+    expect result.exit_code == 1
+    expect result.stderr.ends_with("too low over the path: a.\n")
+  })
+}
+
 test "a site where the pole would only just stand is refused" with scenarios {
   with_tool(() => {
     result = run_command("", input: top_heavy.replace("safe-load=800", "safe-load=165"))
