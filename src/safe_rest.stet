@@ -46,7 +46,7 @@ spec fn is_rigged_as(mast: Mast, on: site.Site, stays: [Stay]) -> Bool {
 
 // The rope has the tension that its stretch and its bow give. Its anchor takes the upward and the
 // level part of that tension, each with 2% more and half the wind on the rope, and rounding never
-// loses a gram.
+// loses a gram. Its length has a micron to spare, which is more than rounding moves the collar.
 spec fn Trial.follows_tilt(self, stay: Stay, bow: F64, tilt: Vector, rope: RopeAtRest) -> Bool {
   on = @survey.site
   spot = on.spots.get(stay.spot) else return false
@@ -62,7 +62,7 @@ spec fn Trial.follows_tilt(self, stay: Stay, bow: F64, tilt: Vector, rope: RopeA
     and identical(rope.peak, tension * 1.02 + load / 2.0)
     and F64(rope.pull.lift) >= (drag - force.z) * 1000.0
     and F64(rope.pull.slide) >= (drag + force.xy().length()) * 1000.0
-    and rope.length == headroom.to_microns(@mast.hanging_length(Guy { ..guy, bow }, span, load))
+    and F64(rope.length - 1) >= @mast.hanging_length(Guy { ..guy, bow }, span, load) * 1e6
 }
 
 spec fn collar_for(on: site.Site, tilt: Vector) -> vectors.Vec3<F64> {

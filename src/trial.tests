@@ -73,6 +73,16 @@ test "a rope that clears the path while it's tight is refused when the wind slac
   expect surveyed(text.replace("2.9", "3.4")).is_blocked(3)
 }
 
+type Millimeters = Int where 0 <= it <= 999
+
+test "a spot is blocked wherever its straight rope runs through the procession" (
+  east: Millimeters,
+  north: Millimeters,
+) {
+  moved = square.replace("north 0,6", "north 0.{east.zero_pad(3)},6.{north.zero_pad(3)}")
+  expect surveyed(moved + "path width=1 headroom=2.5 -3,5.4 3,5.4").is_blocked(0)
+}
+
 test "a rope's hanging length is at least that of the elastic parabola" (
   tension: u8,
   from: Direction,
