@@ -19,6 +19,7 @@ That prints:
     Set the tensions at the anchors, in still air, with the pole upright.
 
     Every rope clears the procession path, even when it's slack.
+    Left out, as a rope from there would be too low over the path: gate.
 
     Lean and rope tensions at 36 km/h, with everything up:
     Wind from  Lean   neem  tulsi   bell
@@ -66,7 +67,7 @@ Those proofs stop at the pull and the length that they're given. Working those o
 - The plan is for the site that was read. It has from 3 to `max-count` ropes, each to a different spot and set to at least its least tension, and no spot has more than its `max-bags`.
 - Its wind limits are at least the winds that were asked for.
 - The pole has a stable rest within its lean limit, no rope is over its safe load, and every rope and anchor passes the two tests above. That's checked at every whole km/h up to each limit from 72 directions, and at the limit itself from 1,440.
-- The collar's position and the ropes' tensions, pulls and lengths in those checks are the ones that the formulas give for that rest's tilt and the site's measurements. Rounding a pull to grams never lowers it.
+- The collar's position and the ropes' tensions, pulls and lengths in those checks are the ones that the formulas give for that rest's tilt and the site's measurements. Rounding never lowers a pull or shortens a rope.
 - At every whole km/h up to a tenth over each limit, from 72 directions, the pole still has a stable rest, at most 5° past its lean limit. Nothing else is checked in those winds.
 
 **Only tested:**

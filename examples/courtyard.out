@@ -10,6 +10,7 @@ Bring 23 sandbags of 25 kg and 37.6 m of rope, with 2 m of each length for knots
 Set the tensions at the anchors, in still air, with the pole upright.
 
 Every rope clears the procession path, even when it's slack.
+Left out, as a rope from there would be too low over the path: gate.
 
 Lean and rope tensions at 36 km/h, with everything up:
 Wind from  Lean   neem  tulsi   bell

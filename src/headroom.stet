@@ -30,7 +30,15 @@ pub fn to_point(meters: Vec3<F64>) -> Point {
   Point { east: to_microns(meters.x), north: to_microns(meters.y), up: to_microns(meters.z) }
 }
 
-pub fn to_microns(meters: F64) -> Int {
+// In microns. A straight rope through the procession is refused by a hair, so this rounds up, and
+// adds one more for the rounding of the collar.
+pub fn to_length(meters: F64) -> Int {
+  claim F64(result - 1) >= meters * 1e6
+
+  ((meters * 1e6).ceil().to_int(0, 1 << 52) else panic("a rope on a site isn't that long")) + 1
+}
+
+fn to_microns(meters: F64) -> Int {
   (meters * 1e6).round().to_int() else panic("every length on a site is finite")
 }
 

@@ -24,5 +24,5 @@ pub fn Survey.span(self, spot: Size) -> F64 {
 // Whether even a straight rope from this spot would be too low over the path.
 pub fn Survey.is_blocked(self, spot: Size) -> Bool {
   collar = headroom.to_point(vec3(0.0, 0.0, F64(@site.pole.collar)))
-  not @clearances[spot].allows(collar, headroom.to_microns(@span(spot)))
+  not @clearances[spot].allows(collar, headroom.to_length(@span(spot)))
 }

@@ -255,7 +255,7 @@ fn Trial.rope_at(self, index: Size, bow: F64, tilt: Vector) -> (RopeAtRest, vect
   drag = @rope_drag * span / 2.0
   most = on_pole.scale(pull_margin)
   pull = Pull { lift: to_grams(drag - most.z), slide: to_grams(drag + most.xy().length()) }
-  length = headroom.to_microns(@mast.hanging_length(guy, span, load))
+  length = headroom.to_length(@mast.hanging_length(guy, span, load))
   (RopeAtRest { tension, peak, pull, length }, on_pole)
 }
 

@@ -90,7 +90,7 @@ test "a rope's hanging length is at least that of the elastic parabola" (
   rest = rest_in(square, Int(tension) + 1, breeze, from)
   for i, anchor in [vec2(0.0, 6.0), vec2(6.0, 0.0), vec2(0.0, -6.0), vec2(-6.0, 0.0)] {
     span = (100.0 - 16.0 * anchor.dot(rest.tilt)).sqrt()
-    length = F64(rest.ropes[i].length + 1) / 1e6
+    length = F64(rest.ropes[i].length) / 1e6
 
     // The pull that holds that much rope in a parabola mustn't stretch it to any more.
     sag = (3.0 * span * (length - span) / 8.0).sqrt()
@@ -144,7 +144,7 @@ test "the pulls on the anchors balance the wind and the weight, at the collar th
 
     // A rope reaches the collar, and a slack one doesn't shrink.
     unstretched = unstretched_at(F64(tension) + 1.0)
-    expect F64(rope.length) / 1e6 >= max(line.length(), unstretched) - 2e-6
+    expect F64(rope.length) / 1e6 >= max(line.length(), unstretched)
   }
 
   expect moment.length() < 0.1
