@@ -13,7 +13,12 @@ pub data Layout { anchors: List<Anchor>, lean: F64 }
 // Lower is better: the sandbags, then the ropes, then the lean.
 pub type Cost = (Int, Int, F64)
 
-pub fn Layout.stays(self) -> List<Stay> { @anchors.map(anchor => anchor.stay) }
+pub fn Layout.stays(self) -> List<Stay> {
+  // The checks take their ropes from here, while the printed table takes them from the anchors.
+  claim result.size == @anchors.size and every i, anchor in @anchors { result[i] == anchor.stay }
+
+  @anchors.map(anchor => anchor.stay)
+}
 
 pub fn Layout.bags(self) -> Int { @anchors.sum(anchor => anchor.bags) }
 
