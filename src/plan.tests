@@ -92,6 +92,20 @@ test "a site gets its plan when one pair of ropes has to be much tighter than th
   expect make(yard).take_down >= 36
 }
 
+test "a site gets its plan when the cheapest layout fails only the fine sweep" {
+  // With rope c at 69 kg, the pole finds no rest in a wind from 64.75°.
+  yard = surveyed(
+    top_heavy
+      .replace("a -3.4", "a -3")
+      .replace("c 2.2", "c 2")
+      .replace("weight=90", "weight=140")
+      .replace("banners=33 storm=59", "banners=20 storm=20")
+      .replace("safe-load=800", "safe-load=79")
+  )
+  expect sized_in_full(yard, rigging([(42, 0), (13, 0), (70, 0)]).stays(), none) is not none
+  expect make(yard).take_down >= 20
+}
+
 type Skew = Int where 0 <= it <= 9
 
 test "three anchors get a plan even if the rope is only just strong enough" (skews: [Skew; 3]) {
