@@ -54,31 +54,18 @@ pub fn make(survey: Survey) -> Plan {
   Plan { layout: chosen, take_down, bare_limit }
 }
 
-// The search only sweeps the extremes, and coarsely, so each finalist is sized again in full.
+// The quick search only sweeps the extremes, and coarsely, so each finalist is sized again in full.
 fn choose(survey: Survey) -> Layout {
-  findings = search.search(survey)
-  var best: Layout? = none, rejected = copy findings.rejected
-  for finalist in findings.finalists {
-    sized = sized_in_full(survey, finalist.stays(), best.map(found => found.cost())) catch fault {
-      rejected.increment(fault)
-      continue
-    }
-
+  var best: Layout? = none
+  for finalist in search.search(survey).finalists {
+    to_beat = best.map(found => found.cost())
+    sized = search.sized_in_full(survey, finalist.stays(), to_beat) catch _ { continue }
     if sized is some(better) { best = better }
   }
 
-  best else fail NoLayout { rejected }
-}
-
-fn sized_in_full(survey: Survey, stays: [Stay], to_beat: Cost?) -> Layout? {
-  wind = survey.site.wind
-  weathers = trial.weathers_up_to(wind.banners, wind.storm)
-  sized = try layout.ballasted(survey, stays, weathers, to_beat)
-  for (limit, has_banners) in [(wind.banners, true), (wind.storm, false)] {
-    if not reserve.keeps(survey, stays, has_banners, limit) { fail Fault.no_reserve }
-  }
-
-  sized
+  if best is some(found) { return found }
+  findings = search.search_thoroughly(survey)
+  findings.finalists.first() else fail NoLayout { rejected: findings.rejected }
 }
 
 // Starts from the highest speed that the coarse sweep allows, and comes down until the slower

@@ -32,14 +32,18 @@ test "a limit comes down until the pole has its reserve" {
   (yard, rigged) = (surveyed(top_heavy), rigging([(73, 8), (24, 6), (121, 11)]))
   expect top_speed(rigged, yard, true, 300) == 32
   expect wind_limit(rigged, yard, true, 300) == 29
-  expect sized_in_full(yard, rigged.stays(), none) fails :unstable
-  expect sized_in_full(yard, rigging([(76, 0), (25, 0), (125, 0)]).stays(), none) fails :no_reserve
+  expect search.sized_in_full(yard, rigged.stays(), none) fails :unstable
+  expect search.sized_in_full(
+    yard,
+    rigging([(76, 0), (25, 0), (125, 0)]).stays(),
+    none,
+  ) fails :no_reserve
 }
 
 test "the bare pole needs its reserve too" {
   yard = surveyed(top_heavy.replace("banners=33", "banners=10"))
   stays = rigging([(76, 0), (25, 0), (125, 0)]).stays()
-  expect sized_in_full(yard, stays, none) fails :no_reserve
+  expect search.sized_in_full(yard, stays, none) fails :no_reserve
   expect reserve.keeps(yard, make(yard).layout.stays(), false, 59)
 }
 
@@ -79,7 +83,7 @@ test "two cramped spots share a side's ballast, but only if max-count allows ano
 test "a site gets its plan when only a narrow range of tensions works" {
   // With rope c at 149 kg the pole has no reserve, and at 186 kg a rope is overloaded.
   yard = surveyed(top_heavy.replace("safe-load=800", "safe-load=200"))
-  expect sized_in_full(yard, rigging([(97, 0), (32, 0), (160, 0)]).stays(), none) is not none
+  expect search.sized_in_full(yard, rigging([(97, 0), (32, 0), (160, 0)]).stays(), none) is not none
   expect make(yard).take_down >= 33
 }
 
@@ -88,7 +92,7 @@ test "a site gets its plan when one pair of ropes has to be much tighter than th
   cramped = square.replace("north 0,6", "north 0,6 max-bags=6")
   yard = surveyed(cramped + "path width=1 headroom=3.1 -3,-9 -3,9")
   stays = rigging([(10, 0), (60, 0), (10, 0), (60, 0)]).stays()
-  expect sized_in_full(yard, stays, none) is not none
+  expect search.sized_in_full(yard, stays, none) is not none
   expect make(yard).take_down >= 36
 }
 
@@ -102,7 +106,7 @@ test "a site gets its plan when the cheapest layout fails only the fine sweep" {
       .replace("banners=33 storm=59", "banners=20 storm=20")
       .replace("safe-load=800", "safe-load=79")
   )
-  expect sized_in_full(yard, rigging([(42, 0), (13, 0), (70, 0)]).stays(), none) is not none
+  expect search.sized_in_full(yard, rigging([(42, 0), (13, 0), (70, 0)]).stays(), none) is not none
   expect make(yard).take_down >= 20
 }
 
@@ -119,7 +123,7 @@ test "three anchors get a plan even if the rope is only just strong enough" (ske
   for tightest in 1..=150 {
     kilograms = shares.map(share => (share * F64(tightest)).round().to_int_clamped(1, 150))
     stays = rigging(kilograms.map(tension => (tension, Size(0)))).stays()
-    _ = sized_in_full(yard, stays, none) catch _ { continue }
+    _ = search.sized_in_full(yard, stays, none) catch _ { continue }
     weak = text.replace("safe-load=800", "safe-load={greatest_pull(yard, stays).ceil()}")
     expect make(surveyed(weak)).take_down >= 20
     return

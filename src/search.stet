@@ -15,25 +15,27 @@ type Effort = quick | thorough
 pub type Findings {
   pub readonly finalists: List<Layout> = [],
   pub readonly rejected: Map<Fault, Int> = Map(),
+  effort: Effort = :quick,
 }
 
-// A thorough search takes over ten times as long, so it's only made before a site is refused.
 pub fn search(survey: Survey) -> Findings {
   var findings = shortlist(survey, :quick)
-  if findings.finalists.is_empty() { return shortlist(survey, :thorough) }
   rough = replace(edit findings.finalists, [])
   for found in rough { findings.keep(findings.refined(survey, found)) }
   findings
 }
 
+// Tries more tensions, and sizes each layout in full. It takes over ten times as long.
+pub fn search_thoroughly(survey: Survey) -> Findings { shortlist(survey, :thorough) }
+
 // Tries every set of usable spots that surrounds the pole, from three up to the number of ropes.
 fn shortlist(survey: Survey, effort: Effort) -> Findings {
   all = List.filled_by(survey.site.spots.size, spot => Size(spot))
   usable = tensions.counterclockwise(survey, all.filter(spot => not survey.is_blocked(spot)))
-  var findings = Findings {}
+  var findings = Findings { effort }
   for count in 3..=min(survey.site.rope.max_count, usable.size) {
     var chosen = List<Size>()
-    findings.try_sets(survey, effort, edit chosen, count, usable)
+    findings.try_sets(survey, edit chosen, count, usable)
   }
 
   findings
@@ -43,28 +45,27 @@ fn shortlist(survey: Survey, effort: Effort) -> Findings {
 fn Findings.try_sets(
   edit self,
   survey: Survey,
-  effort: Effort,
   edit chosen: List<Size>,
   missing: Int,
   rest: [Size],
 ) {
-  if missing == 0 { return @try_tensions(survey, effort, chosen) }
+  if missing == 0 { return @try_tensions(survey, chosen) }
   for i in 0..=rest.size - missing {
     chosen.push(rest[i])
-    @try_sets(survey, effort, edit chosen, missing - 1, rest[i + 1..])
+    @try_sets(survey, edit chosen, missing - 1, rest[i + 1..])
     _ = chosen.pop()
   }
 }
 
 // Tightens the ropes together, from 1 kg up to their safe load, and keeps the best.
-fn Findings.try_tensions(edit self, survey: Survey, effort: Effort, spots: [Size]) {
+fn Findings.try_tensions(edit self, survey: Survey, spots: [Size]) {
   even = tensions.balanced(survey, spots) else return
   var ladders: List<(List<F64>, F64)> = [
-    (even, if effort == :quick { coarse_ratio } else { fine_ratio }),
+    (even, if @effort == :quick { coarse_ratio } else { fine_ratio }),
   ]
 
   // Three ropes balance in only one proportion.
-  if effort == :thorough and spots.size > 3 {
+  if @effort == :thorough and spots.size > 3 {
     for shares in tensions.uneven(survey, spots, even) { ladders.push((shares, coarse_ratio)) }
   }
 
@@ -126,10 +127,15 @@ fn Findings.attempt(
   kilograms: [F64],
   to_beat: Cost?,
 ) -> Layout? {
-  sized_for_extremes(survey, to_stays(survey, spots, kilograms), to_beat) catch fault {
+  @effort.sized(survey, to_stays(survey, spots, kilograms), to_beat) catch fault {
     @rejected.increment(fault)
     none
   }
+}
+
+fn Effort.sized(self, survey: Survey, stays: [Stay], to_beat: Cost?) -> Layout? {
+  rough = try sized_for_extremes(survey, stays, to_beat)
+  if self == :quick { rough } else { sized_in_full(survey, stays, to_beat) }
 }
 
 // Tries only the strongest and the calmest weathers, which nearly always decide the ballast.
@@ -158,4 +164,15 @@ fn Findings.keep(edit self, take found: Layout) {
   @finalists.push(found)
   @finalists.sort_by(each => each.cost())
   @finalists.truncate(finalist_count)
+}
+
+pub fn sized_in_full(survey: Survey, stays: [Stay], to_beat: Cost?) -> Layout? {
+  wind = survey.site.wind
+  weathers = trial.weathers_up_to(wind.banners, wind.storm)
+  sized = try layout.ballasted(survey, stays, weathers, to_beat)
+  for (limit, has_banners) in [(wind.banners, true), (wind.storm, false)] {
+    if not reserve.keeps(survey, stays, has_banners, limit) { fail Fault.no_reserve }
+  }
+
+  sized
 }

@@ -51,7 +51,7 @@ test "giving up early on costly layouts doesn't lose the cheapest" {
     spots = List.filled_by(8, i => Size(i)).filter(i => ((mask >> i) & 1) == 1)
     if not (3 <= spots.size <= 4) { continue }
     var alone = Findings {}
-    alone.try_tensions(yard, :quick, tensions.counterclockwise(yard, spots))
+    alone.try_tensions(yard, tensions.counterclockwise(yard, spots))
     costs.extend(alone.finalists.map(found => found.cost()))
   }
 
