@@ -8,6 +8,10 @@ The spec gives no engineering figures. Someone who answers for the mast's safety
 - **How near to falling may the pole be?** It has to stay up in winds a tenth faster than the printed limits, leaning at most 5° past its limit. Only falling is checked in those winds, and not loads or headroom.
 - **Does headroom apply in a wind?** It's taken to, even in the storm, and to slack ropes as well as tight ones.
 - **Which layout is best?** The one with the fewest sandbags, then the fewest ropes, then the least lean.
+- **Should the pole's own strength be checked?** It isn't, so the example gets a plan even with a pole 5 mm thick. A check would need the pole's material.
+- **Should anything but ropes be kept out of the path?** Nothing else is. A plan is made with the pole in the path, a banner 1 m above it, or a pile of bags centered 5 cm from its edge. The alternative is to refuse or warn.
+- **How exactly can a tension be set and kept?** It's taken to be exact. With every rope a fifth looser, about one drawn plan in twenty passes its lean limit. The alternative is to check a range of tensions, at a cost in sandbags.
+- **How long may the search take?** It has no limit, and tries every set of anchors but only some tensions. A wider search would save a few bags on about one drawn site in ten, and would wrongly refuse fewer.
 
 ## Rules that must always hold
 1. No rope comes below the headroom anywhere over the procession path, however the pole leans or the rope sags.

@@ -35,7 +35,7 @@ That prints:
     At worst, the pole leans 0.6° and a rope carries 63 kg.
     The hinge and its base must take 135 kg down and 8 kg sideways.
 
-It reads standard input if no file is named. It exits with 0 for a plan, 1 if it finds no safe layout (and says why), 2 if the site can't be read, and 3 if the output was lost.
+It reads standard input if no file is named. It exits with 0 for a plan, 1 if it finds no safe layout (and says why), 2 if the site can't be read, and 3 if the output was lost. A closed pipe ends it with 141.
 
 ## Describing a site
 Start from [examples/courtyard.txt](examples/courtyard.txt). Lengths are in meters, weights and pulls in kilograms, and winds are gusts in km/h. A place is `east,north` from the foot of the pole, with no space. `#` starts a comment. Settings in brackets can be left out.
@@ -68,11 +68,12 @@ Those proofs stop at the pull and the length that they're given. Working those o
 - Its wind limits are at least the winds that were asked for.
 - The pole has a stable rest within its lean limit, no rope is over its safe load, and every rope and anchor passes the two tests above. That's checked at every whole km/h up to each limit from 72 directions, and at the limit itself from 1,440.
 - The collar's position and the ropes' tensions, pulls and lengths in those checks are the ones that the formulas give for that rest's tilt and the site's measurements. Rounding never lowers a pull or shortens a rope.
-- At every whole km/h up to a tenth over each limit, from 72 directions, the pole still has a stable rest, at most 5° past its lean limit. Nothing else is checked in those winds.
+- At every whole km/h up to a tenth over each limit, from 72 directions, the pole still has a stable rest, at most 5° past its lean limit. Nothing else is checked in those winds, and they have no margin for the ropes' exact shape, which has brought a fall half a km/h sooner.
 
 **Only tested:**
-- That the formulas are right, and accurate enough in floating point. The proofs take the wind's directions and loads, the test of stability and all of a rope's sag from the code as they are. They repeat its formulas for the collar, the stretch and the pulls.
+- That the formulas are right, and accurate enough in floating point. The proofs take the wind's directions and loads, the weights on the pole, the test of stability, the rounding of the collar, and a rope's sag and least tension from the code as they are. They repeat its formulas for the collar, the stretch and the pulls.
 - Winds between the directions and speeds that are checked. The checked winds push 0.1% harder, which covers a load that changes smoothly with the direction, and the 1,440 directions are for one that peaks as a rope goes slack. Neither is a proof, and a sharp peak could still be missed by a hair.
+- That a site which has a safe layout gets a plan. A program that refused every site would meet the claims.
 - Reading the site, the search, and the printed text, including the compass table, the worst figures and the load on the hinge.
 
 The search tries a range of tensions and not all of them, so it may miss a cheaper layout, or refuse a site where one only just works. That's likelier with four ropes or more, which can balance in many proportions.
