@@ -73,7 +73,7 @@ Those proofs stop at the pull and the length that they're given. Working those o
 **Only tested:**
 - That the formulas are right, and accurate enough in floating point. The proofs take the wind's directions and loads, the weights on the pole, the test of stability, the rounding of the collar, and a rope's sag and least tension from the code as they are. They repeat its formulas for the collar, the stretch and the pulls.
 - Winds between the directions and speeds that are checked. The checked winds push 0.1% harder, which covers a load that changes smoothly with the direction, and the 1,440 directions are for one that peaks as a rope goes slack. Neither is a proof, and a sharp peak could still be missed by a hair.
-- That a site which has a safe layout gets a plan. A program that refused every site would meet the claims.
+- That sites get plans at all. A program that refused every site would meet the claims.
 - Reading the site, the search, and the printed text, including the compass table, the worst figures and the load on the hinge.
 
 The search tries a range of tensions and not all of them, so it may miss a cheaper layout, or refuse a site where one only just works. That's likelier with four ropes or more, which can balance in many proportions.
