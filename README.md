@@ -34,6 +34,7 @@ That prints:
 
     At worst, the pole leans 0.6° and a rope carries 63 kg.
     The hinge and its base must take 135 kg down and 8 kg sideways.
+    The pole's own strength wasn't checked.
 
 It reads standard input if no file is named. It exits with 0 for a plan, 1 if it finds no safe layout (and says why), 2 if the site can't be read, and 3 if the output was lost. A closed pipe ends it with 141.
 

@@ -25,3 +25,4 @@ NW         0.3°  29 kg  11 kg  56 kg
 
 At worst, the pole leans 0.6° and a rope carries 63 kg.
 The hinge and its base must take 135 kg down and 8 kg sideways.
+The pole's own strength wasn't checked.

@@ -14,7 +14,7 @@ pub fn describe(survey: Survey, chosen: Plan) -> Text {
     path_note(survey),
     behavior.describe(survey, chosen),
   ]
-  sections.join("\n")
+  sections.join("\n") + "The pole's own strength wasn't checked.\n"
 }
 
 fn wind_limits(survey: Survey, chosen: Plan) -> Text {

@@ -155,7 +155,8 @@ class Audit:
     def check_extremes(self):
         printed = re.search(
             r"\nAt worst, the pole leans (\S+)° and a rope carries (\d+) kg\.\n"
-            r"The hinge and its base must take (\d+) kg down and (\d+) kg sideways\.\n\Z",
+            r"The hinge and its base must take (\d+) kg down and (\d+) kg sideways\.\n"
+            r"The pole's own strength wasn't checked\.\n\Z",
             self.text,
         )
         figures = [
