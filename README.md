@@ -54,6 +54,13 @@ Start from [examples/courtyard.txt](examples/courtyard.txt). Lengths are in mete
 
 Every set of anchors is tried, so the time grows quickly with `max-count`. 30 spots take about 2 seconds with 4 ropes, and a minute with 6. Before it refuses a site it searches again more closely, which takes about 10 seconds for 30 spots and 4 ropes.
 
+## What stands in the procession's way
+Bags and banners have no width in the site file, so there's one simple rule. A plan names the pole's foot, and each chosen anchor, that's inside any path or no more than 1 m from its edge. A path's ends and corners are rounded, and exactly 1 m counts.
+
+    Fence off what stands in the path or within 1 m of it: the pole, neem, bell.
+
+It's only a warning, and changes neither the layout nor the exit code. With nothing to name, there's no such line.
+
 ## What it leaves to you
 The pole is taken to be rigid, on level ground, and the ropes to be springs that don't creep, bowed into parabolas by their weight and the wind. It doesn't check that the pole won't bend or buckle, that the hinge, collar and knots hold, or that lamps and banners clear the procession. Wind is a steady push, with no flapping or shock. Have someone competent look over the plan, and check the tensions each day.
 
@@ -61,8 +68,9 @@ The pole is taken to be rigid, on level ground, and the ropes to be springs that
 **Proved,** in exact arithmetic:
 - For a given pull, the number of sandbags resists lifting and sliding together, with the safety factor, and one bag fewer wouldn't.
 - A rope of a given length, between its anchor and a given position of the collar, passes the headroom test only if it's too short to reach any point of the path below the headroom, whatever shape it hangs in.
+- A place counts as in the procession's way exactly when it's in a path or within 1 m of one. That a plan asks this of the pole and each chosen anchor, and names them, is only tested.
 
-Those proofs stop at the pull and the length that they're given. Working those out takes floating point.
+The first two stop at the pull and the length that they're given. Working those out takes floating point.
 
 **Checked on every run,** and proved never to be skipped for a plan that's printed:
 - The plan is for the site that was read. It has from 3 to `max-count` ropes, each to a different spot and set to at least its least tension, and no spot has more than its `max-bags`.

@@ -31,6 +31,64 @@ test "a plan says when there's no path or no banner, and which spots the path ru
   })
 }
 
+const three_anchors = """
+  pole height=9 collar=7.5 diameter=0.1 weight=40
+  lamp height=8.8 area=0.25 weight=10
+  banner height=5 area=1.5 weight=1
+  rope stretch=1.5 at=200 safe-load=350 diameter=0.012 weight=0.1
+  wind banners=35 storm=60
+  sandbag weight=25
+  anchor a 7,4 friction=0.5
+  anchor b 7,-4 friction=0.5
+  anchor c -7,0 friction=0.5
+
+  """
+
+// What follows "Every rope clears" in its paragraph, when these lines are added to `three_anchors`.
+fn path_warnings(lines: Str) -> Text {
+  result = run_command("", input: three_anchors + lines)
+  expect result.exit_code == 0
+  (_, some(rest)) = result.stdout.cut_text("even when it's slack.\n") else panic("there's a path")
+  rest.cut_text("\nLean and rope tensions").0
+}
+
+test "a plan warns of a pole in the path, but not of one that's clear of it" with scenarios {
+  with_tool(() => {
+    expect path_warnings("path width=2 headroom=2.5 0,12 0,-12")
+      == "Fence off what stands in the path or within 1 m of it: the pole.\n"
+    expect path_warnings("path width=2 headroom=2.5 2.001,12 2.001,-12") == ""
+  })
+}
+
+test "a plan warns of a chosen anchor 1 m from a path, after the spots that are left out"
+    with scenarios {
+  with_tool(() => {
+    expect path_warnings("""
+      anchor gate 12,4 friction=0.5
+      path width=2 headroom=2.5 9,4 20,4
+      path width=2 headroom=2.5 9.001,-4 20,-4
+      """)
+      == """
+        Left out, as a rope from there would be too low over the path: gate.
+        Fence off what stands in the path or within 1 m of it: a.
+
+        """
+  })
+}
+
+test "the pole is named first, and then each chosen anchor once, in the table's order"
+    with scenarios {
+  with_tool(() => {
+    expect path_warnings("""
+      anchor unused 7.5,0 friction=0.05
+      path width=2 headroom=2.5 9,9 9,4 9,-9
+      path width=2 headroom=2.5 9,4 20,4
+      path width=2 headroom=2.5 0,12 0,0 0,-12
+      """)
+      == "Fence off what stands in the path or within 1 m of it: the pole, b, a.\n"
+  })
+}
+
 test "with no safe layout, it says why and exits with 1" with scenarios {
   with_tool(() => {
     expect run_command("", input: square + "path width=2 headroom=3 5,-9 5,9") == refused(1, """

@@ -2,8 +2,9 @@
 import printf
 import unicode
 import ./behavior
+import ./obstacle
 import ./plan { NoLayout, Plan }
-import ./site { Number }
+import ./site { Number, Place }
 import ./survey { Survey }
 import ./trial { Fault, Stay }
 
@@ -11,7 +12,7 @@ pub fn describe(survey: Survey, chosen: Plan) -> Text {
   sections = [
     wind_limits(survey, chosen),
     rigging(survey, chosen),
-    path_note(survey),
+    path_note(survey, chosen),
     behavior.describe(survey, chosen),
   ]
   sections.join("\n") + "The pole's own strength wasn't checked.\n"
@@ -50,12 +51,31 @@ fn cut_decimeters(survey: Survey, stay: Stay) -> F64 {
   (10.0 * (trial.unstretched_length(survey, stay) + F64(survey.site.rope.knots))).ceil()
 }
 
-fn path_note(survey: Survey) -> Text {
+fn path_note(survey: Survey, chosen: Plan) -> Text {
   if survey.site.legs.is_empty() {
     return "No procession path was given, so headroom wasn't checked.\n"
   }
 
-  "Every rope clears the procession path, even when it's slack.\n" + blocked_note(survey)
+  "Every rope clears the procession path, even when it's slack.\n"
+    + blocked_note(survey)
+    + obstacle_note(survey, chosen)
+}
+
+fn obstacle_note(survey: Survey, chosen: Plan) -> Text {
+  var names = List<Text>()
+  if obstacle.is_in_the_way(Place { east: 0, north: 0 }, survey.site.legs) {
+    names.push("the pole")
+  }
+
+  for anchor in chosen.layout.anchors {
+    spot = survey.site.spots[anchor.stay.spot]
+    if obstacle.is_in_the_way(spot.place, survey.site.legs) {
+      names.push(printf.replace_control_chars(spot.name))
+    }
+  }
+
+  if names.is_empty() { return "" }
+  "Fence off what stands in the path or within 1 m of it: {names.join(", ")}.\n"
 }
 
 fn blocked_note(survey: Survey) -> Text {

@@ -140,6 +140,12 @@ class Audit:
             f" with {site['knots']} m of each length for knots.\n"
         ) in self.text, "the totals are wrong"
 
+    def check_obstacles(self):
+        places = {"the pole": (0, 0)} | {name: self.site["spots"][name][0] for name in self.names}
+        near = [name for name, at in places.items() if is_over_path(complex(*at), self.site["path"], 1)]
+        line = f"Fence off what stands in the path or within 1 m of it: {', '.join(near)}.\n\n"
+        assert line in self.text if near else "Fence off" not in self.text, f"{near} are in the way"
+
     def check_compass(self):
         table = self.text.split("with everything up:\n")[1].split("\n\n")[0]
         heading, *rows = [re.split(r"  +", line) for line in table.splitlines()]
@@ -185,6 +191,7 @@ def audit(title, site):
         plan.check_rules()
         plan.check_real_ropes()
         plan.check_rigging()
+        plan.check_obstacles()
         plan.check_compass()
         plan.check_extremes()
     except AssertionError as error:

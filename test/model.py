@@ -77,11 +77,11 @@ def rope_points(anchor, collar, length):
     ]
 
 
-def is_over_path(point, path):
+def is_over_path(point, path, margin=0):
     for a, b in zip(path, path[1:]):
         a, b = complex(*a), complex(*b)
         share = min(max(((point - a) / (b - a)).real, 0), 1)
-        if abs(point - a - share * (b - a)) <= PATH_WIDTH / 2:
+        if abs(point - a - share * (b - a)) <= PATH_WIDTH / 2 + margin:
             return True
     return False
 
