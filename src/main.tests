@@ -132,6 +132,60 @@ test "a site where the pole would only just stand is refused" with scenarios {
   })
 }
 
+// The total that a site's plan says to bring.
+fn bags_planned(site_text: Str) -> Int {
+  result = run_command("", input: site_text)
+  expect result.exit_code == 0
+  (_, some(rest)) = result.stdout.cut_text("\nBring ") else panic("a plan has a total")
+  rest.cut(' ').0.to_int() else panic("the total is a number")
+}
+
+const just_enough_room = """
+  pole height=9 collar=5.7 diameter=0.15 weight=131
+  banner height=7.2 area=2.2 weight=1
+  rope stretch=10 at=200 safe-load=350 diameter=0.012 weight=0.1
+  wind banners=27 storm=65
+  sandbag weight=40
+  anchor south 0.1,-9 friction=0.8 max-bags=4
+  anchor east 4.8,1.4 friction=0.7 max-bags=4
+  anchor north 3.1,7.6 friction=0.6 max-bags=3
+  anchor west -6.8,1.8 friction=0.6 max-bags=5
+  path width=3 headroom=2.5 -3.6,13.5 -0.9,2.3 -7.3,-11.9
+  """
+
+test "four ropes get a plan when each spot has just enough room for its bags" with scenarios {
+  with_tool(() => { expect bags_planned(just_enough_room) <= 16 })
+}
+
+test "three ropes get a plan when each spot has just enough room for its bags" with scenarios {
+  site_text = """
+    pole height=12 collar=8.1 diameter=0.15 weight=32
+    lamp height=11.8 area=0.1 weight=16
+    banner height=9.6 area=0.9 weight=1
+    banner height=7.7 area=1.8 weight=1
+    rope stretch=10 at=200 safe-load=800 diameter=0.012 weight=0.1 max-count=3
+    wind banners=20 storm=28
+    sandbag weight=15
+    anchor neem -3.3,-8.7 friction=0.8 max-bags=14
+    anchor tulsi 3.5,4.8 friction=0.5 max-bags=22
+    anchor hall -6.6,2.1 friction=0.3 max-bags=13
+    path width=2 headroom=3.5 -13.6,3.1 0,-2.5 0.9,14
+    """
+  with_tool(() => { expect bags_planned(site_text) <= 49 })
+}
+
+test "a site with room for one bag at each spot is refused" with scenarios {
+  var site_text: Text = just_enough_room
+  for bags in 3..=5 {
+    site_text = site_text.replace("max-bags={bags}", "max-bags=1")
+  }
+
+  with_tool(() => {
+    result = run_command("", input: site_text)
+    expect result.exit_code == 1 and result.stdout == "" and result.stderr.contains("sandbags")
+  })
+}
+
 test "a site that can't be read exits with 2" with scenarios {
   with_tool(() => {
     expect run_command("x") == refused(2, "guyropes: \"x\": no such file or folder\n")
