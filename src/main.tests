@@ -186,6 +186,54 @@ test "a site with room for one bag at each spot is refused" with scenarios {
   })
 }
 
+test "a strong rope takes no more sandbags than a weaker one would" with scenarios {
+  site_text = """
+    pole height=10 collar=8.4 diameter=0.1 weight=27 max-lean=8
+    lamp height=9.8 area=0.1 weight=16
+    lamp height=9.8 area=0.5 weight=16
+    banner height=8.6 area=0.9 weight=1
+    rope stretch=4 at=200 safe-load=800 diameter=0.012 weight=0.1 max-count=3
+    wind banners=45 storm=68
+    sandbag weight=25
+    anchor a0 12.6,1.3 friction=0.5 max-bags=11
+    anchor a1 2.8,9.2 friction=0.4
+    anchor a2 -5.0,7.0 friction=0.5
+    anchor a3 -7.9,2.8 friction=0.4
+    anchor a4 -4.2,-2.5 friction=0.6 max-bags=25
+    anchor a5 0.7,-11.2 friction=0.6
+    anchor a6 3.7,-2.0 friction=0.4
+    path width=1.5 headroom=2.5 -9.4,-10.4 -2.5,0.3 7.1,-12.1
+    """
+  with_tool(() => {
+    expect bags_planned(site_text) <= 46
+    expect not run_command("", input: site_text).stdout.contains("Fence off")
+  })
+}
+
+test "a loose lean limit takes no more sandbags than a stricter one would" with scenarios {
+  site_text = """
+    pole height=8 collar=6.6 diameter=0.15 weight=54 max-lean=8
+    banner height=6.2 area=2.8 weight=1
+    banner height=5.6 area=0.5 weight=1
+    banner height=4.3 area=1.8 weight=1
+    rope stretch=1.5 at=200 safe-load=350 diameter=0.012 weight=0.1 max-count=4
+    wind banners=32 storm=36
+    sandbag weight=15
+    anchor a0 12.1,1.6 friction=0.3
+    anchor a1 7.5,9.9 friction=0.5 max-bags=7
+    anchor a2 1.3,5.3 friction=0.4
+    anchor a3 -5.0,6.6 friction=0.7 max-bags=7
+    anchor a4 -11.8,2.6 friction=0.5 max-bags=27
+    anchor a5 -6.7,-4.1 friction=0.6 max-bags=30
+    anchor a6 -3.6,-7.3 friction=0.5
+    anchor a7 -0.9,-8.2 friction=0.7
+    anchor a8 5.4,-5.4 friction=0.4
+    anchor a9 10.7,-0.9 friction=0.3 max-bags=30
+    path width=2 headroom=2.5 -9.1,10.6 2.1,-1.4 2.3,13.8
+    """
+  with_tool(() => { expect bags_planned(site_text) <= 53 })
+}
+
 test "a site that can't be read exits with 2" with scenarios {
   with_tool(() => {
     expect run_command("x") == refused(2, "guyropes: \"x\": no such file or folder\n")
