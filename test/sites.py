@@ -1,4 +1,4 @@
-"""The sites that audit.py plans. A lamp or a banner is its height, area and weight."""
+"""The sites that audit.py and cuts.py plan. A lamp or a banner is its height, area and weight."""
 import math
 import random
 
@@ -80,6 +80,44 @@ def sagging(rng):
         "stretch": rng.choice([0.05, 0.3, 4]),
         "rope_weight": rng.choice([0.2, 0.5]),
         "winds": (rng.randint(10, 30), rng.randint(30, 60)),
+    }
+
+
+def crowded(rng):
+    """Three to five ropes, little room at some spots, and a path that bends near the pole."""
+
+    def place(angle, radius):
+        return round(radius * math.cos(angle), 1), round(radius * math.sin(angle), 1)
+
+    height, count, banners = rng.randint(6, 12), rng.randint(4, 10), rng.randint(20, 45)
+    return {
+        "height": height,
+        "collar": round(height * rng.uniform(0.6, 0.9), 1),
+        "weight": rng.randint(20, 150),
+        "max_lean": rng.choice([1, 2, 3, 3, 8]),
+        "lamps": [
+            (height - 0.25, rng.randint(1, 5) / 10, rng.randint(3, 30)) for _ in range(rng.randint(0, 2))
+        ],
+        "banners": [
+            (round(height * rng.uniform(0.5, 0.9), 1), rng.randint(5, 30) / 10, 1)
+            for _ in range(rng.randint(1, 3))
+        ],
+        "stretch": rng.choice([0.3, 1.5, 4, 10]),
+        "safe_load": rng.choice([200, 350, 800]),
+        "max_count": rng.randint(3, 5),
+        "winds": (banners, banners + rng.randint(0, 40)),
+        "bag": rng.choice([15, 25, 40]),
+        "headroom": rng.choice([2.5, 2.5, 3.5]),
+        "path": [place(rng.uniform(0, math.tau), radius) for radius in (14, 2.5, 14)],
+        "spots": {
+            f"a{i}": (
+                place(math.tau * (i + 0.8 * rng.random()) / count, rng.uniform(4, 13)),
+                rng.randint(3, 8) / 10,
+                rng.randint(5, 30) if rng.random() < 0.4 else 9999,
+            )
+            for i in range(count)
+        },
+        "rope_weight": 0.1, "knots": 2, "safety": 1.5,
     }
 
 

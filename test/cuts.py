@@ -1,0 +1,76 @@
+#!/usr/bin/env python3
+"""Plans drawn sites, cuts their limits to what each plan needs, and plans them again.
+
+The first layout is still safe after a cut, and the second was safe before it. So a perfect search
+would find the same total both times. Set SITES to draw more of them.
+"""
+import multiprocessing
+import os
+import random
+import re
+import subprocess
+from collections import Counter, namedtuple
+
+from sites import crowded, site_text
+
+Plan = namedtuple("Plan", "bags total worst_load")
+
+
+def plan(site):
+    """Returns None if the site is refused."""
+    run = subprocess.run(
+        [os.environ["PROGRAM"]], input=site_text(site), capture_output=True, text=True
+    )
+    if run.returncode == 1 and run.stderr.startswith("No safe layout"):
+        return None
+
+    assert run.returncode == 0, f"{run.stderr}\n{site_text(site)}"
+    bags = {name: int(count) for name, count in re.findall(r"^(\w+) .* kg +(\d+)$", run.stdout, re.M)}
+    return Plan(bags, sum(bags.values()), int(re.search(r"carries (\d+) kg", run.stdout)[1]))
+
+
+def cut_room(site, first):
+    return site | {
+        "spots": {
+            name: (place, friction, first.bags.get(name, most))
+            for name, (place, friction, most) in site["spots"].items()
+        }
+    }
+
+
+def cut_load(site, first):
+    return site | {"safe_load": first.worst_load}
+
+
+CUTS = {"max-bags": cut_room, "safe-load": cut_load}
+
+
+def plans(seed):
+    """A site's plan, and its plan after each cut."""
+    site = crowded(random.Random(seed))
+    first = plan(site)
+    return first and {"none": first} | {name: plan(cut(site, first)) for name, cut in CUTS.items()}
+
+
+def main():
+    seeds = range(int(os.environ.get("SITES", 60)))
+    with multiprocessing.Pool() as pool:
+        sites = {seed: found for seed, found in zip(seeds, pool.map(plans, seeds, chunksize=1)) if found}
+
+    ropes = Counter(len(found["none"].bags) for found in sites.values())
+    print(f"{len(sites)} plans, by their number of ropes: {dict(sorted(ropes.items()))}")
+    assert 2 * len(sites) >= len(seeds) and set(ropes) == {3, 4, 5}, "too few plans"
+
+    most_missed = 0
+    for name in CUTS:
+        refused = [seed for seed, found in sites.items() if not found[name]]
+        totals = {seed: (found["none"].total, found[name].total) for seed, found in sites.items() if found[name]}
+        changed = {seed: (a, b) for seed, (a, b) in totals.items() if abs(b - a) > max(1, a / 10)}
+        print(f"{name}: {len(refused)} refused {refused}, {len(changed)} changed much {changed}")
+        print(f"{name}: {sum(a != b for a, b in totals.values())} changed at all")
+        most_missed = max(most_missed, len(refused) + len(changed))
+    assert 100 * most_missed <= len(sites), "more than one site in a hundred was missed"
+
+
+if __name__ == "__main__":
+    main()
