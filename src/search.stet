@@ -1,4 +1,6 @@
 // Looks for cheap layouts. Nothing here is trusted: plan.stet checks whichever layout it offers.
+import parallel
+import ./anchor_sets { AnchorSet }
 import ./layout { Cost, Layout }
 import ./reserve
 import ./survey { Survey }
@@ -28,59 +30,44 @@ pub fn search(survey: Survey) -> Findings {
 // Tries more tensions, and sizes each layout in full. It takes over ten times as long.
 pub fn search_thoroughly(survey: Survey) -> Findings { shortlist(survey, :thorough) }
 
-// Tries every set of usable spots that surrounds the pole, from three up to the number of ropes.
 fn shortlist(survey: Survey, effort: Effort) -> Findings {
-  all = List.filled_by(survey.site.spots.size, spot => Size(spot))
-  usable = tensions.counterclockwise(survey, all.filter(spot => not survey.is_blocked(spot)))
   var findings = Findings { effort }
-  for count in 3..=min(survey.site.rope.max_count, usable.size) {
-    var chosen = List<Size>()
-    findings.try_sets(survey, edit chosen, count, usable)
-  }
+  anchor_sets.for_each_batch(survey, batch => {
+    to_qualify = findings.cost_to_qualify()
+    for found in parallel.map(batch, set => try_tensions(survey, effort, set, to_qualify)) {
+      for finalist in found.finalists { findings.keep(finalist) }
+      for fault, count in found.rejected { findings.rejected.get_or_insert(fault, 0) += count }
+    }
+  })
 
   findings
 }
 
-// Tries each way to add `missing` spots from `rest` to those that are already chosen.
-fn Findings.try_sets(
-  edit self,
-  survey: Survey,
-  edit chosen: List<Size>,
-  missing: Int,
-  rest: [Size],
-) {
-  if missing == 0 { return @try_tensions(survey, chosen) }
-  for i in 0..=rest.size - missing {
-    chosen.push(rest[i])
-    @try_sets(survey, edit chosen, missing - 1, rest[i + 1..])
-    _ = chosen.pop()
-  }
-}
-
 // Tightens the ropes together, from 1 kg up to their safe load, and keeps the best.
-fn Findings.try_tensions(edit self, survey: Survey, spots: [Size]) {
-  even = tensions.balanced(survey, spots) else return
+fn try_tensions(survey: Survey, effort: Effort, set: AnchorSet, to_qualify: Cost?) -> Findings {
+  AnchorSet { spots, even } = set
   var ladders: List<(List<F64>, F64)> = [
-    (even, if @effort == :quick { coarse_ratio } else { fine_ratio }),
+    (even, if effort == :quick { coarse_ratio } else { fine_ratio }),
   ]
 
   // Three ropes balance in only one proportion.
-  if @effort == :thorough and spots.size > 3 {
+  if effort == :thorough and spots.size > 3 {
     for shares in tensions.uneven(survey, spots, even) { ladders.push((shares, coarse_ratio)) }
   }
 
-  var best: Layout? = none
+  var findings = Findings { effort }, best: Layout? = none
   for (shares, ratio) in ladders {
     var tightest = 1.0
     while tightest <= F64(survey.site.rope.safe_load) {
       kilograms = shares.map(share => share * tightest)
-      to_beat = best.map(found => found.cost()) else @cost_to_qualify()
-      if @attempt(survey, spots, kilograms, to_beat) is some(better) { best = better }
+      to_beat = best.map(found => found.cost()) else to_qualify
+      if findings.attempt(survey, spots, kilograms, to_beat) is some(better) { best = better }
       tightest = max(tightest + 1.0, (tightest * ratio).round())
     }
   }
 
-  if best is some(found) { @keep(found) }
+  if best is some(found) { findings.keep(found) }
+  findings
 }
 
 // Tightens or eases all the ropes, or shifts tension among them, in ever smaller steps for as long

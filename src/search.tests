@@ -50,8 +50,9 @@ test "giving up early on costly layouts doesn't lose the cheapest" {
   for mask in 0..256 {
     spots = List.filled_by(8, i => Size(i)).filter(i => ((mask >> i) & 1) == 1)
     if not (3 <= spots.size <= 4) { continue }
-    var alone = Findings {}
-    alone.try_tensions(yard, tensions.counterclockwise(yard, spots))
+    ordered = tensions.counterclockwise(yard, spots)
+    even = tensions.balanced(yard, ordered) else continue
+    alone = try_tensions(yard, :quick, AnchorSet { spots: ordered, even }, none)
     costs.extend(alone.finalists.map(found => found.cost()))
   }
 

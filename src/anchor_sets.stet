@@ -1,0 +1,40 @@
+// Lists the sets of spots that a layout could use.
+import ./survey { Survey }
+import ./tensions
+
+// The spots are in counterclockwise order, and `even` is as tensions.balanced gives it.
+pub data AnchorSet { spots: List<Size>, even: List<F64> }
+
+// A batch is shared among the cores. Its size is fixed, so that no result depends on their number.
+const batch_size = 64
+
+// Passes on every set of usable spots that surrounds the pole, from three up to the number of
+// ropes.
+pub fn for_each_batch(survey: Survey, handle: fn([AnchorSet])) {
+  all = List.filled_by(survey.site.spots.size, spot => Size(spot))
+  usable = tensions.counterclockwise(survey, all.filter(spot => not survey.is_blocked(spot)))
+  var batch = List<AnchorSet>()
+  for count in 3..=min(survey.site.rope.max_count, usable.size) {
+    var picks = List.filled_by(count, i => Int(i))
+    loop {
+      spots = picks.map(i => usable[i])
+      if tensions.balanced(survey, spots) is some(even) { batch.push(AnchorSet { spots, even }) }
+      if batch.size == batch_size { handle(replace(edit batch, [])) }
+      if not advance(edit picks, usable.size) { break }
+    }
+  }
+
+  handle(batch)
+}
+
+// Moves on to the next rising list of numbers below `limit`. Returns false if there isn't one.
+fn advance(edit picks: [Int], limit: Int) -> Bool {
+  for i in reverse 0..picks.size {
+    if picks[i] + picks.size - i == limit { continue }
+    picks[i] += 1
+    for later in i + 1..picks.size { picks[later] = picks[later - 1] + 1 }
+    return true
+  }
+
+  false
+}
