@@ -28,14 +28,18 @@ pub fn Layout.cost(self) -> Cost { (@bags(), @anchors.size, @lean) }
 // Gives up and returns none as soon as it's clear that the layout won't cost less than `to_beat`.
 pub fn ballasted(survey: Survey, stays: [Stay], weathers: [Weather], to_beat: Cost?) -> Layout? {
   var layout = Layout { anchors: stays.map(stay => Anchor { stay, bags: 0 }), lean: 0.0 }
-  for weather in weathers {
-    test_run = Trial.new(survey, stays, weather)
-    for step in 0..trial.directions by weather.sweep.spacing {
-      // 29 shares no factor with 1440, so this takes each of the sweep's directions once. It jumps
-      // around the compass to find a weak side early.
-      from = step * 29 % trial.directions
-      for side in Side.all { layout.add_ballast(survey, test_run.rest(from, side)) }
-      if to_beat is some(cost) and layout.cost() >= cost { return none }
+
+  // Any of the weathers may be the hardest, so each gets a few directions before any gets them all.
+  for (first, end) in [(0, 60), (60, 240), (240, trial.directions)] {
+    for weather in weathers {
+      test_run = Trial.new(survey, stays, weather)
+      for step in first..end by weather.sweep.spacing {
+        // 29 shares no factor with 1440, so this takes each of the sweep's directions once. It
+        // jumps around the compass to find a weak side early.
+        from = step * 29 % trial.directions
+        for side in Side.all { layout.add_ballast(survey, test_run.rest(from, side)) }
+        if to_beat is some(cost) and layout.cost() >= cost { return none }
+      }
     }
   }
 
