@@ -33,6 +33,12 @@ pub fn bags_for(sandbag: Sandbag, friction: Friction, pull: Pull) -> Size {
   needed.ceil_div(1000 * friction.units * sandbag.weight.units)
 }
 
+// This only guides the search, which needs to know how near an anchor is to saving a bag.
+pub fn unrounded_bags(sandbag: Sandbag, friction: Friction, pull: Pull) -> F64 {
+  kilograms = (F64(pull.lift) + F64(pull.slide) / F64(friction)) / 1000.0
+  F64(sandbag.safety) * kilograms / F64(sandbag.weight)
+}
+
 const sample = Sandbag { weight: 25, safety: 1.5 }
 
 test "lift takes weight off the ground, so its bags are added to those for sliding" {

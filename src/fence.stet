@@ -108,7 +108,7 @@ fn project(east: Int, north: Int, place: Place) -> Int {
 }
 
 // No detour through the leg is shorter than this, in microns times `unit`.
-fn Fence.bound(self, collar: Point) -> Int {
+pub fn Fence.bound(self, collar: Point) -> Int {
   east = @from_anchor.east + @from_collar.east
   north = @from_anchor.north + @from_collar.north
   up = @from_anchor.up + @from_collar.up

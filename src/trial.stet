@@ -8,6 +8,7 @@ import ./fence { Point }
 import ./lean { Guy, Mast, Vector }
 import ./sag
 import ./site { Fitting, Speed }
+import ./strain { Strain }
 import ./survey { Survey }
 import ./headroom
 
@@ -226,7 +227,7 @@ pub fn Trial.rest(self, from: Direction, side: Side) -> Rest {
       @is_safe_rope(@stays[j], bowed.guys[j].bow, tilt, collar, ropes[j])
     }
 
-    (rope, on_pole) = @rope_at(i, bowed.guys[i].bow, tilt)
+    (rope, on_pole) = @rope_at(i, bowed.guys[i].bow, tilt, F64(@survey.site.rope.safe_load))
     if not @survey.clearances[stay.spot].allows(collar, rope.length) { fail Fault.too_low }
     ropes.push(rope)
     down -= on_pole.z
@@ -236,18 +237,43 @@ pub fn Trial.rest(self, from: Direction, side: Side) -> Rest {
   Rest { tilt, lean: degrees, collar, ropes, foot_down: down, foot_sideways: sideways.length() }
 }
 
+// Measures a rest whether or not it keeps the rules. It only fails if there's no rest, or if a rope
+// is hopelessly overloaded.
+pub fn Trial.strain(self, from: Direction, side: Side) -> Strain {
+  on = @survey.site
+  bowed = @bowed(from)
+  tilt = @settle(bowed, from, side) else fail Fault.unstable
+  collar = headroom.to_point(@mast.collar_at(tilt))
+  var found = Strain { bags: [], lean: lean.degrees(tilt) * lean_margin / F64(on.pole.max_lean) }
+  for i, stay in @stays {
+    (rope, _) = @rope_at(i, bowed.guys[i].bow, tilt, 4.0 * F64(on.rope.safe_load))
+    span = bowed.span(bowed.guys[i], tilt)
+    found.bags.push(ballast.unrounded_bags(on.sandbag, on.spots[stay.spot].friction, rope.pull))
+    found.load = max(found.load, rope.peak / F64(on.rope.safe_load))
+    found.sag = max(found.sag, @survey.clearances[stay.spot].share_used(collar, span, rope.length))
+  }
+
+  found
+}
+
 // Also returns the rope's force on the pole.
-fn Trial.rope_at(self, index: Size, bow: F64, tilt: Vector) -> (RopeAtRest, vectors.Vec3<F64>) {
+fn Trial.rope_at(
+  self,
+  index: Size,
+  bow: F64,
+  tilt: Vector,
+  max_load: F64,
+) -> (RopeAtRest, vectors.Vec3<F64>) {
   require index < @stays.size
   claim if succeeds { @follows_tilt(@stays[index], bow, tilt, result.0) }
-  claim if succeeds { result.0.peak <= F64(@survey.site.rope.safe_load) }
+  claim if succeeds { result.0.peak <= max_load }
 
   guy = Guy { ..@mast.guys[index], bow }
   span = @mast.span(guy, tilt)
   tension = @mast.tension(guy, span)
   load = (F64(@survey.site.rope.weight) + @rope_drag) * span
   peak = tension * pull_margin + load / 2.0
-  if not (peak <= F64(@survey.site.rope.safe_load)) { fail Fault.overloaded }
+  if not (peak <= max_load) { fail Fault.overloaded }
 
   on_pole = (vectors.Vec3.of(guy.anchor, 0.0) - @mast.collar_at(tilt)).scale(tension / span)
 

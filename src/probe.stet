@@ -1,0 +1,91 @@
+// A layout has to stand thousands of winds, but a handful decide its ballast and its limits. This
+// module finds those, so that the search can try many tensions in just them.
+import ./reserve
+import ./site { Wind }
+import ./strain { Strain }
+import ./survey { Survey }
+import ./trial { Direction, Fault, Side, Stay, Trial, Weather }
+
+// One wind. In a wind of the reserve, the pole only has to stay up.
+pub data Probe { weather: Weather, from: Direction, side: Side, is_reserve: Bool }
+
+// A dozen directions of each wind that was asked for.
+pub fn few(wind: Wind) -> List<Probe> {
+  sweeps(asked_for(wind), false).filter(each => each.from % 120 == 0 and each.side == :left)
+}
+
+// The coarse sweep of each wind that was asked for, and of the strongest gust of its reserve.
+pub fn strongest(wind: Wind) -> List<Probe> {
+  beyond = asked_for(wind).map(each => Weather { ..each, speed: reserve.top_gust(each.speed) })
+  sweeps(beyond, true) + sweeps(asked_for(wind), false)
+}
+
+// Every wind that a layout is sized for.
+pub fn all(wind: Wind) -> List<Probe> {
+  var beyond = List<Weather>()
+  for each in asked_for(wind) {
+    for speed in reverse each.speed + 1..=reserve.top_gust(each.speed) {
+      beyond.push(Weather { ..each, speed })
+    }
+  }
+
+  sweeps(beyond, true) + sweeps(trial.weathers_up_to(wind.banners, wind.storm), false)
+}
+
+fn asked_for(wind: Wind) -> List<Weather> {
+  [
+    Weather { speed: wind.banners, has_banners: true },
+    Weather { speed: wind.storm, has_banners: false },
+  ]
+}
+
+fn sweeps(weathers: [Weather], is_reserve: Bool) -> List<Probe> {
+  var probes = List<Probe>()
+  for weather in weathers {
+    for from in 0..trial.directions by weather.sweep.spacing {
+      for side in Side.all { probes.push(Probe { weather, from, side, is_reserve }) }
+    }
+  }
+
+  probes
+}
+
+// Returns none if the layout fails outright in one of these winds.
+pub fn measure(survey: Survey, stays: [Stay], probes: [Probe]) -> Strain? {
+  var worst = Strain.zero(stays.size)
+  for_each_strain(survey, stays, probes, (_, found) => worst.include(found)) catch _ { return none }
+  worst
+}
+
+// The hardest of these winds for each figure that they take past `known`, or else the first in
+// which the layout fails outright.
+pub fn hardest(survey: Survey, stays: [Stay], probes: [Probe], known: Strain) -> List<Probe> {
+  var worst = known.figures(), culprits = Map<Int, Probe>()
+  for_each_strain(survey, stays, probes, (probe, found) => {
+    for i, figure in found.figures() {
+      if figure > worst[i] {
+        worst[i] = figure
+        culprits[i] = probe
+      }
+    }
+  }) catch failure {
+    return [failure.probe]
+  }
+
+  Set.of(culprits.values()).keys()
+}
+
+data FailedIn { probe: Probe }
+
+fn for_each_strain(survey: Survey, stays: [Stay], probes: [Probe], handle: fn(Probe, Strain)) {
+  for alike in probes.chunks_by(probe => probe.weather) {
+    test_run = Trial.new(survey, stays, alike[0].weather)
+    for probe in alike {
+      if not probe.is_reserve {
+        handle(probe, test_run.strain(probe.from, probe.side) catch _ { fail FailedIn { probe } })
+      } else if not test_run.stands(probe.from, probe.side) {
+        fail FailedIn { probe }
+      }
+    }
+  }
+}
