@@ -1,4 +1,5 @@
 // Chooses a layout, and finds the winds that it's good for.
+import ./contest
 import ./layout { Cost, Layout }
 import ./reserve
 import ./search
@@ -54,18 +55,33 @@ pub fn make(survey: Survey) -> Plan {
   Plan { layout: chosen, take_down, bare_limit }
 }
 
-// The quick search only sweeps the extremes, and coarsely, so each finalist is sized again in full.
+// Tuning nearly always does as well as stepping through the tensions, but it draws them by chance.
+// So both are run, and no site gets a worse layout than stepping gives it.
 fn choose(survey: Survey) -> Layout {
+  claim if stepped(survey) returns floor { succeeds and result.bags() <= floor.bags() }
+
+  tuned = cheapest(survey, contest.finalists(survey)) else return stepped(survey)
+  other = stepped(survey) catch _ { return tuned }
+  if tuned.cost() < other.cost() { tuned } else { other }
+}
+
+// The quick search only sweeps the extremes, and coarsely, so each finalist is sized again in full.
+fn stepped(survey: Survey) -> Layout {
+  quick = search.search(survey).finalists.map(finalist => finalist.stays())
+  if cheapest(survey, quick) is some(found) { return found }
+  findings = search.search_thoroughly(survey)
+  findings.finalists.first() else fail NoLayout { rejected: findings.rejected }
+}
+
+fn cheapest(survey: Survey, candidates: [List<Stay>]) -> Layout? {
   var best: Layout? = none
-  for finalist in search.search(survey).finalists {
+  for stays in candidates {
     to_beat = best.map(found => found.cost())
-    sized = search.sized_in_full(survey, finalist.stays(), to_beat) catch _ { continue }
+    sized = search.sized_in_full(survey, stays, to_beat) catch _ { continue }
     if sized is some(better) { best = better }
   }
 
-  if best is some(found) { return found }
-  findings = search.search_thoroughly(survey)
-  findings.finalists.first() else fail NoLayout { rejected: findings.rejected }
+  best
 }
 
 // Starts from the highest speed that the coarse sweep allows, and comes down until the slower

@@ -9,9 +9,9 @@ import ./trial { Direction, Fault, Side, Stay, Trial, Weather }
 // One wind. In a wind of the reserve, the pole only has to stay up.
 pub data Probe { weather: Weather, from: Direction, side: Side, is_reserve: Bool }
 
-// A dozen directions of each wind that was asked for.
+// Nine directions of each wind that was asked for.
 pub fn few(wind: Wind) -> List<Probe> {
-  sweeps(asked_for(wind), false).filter(each => each.from % 120 == 0 and each.side == :left)
+  sweeps(asked_for(wind), false).filter(each => each.from % 160 == 0 and each.side == :left)
 }
 
 // The coarse sweep of each wind that was asked for, and of the strongest gust of its reserve.

@@ -97,16 +97,6 @@ fn Findings.refined(edit self, survey: Survey, rough: Layout) -> Layout {
   best
 }
 
-// No tension moves by more than 1 kg, or they'd no longer balance with the pole upright.
-fn to_stays(survey: Survey, spots: [Size], kilograms: [F64]) -> List<Stay> {
-  List.filled_by(spots.size, i => {
-    tension = kilograms[i].round().to_int() else panic("a tension is finite")
-    least = survey.site.least_tension(survey.site.spots[spots[i]].place)
-    if kilograms[i] < F64(least - 1) { fail Fault.too_loose }
-    Stay { spot: spots[i], tension: max(tension, least) }
-  })
-}
-
 fn Findings.attempt(
   edit self,
   survey: Survey,
@@ -114,7 +104,7 @@ fn Findings.attempt(
   kilograms: [F64],
   to_beat: Cost?,
 ) -> Layout? {
-  @effort.sized(survey, to_stays(survey, spots, kilograms), to_beat) catch fault {
+  @effort.sized(survey, tensions.to_stays(survey, spots, kilograms), to_beat) catch fault {
     @rejected.increment(fault)
     none
   }

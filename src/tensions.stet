@@ -2,6 +2,7 @@
 // spots in counterclockwise order around the pole.
 import ./site { Place }
 import ./survey { Survey }
+import ./trial { Fault, Stay }
 
 pub fn counterclockwise(survey: Survey, spots: [Size]) -> List<Size> {
   spots.sorted_by(spot => {
@@ -65,6 +66,16 @@ pub fn uneven(survey: Survey, spots: [Size], even: [F64]) -> List<List<F64>> {
   }
 
   found
+}
+
+// No tension moves by more than 1 kg, or they'd no longer balance with the pole upright.
+pub fn to_stays(survey: Survey, spots: [Size], kilograms: [F64]) -> List<Stay> {
+  List.filled_by(spots.size, i => {
+    tension = kilograms[i].round().to_int() else panic("a tension is finite")
+    least = survey.site.least_tension(survey.site.spots[spots[i]].place)
+    if kilograms[i] < F64(least - 1) { fail Fault.too_loose }
+    Stay { spot: spots[i], tension: max(tension, least) }
+  })
 }
 
 // Returns none if every pull is zero, as it is for spots that are all in one line with the pole.

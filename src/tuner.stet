@@ -1,0 +1,150 @@
+// Improves the tensions for one set of anchors. It keeps those that it has tried, and draws new
+// ones near the best of them. A broken rule only worsens a score, by how badly it's broken, so this
+// can find its way into a range of safe tensions that's just 1 kg wide.
+import random
+import ./anchor_sets { AnchorSet }
+import ./probe { Probe }
+import ./strain { Strain }
+import ./survey { Survey }
+import ./tensions
+import ./trial { Stay }
+
+const leader_count = 8  // how many of the best attempts new ones are drawn from
+
+pub type Goal =
+  | ballast(penalty: F64)  // Unrounded ballast is easier to follow downhill than whole bags are.
+  | bags                   // Ties go to the layout whose anchors are nearest to saving a bag.
+  | cost                   // This is the order of layout.Cost.
+
+// Lower is better: how badly the rules are broken, then the ballast, the ropes and a tie-break.
+pub type Score = (F64, F64, Int, F64)
+
+data Attempt {
+  kilograms: List<F64>,  // These balance exactly, and the stays have them rounded.
+  stays: List<Stay>,
+  strain: Strain,  // in the tuner's first `probe_count` probes
+  probe_count: Size = 0,
+}
+
+pub type Tuner {
+  set: AnchorSet,
+  probes: List<Probe>,
+  goal: Goal,
+  ranking: List<(Score, Attempt)> = [],  // best first, without those that failed outright
+  tried: Set<List<Stay>> = Set(),
+  rng: random.Rng = random.new(0),  // The seed is fixed, so a site always gets the same plan.
+}
+
+// Doubles the tensions together, for as long as that helps.
+pub fn Tuner.new(survey: Survey, set: AnchorSet, probes: [Probe], goal: Goal) -> Tuner {
+  var tuner = Tuner { set, probes, goal }, tightest = 1.0
+  while tightest < 2.0 * F64(survey.site.rope.safe_load) {
+    before = tuner.score()
+    tuner.attempt(survey, set.even.map(share => share * tightest))
+    if before is not none and tuner.score() == before { break }
+    tightest *= 2.0
+  }
+
+  tuner
+}
+
+pub fn Tuner.score(self) -> Score? { @ranking.first().map(((score, _)) => score) }
+
+// These may still break a rule.
+pub fn Tuner.best(self) -> List<Stay>? { @ranking.first().map(((_, leader)) => leader.stays) }
+
+// Each pass draws `draws` more tensions, and then tries the best so far in all of `winds`.
+pub fn Tuner.improve(
+  edit self,
+  survey: Survey,
+  goal: Goal,
+  passes: Int,
+  draws: Int,
+  winds: [Probe],
+) {
+  @goal = goal
+  for edit entry in @ranking { entry.0 = goal.score(survey, entry.1) }
+  @ranking.sort_by(((score, _)) => score)
+  @update_leaders(survey)
+
+  moves = [@set.even] + tensions.shifts(survey, @set.spots)
+  var checked = Set<List<Stay>>()
+  for _ in 0..passes {
+    for _ in 0..draws { @attempt(survey, @draw(moves) else return) }
+    while @best() is some(stays) and checked.add(stays) {
+      @probes.append(probe.hardest(survey, stays, winds, @ranking[0].1.strain))
+      @update_leaders(survey)
+    }
+  }
+}
+
+// Every move balances, and so does the difference between two attempts.
+fn Tuner.draw(edit self, moves: [List<F64>]) -> List<F64>? {
+  leaders = min(leader_count, @ranking.size)
+  if leaders == 0 { return none }
+  var kilograms = copy @ranking[min(@rng.below(leaders), @rng.below(leaders))].1.kilograms
+  var step = 0.5
+  if @rng.chance(0.5) {
+    // Going the way from a worse attempt to a better one follows a valley, however narrow it is.
+    (a, b) = (@rng.below(leaders), @rng.below(min(2 * leader_count, @ranking.size)))
+    times = 2.0 * @rng.float()
+    add_scaled(edit kilograms, @ranking[min(a, b)].1.kilograms, times)
+    add_scaled(edit kilograms, @ranking[max(a, b)].1.kilograms, -times)
+  } else {
+    // Each order of size is as likely, from half a kilogram up to the whole tension.
+    tightest = kilograms.max() else panic("there are ropes")
+    step *= (2.0 * tightest + 1.0).pow(@rng.float())
+  }
+
+  for _ in 0..2 {
+    add_scaled(edit kilograms, moves[@rng.below(moves.size)], step * (2.0 * @rng.float() - 1.0))
+  }
+
+  kilograms
+}
+
+fn add_scaled(edit kilograms: [F64], change: [F64], times: F64) {
+  for i, edit tension in kilograms { tension += times * change[i] }
+}
+
+fn Tuner.attempt(edit self, survey: Survey, take kilograms: List<F64>) {
+  stays = tensions.to_stays(survey, @set.spots, kilograms) catch _ { return }
+  if not @tried.add(stays) { return }
+  @rank(survey, Attempt { kilograms, strain: Strain.zero(stays.size), stays })
+}
+
+// Another probe can only add to a strain, so the other attempts needn't meet it until they lead.
+fn Tuner.update_leaders(edit self, survey: Survey) {
+  loop {
+    leaders = @ranking.first_items(leader_count)
+    stale = leaders.find_where(((_, leader)) => leader.probe_count < @probes.size) else return
+    @rank(survey, @ranking.remove(stale).1)
+  }
+}
+
+// Tries an attempt in the probes that it hasn't met, and puts it in its place among the others.
+fn Tuner.rank(edit self, survey: Survey, take entry: Attempt) {
+  found = probe.measure(survey, entry.stays, @probes[entry.probe_count..]) else return
+  entry.strain.include(found)
+  entry.probe_count = @probes.size
+  score = @goal.score(survey, entry)
+  @ranking.insert(@ranking.partition_point(((other, _)) => other <= score), (score, entry))
+}
+
+fn Goal.score(self, survey: Survey, entry: Attempt) -> Score {
+  Strain { bags, lean, load, sag } = entry.strain
+  var broken = excess(lean) + excess(load) + excess(sag)
+  for i, stay in entry.stays {
+    if survey.site.spots[stay.spot].max_bags is some(most) { broken += excess(bags[i] / F64(most)) }
+  }
+
+  whole = bags.sum(each => each.ceil())
+  match self {
+    // A layout that nearly keeps the rules may yet be tuned to, so it can beat a dearer one.
+    :ballast(penalty) => (0.0, bags.sum().ln() + penalty * broken, bags.size, lean)
+    :bags => (broken, whole, bags.size, bags.sum(each => (each + 1.0 - each.ceil()).sqrt()))
+    :cost => (broken, whole, bags.size, lean)
+  }
+}
+
+fn excess(share: F64) -> F64 { max(share, 1.0).ln() }
