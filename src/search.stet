@@ -1,6 +1,7 @@
 // Looks for cheap layouts. Nothing here is trusted: plan.stet checks whichever layout it offers.
 import parallel
 import ./anchor_sets { AnchorSet }
+import ./ballast { Pull }
 import ./layout { Cost, Layout }
 import ./reserve
 import ./survey { Survey }
@@ -111,8 +112,24 @@ fn Findings.attempt(
 }
 
 fn Effort.sized(self, survey: Survey, stays: [Stay], to_beat: Cost?) -> Layout? {
+  if stays.any(stay => is_far_too_tight(survey, stay)) { fail Fault.too_many_bags }
   rough = try sized_for_extremes(survey, stays, to_beat)
   if self == :quick { rough } else { sized_in_full(survey, stays, to_beat) }
+}
+
+// Whether the spot has no room for the bags that even half the tension would need, after allowing
+// 1 kg for rounding. In a crowded courtyard, that rules out most layouts with no need to solve
+// them.
+fn is_far_too_tight(survey: Survey, stay: Stay) -> Bool {
+  spot = survey.site.spots[stay.spot]
+  most = spot.max_bags else return false
+  per_meter = F64(stay.tension - 1) / 2.0 / survey.span(stay.spot)
+  pull = Pull {
+    lift: trial.to_grams(per_meter * F64(survey.site.pole.collar)),
+    slide: trial.to_grams(per_meter * spot.place.vector().length()),
+  }
+
+  ballast.bags_for(survey.site.sandbag, spot.friction, pull) > most
 }
 
 // Tries only the strongest and the calmest weathers, which nearly always decide the ballast.

@@ -74,3 +74,32 @@ test "refining the tensions lowers the cost, and keeps them balanced" {
   expect best.anchors[0].stay.tension == best.anchors[2].stay.tension
   expect best.anchors[1].stay.tension == best.anchors[3].stay.tension
 }
+
+type Tension = Int where 1 <= it <= 250
+type Meters = Int where 1 <= it <= 12
+
+test "a tension is never ruled out unsolved at a spot that has room for its bags" (
+  tightest: Tension,
+  north: Meters,
+  east: Meters,
+) {
+  // Small bags in a calm are the least that any layout needs.
+  text = square
+    .replace("sandbag weight=25", "sandbag weight=1")
+    .replace("north 0,6", "north {east},{north}")
+  yard = surveyed(text)
+  spots = tensions.counterclockwise(yard, [0, 2, 3])
+  even = tensions.balanced(yard, spots) else panic("they surround the pole")
+  stays = tensions.to_stays(yard, spots, even.map(share => share * F64(tightest))) catch _ {
+    return
+  }
+
+  calm = Weather { speed: 0, has_banners: true }
+  sized = layout.ballasted(yard, stays, [calm], none) catch _ { return }
+
+  var cramped = copy yard.site
+  for anchor in (sized else panic("there's nothing to beat")).anchors {
+    cramped.spots[anchor.stay.spot].max_bags = anchor.bags
+    expect not is_far_too_tight(Survey.new(cramped), anchor.stay)
+  }
+}

@@ -285,7 +285,7 @@ fn Trial.rope_at(
   (RopeAtRest { tension, peak, pull, length }, on_pole)
 }
 
-fn to_grams(kilograms: F64) -> Grams {
+pub fn to_grams(kilograms: F64) -> Grams {
   claim F64(result) >= kilograms * 1000.0
 
   (kilograms * 1000.0).ceil().to_int(0, 1_000_000_000) else panic("a safe load is at most 100 t")
