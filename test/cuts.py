@@ -15,6 +15,13 @@ from sites import crowded, site_text
 
 Plan = namedtuple("Plan", "bags total worst_load")
 
+# The totals that these seeds' sites had before tensions were tuned. None may get dearer.
+EARLIER_TOTALS = {
+    0: 21, 2: 29, 4: 11, 6: 11, 7: 65, 8: 38, 9: 56, 11: 118, 14: 29, 15: 150, 18: 49, 19: 29,
+    20: 32, 22: 15, 24: 75, 25: 6, 27: 54, 28: 17, 30: 23, 31: 7, 34: 23, 36: 24, 37: 30, 38: 19,
+    40: 25, 41: 49, 44: 20, 45: 6, 48: 21, 49: 37, 50: 18, 51: 16, 52: 26, 53: 11, 55: 15, 56: 20,
+}
+
 
 def plan(site):
     """Returns None if the site is refused."""
@@ -49,6 +56,8 @@ def plans(seed):
     """A site's plan, and its plan after each cut."""
     site = crowded(random.Random(seed))
     first = plan(site)
+    if seed in EARLIER_TOTALS:
+        assert first and first.total <= EARLIER_TOTALS[seed], f"site {seed} got worse: {first}"
     return first and {"none": first} | {name: plan(cut(site, first)) for name, cut in CUTS.items()}
 
 
