@@ -1,0 +1,47 @@
+#!/usr/bin/env python3
+"""Holds the built program, $PROGRAM, to the times in NOTES.md. Run it on an idle machine."""
+import math
+import os
+import random
+import subprocess
+import sys
+import time
+from pathlib import Path
+
+TOP = Path(__file__).resolve().parent.parent
+sys.path.append(str(TOP / "test"))
+
+from sites import crowded, site_text
+
+
+def thirty_spots(rng, room):
+    def spot(i):
+        angle, radius = math.tau * (i + 0.5 * rng.random()) / 30, rng.uniform(4, 13)
+        place = round(radius * math.cos(angle), 2), round(radius * math.sin(angle), 2)
+        return place, rng.randint(3, 8) / 10, room
+
+    # With no path, every spot is usable.
+    return crowded(rng) | {"max_count": 4, "path": [], "spots": {f"a{i}": spot(i) for i in range(30)}}
+
+
+def timed(text):
+    start = time.monotonic()
+    run = subprocess.run([os.environ["PROGRAM"]], input=text, capture_output=True, text=True)
+    assert run.returncode in (0, 1), run.stderr
+    return run.returncode, time.monotonic() - start
+
+
+def main():
+    _, example = timed((TOP / "examples/courtyard.txt").read_text())
+    runs = [
+        timed(site_text(thirty_spots(random.Random(seed), room) | limits))
+        for seed in range(8)
+        for room, limits in ((9999, {}), (6, {}), (9999, {"max_lean": 0.3}), (9999, {"safe_load": 50}))
+    ]
+    plan, refusal = (max(seconds for code, seconds in runs if code == wanted) for wanted in (0, 1))
+    print(f"the example: {example:.1f} s, slowest plan: {plan:.1f} s, slowest refusal: {refusal:.1f} s")
+    assert example < 2 and plan < 10 and refusal < 30
+
+
+if __name__ == "__main__":
+    main()
