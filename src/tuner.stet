@@ -11,6 +11,10 @@ import ./trial { Stay }
 
 const leader_count = 8  // how many of the best attempts new ones are drawn from
 
+// A check can unseat the best attempt, and then the next one needs a check. On a pole that barely
+// stands, that could go on through all of them, so each pass stops after this many.
+const max_checks = 4
+
 pub type Goal =
   | ballast(penalty: F64)  // Unrounded ballast is easier to follow downhill than whole bags are.
   | bags                   // Ties go to the layout whose anchors are nearest to saving a bag.
@@ -71,7 +75,9 @@ pub fn Tuner.improve(
   var checked = Set<List<Stay>>()
   for _ in 0..passes {
     for _ in 0..draws { @attempt(survey, @draw(moves) else return) }
-    while @best() is some(stays) and checked.add(stays) {
+    for _ in 0..max_checks {
+      stays = @best() else return
+      if not checked.add(stays) { break }
       @probes.append(probe.hardest(survey, stays, winds, @ranking[0].1.strain))
       @update_leaders(survey)
     }
