@@ -10,10 +10,10 @@ import ./tuner { Goal, Tuner }
 // These figures come from trials. After changing one, run test/cuts.py on 600 sites, as README.md
 // shows.
 table Round | sets: Size | goal: Goal     | passes: Int | draws: Int {
-  first     | 256        | :ballast(2.0)  | 1           | 60
-  second    | 48         | :ballast(20.0) | 3           | 100
-  third     | 16         | :bags          | 3           | 300
-  final     | 4          | :cost          | 3           | 600
+  first     | 256        | :ballast(2.0)  | 1           | 30
+  second    | 48         | :ballast(20.0) | 3           | 50
+  third     | 16         | :bags(20.0)    | 3           | 200
+  final     | 4          | :cost          | 3           | 1500
 }
 
 // Returns the best first. They may all break a rule.

@@ -15,10 +15,12 @@ const leader_count = 8  // how many of the best attempts new ones are drawn from
 // stands, that could go on through all of them, so each pass stops after this many.
 const max_checks = 4
 
+// A layout that nearly keeps the rules may yet be tuned to keep them. So until the end it can beat
+// a dearer one, and passing a limit by 1% counts as `penalty` percent more ballast.
 pub type Goal =
   | ballast(penalty: F64)  // Unrounded ballast is easier to follow downhill than whole bags are.
-  | bags                   // Ties go to the layout whose anchors are nearest to saving a bag.
-  | cost                   // This is the order of layout.Cost.
+  | bags(penalty: F64)     // Ties go to the layout whose anchors are nearest to saving a bag.
+  | cost                   // This is the order of layout.Cost, among layouts that keep the rules.
 
 // Lower is better: how badly the rules are broken, then the ballast, the ropes and a tie-break.
 pub type Score = (F64, F64, Int, F64)
@@ -57,7 +59,8 @@ pub fn Tuner.score(self) -> Score? { @ranking.first().map(((score, _)) => score)
 // These may still break a rule.
 pub fn Tuner.best(self) -> List<Stay>? { @ranking.first().map(((_, leader)) => leader.stays) }
 
-// Each pass draws `draws` more tensions, and then tries the best so far in all of `winds`.
+// Each pass draws more tensions, and then checks the best so far in all of `winds`. Every rope
+// after the second adds a way to vary them, and so adds `draws` to a pass.
 pub fn Tuner.improve(
   edit self,
   survey: Survey,
@@ -74,7 +77,7 @@ pub fn Tuner.improve(
   moves = [@set.even] + tensions.shifts(survey, @set.spots)
   var checked = Set<List<Stay>>()
   for _ in 0..passes {
-    for _ in 0..draws { @attempt(survey, @draw(moves) else return) }
+    for _ in 0..draws * (@set.spots.size - 2) { @attempt(survey, @draw(moves) else return) }
     for _ in 0..max_checks {
       stays = @best() else return
       if not checked.add(stays) { break }
@@ -145,10 +148,10 @@ fn Goal.score(self, survey: Survey, entry: Attempt) -> Score {
   }
 
   whole = bags.sum(each => each.ceil())
+  last_bags = bags.sum(each => (each + 1.0 - each.ceil()).sqrt())
   match self {
-    // A layout that nearly keeps the rules may yet be tuned to, so it can beat a dearer one.
     :ballast(penalty) => (0.0, bags.sum().ln() + penalty * broken, bags.size, lean)
-    :bags => (broken, whole, bags.size, bags.sum(each => (each + 1.0 - each.ceil()).sqrt()))
+    :bags(penalty) => (0.0, whole.ln() + penalty * broken, bags.size, last_bags)
     :cost => (broken, whole, bags.size, lean)
   }
 }
