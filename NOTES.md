@@ -33,7 +33,7 @@ And these are the program's own:
 - A rope is refused if it could reach the headroom in any shape, so one that would only just clear as it really hangs may be refused too.
 - A path's ends and corners are rounded, with a radius of half its width. With no path, a plan is still made, and says that headroom wasn't checked.
 - Every whole km/h is tried from 72 directions, with 0.1% more push to cover the directions between them. The winds that were asked for, and the printed limits, are also tried every quarter of a degree. The ballast, the worst figures and the load on the hinge include that 0.1%.
-- Before a site is refused, each set of anchors is tried with its tightest rope at every whole kilogram up to 150, and in steps of 1% above that. Sets of four or more are also tried with some ropes eased to a quarter. The counts in a refusal are from that search.
+- Before a site is refused, its most promising sets of anchors are tuned, and each set of anchors is tried with its tightest rope at every whole kilogram up to 150, and in steps of 1% above that. Sets of four or more are also tried with some ropes eased to a quarter. The counts in a refusal are from those steps, and a layout that breaks several rules counts under one of them.
 - Anchors have to surround the pole, with every gap under 180°.
 - In each wind the pole is let go from its lean limit on both sides, across the wind. It has to settle safely both times.
 - Tensions are set at the anchor, in whole kilograms. Each is within 1 kg of a set that balances with the pole upright.

@@ -7,8 +7,7 @@ import ./survey { Survey }
 import ./trial { Stay }
 import ./tuner { Goal, Tuner }
 
-// These figures come from trials. After changing one, run test/cuts.py on 600 sites, as README.md
-// shows.
+// These figures come from trials. After changing one, measure README.md's rates again.
 table Round | sets: Size | goal: Goal     | passes: Int | draws: Int {
   first     | 256        | :ballast(2.0)  | 1           | 30
   second    | 48         | :ballast(20.0) | 3           | 50

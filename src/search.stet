@@ -1,4 +1,5 @@
-// Looks for cheap layouts. Nothing here is trusted: plan.stet checks whichever layout it offers.
+// Looks for cheap layouts by stepping through tensions in fixed proportions. Nothing here is
+// trusted: plan.stet checks whichever layout it offers.
 import parallel
 import ./anchor_sets { AnchorSet }
 import ./ballast { Pull }

@@ -117,7 +117,15 @@ fn add_scaled(edit kilograms: [F64], change: [F64], times: F64) {
 }
 
 fn Tuner.attempt(edit self, survey: Survey, take kilograms: List<F64>) {
-  stays = tensions.to_stays(survey, @set.spots, kilograms) catch _ { return }
+  var stays = tensions.to_stays(survey, @set.spots, kilograms) catch _ { return }
+
+  // Some whole tensions are the nearest for very few draws. If the goal is the cost and nothing is
+  // safe yet, rounding is blurred to give those a chance. It still moves no tension by over 1 kg.
+  if @score() is some((broken, _, _, _)) and broken > 0.0 {
+    blurred = kilograms.map(tension => tension + 0.5 * (@rng.float() - 0.5))
+    stays = tensions.to_stays(survey, @set.spots, blurred) catch _ { return }
+  }
+
   if not @tried.add(stays) { return }
   @rank(survey, Attempt { kilograms, strain: Strain.zero(stays.size), stays })
 }
