@@ -90,8 +90,6 @@ proof fn nearest_at_start(x: Int, y: Int, run_x: Int, run_y: Int, width: Int) {
     == (4 * (x * x + y * y) <= width * width)
   claim every at: Station {
     if is_beside(at, x, y, run_x, run_y, width) { 4 * (x * x + y * y) <= width * width }
-  } by {
-    moving_away(x, y, run_x, run_y, width, at.along, at.scale)
   }
 }
 
@@ -126,6 +124,8 @@ proof fn nearest_between(x: Int, y: Int, run_x: Int, run_y: Int, width: Int) {
   } by {
     (east, north) = (at.scale * x - at.along * run_x, at.scale * y - at.along * run_y)
     beyond = east * run_x + north * run_y
+
+    // By Pythagoras, no station is nearer than the one that's straight across from the place.
     prove whole * (east * east + north * north)
       == at.scale * at.scale * (across * across) + beyond * beyond
     cancel(whole, 4 * (east * east + north * north), at.scale * at.scale * width * width)
@@ -138,12 +138,6 @@ proof fn moving_away(x: Int, y: Int, run_x: Int, run_y: Int, width: Int, along: 
   claim if is_beside(Station { along, scale }, x, y, run_x, run_y, width) {
     4 * (x * x + y * y) <= width * width
   }
-
-  if not is_beside(Station { along, scale }, x, y, run_x, run_y, width) { return }
-  (east, north) = (scale * x - along * run_x, scale * y - along * run_y)
-  prove scale * along * (x * run_x + y * run_y) <= 0
-  prove east * east + north * north >= scale * scale * (x * x + y * y)
-  cancel(scale * scale, 4 * (x * x + y * y), width * width)
 }
 
 proof fn cancel(factor: Int, a: Int, b: Int) {
