@@ -1,3 +1,4 @@
+import vectors
 import ./samples { square, surveyed, top_heavy }
 import ./search
 
@@ -30,4 +31,30 @@ test "a pole that falls at every tension leaves nothing to tune" {
   var tuner = tuner_for(yard)
   tuner.improve(yard, :cost, 1, 10, probe.strongest(yard.site.wind))
   expect tuner.best() is none
+}
+
+test "tensions still balance after a long way down a narrow valley" {
+  yard = surveyed("""
+    pole height=7 collar=6 diameter=0.1 weight=1370 max-lean=0.2
+    banner height=5 area=0.7 weight=2
+    rope stretch=4 at=200 safe-load=90000 diameter=0.012 weight=0.08
+    wind banners=36 storm={each(79, 100, 150)}
+    sandbag weight=2.5
+    anchor a 5.63,2.91 friction=0.5
+    anchor b -4.84,-0.2 friction=0.6
+    anchor c -0.35,-5.28 friction=0.3
+    anchor d 6.36,-8.83 friction=0.3
+    anchor e -3.25,3.41 friction=0.6
+    """)
+  var tuner = tuner_for(yard)
+  tuner.improve(yard, :cost, 3, 1500, probe.strongest(yard.site.wind))
+  expect tuner.ranking.size > 100
+  for (_, entry) in tuner.ranking {
+    var net = vectors.vec2(0.0, 0.0)
+    for i, spot in tuner.set.spots {
+      net += yard.site.spots[spot].place.vector().scale(entry.kilograms[i] / yard.span(spot))
+    }
+
+    expect net.length() < 0.001
+  }
 }
