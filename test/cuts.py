@@ -15,6 +15,9 @@ from sites import crowded, site_text
 
 Plan = namedtuple("Plan", "bags total worst_load")
 
+# Few sites are best with five ropes, so these are always tried.
+FIVE_ROPE_SEEDS = {85, 152, 198}
+
 # The totals that these seeds' sites had before tensions were tuned. None may get dearer.
 EARLIER_TOTALS = {
     0: 21, 2: 29, 4: 11, 6: 11, 7: 65, 8: 38, 9: 56, 11: 118, 14: 29, 15: 150, 18: 49, 19: 29,
@@ -62,7 +65,7 @@ def plans(seed):
 
 
 def main():
-    seeds = range(int(os.environ.get("SITES", 60)))
+    seeds = sorted(FIVE_ROPE_SEEDS.union(range(int(os.environ.get("SITES", 60)))))
     with multiprocessing.Pool() as pool:
         sites = {seed: found for seed, found in zip(seeds, pool.map(plans, seeds, chunksize=1)) if found}
 
