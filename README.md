@@ -52,7 +52,21 @@ Start from [examples/courtyard.txt](examples/courtyard.txt). Lengths are in mete
 | `anchor NAME PLACE friction= [max-bags=]` | three or more | A spot where an anchor may go. `friction` is the pull that drags a bag over that ground, divided by the bag's weight. Measure it wet. |
 | `path width= headroom= PLACE PLACE …` | any | The center line of a procession path. Add to its width if piles of bags need room beside it. |
 
-Every set of anchors is tried, so the time grows quickly with `max-count`. 30 spots take about 2 seconds with 4 ropes, and a minute with 6. Before it refuses a site it searches again more closely, which takes about 10 seconds for 30 spots and 4 ropes.
+## The search
+Every set of anchors is tried at a few tensions, and the most promising sets then have theirs tuned. There's no cutoff by the clock, so the same site always gets the same plan.
+
+The time grows quickly with `max-count`. On four cores, the example takes 0.7 seconds. 30 spots with 4 ropes take up to 3 seconds for a plan and 7 for a refusal, and with 6 ropes, half a minute or more. One core takes nearly four times as long. `PROGRAM=tmp/main slow/speed.py` times it.
+
+The search doesn't try every tension, so it can miss a cheaper layout, or refuse a site where one only just works. To see how often, test/cuts.py plans drawn sites, cuts a limit to exactly what each plan needs, and plans them again. Of 1,000 sites, 626 had a plan: 400 with three ropes, 203 with four and 23 with five.
+
+| Cut | Refused | Total changed by more than both one bag and a tenth | Total changed at all |
+|-|-|-|-|
+| The chosen spots' `max-bags`, to what the plan uses | 0 of 626 | 0 | 1 |
+| `safe-load`, to the printed worst load | 0 of 626 | 0 | 2 |
+
+Other draws have had a rare miss, such as one refusal among some 400 plans. To measure it again, which takes about ten minutes:
+
+    SITES=1000 PROGRAM=tmp/main test/cuts.py
 
 ## What stands in the procession's way
 Bags and banners have no width in the site file, so there's one simple rule. A plan names the pole's foot, and each chosen anchor, that's inside any path or no more than 1 m from its edge. A path's ends and corners are rounded, and exactly 1 m counts.
@@ -69,6 +83,7 @@ The pole is taken to be rigid, on level ground, and the ropes to be springs that
 - For a given pull, the number of sandbags resists lifting and sliding together, with the safety factor, and one bag fewer wouldn't.
 - A rope of a given length, between its anchor and a given position of the collar, passes the headroom test only if it's too short to reach any point of the path below the headroom, whatever shape it hangs in.
 - A place counts as in the procession's way exactly when it's in a path or within 1 m of one. That a plan asks this of the pole and each chosen anchor, and names them, is only tested.
+- Tuning never loses the layout that trying a few tensions found, unless it has one with no more sandbags. That sites do as well as in earlier versions is only tested.
 
 The first two stop at the pull and the length that they're given. Working those out takes floating point.
 
@@ -85,8 +100,6 @@ The first two stop at the pull and the length that they're given. Working those 
 - That sites get plans at all. A program that refused every site would meet the claims.
 - Reading the site, the search, and the printed text, including the compass table, the worst figures and the load on the hinge.
 
-The search tries a range of tensions and not all of them, so it may miss a cheaper layout, or refuse a site where one only just works. That's likelier with four ropes or more, which can balance in many proportions.
-
-test/audit.py plans drawn sites, and checks each plan's printed figures against a separate model. It checks that the wind limits are safe, but not that they're the highest. It also tries each plan at bearings and speeds that the program doesn't check, and with ropes that hang as exact catenaries. To audit more sites, which takes about four minutes:
+test/audit.py plans drawn sites, and checks each plan's printed figures against a separate model. It checks that the wind limits are safe, but not that they're the highest. It also tries each plan at bearings and speeds that the program doesn't check, and with ropes that hang as exact catenaries. To audit more sites, which takes about ten minutes:
 
     SITES=300 PROGRAM=tmp/main test/audit.py
