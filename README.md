@@ -55,7 +55,7 @@ Start from [examples/courtyard.txt](examples/courtyard.txt). Lengths are in mete
 ## The search
 Every set of anchors is tried at a few tensions, and the most promising sets then have theirs tuned. There's no cutoff by the clock, so the same site always gets the same plan.
 
-The time grows quickly with `max-count`. On four cores, the example takes 0.7 seconds. 30 spots with 4 ropes take up to 3 seconds for a plan and 7 for a refusal, and with 6 ropes, half a minute or more. One core takes nearly four times as long. `PROGRAM=tmp/main slow/speed.py` times it.
+The time grows quickly with `max-count`. On four cores, the example takes 0.7 seconds. 30 spots with 4 ropes take up to 4 seconds for a plan and 8 for a refusal, and with 6 ropes, half a minute or more. One core takes nearly four times as long. `PROGRAM=tmp/main slow/speed.py` times it.
 
 The search doesn't try every tension, so it can miss a cheaper layout, or refuse a site where one only just works. To see how often, test/cuts.py plans drawn sites, cuts a limit to exactly what each plan needs, and plans them again. Of 1,000 sites, 626 had a plan: 400 with three ropes, 203 with four and 23 with five.
 
