@@ -13,6 +13,9 @@ None.
 7. A mistake in the site file is refused, and never guessed at.
 8. A plan names the pole and each chosen anchor that's in a path or within 1 m of one, and warns of no others.
 9. A change to the search never costs a site its plan, or adds a sandbag to it.
+10. Every safety rule holds at a plan's limits for any mix of tensions within its ranges.
+11. A mast with a plan's sandbags, and readings within its ranges, passes `--check` with limits no lower than the plan's.
+12. `--check` never gives a wind limit at or below which the rigged mast breaks a rule.
 
 ## Other rules
 The owner has settled these:
@@ -24,10 +27,12 @@ The owner has settled these:
 - The best layout has the fewest sandbags, then the fewest ropes, then the least lean.
 - The pole's own strength isn't checked, and every plan's last line says so.
 - What stands in or near a path only gets a warning, which changes neither the layout nor the exit code.
-- Tensions are taken as exact, for now.
+- With no `tolerance`, tensions are exact. With one, each rope may be anywhere in its range, whatever the others are. A tension gives a rope its length as if the pole were held upright, so a mix needn't balance.
+- The sandbags, wind limits, worst figures and load on the hinge cover every mix. Cut lengths are for the low ends, and the compass table is for the printed tensions.
+- `--check` judges just the rigged ropes, by a plan's rules and margins. Readings are exact, and `tolerance`, `max-bags` and `max-count` don't apply.
 - The search has no cutoff by the clock, so the same site always gets the same plan.
 - The search needn't be perfect. If the chosen spots' `max-bags` are cut to what a plan uses, or `safe-load` to its worst load, at most one drawn site in a hundred is refused, or has its total change by more than both one bag and a tenth.
-- The example takes under 2 seconds. 30 spots with 4 ropes take under 10 seconds for a plan, and under 30 for a refusal.
+- The example takes under 2 seconds. 30 spots with 4 ropes take under 10 seconds for a plan, and under 30 for a refusal. With a `tolerance`, each may take three times as long.
 
 And these are the program's own:
 - A rope is refused if it could reach the headroom in any shape, so one that would only just clear as it really hangs may be refused too.
@@ -36,8 +41,9 @@ And these are the program's own:
 - Before a site is refused, its most promising sets of anchors are tuned, and each set of anchors is tried with its tightest rope at every whole kilogram up to 150, and in steps of 1% above that. Sets of four or more are also tried with some ropes eased to a quarter. The counts in a refusal are from those steps, and a layout that breaks several rules counts under one of them.
 - Anchors have to surround the pole, with every gap under 180°.
 - In each wind the pole is let go from its lean limit on both sides, across the wind. It has to settle safely both times.
-- Tensions are set at the anchor, in whole kilograms. Each is within 1 kg of a set that balances with the pole upright.
+- Tensions are set at the anchor, in whole kilograms. Each printed one is within 1 kg of a set that balances with the pole upright.
 - A rope's least tension is the one at which it would sag by an eighth of the collar's height, rounded up. So a long or heavy rope can't be left hand tight.
+- A range is never cut short at the least tension. The printed tension has to be high enough for its whole range.
 - Cut lengths are unstretched, and rounded up to 10 cm. A tight length is the straight distance from the anchor to the collar.
 - The worst lean and tension include the margins of a tenth and 2%. The compass table, the load on the hinge and rule 6 don't.
 - The compass table gives the tension at a rope's middle. A slack rope still pulls a little, so it shows as a few kilograms.
@@ -45,4 +51,5 @@ And these are the program's own:
 - Half the wind on a rope is carried by the pole. The other half is added to both the lift and the slide at its anchor.
 - Numbers have at most 3 decimal places, and places are within 1 km of the pole in each coordinate. A number that's out of range is refused with its range.
 - Lines end with LF or CR LF. Any other line break inside a line is refused, even in a comment.
+- A rigged mast that's safe in a calm, but not at 1 km/h, gets a limit of 0 km/h. Fewer than three ropes never surround the pole.
 - Two anchors can't share a name or a place.
