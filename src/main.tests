@@ -234,6 +234,14 @@ test "a loose lean limit takes no more sandbags than a stricter one would" with 
   with_tool(() => { expect bags_planned(site_text) <= 53 })
 }
 
+test "planning refuses a mistake in a rigged line, and otherwise ignores it" with scenarios {
+  with_tool(() => {
+    expect run_command("", input: courtyard.utf8_lossy() + "rigged peepal tension=30 bags=8\n")
+      == refused(2, "guyropes: line 26: there's no anchor peepal\n")
+    expect run_command("", input: square + "rigged east tension=0 bags=0") == run_command("site")
+  })
+}
+
 test "a site that can't be read exits with 2" with scenarios {
   with_tool(() => {
     expect run_command("x") == refused(2, "guyropes: \"x\": no such file or folder\n")

@@ -49,6 +49,9 @@ pub data Spot { name: Text, place: Place, friction: Friction, max_bags: Int? }
 // One straight stretch of a procession path. Its ends are rounded, so that corners are covered.
 pub data Leg { from: Place, to: Place, width: Length, headroom: Length }
 
+// A rope that's up, with the tension that was read at its anchor and the bags that are on it.
+pub data Rigged { spot: Size, tension: Int, bags: Size }
+
 pub data Site {
   pole: Pole,
   lamps: List<Fitting>,
@@ -58,6 +61,7 @@ pub data Site {
   sandbag: Sandbag,
   spots: List<Spot>,
   legs: List<Leg>,
+  rigged: List<Rigged>,
 }
 
 // In whole kilograms. With any less, a rope could sag by more than an eighth of the collar's

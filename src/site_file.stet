@@ -1,8 +1,12 @@
 // Reads a site file, which README.md describes.
-import ./site { Coordinate, Fitting, Leg, Number, Place, Pole, Rope, Sandbag, Site, Spot, Wind }
+import ./site {
+  Coordinate, Fitting, Leg, Number, Place, Pole, Rigged, Rope, Sandbag, Site, Spot, Wind,
+}
 import ./statement { Mistake, Statement }
 
-const keywords: List<Text> = ["pole", "lamp", "banner", "rope", "wind", "sandbag", "anchor", "path"]
+const keywords: List<Text> = [
+  "pole", "lamp", "banner", "rope", "wind", "sandbag", "anchor", "path", "rigged",
+]
 
 pub fn parse(text: Str) -> Site {
   var statements = List<Statement>()
@@ -16,7 +20,7 @@ pub fn parse(text: Str) -> Site {
   }
 
   pole = read_pole(only(statements, "pole"))
-  Site {
+  var found = Site {
     pole,
     lamps: each_of(statements, "lamp").map(line => read_fitting(line, pole)),
     banners: each_of(statements, "banner").map(line => read_fitting(line, pole)),
@@ -25,7 +29,11 @@ pub fn parse(text: Str) -> Site {
     sandbag: read_sandbag(only(statements, "sandbag")),
     spots: read_spots(each_of(statements, "anchor")),
     legs: each_of(statements, "path").flat_map(line => read_path(line)),
+    rigged: [],
   }
+
+  found.rigged = read_rigging(each_of(statements, "rigged"), found.spots)
+  found
 }
 
 fn each_of(statements: [Statement], keyword: Str) -> List<Statement> {
@@ -135,6 +143,34 @@ fn read_path(take line: Statement) -> List<Leg> {
 
   line.finish()
   List.filled_by(places.size - 1, i => Leg { from: places[i], to: places[i + 1], width, headroom })
+}
+
+fn read_rigging(lines: [Statement], spots: [Spot]) -> List<Rigged> {
+  var ropes = List<Rigged>()
+  for line in lines {
+    rope = read_rigged(line, spots)
+    if ropes.any(other => other.spot == rope.spot) {
+      fail line.mistake("there's already a rigged line for {spots[rope.spot].name}")
+    }
+
+    ropes.push(rope)
+  }
+
+  ropes
+}
+
+fn read_rigged(take line: Statement, spots: [Spot]) -> Rigged {
+  [name] = line.take_words()
+    else fail line.mistake("rigged needs one anchor's name, as in: rigged well tension=40 bags=8")
+  rope = Rigged {
+    spot: spots.find_where(spot => spot.name == name)
+      else fail line.mistake("there's no anchor {name}"),
+    tension: line.whole_number("tension", 0, 100_000),
+    bags: line.whole_number("bags", 0, 100_000),
+  }
+
+  line.finish()
+  rope
 }
 
 fn read_place(line: Statement, word: Str) -> Place {

@@ -8,6 +8,7 @@ const sample = """
   sandbag weight=25
   anchor मंडप 5,-2.25 friction=0.5 max-bags=20
   path width=3 headroom=2.5 -9,4 0,4 9,6
+  rigged मंडप tension=47 bags=7
   """
 
 // Returns the line and the message for the sample, with one part of it replaced.
@@ -40,6 +41,7 @@ test "every part of a site is read, and what's left out gets its default" {
       Leg { from: Place { east: -9, north: 4 }, to: bend, width: 3, headroom: 2.5 },
       Leg { from: bend, to: Place { east: 9, north: 6 }, width: 3, headroom: 2.5 },
     ],
+    rigged: [Rigged { spot: 0, tension: 47, bags: 7 }],
   }
 }
 
@@ -84,6 +86,7 @@ const full = """
   sandbag weight=25 safety=1.75
   anchor well 5,-2 friction=0.5 max-bags=20
   path width=3 headroom=2.5 -9,4 0,4
+  rigged well tension=47 bags=7
 
   """
 
@@ -113,6 +116,8 @@ const ranges: List<Range> = [
   Range { setting: "max-bags=20", low: 1, high: 1_000_000, step: 1 },
   Range { setting: "width=3", low: 0.001, high: 100 },
   Range { setting: "headroom=2.5", low: 0.001, high: 100 },
+  Range { setting: "tension=47", low: 0, high: 100_000, step: 1 },
+  Range { setting: "bags=7", low: 0, high: 100_000, step: 1 },
 ]
 
 fn Range.site_with(self, value: Number) -> Site {
@@ -167,6 +172,23 @@ test "anchors and paths need proper places" {
   expect refusal(" 0,4 9,6", "").starts_with("9: path needs at least two places")
   expect refusal("path", "anchor मंडप 1,1 friction=1\npath") == "9: there's already an anchor मंडप"
   expect refusal("path", "anchor b 5,-2.25 friction=1\npath") == "9: मंडप is already at that place"
+}
+
+test "a rigged line names an anchor from anywhere in the file, and only once" {
+  early = parse("rigged gate bags=1 tension=2\n{full}anchor gate 0,9 friction=1")
+  expect early.rigged
+    == [Rigged { spot: 1, tension: 2, bags: 1 }, Rigged { spot: 0, tension: 47, bags: 7 }]
+  expect refusal("rigged मंडप", "rigged peepal") == "10: there's no anchor peepal"
+  expect refusal("path", "rigged मंडप tension=1 bags=1\npath")
+    == "11: there's already a rigged line for मंडप"
+  expect refusal("rigged मंडप", each("rigged", "rigged मंडप मंडप"))
+    .starts_with("10: rigged needs one anchor's name")
+}
+
+test "a rigged line needs two whole numbers" {
+  expect refusal(" bags=7", "") == "10: rigged needs bags="
+  expect refusal("tension=47", "tension=47.5")
+    == "10: tension= must be a whole number from 0 to 100000"
 }
 
 test "a damaged file is read or refused, without a panic" (position: u16, byte: u8) {
