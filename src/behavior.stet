@@ -7,7 +7,7 @@ import ./trial { Direction, Rest, Side, Trial, Weather }
 const compass: List<Text> = ["N", "NE", "E", "SE", "S", "SW", "W", "NW"]
 
 pub fn describe(survey: Survey, chosen: Plan) -> Text {
-  "Lean and rope tensions at {chosen.take_down} km/h, with everything up:\n"
+  "Lean and rope tensions at {chosen.limits.take_down} km/h, with everything up:\n"
     + compass_table(survey, chosen)
     + "\n"
     + extremes(survey, chosen)
@@ -19,7 +19,7 @@ fn rests(test_run: Trial, from: Direction) -> List<Rest> {
 
 fn compass_table(survey: Survey, chosen: Plan) -> Text {
   stays = chosen.layout.stays()
-  strongest = Weather { speed: chosen.take_down, has_banners: true, sweep: :fine }
+  strongest = Weather { speed: chosen.limits.take_down, has_banners: true, sweep: :fine }
   test_run = Trial.new(survey, stays, strongest)
   var rows: List<List<Text>> = [["Wind from", "Lean"]]
   for stay in stays { rows[0].push(survey.site.spots[stay.spot].name) }
@@ -38,7 +38,7 @@ fn compass_table(survey: Survey, chosen: Plan) -> Text {
 fn extremes(survey: Survey, chosen: Plan) -> Text {
   stays = chosen.layout.stays()
   var lean = 0.0, tension = 0.0, down = 0.0, sideways = 0.0
-  for weather in trial.weathers_up_to(chosen.take_down, chosen.bare_limit) {
+  for weather in trial.weathers_up_to(chosen.limits.take_down, chosen.limits.bare_limit) {
     test_run = Trial.new(survey, stays, weather)
     for from in 0..trial.directions by weather.sweep.spacing {
       for rest in rests(test_run, from) {

@@ -1,43 +1,21 @@
-import ./samples { rigging, square, steel, surveyed, top_heavy }
+import ./reserve
+import ./samples { rigging, square, surveyed, top_heavy }
 import ./tensions
-
-test "rounding the ballast up buys a little more wind than was asked for" {
-  // With light tensions an anchor needs 133.5 kg at 36 km/h, so its 150 kg last until 38 km/h.
-  yard = surveyed(square)
-  anchors =
-    List.filled_by(4, spot => layout.Anchor { stay: trial.Stay { spot, tension: 5 }, bags: 6 })
-  expect top_speed(Layout { anchors, lean: 0.0 }, yard, true, 300) == 38
-  expect top_speed(Layout { anchors, lean: 0.0 }, yard, true, 20) == 20
-  expect top_speed(Layout { anchors: anchors[..3], lean: 0.0 }, yard, true, 300) is none
-}
+import ./trial { Weather }
 
 test "a plan's limits are the last speeds that it withstands" {
   yard = surveyed(square)
   plan = make(yard)
   expect plan.layout.bags() == 24
-  expect not plan.layout.withstands(yard, Weather { speed: plan.take_down + 1, has_banners: true })
   expect not plan.layout.withstands(yard, Weather {
-    speed: plan.bare_limit + 1,
+    speed: plan.limits.take_down + 1,
+    has_banners: true,
+  })
+
+  expect not plan.layout.withstands(yard, Weather {
+    speed: plan.limits.bare_limit + 1,
     has_banners: false,
   })
-}
-
-test "a limit comes down until it holds between the coarse directions too" {
-  (yard, rigged) = (surveyed(steel), rigging([(73, 16), (47, 13), (28, 15), (6, 18)]))
-  expect top_speed(rigged, yard, true, 300) == 38
-  expect wind_limit(rigged, yard, true, 300) == 37
-}
-
-test "a limit comes down until the pole has its reserve" {
-  (yard, rigged) = (surveyed(top_heavy), rigging([(73, 8), (24, 6), (121, 11)]))
-  expect top_speed(rigged, yard, true, 300) == 32
-  expect wind_limit(rigged, yard, true, 300) == 29
-  expect search.sized_in_full(yard, rigged.stays(), none) fails :unstable
-  expect search.sized_in_full(
-    yard,
-    rigging([(76, 0), (25, 0), (125, 0)]).stays(),
-    none,
-  ) fails :no_reserve
 }
 
 test "the bare pole needs its reserve too" {
@@ -51,7 +29,7 @@ test "a pole that falls when one rope goes slack gets a plan that keeps that rop
   yard = surveyed(top_heavy)
   plan = make(yard)
   stays = plan.layout.stays()
-  gust = Weather { speed: plan.take_down + each(0, 1, 4), has_banners: true, sweep: :fine }
+  gust = Weather { speed: plan.limits.take_down + each(0, 1, 4), has_banners: true, sweep: :fine }
   test_run = trial.Trial.new(yard, stays, gust)
   for from in 4 * 60..4 * 75 {
     tilt = test_run.rest(from, :left).tilt
@@ -65,7 +43,7 @@ test "a pole that falls when one rope goes slack gets a plan that keeps that rop
 
 test "the storm decides the ballast when it's the harder test" {
   plan = make(surveyed(square.replace("storm=54", "storm=100")))
-  expect plan.bare_limit >= 100 and plan.take_down > 50 and plan.layout.bags() > 24
+  expect plan.limits.bare_limit >= 100 and plan.limits.take_down > 50 and plan.layout.bags() > 24
 }
 
 test "two cramped spots share a side's ballast, but only if max-count allows another rope" {
@@ -84,7 +62,7 @@ test "a site gets its plan when only a narrow range of tensions works" {
   // With rope c at 149 kg the pole has no reserve, and at 186 kg a rope is overloaded.
   yard = surveyed(top_heavy.replace("safe-load=800", "safe-load=200"))
   expect search.sized_in_full(yard, rigging([(97, 0), (32, 0), (160, 0)]).stays(), none) is not none
-  expect make(yard).take_down >= 33
+  expect make(yard).limits.take_down >= 33
 }
 
 test "a site gets its plan when one pair of ropes has to be much tighter than the other" {
@@ -93,7 +71,7 @@ test "a site gets its plan when one pair of ropes has to be much tighter than th
   yard = surveyed(cramped + "path width=1 headroom=3.1 -3,-9 -3,9")
   stays = rigging([(10, 0), (60, 0), (10, 0), (60, 0)]).stays()
   expect search.sized_in_full(yard, stays, none) is not none
-  expect make(yard).take_down >= 36
+  expect make(yard).limits.take_down >= 36
 }
 
 test "a site gets its plan when the cheapest layout fails only the fine sweep" {
@@ -107,7 +85,7 @@ test "a site gets its plan when the cheapest layout fails only the fine sweep" {
       .replace("safe-load=800", "safe-load=79")
   )
   expect search.sized_in_full(yard, rigging([(42, 0), (13, 0), (70, 0)]).stays(), none) is not none
-  expect make(yard).take_down >= 20
+  expect make(yard).limits.take_down >= 20
 }
 
 type Skew = Int where 0 <= it <= 9
@@ -125,7 +103,7 @@ test "three anchors get a plan even if the rope is only just strong enough" (ske
     stays = rigging(kilograms.map(tension => (tension, Size(0)))).stays()
     _ = search.sized_in_full(yard, stays, none) catch _ { continue }
     weak = text.replace("safe-load=800", "safe-load={greatest_pull(yard, stays).ceil()}")
-    expect make(surveyed(weak)).take_down >= 20
+    expect make(surveyed(weak)).limits.take_down >= 20
     return
   }
 

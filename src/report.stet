@@ -19,9 +19,9 @@ pub fn describe(survey: Survey, chosen: Plan) -> Text {
 }
 
 fn wind_limits(survey: Survey, chosen: Plan) -> Text {
-  limit = "the mast holds in gusts up to {chosen.bare_limit} km/h. Keep everyone away above that.\n"
+  limit = "the mast holds in gusts up to {chosen.limits.bare_limit} km/h. Keep everyone away above that.\n"
   if survey.site.banners.is_empty() { return "There are no banners, and {limit}" }
-  "Take the banners down before gusts pass {chosen.take_down} km/h.\nWithout them, {limit}"
+  "Take the banners down before gusts pass {chosen.limits.take_down} km/h.\nWithout them, {limit}"
 }
 
 fn rigging(survey: Survey, chosen: Plan) -> Text {

@@ -1,0 +1,78 @@
+// Finds the strongest winds that a layout is good for.
+import ./layout { Layout }
+import ./reserve
+import ./site { Speed, Wind }
+import ./survey { Survey }
+import ./trial { Weather }
+
+pub data Limits {
+  take_down: Speed,   // the strongest gust with the banners up
+  bare_limit: Speed,  // the strongest with them down
+}
+
+pub fn Limits.reach(self, wind: Wind) -> Bool {
+  @take_down >= wind.banners and @bare_limit >= wind.storm
+}
+
+pub spec fn holds_up_to(rigged: Layout, survey: Survey, has_banners: Bool, top: Int) -> Bool {
+  every speed: Speed {
+    if speed <= top { rigged.withstands(survey, Weather { speed, has_banners }) }
+  }
+}
+
+// What a printed limit promises.
+pub spec fn is_safe_limit(rigged: Layout, survey: Survey, has_banners: Bool, top: Speed) -> Bool {
+  holds_up_to(rigged, survey, has_banners, top)
+    and rigged.withstands(survey, Weather { speed: top, has_banners, sweep: :fine })
+    and reserve.is_kept(survey, rigged.stays(), has_banners, top)
+}
+
+pub spec fn Limits.are_safe(self, rigged: Layout, survey: Survey) -> Bool {
+  is_safe_limit(rigged, survey, true, @take_down)
+    and is_safe_limit(rigged, survey, false, @bare_limit)
+    // Taking the banners down at their limit never leaves the mast in a wind that it can't stand.
+    and holds_up_to(rigged, survey, false, @take_down)
+}
+
+// Returns none if the layout breaks a rule in a calm, with its banners or without.
+pub fn Limits.highest(rigged: Layout, survey: Survey) -> Limits? {
+  claim if result is some(found) { found.are_safe(rigged, survey) }
+
+  bare_limit = try wind_limit(rigged, survey, false, site.max_speed)
+  Limits { take_down: try wind_limit(rigged, survey, true, bare_limit), bare_limit }
+}
+
+// Starts from the highest speed that the coarse sweep allows, and comes down until the slower
+// checks pass too.
+fn wind_limit(rigged: Layout, survey: Survey, has_banners: Bool, ceiling: Speed) -> Speed? {
+  claim if result is some(top) {
+    top <= ceiling and is_safe_limit(rigged, survey, has_banners, top)
+  }
+
+  highest = try top_speed(rigged, survey, has_banners, ceiling)
+  stays = rigged.stays()
+  for speed in reverse 0..=highest {
+    if not reserve.keeps(survey, stays, has_banners, speed) { continue }
+    if rigged.withstands(survey, Weather { speed, has_banners, sweep: :fine }) { return speed }
+  }
+
+  none
+}
+
+// Raises the wind 1 km/h at a time, since a layout that holds in one wind needn't in every lighter
+// one. Returns none if it fails in a calm.
+fn top_speed(rigged: Layout, survey: Survey, has_banners: Bool, ceiling: Speed) -> Speed? {
+  claim if result is some(top) {
+    top <= ceiling and holds_up_to(rigged, survey, has_banners, top)
+  }
+
+  claim if result is some(top) and top < ceiling {
+    not rigged.withstands(survey, Weather { speed: top + 1, has_banners })
+  }
+
+  for speed in 0..=ceiling {
+    if not rigged.withstands(survey, Weather { speed, has_banners }) { return Speed.of(speed - 1) }
+  }
+
+  ceiling
+}
