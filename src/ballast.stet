@@ -1,8 +1,10 @@
 // How many sandbags hold an anchor down. The arithmetic is exact, so no rounding can lose a bag.
 import ./site { Friction, Sandbag }
 
-// A thousand tonnes is more than the strongest rope that a site can have, in its worst wind.
-pub type Grams = Int where 0 <= it <= 1_000_000_000
+// A rigged rope can be far past its safe load. But a million tonnes would double the length of the
+// stiffest rope that a site can have, and a pole falls before it stretches one by half.
+pub const max_grams = 1_000_000_000_000
+pub type Grams = Int where 0 <= it <= max_grams
 
 // What a rope does to its anchor, upward and along the ground.
 pub data Pull { lift: Grams, slide: Grams }
@@ -29,8 +31,9 @@ pub fn bags_for(sandbag: Sandbag, friction: Friction, pull: Pull) -> Size {
   claim result * sandbag.weight.units >= pull.lift
   claim if pull.lift > 0 or pull.slide > 0 { result >= 1 }
 
-  needed = sandbag.safety.units * (friction.units * pull.lift + 1000 * pull.slide)
-  needed.ceil_div(1000 * friction.units * sandbag.weight.units)
+  needed = i128(sandbag.safety.units) * (friction.units * pull.lift + 1000 * pull.slide)
+  per_bag = 1000 * friction.units * sandbag.weight.units
+  Size((needed + per_bag - 1) / per_bag)
 }
 
 // This only guides the search, which needs to know how near an anchor is to saving a bag.
@@ -49,4 +52,9 @@ test "lift takes weight off the ground, so its bags are added to those for slidi
 
 test "one more gram takes a whole bag" {
   expect bags_for(sample, 0.5, Pull { lift: 100_001, slide: 50_000 }) == 13
+}
+
+test "the greatest pull on the worst ground is still counted exactly" {
+  pull = Pull { lift: max_grams, slide: max_grams }
+  expect bags_for(Sandbag { weight: 1, safety: 10 }, 0.05, pull) == 210_000_000_000
 }

@@ -81,6 +81,10 @@ pub data RopeAtRest {
   length: Int,  // microns, along the curve that it hangs in
 }
 
+// Every rule that a rest breaks, and the ballast that it takes.
+pub data Condition { leans_too_far: Bool, ropes: List<RopeCondition> }
+pub data RopeCondition { is_too_low: Bool = false, is_overloaded: Bool = false, bags: Size = 0 }
+
 pub type Trial {
   pub readonly survey: read Survey,
   pub readonly stays: [Stay],
@@ -256,6 +260,28 @@ pub fn Trial.strain(self, from: Direction, side: Side) -> Strain {
   found
 }
 
+// Judges a rest as `rest` does, but goes on past a broken rule. Returns none if there's no rest.
+pub fn Trial.condition(self, from: Direction, side: Side) -> Condition? {
+  on = @survey.site
+  bowed = @bowed(from)
+  tilt = try @settle(bowed, from, side)
+  collar = headroom.to_point(@mast.collar_at(tilt))
+  var ropes = List<RopeCondition>()
+  for i, stay in @stays {
+    (rope, _) = @rope_at(i, bowed.guys[i].bow, tilt, F64.infinity()) catch _ {
+      panic("a rope at rest has a finite load")
+    }
+
+    ropes.push(RopeCondition {
+      is_too_low: not @survey.clearances[stay.spot].allows(collar, rope.length),
+      is_overloaded: rope.peak > F64(on.rope.safe_load),
+      bags: ballast.bags_for(on.sandbag, on.spots[stay.spot].friction, rope.pull),
+    })
+  }
+
+  Condition { leans_too_far: lean.degrees(tilt) * lean_margin > F64(on.pole.max_lean), ropes }
+}
+
 // Also returns the rope's force on the pole.
 fn Trial.rope_at(
   self,
@@ -288,5 +314,5 @@ fn Trial.rope_at(
 pub fn to_grams(kilograms: F64) -> Grams {
   claim F64(result) >= kilograms * 1000.0
 
-  (kilograms * 1000.0).ceil().to_int(0, 1_000_000_000) else panic("a safe load is at most 100 t")
+  (kilograms * 1000.0).ceil().to_int(0, ballast.max_grams) else panic("no rope pulls that hard")
 }

@@ -173,3 +173,37 @@ test "ballast is sized at every speed up to each limit, and finely at the limits
     (2, false, :fine),
   ]
 }
+
+test "a rest's condition has every rule that it breaks, and not just the first" {
+  text =
+    square.replace("weight=40", "weight=40 max-lean=0.1").replace("safe-load=300", "safe-load=41")
+  (yard, stays) = (surveyed(text + "path width=1 headroom=2.9 -3,-9 -3,9"), stays_at(5))
+  found = Trial.new(yard, stays, breeze).condition(east_wind, :left) else panic("it stands")
+  expect found.leans_too_far
+  expect found.ropes[1] == RopeCondition { is_overloaded: true, bags: 6 }
+  expect found.ropes[3] == RopeCondition { is_too_low: true, bags: 1 }
+}
+
+type Tension = Int where 1 <= it <= 90
+
+test "a rest's condition is sound just when the rest is safe" (tension: Tension, from: Direction) {
+  yard = surveyed(
+    each(
+      square.replace("safe-load=300", "safe-load=60"),
+      square.replace("weight=40", "weight=40 max-lean=0.16"),
+      square.replace("0,6", "1,-5"),
+      square + "path width=1 headroom=3.05 -3,-9 -3,9",
+    )
+  )
+  stays = stays_at(tension)
+  test_run = Trial.new(yard, stays, breeze)
+  is_sound = test_run.condition(from, :left) is some(found)
+    and not found.leans_too_far
+    and not found.ropes.any(rope => rope.is_too_low or rope.is_overloaded)
+  _ = test_run.rest(from, :left) catch _ {
+    expect not is_sound
+    return
+  }
+
+  expect is_sound
+}
