@@ -22,7 +22,9 @@ pub spec fn holds_up_to(rigged: Layout, survey: Survey, has_banners: Bool, top: 
 
 // What a printed limit promises.
 pub spec fn is_safe_limit(rigged: Layout, survey: Survey, has_banners: Bool, top: Speed) -> Bool {
+  asked = Weather { speed: survey.site.wind.asked(has_banners), has_banners, sweep: :fine }
   holds_up_to(rigged, survey, has_banners, top)
+    and (if asked.speed <= top { rigged.withstands(survey, asked) })
     and rigged.withstands(survey, Weather { speed: top, has_banners, sweep: :fine })
     and reserve.is_kept(survey, rigged.stays(), has_banners, top)
 }
@@ -51,7 +53,10 @@ fn wind_limit(rigged: Layout, survey: Survey, has_banners: Bool, ceiling: Speed)
 
   highest = try top_speed(rigged, survey, has_banners, ceiling)
   stays = rigged.stays()
+  asked = Weather { speed: survey.site.wind.asked(has_banners), has_banners, sweep: :fine }
+  stands_as_asked = rigged.withstands(survey, asked)
   for speed in reverse 0..=highest {
+    if speed >= asked.speed and not stands_as_asked { continue }
     if not reserve.keeps(survey, stays, has_banners, speed) { continue }
     if rigged.withstands(survey, Weather { speed, has_banners, sweep: :fine }) { return speed }
   }

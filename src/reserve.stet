@@ -25,6 +25,12 @@ pub fn keeps(survey: Survey, stays: [Stay], has_banners: Bool, limit: Speed) -> 
   true
 }
 
+// It has its reserve above both of the winds that were asked for.
+pub fn keeps_for_site(survey: Survey, stays: [Stay]) -> Bool {
+  wind = survey.site.wind
+  keeps(survey, stays, true, wind.banners) and keeps(survey, stays, false, wind.storm)
+}
+
 pub fn stays_up(survey: Survey, stays: [Stay], weather: Weather) -> Bool {
   claim if result {
     every from: Direction, side: Side {

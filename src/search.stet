@@ -165,9 +165,6 @@ pub fn sized_in_full(survey: Survey, stays: [Stay], to_beat: Cost?) -> Layout? {
   wind = survey.site.wind
   weathers = trial.weathers_up_to(wind.banners, wind.storm)
   sized = try layout.ballasted(survey, stays, weathers, to_beat)
-  for (limit, has_banners) in [(wind.banners, true), (wind.storm, false)] {
-    if not reserve.keeps(survey, stays, has_banners, limit) { fail Fault.no_reserve }
-  }
-
+  if not reserve.keeps_for_site(survey, stays) { fail Fault.no_reserve }
   sized
 }

@@ -16,6 +16,9 @@ pub data Place { east: Coordinate, north: Coordinate }
 
 pub fn Place.vector(self) -> Vec2<F64> { vec2(F64(@east), F64(@north)) }
 
+// Counterclockwise from the east, as seen from the pole.
+pub fn Place.angle(self) -> F64 { F64(@north).atan2(F64(@east)) }
+
 pub data Pole {
   height: Length,
   collar: Length,  // the height at which the ropes are tied
@@ -40,6 +43,10 @@ pub data Rope {
 
 // The gusts that a layout has to stand, with the banners up and with them down.
 pub data Wind { banners: Speed, storm: Speed }
+
+pub fn Wind.asked(self, has_banners: Bool) -> Speed {
+  if has_banners { @banners } else { @storm }
+}
 
 pub data Sandbag { weight: BagWeight, safety: SafetyFactor }
 

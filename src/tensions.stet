@@ -5,10 +5,7 @@ import ./survey { Survey }
 import ./trial { Fault, Stay }
 
 pub fn counterclockwise(survey: Survey, spots: [Size]) -> List<Size> {
-  spots.sorted_by(spot => {
-    place = survey.site.spots[spot].place.vector()
-    place.y.atan2(place.x)
-  })
+  spots.sorted_by(spot => survey.site.spots[spot].place.angle())
 }
 
 // These are exact, so that two spots in line with the pole are never taken to surround it.

@@ -1,0 +1,107 @@
+import ./plan
+import ./samples { square, surveyed, top_heavy }
+import ./site
+
+// Takes the tension and the bags for each of a site's first spots.
+fn judged(text: Str, ropes: [(Int, Int)]) -> Verdict {
+  spots = surveyed(text).site.spots
+  lines = List.filled_by(
+    ropes.size,
+    i => "rigged {spots[i].name} tension={ropes[i].0} bags={ropes[i].1}\n",
+  )
+  judge(surveyed(lines.join("") + text))
+}
+
+const fallen = Verdict { limits: none, reasons: [:can_fall] }
+
+test "a mast that's rigged as its plan says gets the plan's limits, in any order" {
+  text = each(square, top_heavy)
+  var yard = copy surveyed(text).site
+  made = plan.make(surveyed(text))
+  yard.rigged = made.layout.anchors.map(each => site.Rigged {
+    spot: each.stay.spot,
+    tension: each.stay.tension,
+    bags: each.bags,
+  })
+
+  for _ in 0..2 {
+    expect as_rigged(Survey.new(yard)).anchors == made.layout.anchors
+    expect judge(Survey.new(yard)) == Verdict { limits: made.limits, reasons: [] }
+    yard.rigged.reverse()
+  }
+}
+
+test "a rope under its least tension is all that's reported" {
+  heavy = square.replace("weight=0.07", "weight=0.5")
+  expect judged(heavy, [(7, 0), (6, 0)]) == Verdict { limits: none, reasons: [:too_loose(1, 7)] }
+}
+
+test "anchors that don't surround the pole let it fall, even in a calm" {
+  expect judged(square, List.filled(each(1..=3), (20, 99))) == fallen
+}
+
+test "a pole with no rest can fall, and nothing else is reported" {
+  text = square.replace("weight=40", "weight=4000").replace("stretch=1 ", "stretch=40 ")
+  expect judged(text, List.filled(4, (20, 0))) == fallen
+}
+
+test "a pole that stands the site's winds without its reserve can fall" {
+  // It falls at 33 km/h.
+  ropes = [(73, 99), (24, 99), (121, 99)]
+  verdict = judged(top_heavy.replace("banners=33 storm=59", "banners=30 storm=30"), ropes)
+  expect verdict.reasons == [:can_fall] and verdict.limits?.take_down == 29
+  expect judged(top_heavy.replace("banners=33 storm=59", "banners=29 storm=30"), ropes).reasons
+    == []
+}
+
+test "the site's winds get the fine sweep" {
+  // With rope c at 69 kg, the pole finds no rest in a wind of 20 km/h from 64.75°.
+  text = top_heavy
+    .replace("a -3.4", "a -3")
+    .replace("c 2.2", "c 2")
+    .replace("weight=90", "weight=140")
+    .replace("banners=33 storm=59", "banners=20 storm=20")
+  verdict = judged(text, [(41, 99), (13, 99), (69, 99)])
+  expect verdict.reasons == [:can_fall]
+  expect verdict.limits?.take_down == 19
+}
+
+test "bags that only hold in a calm give a limit of 0 km/h, and one fewer gives none" {
+  // At 50 kg a rope lifts 41.028 kg and drags 30.771, which takes 10 × 102.57 = 1025.7 kg.
+  text =
+    square.replace("sandbag weight=25", "sandbag weight=1 safety=10").replace("area=3", "area=9")
+  expect judged(text, List.filled(4, (50, 1026))).limits?.take_down == 0
+  expect judged(text, List.filled(4, (50, 1025))).limits is none
+}
+
+type Tension = Int where 1 <= it <= 150
+
+test "the bags that are asked for are the fewest that pass" (readings: [Tension; 4]) {
+  text =
+    square.replace("banners=36 storm=54", "banners=12 storm=15").replace("weight=25", "weight=2")
+  var ropes = readings.map(tension => (Int(tension), 0))
+  for reason in judged(text, ropes).reasons {
+    :too_few_bags(spot, needed) = reason else panic("only the bags are at fault")
+    ropes[spot].1 = needed
+  }
+
+  expect judged(text, ropes).reasons == []
+  ropes[0].1 -= 1
+  expect judged(text, ropes).reasons == [:too_few_bags(0, ropes[0].1 + 1)]
+}
+
+test "a rope that's thousands of tonnes overloaded still has its bags counted" {
+  text = """
+    pole height=100 collar=1 diameter=0.1 weight=40
+    banner height=100 area=1000 weight=1
+    rope stretch=0.01 at=100000 safe-load=100000 diameter=0.01 weight=0.1
+    wind banners=100 storm=100
+    sandbag weight=1 safety=10
+    anchor a 0,1 friction=2
+    anchor b 1,-1 friction=2
+    anchor c -1,-1 friction=2
+    """
+  reasons = judged(text, List.filled(3, (100_000, 100_000))).reasons
+  expect reasons.has(:overloaded(0))
+  expect reasons.any(reason => reason is :too_few_bags(0, needed) and needed > 50_000_000)
+}
