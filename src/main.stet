@@ -1,10 +1,11 @@
-// guyropes [SITE]
+// guyropes [--check] [SITE]
 //
-// Exits with 0 if it prints a plan, 1 if no layout is safe, 2 if the site can't be read, and 3 if
-// the output was lost.
+// Exits with 0 if it prints a plan or passes a rigged mast, 1 if no layout is safe or the mast
+// fails, 2 if the site can't be read, and 3 if the output was lost.
 import cli
 import io
 import system
+import ./inspection
 import ./plan
 import ./report
 import ./site_file
@@ -24,7 +25,11 @@ import ./site
 //   sandbag weight=25 [safety=1.5]
 //   anchor NAME EAST,NORTH friction=0.5 [max-bags=20]
 //   path width=2 headroom=2.5 EAST,NORTH EAST,NORTH ...
-data Options { site: cli.File? }
+//   rigged NAME tension=47 bags=7
+data Options {
+  site: cli.File?,
+  check: Bool,  // judge the ropes in the site's rigged lines, instead of planning
+}
 
 Options is cli.Cli { site as "SITE" }
 
@@ -38,11 +43,27 @@ fn report_error(exit_code: u8, message: Str) -> u8 {
   io.report(exit_code, "guyropes: {system.unquoted_line(message)}")
 }
 
+fn print(text: Str, exit_code: u8) -> u8 {
+  io.with_stdout(add => add(text)) catch e {
+    return report_error(3, "the output is incomplete: {e.text()}")
+  }
+
+  exit_code
+}
+
 fn main() -> u8 {
   // The plan that's printed is the one that was checked, for the site that was read.
   claim before report.describe(described, printed) {
     (any read_site(_) returned entered { described.site == entered })
       and any plan.make(checked) returned made {
+        identical(checked, described) and identical(made, printed)
+      }
+  }
+
+  // So is the verdict.
+  claim before report.describe_verdict(described, printed) {
+    (any read_site(_) returned entered { described.site == entered })
+      and any inspection.judge(checked) returned made {
         identical(checked, described) and identical(made, printed)
       }
   }
@@ -56,14 +77,19 @@ fn main() -> u8 {
   }
 
   yard = Survey.new(measured)
+  if options.check {
+    if yard.site.rigged.is_empty() { return report_error(2, "there's no rigged line") }
+    verdict = inspection.judge(yard)
+    return print(
+      report.describe_verdict(yard, verdict),
+      if verdict.reasons.is_empty() { 0 } else { 1 },
+    )
+  }
+
   chosen = plan.make(yard) catch failure {
     io.print_error(report.explain(yard, failure).trim_end())
     return 1
   }
 
-  io.with_stdout(add => add(report.describe(yard, chosen))) catch e {
-    return report_error(3, "the output is incomplete: {e.text()}")
-  }
-
-  0
+  print(report.describe(yard, chosen), 0)
 }

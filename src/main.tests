@@ -242,6 +242,111 @@ test "planning refuses a mistake in a rigged line, and otherwise ignores it" wit
   })
 }
 
+fn judged(exit_code: u8, stdout: Str) -> CommandResult { CommandResult { exit_code, stdout } }
+
+test "the courtyard passes the check when it's rigged a little tight" with scenarios {
+  site_text = courtyard.utf8_lossy() + """
+    rigged neem tension=46 bags=9
+    rigged tulsi tension=35 bags=9
+    rigged bell tension=32 bags=9
+    """
+  with_tool(() => {
+    expect run_command("--check", input: site_text) == judged(0, """
+      Take the banners down before gusts pass 37 km/h.
+      Without them, the mast holds in gusts up to 62 km/h. Keep everyone away above that.
+      It stands the winds asked for.
+
+      """)
+  })
+}
+
+test "ropes that are too tight lower the limits, and need more sandbags" with scenarios {
+  site_text = courtyard.utf8_lossy() + """
+    rigged bell tension=33 bags=9
+    rigged neem tension=47 bags=7
+    rigged tulsi tension=36 bags=8
+    """
+  with_tool(() => {
+    expect run_command("--check", input: site_text) == judged(1, """
+      Take the banners down before gusts pass 28 km/h.
+      Without them, the mast holds in gusts up to 47 km/h. Keep everyone away above that.
+      It doesn't stand the winds asked for:
+        neem needs more sandbags: 9 in all.
+        tulsi needs more sandbags: 9 in all.
+
+      """)
+  })
+}
+
+test "ropes that have gone slack let the pole lean, and hang too low" with scenarios {
+  site_text = courtyard.utf8_lossy().replace("weight=40", "weight=40 max-lean=1") + """
+    rigged neem tension=7 bags=9
+    rigged tulsi tension=5 bags=9
+    rigged bell tension=5 bags=9
+    """
+  with_tool(() => {
+    expect run_command("--check", input: site_text) == judged(1, """
+      Take the banners down before gusts pass 15 km/h.
+      Without them, the mast holds in gusts up to 30 km/h. Keep everyone away above that.
+      It doesn't stand the winds asked for:
+        The pole leans too far.
+        neem can hang too low.
+        bell can hang too low.
+
+      """)
+  })
+}
+
+test "a low or overloaded rope isn't safe in still air, but max-count and max-bags don't apply"
+    with scenarios {
+  site_text = courtyard.utf8_lossy().replace("safe-load=350", "safe-load=100 max-count=3") + """
+    rigged gate tension=110 bags=30
+    rigged well tension=30 bags=20
+    rigged neem tension=125 bags=10
+    rigged hall tension=10 bags=20
+    """
+  with_tool(() => {
+    expect run_command("--check", input: site_text) == judged(1, """
+      The mast isn't safe even in still air. Keep everyone away.
+      It doesn't stand the winds asked for:
+        gate can hang too low.
+        gate is overloaded.
+        neem is overloaded.
+        neem needs more sandbags: 17 in all.
+
+      """)
+  })
+}
+
+test "readings under their least tension are all that's reported" with scenarios {
+  site_text = courtyard.utf8_lossy() + """
+    rigged neem tension=2 bags=0
+    rigged tulsi tension=1 bags=8
+    rigged bell tension=0 bags=8
+    """
+  with_tool(() => {
+    expect run_command("--check", input: site_text) == judged(1, """
+      The mast isn't safe even in still air. Keep everyone away.
+      It doesn't stand the winds asked for:
+        tulsi needs at least 2 kg.
+        bell needs at least 2 kg.
+
+      """)
+  })
+}
+
+test "the check needs a rigged line, and one rope lets the pole fall" with scenarios {
+  with_tool(() => {
+    expect run_command("--check site") == refused(2, "guyropes: there's no rigged line\n")
+    expect run_command("--check", input: square + "rigged east tension=9 bags=9") == judged(1, """
+      The mast isn't safe even in still air. Keep everyone away.
+      It doesn't stand the winds asked for:
+        The pole can fall.
+
+      """)
+  })
+}
+
 test "a site that can't be read exits with 2" with scenarios {
   with_tool(() => {
     expect run_command("x") == refused(2, "guyropes: \"x\": no such file or folder\n")

@@ -1,7 +1,9 @@
-// Words a plan, or the lack of one, for the volunteers.
+// Words a plan, the lack of one, or the verdict on a rigged mast, for the volunteers.
 import printf
 import unicode
 import ./behavior
+import ./inspection { Reason, Verdict }
+import ./limits { Limits }
 import ./obstacle
 import ./plan { NoLayout, Plan }
 import ./site { Number, Place }
@@ -10,7 +12,7 @@ import ./trial { Fault, Stay }
 
 pub fn describe(survey: Survey, chosen: Plan) -> Text {
   sections = [
-    wind_limits(survey, chosen),
+    wind_limits(survey, chosen.limits),
     rigging(survey, chosen),
     path_note(survey, chosen),
     behavior.describe(survey, chosen),
@@ -18,10 +20,10 @@ pub fn describe(survey: Survey, chosen: Plan) -> Text {
   sections.join("\n") + "The pole's own strength wasn't checked.\n"
 }
 
-fn wind_limits(survey: Survey, chosen: Plan) -> Text {
-  limit = "the mast holds in gusts up to {chosen.limits.bare_limit} km/h. Keep everyone away above that.\n"
+fn wind_limits(survey: Survey, found: Limits) -> Text {
+  limit = "the mast holds in gusts up to {found.bare_limit} km/h. Keep everyone away above that.\n"
   if survey.site.banners.is_empty() { return "There are no banners, and {limit}" }
-  "Take the banners down before gusts pass {chosen.limits.take_down} km/h.\nWithout them, {limit}"
+  "Take the banners down before gusts pass {found.take_down} km/h.\nWithout them, {limit}"
 }
 
 fn rigging(survey: Survey, chosen: Plan) -> Text {
@@ -102,6 +104,27 @@ pub fn explain(survey: Survey, failure: NoLayout) -> Text {
   }
 
   text + blocked_note(survey)
+}
+
+pub fn describe_verdict(survey: Survey, verdict: Verdict) -> Text {
+  opening = verdict.limits.map(found => wind_limits(survey, found))
+    else "The mast isn't safe even in still air. Keep everyone away.\n"
+  if verdict.reasons.is_empty() { return opening + "It stands the winds asked for.\n" }
+  lines =
+    verdict.reasons.map(reason => "  {printf.replace_control_chars(sentence(survey, reason))}\n")
+  opening + "It doesn't stand the winds asked for:\n" + lines.join("")
+}
+
+fn sentence(survey: Survey, reason: Reason) -> Text {
+  spots = survey.site.spots
+  match reason {
+    :too_loose(spot, least) => "{spots[spot].name} needs at least {least} kg."
+    :can_fall => "The pole can fall."
+    :leans => "The pole leans too far."
+    :too_low(spot) => "{spots[spot].name} can hang too low."
+    :overloaded(spot) => "{spots[spot].name} is overloaded."
+    :too_few_bags(spot, needed) => "{spots[spot].name} needs more sandbags: {needed} in all."
+  }
 }
 
 fn plain(number: Number) -> Text { number.text().without_trailing_zeros() }
