@@ -74,4 +74,8 @@ pub fn rigging(anchors: [(Int, Size)]) -> Layout {
   }
 }
 
+pub fn with_tolerance(text: Str, percent: Int) -> Text {
+  text.replace(" stretch=", " tolerance={percent} stretch=")
+}
+
 pub fn surveyed(text: Str) -> Survey { Survey.new(site_file.parse(text)) }

@@ -8,6 +8,7 @@ pub type Length = Number where 0.001 <= it <= 100
 pub type BagWeight = Number where 1 <= it <= 2000
 pub type Friction = Number where 0.05 <= it <= 2
 pub type SafetyFactor = Number where 1 <= it <= 10
+pub type Tolerance = Int where 0 <= it <= 50  // percent
 
 pub const max_speed = 300
 pub type Speed = Int where 0 <= it <= max_speed
@@ -39,6 +40,20 @@ pub data Rope {
   weight: Number,  // of one meter
   knots: Number,   // the length that each guy needs for tying
   max_count: Int,
+  tolerance: Tolerance,
+}
+
+// The ends of a tension's range, in whole kilograms.
+pub fn Rope.low_end(self, tension: Int) -> Int {
+  claim 100 * result <= tension * (100 - @tolerance) < 100 * (result + 1)
+
+  tension - (tension * @tolerance).ceil_div(100)
+}
+
+pub fn Rope.high_end(self, tension: Int) -> Int {
+  claim 100 * (result - 1) < tension * (100 + @tolerance) <= 100 * result
+
+  tension + (tension * @tolerance).ceil_div(100)
 }
 
 // The gusts that a layout has to stand, with the banners up and with them down.

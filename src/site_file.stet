@@ -80,6 +80,7 @@ fn read_rope(take line: Statement) -> Rope {
     weight: line.number("weight", 0.001, 20),
     knots: if line.has("knots") { line.number("knots", 0, 100) } else { 2 },
     max_count: if line.has("max-count") { line.whole_number("max-count", 3, 100) } else { 4 },
+    tolerance: if line.has("tolerance") { line.whole_number("tolerance", 0, 50) } else { 0 },
   }
 
   line.finish()

@@ -31,6 +31,7 @@ test "every part of a site is read, and what's left out gets its default" {
       weight: 0.07,
       knots: 2,
       max_count: 4,
+      tolerance: 0,
     },
     wind: Wind { banners: 35, storm: 60 },
     sandbag: Sandbag { weight: 25, safety: 1.5 },
@@ -81,7 +82,7 @@ const full = """
   pole height=100 collar=0.5 diameter=0.1 weight=40 max-lean=2
   lamp height=0.1 area=0.2 weight=8
   banner height=0.2 area=2.5 weight=2
-  rope stretch=2 at=100 safe-load=300 diameter=0.012 weight=0.07 knots=1.5 max-count=5
+  rope stretch=2 at=100 safe-load=300 diameter=0.012 weight=0.07 knots=1.5 max-count=5 tolerance=20
   wind banners=1 storm=300
   sandbag weight=25 safety=1.75
   anchor well 5,-2 friction=0.5 max-bags=20
@@ -108,6 +109,7 @@ const ranges: List<Range> = [
   Range { setting: "weight=0.07", low: 0.001, high: 20 },
   Range { setting: "knots=1.5", low: 0, high: 100 },
   Range { setting: "max-count=5", low: 3, high: 100, step: 1 },
+  Range { setting: "tolerance=20", low: 0, high: 50, step: 1 },
   Range { setting: "banners=1", low: 1, high: 300, step: 1 },
   Range { setting: "storm=300", low: 1, high: 300, step: 1 },
   Range { setting: "weight=25", low: 1, high: 2000 },
@@ -135,7 +137,7 @@ test "each setting takes both ends of its range, and nothing past them" {
 test "the optional settings are read when they're given" {
   given = parse(full)
   expect given.pole.max_lean == 2 and given.sandbag.safety == 1.75
-  expect given.rope.knots == 1.5 and given.rope.max_count == 5
+  expect given.rope.knots == 1.5 and given.rope.max_count == 5 and given.rope.tolerance == 20
 }
 
 test "every kind of line refuses a stray setting or word" {

@@ -1,0 +1,33 @@
+// A mix has each of a layout's ropes at some tension within its range. There are far too many to
+// try, but the hardest are nearly always corners, which have every rope at one end of its range.
+import ./site { Rope }
+import ./trial { Stay }
+
+pub type Mix = List<Stay>
+
+pub spec fn is_corner(mix: [Stay], rope: Rope, stays: [Stay]) -> Bool {
+  mix.size == stays.size and every i, stay in stays {
+    mix[i].spot == stay.spot
+      and (mix[i].tension == rope.low_end(stay.tension)
+        or mix[i].tension == rope.high_end(stay.tension))
+  }
+}
+
+// The first has every rope at its high end, and the last at its low end. With no tolerance, there's
+// just one.
+pub fn corners(rope: Rope, stays: [Stay]) -> List<Mix> {
+  claim every mix: Mix {
+    if is_corner(mix, rope, stays) { result.has(mix) }
+  }
+
+  var found: List<Mix> = [[]]
+  for stay in stays {
+    high = Stay { ..stay, tension: rope.high_end(stay.tension) }
+    low = Stay { ..stay, tension: rope.low_end(stay.tension) }
+    var next = found.map(mix => mix + [high])
+    if low != high { next += found.map(mix => mix + [low]) }
+    found = next
+  }
+
+  found
+}
