@@ -6,7 +6,7 @@ banner  height=6.5 area=1.5 weight=1
 banner  height=5 area=1.5 weight=1
 
 # 12 mm polyester
-rope    stretch=1.5 at=200 safe-load=350 diameter=0.012 weight=0.1
+rope    stretch=1.5 at=200 safe-load=350 diameter=0.012 weight=0.1 tolerance=20
 
 wind    banners=35 storm=60
 sandbag weight=25

@@ -1,8 +1,9 @@
 // Words how a planned mast will behave in the wind, so that volunteers know what's normal.
+import parallel
 import unicode
 import ./plan { Plan }
 import ./survey { Survey }
-import ./trial { Direction, Rest, Side, Trial, Weather }
+import ./trial { Direction, Rest, Side, Stay, Trial, Weather }
 
 const compass: List<Text> = ["N", "NE", "E", "SE", "S", "SW", "W", "NW"]
 
@@ -34,22 +35,41 @@ fn compass_table(survey: Survey, chosen: Plan) -> Text {
   unicode.format_table(rows, List.filled_by(rows[0].size, i => if i == 0 { :left } else { :right }))
 }
 
-// The worst over every wind that the plan allows, rounded up.
-fn extremes(survey: Survey, chosen: Plan) -> Text {
-  stays = chosen.layout.stays()
-  var lean = 0.0, tension = 0.0, down = 0.0, sideways = 0.0
-  for weather in trial.weathers_up_to(chosen.limits.take_down, chosen.limits.bare_limit) {
-    test_run = Trial.new(survey, stays, weather)
+data Worst { lean: F64 = 0.0, tension: F64 = 0.0, down: F64 = 0.0, sideways: F64 = 0.0 }
+
+fn Worst.include(edit self, other: Worst) {
+  @lean = max(@lean, other.lean)
+  @tension = max(@tension, other.tension)
+  @down = max(@down, other.down)
+  @sideways = max(@sideways, other.sideways)
+}
+
+fn worst_for(survey: Survey, mix: [Stay], weathers: [Weather]) -> Worst {
+  var worst = Worst {}
+  for weather in weathers {
+    test_run = Trial.new(survey, mix, weather)
     for from in 0..trial.directions by weather.sweep.spacing {
       for rest in rests(test_run, from) {
-        lean = max(lean, rest.lean * trial.lean_margin)
-        down = max(down, rest.foot_down)
-        sideways = max(sideways, rest.foot_sideways)
-        for rope in rest.ropes { tension = max(tension, rope.peak) }
+        worst.lean = max(worst.lean, rest.lean * trial.lean_margin)
+        worst.down = max(worst.down, rest.foot_down)
+        worst.sideways = max(worst.sideways, rest.foot_sideways)
+        for rope in rest.ropes { worst.tension = max(worst.tension, rope.peak) }
       }
     }
   }
 
+  worst
+}
+
+// The worst over every wind that the plan allows and every mix that was checked, rounded up.
+fn extremes(survey: Survey, chosen: Plan) -> Text {
+  weathers = trial.weathers_up_to(chosen.limits.take_down, chosen.limits.bare_limit)
+  var worst = Worst {}
+  for found in parallel.map(chosen.checked, mix => worst_for(survey, mix, weathers)) {
+    worst.include(found)
+  }
+
+  Worst { lean, tension, down, sideways } = worst
   degrees = ((lean * 10.0).ceil() / 10.0).to_fixed(1)
   "At worst, the pole leans {degrees}° and a rope carries {tension.ceil()} kg.\n"
     + "The hinge and its base must take {down.ceil()} kg down and {sideways.ceil()} kg sideways.\n"

@@ -1,6 +1,7 @@
 // A layout is a set of stays with their ballast. This module sizes the ballast, and has the check
 // that every printed plan has passed.
 import ./ballast
+import ./mixes { Mix }
 import ./site { Site }
 import ./survey { Survey }
 import ./trial { Direction, Fault, Rest, Side, Stay, Trial, Weather }
@@ -20,25 +21,47 @@ pub fn Layout.stays(self) -> List<Stay> {
   @anchors.map(anchor => anchor.stay)
 }
 
+// The same sandbags, with the ropes at other tensions.
+pub fn Layout.set_to(self, mix: [Stay]) -> Layout {
+  require mix.size == @anchors.size
+  claim result.anchors.size == mix.size and every i, anchor in result.anchors {
+    anchor.stay == mix[i] and anchor.bags == @anchors[i].bags
+  }
+
+  Layout {
+    anchors: List.filled_by(mix.size, i => Anchor { stay: mix[i], bags: @anchors[i].bags }),
+    lean: @lean,
+  }
+}
+
 pub fn Layout.bags(self) -> Int { @anchors.sum(anchor => anchor.bags) }
 
 pub fn Layout.cost(self) -> Cost { (@bags(), @anchors.size, @lean) }
 
-// Gives each stay the least ballast that holds it in all these weathers, from every direction.
-// Gives up and returns none as soon as it's clear that the layout won't cost less than `to_beat`.
-pub fn ballasted(survey: Survey, stays: [Stay], weathers: [Weather], to_beat: Cost?) -> Layout? {
+// Gives each stay the least ballast that holds it in all these mixes and weathers, from every
+// direction. Gives up and returns none as soon as it's clear that the layout won't cost less than
+// `to_beat`.
+pub fn ballasted(
+  survey: Survey,
+  stays: [Stay],
+  tried: [Mix],
+  weathers: [Weather],
+  to_beat: Cost?,
+) -> Layout? {
   var layout = Layout { anchors: stays.map(stay => Anchor { stay, bags: 0 }), lean: 0.0 }
 
   // Any of the weathers may be the hardest, so each gets a few directions before any gets them all.
   for (first, end) in [(0, 60), (60, 240), (240, trial.directions)] {
     for weather in weathers {
-      test_run = Trial.new(survey, stays, weather)
-      for step in first..end by weather.sweep.spacing {
-        // 29 shares no factor with 1440, so this takes each of the sweep's directions once. It
-        // jumps around the compass to find a weak side early.
-        from = step * 29 % trial.directions
-        for side in Side.all { layout.add_ballast(survey, test_run.rest(from, side)) }
-        if to_beat is some(cost) and layout.cost() >= cost { return none }
+      for mix in tried {
+        test_run = Trial.new(survey, mix, weather)
+        for step in first..end by weather.sweep.spacing {
+          // 29 shares no factor with 1440, so this takes each of the sweep's directions once. It
+          // jumps around the compass to find a weak side early.
+          from = step * 29 % trial.directions
+          for side in Side.all { layout.add_ballast(survey, test_run.rest(from, side)) }
+          if to_beat is some(cost) and layout.cost() >= cost { return none }
+        }
       }
     }
   }
@@ -62,6 +85,8 @@ pub spec fn Layout.keeps_to(self, site: Site) -> Bool {
     anchor.stay.spot < site.spots.size
       and anchor.stay.tension >= 1
       and anchor.stay.tension >= site.least_tension(site.spots[anchor.stay.spot].place)
+      and site.rope.low_end(anchor.stay.tension)
+        >= site.least_tension(site.spots[anchor.stay.spot].place)
       and (if site.spots[anchor.stay.spot].max_bags is some(most) { anchor.bags <= most })
       and every j, other in @anchors {
         if other.stay.spot == anchor.stay.spot { i == j }
@@ -75,7 +100,10 @@ pub fn Layout.fits(self, site: Site) -> Bool {
   if not (3 <= @anchors.size <= site.rope.max_count) { return false }
   for i, anchor in @anchors {
     spot = site.spots.get(anchor.stay.spot) else return false
-    if anchor.stay.tension < max(site.least_tension(spot.place), 1) { return false }
+    if site.rope.low_end(anchor.stay.tension) < max(site.least_tension(spot.place), 1) {
+      return false
+    }
+
     if spot.max_bags is some(most) and anchor.bags > most { return false }
     for j in 0..i {
       if @anchors[j].stay.spot == anchor.stay.spot { return false }

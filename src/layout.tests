@@ -1,9 +1,10 @@
-import ./samples { rigging, square, steel, surveyed, top_heavy, wire }
+import ./samples { rigging, square, steel, surveyed, top_heavy, wire, with_tolerance }
 
 const breeze = Weather { speed: 36, has_banners: true }
 
 fn sized(text: Str, to_beat: Cost?) -> Layout? {
-  ballasted(surveyed(text), List.filled_by(4, spot => Stay { spot, tension: 5 }), [breeze], to_beat)
+  stays = List.filled_by(4, spot => Stay { spot, tension: 5 })
+  ballasted(surveyed(text), stays, [stays], [breeze], to_beat)
 }
 
 fn bags_at_each(text: Str) -> List<Int> {
@@ -42,6 +43,12 @@ test "a layout fits only if each rope is tight enough for its weight" {
   expect not rigging([(7, 9), (6, 9), (7, 9)]).fits(site)
 }
 
+test "a layout fits only if no range goes under its rope's least tension" {
+  site = surveyed(with_tolerance(square.replace("weight=0.07", "weight=0.5"), 20)).site
+  expect rigging([(9, 9), (9, 9), (9, 9)]).fits(site)
+  expect not rigging([(9, 9), (8, 9), (9, 9)]).fits(site)
+}
+
 test "only a layout that costs less is returned" {
   expect sized(square, (25, 3, 0.0)) is not none
   expect sized(square, (24, 4, 1.0)) is not none
@@ -78,7 +85,8 @@ test "a pull that peaks between two coarse directions is caught by the fine swee
   expect rigged.withstands(yard, gust)
   expect not rigged.withstands(yard, Weather { ..gust, sweep: :fine })
 
-  resized = ballasted(yard, rigged.stays(), trial.weathers_up_to(38, 1), none) else panic("it fits")
+  stays = rigged.stays()
+  resized = ballasted(yard, stays, [stays], trial.weathers_up_to(38, 1), none) else panic("it fits")
   expect resized.withstands(yard, Weather { ..gust, sweep: :fine })
 }
 
@@ -116,6 +124,6 @@ test "while no rope goes slack, the coarse sweep's ballast holds in every direct
       .replace("north 0,6", "north {offset}.3,6")
   )
   stays = List.filled_by(4, spot => Stay { spot, tension })
-  rigged = ballasted(yard, stays, [breeze], none) else panic("there's nothing to beat")
+  rigged = ballasted(yard, stays, [stays], [breeze], none) else panic("there's nothing to beat")
   expect rigged.withstands(yard, Weather { ..breeze, sweep: :fine })
 }

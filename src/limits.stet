@@ -1,4 +1,5 @@
 // Finds the strongest winds that a layout is good for.
+import parallel
 import ./layout { Layout }
 import ./reserve
 import ./site { Speed, Wind }
@@ -9,6 +10,8 @@ pub data Limits {
   take_down: Speed,   // the strongest gust with the banners up
   bare_limit: Speed,  // the strongest with them down
 }
+
+pub const greatest = Limits { take_down: site.max_speed, bare_limit: site.max_speed }
 
 pub fn Limits.reach(self, wind: Wind) -> Bool {
   @take_down >= wind.banners and @bare_limit >= wind.storm
@@ -37,11 +40,30 @@ pub spec fn Limits.are_safe(self, rigged: Layout, survey: Survey) -> Bool {
 }
 
 // Returns none if the layout breaks a rule in a calm, with its banners or without.
-pub fn Limits.highest(rigged: Layout, survey: Survey) -> Limits? {
+pub fn Limits.highest(rigged: Layout, survey: Survey, ceiling: Limits = greatest) -> Limits? {
   claim if result is some(found) { found.are_safe(rigged, survey) }
 
-  bare_limit = try wind_limit(rigged, survey, false, site.max_speed)
-  Limits { take_down: try wind_limit(rigged, survey, true, bare_limit), bare_limit }
+  bare_limit = try wind_limit(rigged, survey, false, ceiling.bare_limit)
+  take_down = try wind_limit(rigged, survey, true, min(bare_limit, ceiling.take_down))
+  Limits { take_down, bare_limit }
+}
+
+// The highest that are safe for all of these. A limit gets checks that the speeds under it don't,
+// so when one layout lowers it, the others are tried again.
+pub fn Limits.shared_by(layouts: [Layout], survey: Survey, ceiling: Limits) -> Limits? {
+  claim if result is some(found) {
+    every rigged in layouts { found.are_safe(rigged, survey) }
+  }
+
+  var common = ceiling
+  loop {
+    reached = parallel.map(layouts, rigged => Limits.highest(rigged, survey, common))
+    if reached.all(found => found == common) { return common }
+    for found in reached {
+      common.take_down = min(common.take_down, (try found).take_down)
+      common.bare_limit = min(common.bare_limit, (try found).bare_limit)
+    }
+  }
 }
 
 // Starts from the highest speed that the coarse sweep allows, and comes down until the slower

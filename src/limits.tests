@@ -28,3 +28,17 @@ test "a limit comes down until the pole has its reserve" {
     none,
   ) fails :no_reserve
 }
+
+test "layouts share the lower of each limit, and have none if one fails in a calm" {
+  // Tight ropes run out of ballast, and loose ones let the pole lean.
+  yard = surveyed(square.replace("weight=40", "weight=40 max-lean=0.3"))
+  (tight, loose) = (rigging(List.filled(4, (35, 9))), rigging(List.filled(4, (5, 9))))
+  alone = [tight, loose].map(rigged => Limits.highest(rigged, yard) else panic("it stands"))
+  expect alone[0] != alone[1]
+  expect Limits.shared_by([tight, loose], yard, greatest) == Limits {
+    take_down: min(alone[0].take_down, alone[1].take_down),
+    bare_limit: min(alone[0].bare_limit, alone[1].bare_limit),
+  }
+
+  expect Limits.shared_by([loose, rigging(List.filled(4, (99, 9)))], yard, greatest) is none
+}

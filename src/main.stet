@@ -20,7 +20,7 @@ import ./site
 //   pole height=9 collar=7.5 diameter=0.1 weight=40 [max-lean=3]
 //   lamp height=8.8 area=0.25 weight=10
 //   banner height=6 area=2.5 weight=2
-//   rope stretch=2 at=100 safe-load=300 diameter=0.012 weight=0.07 [knots=2] [max-count=4]
+//   rope stretch=2 at=100 safe-load=300 diameter=0.012 weight=0.07 [knots=2] [max-count=4] [tolerance=0]
 //   wind banners=35 storm=60
 //   sandbag weight=25 [safety=1.5]
 //   anchor NAME EAST,NORTH friction=0.5 [max-bags=20]

@@ -4,6 +4,7 @@ import ./samples { square, top_heavy }
 
 const courtyard: [u8] = embed "../examples/courtyard.txt"
 const courtyard_plan: [u8] = embed "../examples/courtyard.out"
+const exact_plan: [u8] = embed "../examples/courtyard-exact.out"
 
 fn with_tool(scene: fn()) {
   scenarios.run(main, autostart: false, files: [("site", square)], scene)
@@ -15,6 +16,32 @@ test "the example gets its plan" with scenarios {
   with_tool(() => {
     expect run_command("", input: courtyard)
       == CommandResult { stdout: courtyard_plan.utf8_lossy() }
+  })
+}
+
+test "with no tolerance, the example gets the plan that it had before there were ranges"
+    with scenarios {
+  site_text = courtyard.utf8_lossy().replace("tolerance=20", each("", "tolerance=0"))
+  with_tool(() => {
+    expect run_command("", input: site_text) == CommandResult { stdout: exact_plan.utf8_lossy() }
+  })
+}
+
+test "a site is refused if no range fits between the least tension and the safe load"
+    with scenarios {
+  site_text = """
+    pole height=5 collar=4 diameter=0.05 weight=10
+    rope stretch=1 at=200 safe-load=35 diameter=0.02 weight=0.5 tolerance=50
+    wind banners=10 storm=15
+    sandbag weight=25
+    anchor a 0,10 friction=0.5
+    anchor b 8.66,-5 friction=0.5
+    anchor c -8.66,-5 friction=0.5
+    """
+  with_tool(() => {
+    result = run_command("", input: site_text)
+    expect result.exit_code == 1 and result.stdout == "" and result.stderr.contains("layout")
+    expect run_command("", input: site_text.replace("tolerance=50", "")).exit_code == 0
   })
 }
 

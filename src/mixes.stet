@@ -1,6 +1,7 @@
 // A mix has each of a layout's ropes at some tension within its range. There are far too many to
 // try, but the hardest are nearly always corners, which have every rope at one end of its range.
 import ./site { Rope }
+import ./survey { Survey }
 import ./trial { Stay }
 
 pub type Mix = List<Stay>
@@ -29,5 +30,16 @@ pub fn corners(rope: Rope, stays: [Stay]) -> List<Mix> {
     found = next
   }
 
+  found
+}
+
+// The mixes that get every check: the corners, and the tensions themselves.
+pub fn to_check(survey: Survey, stays: [Stay]) -> List<Mix> {
+  claim every mix: Mix {
+    if mix == stays or is_corner(mix, survey.site.rope, stays) { result.has(mix) }
+  }
+
+  var found = corners(survey.site.rope, stays)
+  found.push_unique(copy stays)
   found
 }

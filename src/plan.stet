@@ -2,11 +2,12 @@
 import ./contest
 import ./layout { Cost, Layout }
 import ./limits { Limits }
+import ./mixes { Mix }
 import ./search
 import ./survey { Survey }
 import ./trial { Fault, Stay }
 
-pub data Plan { layout: Layout, limits: Limits }
+pub data Plan { layout: Layout, limits: Limits, checked: List<Mix> }
 
 // How many of the layouts that were tried broke each rule.
 pub data NoLayout { rejected: Map<Fault, Int> }
@@ -18,13 +19,27 @@ pub fn make(survey: Survey) -> Plan {
   }
 
   claim if succeeds { result.limits.are_safe(result.layout, survey) }
+  claim if succeeds {
+    every mix: Mix {
+      if result.checked.has(mix) or mixes.is_corner(mix, survey.site.rope, result.layout.stays()) {
+        result.limits.are_safe(result.layout.set_to(mix), survey)
+      }
+    }
+  }
+
   claim if succeeds { result.layout.keeps_to(survey.site) }
 
   chosen = choose(survey)
   if not chosen.fits(survey.site) { panic("the search keeps to the site's limits") }
-  found = Limits.highest(chosen, survey) else panic("it stands in a calm")
+  checked = mixes.to_check(survey, chosen.stays())
+  layouts = checked.map(mix => chosen.set_to(mix))
+  var found = Limits.highest(layouts[0], survey) else panic("it stands in a calm")
+  if layouts.size > 1 {
+    found = Limits.shared_by(layouts, survey, found) else panic("it stands in a calm")
+  }
+
   if not found.reach(survey.site.wind) { panic("the ballast was sized for these winds") }
-  Plan { layout: chosen, limits: found }
+  Plan { layout: chosen, limits: found, checked }
 }
 
 // Tuning nearly always does as well as stepping through the tensions, but it draws them by chance.

@@ -6,7 +6,7 @@ import ./inspection { Reason, Verdict }
 import ./limits { Limits }
 import ./obstacle
 import ./plan { NoLayout, Plan }
-import ./site { Number, Place }
+import ./site { Number, Place, Rope }
 import ./survey { Survey }
 import ./trial { Fault, Stay }
 
@@ -42,15 +42,29 @@ fn rigging(survey: Survey, chosen: Plan) -> Text {
     ])
   }
 
+  var advice = "Set the tensions at the anchors, in still air, with the pole upright.\n"
+  if survey.site.rope.tolerance > 0 {
+    column: List<Text> =
+      ["Range"] + chosen.layout.anchors.map(anchor => range(survey.site.rope, anchor.stay))
+    for i, edit row in rows { row.insert(row.size - 1, column[i]) }
+    advice += "Measure them each day, and keep each within its range.\n"
+  }
+
   rope = chosen.layout.anchors.sum(anchor => cut_decimeters(survey, anchor.stay)) / 10.0
-  unicode.format_table(rows, [:left, :left, :right, :right, :right, :right])
+  unicode.format_table(rows, List.filled_by(rows[0].size, i => if i < 2 { :left } else { :right }))
     + "\nBring {chosen.layout.bags()} sandbags of {plain(survey.site.sandbag.weight)} kg and "
     + "{rope.to_fixed(1)} m of rope, with {plain(survey.site.rope.knots)} m of each length for knots.\n"
-    + "Set the tensions at the anchors, in still air, with the pole upright.\n"
+    + advice
 }
 
+fn range(rope: Rope, stay: Stay) -> Text {
+  "{rope.low_end(stay.tension)}-{rope.high_end(stay.tension)} kg"
+}
+
+// A rope is longest at the low end of its range.
 fn cut_decimeters(survey: Survey, stay: Stay) -> F64 {
-  (10.0 * (trial.unstretched_length(survey, stay) + F64(survey.site.rope.knots))).ceil()
+  eased = Stay { ..stay, tension: survey.site.rope.low_end(stay.tension) }
+  (10.0 * (trial.unstretched_length(survey, eased) + F64(survey.site.rope.knots))).ceil()
 }
 
 fn path_note(survey: Survey, chosen: Plan) -> Text {

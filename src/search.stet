@@ -4,6 +4,7 @@ import parallel
 import ./anchor_sets { AnchorSet }
 import ./ballast { Pull }
 import ./layout { Cost, Layout }
+import ./mixes
 import ./reserve
 import ./survey { Survey }
 import ./tensions
@@ -142,10 +143,11 @@ fn sized_for_extremes(survey: Survey, stays: [Stay], to_beat: Cost?) -> Layout? 
     Weather { speed: 0, has_banners: true },
   ]
 
-  sized = try layout.ballasted(survey, stays, weathers, to_beat)
+  corners = mixes.corners(survey.site.rope, stays)
+  sized = try layout.ballasted(survey, stays, corners, weathers, to_beat)
   for (limit, has_banners) in [(wind.banners, true), (wind.storm, false)] {
     beyond = Weather { speed: reserve.top_gust(limit), has_banners }
-    if not reserve.stays_up(survey, stays, beyond) { fail Fault.no_reserve }
+    if not corners.all(mix => reserve.stays_up(survey, mix, beyond)) { fail Fault.no_reserve }
   }
 
   sized
@@ -164,7 +166,8 @@ fn Findings.keep(edit self, take found: Layout) {
 pub fn sized_in_full(survey: Survey, stays: [Stay], to_beat: Cost?) -> Layout? {
   wind = survey.site.wind
   weathers = trial.weathers_up_to(wind.banners, wind.storm)
-  sized = try layout.ballasted(survey, stays, weathers, to_beat)
-  if not reserve.keeps_for_site(survey, stays) { fail Fault.no_reserve }
+  tried = mixes.to_check(survey, stays)
+  sized = try layout.ballasted(survey, stays, tried, weathers, to_beat)
+  if not tried.all(mix => reserve.keeps_for_site(survey, mix)) { fail Fault.no_reserve }
   sized
 }

@@ -1,4 +1,4 @@
-import ./samples { square, surveyed }
+import ./samples { rigging, square, surveyed, top_heavy, with_tolerance }
 
 fn best_of(text: Str) -> Layout {
   search(surveyed(text)).finalists.first() else panic("there's a layout")
@@ -75,6 +75,16 @@ test "refining the tensions lowers the cost, and keeps them balanced" {
   expect best.anchors[1].stay.tension == best.anchors[3].stay.tension
 }
 
+test "a layout is sized for the corners of its ranges, and fails if one of them does" {
+  stays = rigging(List.filled(4, (40, 0))).stays()
+  expect sized_in_full(surveyed(square), stays, none)?.bags() == 32
+  expect sized_in_full(surveyed(with_tolerance(square, 50)), stays, none)?.bags() == 44
+
+  barely = rigging([(97, 0), (32, 0), (160, 0)]).stays()
+  expect sized_in_full(surveyed(top_heavy), barely, none) is not none
+  expect sized_in_full(surveyed(with_tolerance(top_heavy, 10)), barely, none) fails :no_reserve
+}
+
 type Tension = Int where 1 <= it <= 250
 type Meters = Int where 1 <= it <= 12
 
@@ -95,7 +105,7 @@ test "a tension is never ruled out unsolved at a spot that has room for its bags
   }
 
   calm = Weather { speed: 0, has_banners: true }
-  sized = layout.ballasted(yard, stays, [calm], none) catch _ { return }
+  sized = layout.ballasted(yard, stays, [stays], [calm], none) catch _ { return }
 
   var cramped = copy yard.site
   for anchor in (sized else panic("there's nothing to beat")).anchors {

@@ -56,6 +56,13 @@ pub fn Rope.high_end(self, tension: Int) -> Int {
   tension + (tension * @tolerance).ceil_div(100)
 }
 
+// The least tension whose whole range is at or above `floor`.
+pub fn Rope.least_above(self, floor: Int) -> Int {
+  claim (result - 1) * (100 - @tolerance) < 100 * floor <= result * (100 - @tolerance)
+
+  (100 * floor).ceil_div(100 - @tolerance)
+}
+
 // The gusts that a layout has to stand, with the banners up and with them down.
 pub data Wind { banners: Speed, storm: Speed }
 

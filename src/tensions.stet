@@ -67,9 +67,10 @@ pub fn uneven(survey: Survey, spots: [Size], even: [F64]) -> List<List<F64>> {
 
 // No tension moves by more than 1 kg, or they'd no longer balance with the pole upright.
 pub fn to_stays(survey: Survey, spots: [Size], kilograms: [F64]) -> List<Stay> {
+  on = survey.site
   List.filled_by(spots.size, i => {
     tension = kilograms[i].round().to_int() else panic("a tension is finite")
-    least = survey.site.least_tension(survey.site.spots[spots[i]].place)
+    least = on.rope.least_above(on.least_tension(on.spots[spots[i]].place))
     if kilograms[i] < F64(least - 1) { fail Fault.too_loose }
     Stay { spot: spots[i], tension: max(tension, least) }
   })
