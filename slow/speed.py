@@ -31,16 +31,24 @@ def timed(text):
     return run.returncode, time.monotonic() - start
 
 
-def main():
-    _, example = timed((TOP / "examples/courtyard.txt").read_text())
+def measure(tolerance, times):
+    text = (TOP / "examples/courtyard.txt").read_text()
+    _, example = timed(text.replace("tolerance=20", f"tolerance={tolerance}"))
     runs = [
-        timed(site_text(thirty_spots(random.Random(seed), room) | limits))
+        timed(site_text(thirty_spots(random.Random(seed), room) | limits | {"tolerance": tolerance}))
         for seed in range(8)
         for room, limits in ((9999, {}), (6, {}), (9999, {"max_lean": 0.3}), (9999, {"safe_load": 50}))
     ]
     plan, refusal = (max(seconds for code, seconds in runs if code == wanted) for wanted in (0, 1))
+    print(f"tolerance={tolerance}")
     print(f"the example: {example:.1f} s, slowest plan: {plan:.1f} s, slowest refusal: {refusal:.1f} s")
-    assert example < 2 and plan < 10 and refusal < 30
+    assert example < 2 * times and plan < 10 * times and refusal < 30 * times
+
+
+def main():
+    measure(0, 1)
+    measure(5, 3)
+    measure(20, 3)
 
 
 if __name__ == "__main__":

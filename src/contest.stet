@@ -2,7 +2,8 @@
 // is trusted: plan.stet checks whichever layout it offers.
 import parallel
 import ./anchor_sets
-import ./probe
+import ./probe { Probe }
+import ./site { Site }
 import ./survey { Survey }
 import ./trial { Stay }
 import ./tuner { Goal, Tuner }
@@ -15,10 +16,16 @@ table Round | sets: Size | goal: Goal     | passes: Int | draws: Int {
   final     | 4          | :cost          | 3           | 1500
 }
 
+fn Round.winds(self, on: Site) -> List<Probe> {
+  if self != :final { return probe.strongest(on.wind) }
+
+  // With a tolerance, each wind is tried at every corner, so there's only time for the extremes.
+  if on.rope.tolerance == 0 { probe.all(on.wind) } else { probe.extremes(on.wind) }
+}
+
 // Returns the best first. They may all break a rule.
 pub fn finalists(survey: Survey) -> List<List<Stay>> {
-  wind = survey.site.wind
-  few = probe.few(wind)
+  few = probe.few(survey.site.wind)
   var field = List<Tuner>()
   anchor_sets.for_each_batch(survey, batch => {
     field.append(parallel.map(batch, set => Tuner.new(survey, set, few, Round.first.goal)))
@@ -27,7 +34,7 @@ pub fn finalists(survey: Survey) -> List<List<Stay>> {
 
   for round in Round.all {
     field.truncate(round.sets)
-    winds = if round == :final { probe.all(wind) } else { probe.strongest(wind) }
+    winds = round.winds(survey.site)
     field.parallel_each((_, edit each) => {
       each.improve(survey, round.goal, round.passes, round.draws, winds)
     })

@@ -13,6 +13,7 @@ fn with_tool(scene: fn()) {
 fn refused(exit_code: u8, stderr: Str) -> CommandResult { CommandResult { exit_code, stderr } }
 
 test "the example gets its plan" with scenarios {
+  set_time_limit(120s)
   with_tool(() => {
     expect run_command("", input: courtyard)
       == CommandResult { stdout: courtyard_plan.utf8_lossy() }

@@ -33,6 +33,23 @@ pub fn corners(rope: Rope, stays: [Stay]) -> List<Mix> {
   found
 }
 
+// The index of one of `corners`. It has a bit for each rope, which is set if it's at its low end.
+pub type Corner = Size
+
+pub fn corner_count(rope: Rope, ropes: Size) -> Size {
+  if rope.tolerance == 0 { 1 } else { 1 << ropes }
+}
+
+pub fn at_corner(rope: Rope, stays: [Stay], corner: Corner) -> Mix {
+  var mix = copy stays
+  for i, edit stay in mix {
+    is_low = ((corner >> i) & 1) == 1
+    stay.tension = if is_low { rope.low_end(stay.tension) } else { rope.high_end(stay.tension) }
+  }
+
+  mix
+}
+
 // The mixes that get every check: the corners, and the tensions themselves.
 pub fn to_check(survey: Survey, stays: [Stay]) -> List<Mix> {
   claim every mix: Mix {

@@ -11,3 +11,10 @@ test corner_tensions {
   20 => [[51, 36], [33, 36], [51, 24], [33, 24]]
   50 => [[63, 45], [21, 45], [63, 15], [21, 15]]
 }
+
+test "a corner's index finds it without listing the others" {
+  rope = surveyed(with_tolerance(square, each(0, 1, 50))).site.rope
+  stays = rigging([(42, 0), (2, 0), (30, 0)]).stays()
+  expect List.filled_by(corner_count(rope, 3), corner => at_corner(rope, stays, corner))
+    == corners(rope, stays)
+}

@@ -43,11 +43,15 @@ pub fn make(survey: Survey) -> Plan {
 }
 
 // Tuning nearly always does as well as stepping through the tensions, but it draws them by chance.
-// So both are run, and no site gets a worse layout than stepping gives it.
+// So both are run, and no site gets a worse layout than stepping gives it. With a tolerance that
+// would take too long, so stepping is only run before a site is refused.
 fn choose(survey: Survey) -> Layout {
-  claim if stepped(survey) returns floor { succeeds and result.bags() <= floor.bags() }
+  claim if stepped(survey) returns floor {
+    succeeds and (if survey.site.rope.tolerance == 0 { result.bags() <= floor.bags() })
+  }
 
   tuned = cheapest(survey, contest.finalists(survey)) else return stepped(survey)
+  if survey.site.rope.tolerance > 0 { return tuned }
   other = stepped(survey) catch _ { return tuned }
   if tuned.cost() < other.cost() { tuned } else { other }
 }

@@ -1,13 +1,21 @@
 // A layout has to stand thousands of winds, but a handful decide its ballast and its limits. This
 // module finds those, so that the search can try many tensions in just them.
+import ./mixes { Corner }
 import ./reserve
-import ./site { Wind }
+import ./site { Rope, Wind }
 import ./strain { Strain }
 import ./survey { Survey }
 import ./trial { Direction, Fault, Side, Stay, Trial, Weather }
 
-// One wind. In a wind of the reserve, the pole only has to stay up.
-pub data Probe { weather: Weather, from: Direction, side: Side, is_reserve: Bool }
+// One wind, at one corner of the ropes' ranges. In a wind of the reserve, the pole only has to stay
+// up.
+pub data Probe {
+  weather: Weather,
+  from: Direction,
+  side: Side,
+  is_reserve: Bool,
+  corner: Corner = 0,
+}
 
 // Nine directions of each wind that was asked for.
 pub fn few(wind: Wind) -> List<Probe> {
@@ -30,6 +38,17 @@ pub fn all(wind: Wind) -> List<Probe> {
   }
 
   sweeps(beyond, true) + sweeps(trial.weathers_up_to(wind.banners, wind.storm), false)
+}
+
+// The same, without the speeds between a calm and those asked for, which hardly ever decide.
+pub fn extremes(wind: Wind) -> List<Probe> {
+  all(wind).filter(each => not (0 < each.weather.speed < wind.asked(each.weather.has_banners)))
+}
+
+// These winds with every rope tight, and with every rope loose.
+pub fn tight_and_loose(rope: Rope, ropes: Size, winds: [Probe]) -> List<Probe> {
+  loosest = mixes.corner_count(rope, ropes) - 1
+  if loosest == 0 { winds } else { winds + winds.map(each => Probe { ..each, corner: loosest }) }
 }
 
 fn asked_for(wind: Wind) -> List<Weather> {
@@ -57,19 +76,21 @@ pub fn measure(survey: Survey, stays: [Stay], probes: [Probe]) -> Strain? {
   worst
 }
 
-// The hardest of these winds for each figure that they take past `known`, or else the first in
-// which the layout fails outright.
-pub fn hardest(survey: Survey, stays: [Stay], probes: [Probe], known: Strain) -> List<Probe> {
+// Tries these winds at every corner. Returns the hardest for each figure that they take past
+// `known`, or else the first in which the layout fails outright.
+pub fn hardest(survey: Survey, stays: [Stay], winds: [Probe], known: Strain) -> List<Probe> {
   var worst = known.figures(), culprits = Map<Int, Probe>()
-  for_each_strain(survey, stays, probes, (probe, found) => {
-    for i, figure in found.figures() {
-      if figure > worst[i] {
-        worst[i] = figure
-        culprits[i] = probe
+  for corner in 0..mixes.corner_count(survey.site.rope, stays.size) {
+    for_each_strain(survey, stays, winds.map(each => Probe { ..each, corner }), (probe, found) => {
+      for i, figure in found.figures() {
+        if figure > worst[i] {
+          worst[i] = figure
+          culprits[i] = probe
+        }
       }
+    }) catch failure {
+      return [failure.probe]
     }
-  }) catch failure {
-    return [failure.probe]
   }
 
   Set.of(culprits.values()).keys()
@@ -78,8 +99,9 @@ pub fn hardest(survey: Survey, stays: [Stay], probes: [Probe], known: Strain) ->
 data FailedIn { probe: Probe }
 
 fn for_each_strain(survey: Survey, stays: [Stay], probes: [Probe], handle: fn(Probe, Strain)) {
-  for alike in probes.chunks_by(probe => probe.weather) {
-    test_run = Trial.new(survey, stays, alike[0].weather)
+  for alike in probes.chunks_by(probe => (probe.weather, probe.corner)) {
+    mix = mixes.at_corner(survey.site.rope, stays, alike[0].corner)
+    test_run = Trial.new(survey, mix, alike[0].weather)
     for probe in alike {
       if not probe.is_reserve {
         handle(probe, test_run.strain(probe.from, probe.side) catch _ { fail FailedIn { probe } })

@@ -1,4 +1,4 @@
-import ./samples { rigging, square, surveyed, top_heavy }
+import ./samples { rigging, square, surveyed, top_heavy, with_tolerance }
 import ./search
 
 type Tension = Int where 1 <= it <= 90
@@ -28,6 +28,16 @@ test "the hardest winds strain a layout as much as all of them do" {
   found = hardest(yard, stays, all(yard.site.wind), Strain.zero(4))
   expect found.size <= 7
   expect measure(yard, stays, found) == measure(yard, stays, all(yard.site.wind))
+}
+
+test "the hardest winds and corners need the ballast that the full check gives" {
+  yard = surveyed(with_tolerance(square.replace("sandbag weight=25", "sandbag weight=1"), 30))
+  stays = rigging([(9, 0), (30, 0), (9, 0), (30, 0)]).stays()
+  probes = hardest(yard, stays, strongest(yard.site.wind), Strain.zero(4))
+  found = measure(yard, stays, probes) else panic("it stands")
+  sized = search.sized_in_full(yard, stays, none) else panic("there's nothing to beat")
+  expect found.bags.map(bags => bags.ceil()) == sized.anchors.map(anchor => F64(anchor.bags))
+  expect (found.lean * 3.0 / trial.lean_margin).is_near(sized.lean, 1e-3)
 }
 
 test "the wind that fells a pole is found, even if it's only in the reserve" {

@@ -42,7 +42,8 @@ pub type Tuner {
 }
 
 // Doubles the tensions together, for as long as that helps.
-pub fn Tuner.new(survey: Survey, set: AnchorSet, probes: [Probe], goal: Goal) -> Tuner {
+pub fn Tuner.new(survey: Survey, set: AnchorSet, winds: [Probe], goal: Goal) -> Tuner {
+  probes = probe.tight_and_loose(survey.site.rope, set.spots.size, winds)
   var tuner = Tuner { set, probes, goal }, tightest = 1.0
   while tightest < 2.0 * F64(survey.site.rope.safe_load) {
     before = tuner.score()

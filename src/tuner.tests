@@ -1,5 +1,5 @@
 import vectors
-import ./samples { square, surveyed, top_heavy }
+import ./samples { square, surveyed, top_heavy, with_tolerance }
 import ./search
 
 fn tuner_for(yard: Survey) -> Tuner {
@@ -18,6 +18,7 @@ test "tensions that break a rule are tuned until they keep them all" {
     each(
       square.replace("north 0,6", "north 0,6 max-bags=6") + "path width=1 headroom=3.1 -3,-9 -3,9",
       top_heavy.replace("safe-load=800", "safe-load=200"),
+      with_tolerance(top_heavy.replace("safe-load=800", "safe-load=260"), 15),
     )
   )
   var tuner = tuner_for(yard)

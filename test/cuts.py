@@ -2,7 +2,8 @@
 """Plans drawn sites, cuts their limits to what each plan needs, and plans them again.
 
 The first layout is still safe after a cut, and the second was safe before it. So a perfect search
-would find the same total both times. Set SITES to draw more of them.
+would find the same total both times. That's done with exact tensions, and then with a tolerance.
+Set SITES and RANGED_SITES to draw more of each.
 """
 import multiprocessing
 import os
@@ -11,7 +12,7 @@ import re
 import subprocess
 from collections import Counter, namedtuple
 
-from sites import crowded, site_text
+from sites import crowded, ranged, site_text
 
 Plan = namedtuple("Plan", "bags total worst_load")
 
@@ -55,23 +56,24 @@ def cut_load(site, first):
 CUTS = {"max-bags": cut_room, "safe-load": cut_load}
 
 
-def plans(seed):
+def plans(seed, has_ranges):
     """A site's plan, and its plan after each cut."""
-    site = crowded(random.Random(seed))
+    rng = random.Random(seed)
+    site = ranged(crowded(rng), rng) if has_ranges else crowded(rng)
     first = plan(site)
-    if seed in EARLIER_TOTALS:
+    if seed in EARLIER_TOTALS and not has_ranges:
         assert first and first.total <= EARLIER_TOTALS[seed], f"site {seed} got worse: {first}"
     return first and {"none": first} | {name: plan(cut(site, first)) for name, cut in CUTS.items()}
 
 
-def main():
-    seeds = sorted(FIVE_ROPE_SEEDS.union(range(int(os.environ.get("SITES", 60)))))
+def measure(seeds, has_ranges, rope_counts):
     with multiprocessing.Pool() as pool:
-        sites = {seed: found for seed, found in zip(seeds, pool.map(plans, seeds, chunksize=1)) if found}
+        results = pool.starmap(plans, [(seed, has_ranges) for seed in seeds], chunksize=1)
+    sites = {seed: found for seed, found in zip(seeds, results) if found}
 
     ropes = Counter(len(found["none"].bags) for found in sites.values())
     print(f"{len(sites)} plans, by their number of ropes: {dict(sorted(ropes.items()))}")
-    assert 2 * len(sites) >= len(seeds) and set(ropes) == {3, 4, 5}, "too few plans"
+    assert 2 * len(sites) >= len(seeds) and rope_counts <= set(ropes) <= {3, 4, 5}, "too few plans"
 
     most_missed = 0
     for name in CUTS:
@@ -82,6 +84,12 @@ def main():
         print(f"{name}: {sum(a != b for a, b in totals.values())} changed at all")
         most_missed = max(most_missed, len(refused) + len(changed))
     assert 100 * most_missed <= len(sites), "more than one site in a hundred was missed"
+
+
+def main():
+    measure(sorted(FIVE_ROPE_SEEDS.union(range(int(os.environ.get("SITES", 60))))), False, {3, 4, 5})
+    print("With a tolerance:")
+    measure(range(int(os.environ.get("RANGED_SITES", 10))), True, {3, 4})
 
 
 if __name__ == "__main__":

@@ -121,6 +121,10 @@ def crowded(rng):
     }
 
 
+def ranged(site, rng):
+    return site | {"tolerance": rng.choice([1, 5, 10, 20, 20, 30, 50])}
+
+
 def drawn(count):
     sites = {"top-heavy": TOP_HEAVY, "bannerless": TOP_HEAVY | {"banners": []}}
     sites |= {f"courtyard {seed}": courtyard(random.Random(seed)) for seed in range(count)}
@@ -135,7 +139,8 @@ def site_text(site):
         f"pole height={site['height']} collar={site['collar']} diameter=0.1"
         f" weight={site['weight']} max-lean={site['max_lean']}",
         f"rope stretch={site['stretch']} at=200 safe-load={site['safe_load']} diameter={DIAMETER}"
-        f" weight={site['rope_weight']} knots={site['knots']} max-count={site['max_count']}",
+        f" weight={site['rope_weight']} knots={site['knots']} max-count={site['max_count']}"
+        f" tolerance={site.get('tolerance', 0)}",
         "wind banners={} storm={}".format(*site["winds"]),
         f"sandbag weight={site['bag']} safety={site['safety']}",
     ]
