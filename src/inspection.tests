@@ -9,7 +9,7 @@ fn judged(text: Str, ropes: [(Int, Int)]) -> Verdict {
     ropes.size,
     i => "rigged {spots[i].name} tension={ropes[i].0} bags={ropes[i].1}\n",
   )
-  judge(surveyed(lines.join("") + text))
+  judge(Survey.for_inspection(surveyed(lines.join("") + text).site))
 }
 
 const fallen = Verdict { limits: none, reasons: [:can_fall] }
@@ -25,8 +25,8 @@ test "a mast that's rigged as its plan says gets the plan's limits, in any order
   })
 
   for _ in 0..2 {
-    expect as_rigged(Survey.new(yard)).anchors == made.layout.anchors
-    expect judge(Survey.new(yard)) == Verdict { limits: made.limits, reasons: [] }
+    expect as_rigged(Survey.for_inspection(yard)).anchors == made.layout.anchors
+    expect judge(Survey.for_inspection(yard)) == Verdict { limits: made.limits, reasons: [] }
     yard.rigged.reverse()
   }
 }
@@ -64,6 +64,22 @@ test "the site's winds get the fine sweep" {
   verdict = judged(text, [(41, 99), (13, 99), (69, 99)])
   expect verdict.reasons == [:can_fall]
   expect verdict.limits?.take_down == 19
+}
+
+test "a pole that's slow to settle isn't taken to have fallen" {
+  text = """
+    pole height=6 collar=4.1 diameter=0.1 weight=400
+    banner height=3.1 area=1.5 weight=1
+    banner height=4.2 area=0.6 weight=1
+    banner height=4.3 area=2.0 weight=1
+    rope stretch=0.05 at=200 safe-load=2000 diameter=0.012 weight=0.1
+    wind banners=24 storm=58
+    sandbag weight=5
+    anchor a -6.17,-4.48 friction=0.8
+    anchor b 9.25,0 friction=0.4
+    anchor c 1,5.21 friction=0.6
+    """
+  expect judged(text, [(each(5, 7, 15), 21), (3, 35), (3, 26)]).reasons == []
 }
 
 test "bags that only hold in a calm give a limit of 0 km/h, and one fewer gives none" {

@@ -22,7 +22,6 @@ pub data Mast {
 const fallen_tilt = 0.9    // about 64 degrees
 const longest_step = 0.05  // short enough that a step doesn't jump over a rest
 const tolerance = 1e-11
-const max_steps = 200
 
 pub fn degrees(tilt: Vector) -> F64 { tilt.length().asin().to_degrees() }
 
@@ -66,7 +65,7 @@ fn Mast.straight_tension(self, guy: Guy, span: F64) -> F64 {
 
 // Lets the pole go from `start`, and returns where it stops, or none if it finds no stable rest.
 // `wind` is the sum of each level push on the pole times its height.
-pub fn Mast.settle(self, wind: Vector, start: Vector) -> Vector? {
+pub fn Mast.settle(self, wind: Vector, start: Vector, max_steps: Int) -> Vector? {
   claim if result is some(tilt) { @is_stable_rest(wind, tilt) }
 
   var tilt = start, balance = @balance(wind, start)

@@ -15,18 +15,20 @@ fn Mast.tensions(self, tilt: Vector) -> List<F64> {
   @guys.map(guy => @tension(guy, @span(guy, tilt)))
 }
 
+fn Mast.let_go(self, wind: Vector, start: Vector) -> Vector? { @settle(wind, start, 200) }
+
 const cross = [0.0, 90.0, 180.0, 270.0]
 
 test "a light wind tightens the windward rope as much as it eases the leeward one" {
   // Each rope has a lever of 4.8 m, so 96 kg·m moves 10 kg from one to the other.
   pole = mast(cross, 50.0, 1e6, 1.0)
-  tensions = pole.tensions(pole.settle(vec2(96.0, 0.0), upright) else panic("it stands"))
+  tensions = pole.tensions(pole.let_go(vec2(96.0, 0.0), upright) else panic("it stands"))
   for i, expected in [40.0, 50.0, 60.0, 50.0] { expect tensions[i].is_near(expected, 0.01) }
 }
 
 test "in a strong wind the leeward rope goes slack, and the windward one takes it all" {
   pole = mast(cross, 50.0, 1e6, 1.0)
-  tensions = pole.tensions(pole.settle(vec2(960.0, 0.0), upright) else panic("it stands"))
+  tensions = pole.tensions(pole.let_go(vec2(960.0, 0.0), upright) else panic("it stands"))
   expect tensions[0] == 0.0 and tensions[2].is_near(200.0, 0.1)
 }
 
@@ -34,18 +36,18 @@ test "an upright pole is stable only while its ropes are stiffer than its weight
   // Two opposite ropes resist a tilt with 2 × 100 / 10 × 4.8² = 460.8 kg·m.
   expect mast(cross, 20.0, 100.0, 460.0).is_stable_rest(upright, upright)
   expect not mast(cross, 20.0, 100.0, 461.0).is_stable_rest(upright, upright)
-  expect mast(cross, 20.0, 100.0, 900.0).settle(upright, vec2(0.01, 0.0)) is none
+  expect mast(cross, 20.0, 100.0, 900.0).let_go(upright, vec2(0.01, 0.0)) is none
 }
 
 test "a pole falls in a wind from a side with no anchor" {
   pole = mast([-60.0, 0.0, 60.0], 0.0, 5000.0, 200.0)
-  expect pole.settle(vec2(500.0, 0.0), vec2(0.0, 0.01)) is none
+  expect pole.let_go(vec2(500.0, 0.0), vec2(0.0, 0.01)) is none
 }
 
 test "held by one tight rope, a pole swings to either side until a second one catches it" {
   pole = mast([60.0, 180.0, 300.0], 1.0, 5000.0, 200.0)
-  left = pole.settle(vec2(500.0, 0.0), vec2(0.0, 0.05)) else panic("it stands")
-  right = pole.settle(vec2(500.0, 0.0), vec2(0.0, -0.05)) else panic("it stands")
+  left = pole.let_go(vec2(500.0, 0.0), vec2(0.0, 0.05)) else panic("it stands")
+  right = pole.let_go(vec2(500.0, 0.0), vec2(0.0, -0.05)) else panic("it stands")
   expect left.y > 0.01 and right.y.is_near(-left.y, 1e-9)
   expect pole.tensions(left)[0] == 0.0 and pole.tensions(left)[2] > 0.0
 }
@@ -77,7 +79,7 @@ test "a well-guyed pole finds a rest, where the moments cancel and every nudge i
   angles = List.filled_by(count, i => 360.0 * F64(i) / F64(count) + F64(skews[i]))
   pole = mast(angles, F64(tension) + 1.0, if is_steel { 2e6 } else { 20_000.0 }, 300.0)
   wind = toward(F64(direction)).scale(F64(gust) * 4.0)
-  tilt = pole.settle(wind, toward(F64(direction) + each(90.0, -90.0)).scale(0.05))
+  tilt = pole.let_go(wind, toward(F64(direction) + each(90.0, -90.0)).scale(0.05))
     else panic("it stands")
 
   moment = net_moment(pole, wind, tilt)

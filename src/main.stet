@@ -76,7 +76,7 @@ fn main() -> u8 {
     })
   }
 
-  yard = Survey.new(measured)
+  yard = if options.check { Survey.for_inspection(measured) } else { Survey.new(measured) }
   if options.check {
     if yard.site.rigged.is_empty() { return report_error(2, "there's no rigged line") }
     verdict = inspection.judge(yard)

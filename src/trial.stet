@@ -193,7 +193,11 @@ fn Trial.settle(self, bowed: Mast, from: Direction, side: Side) -> Vector? {
 
   wind = downwind(from)
   start = wind.perpendicular().scale(F64(@survey.site.pole.max_lean).to_radians().sin())
-  bowed.settle(wind.scale(@push_moment), if side == :left { start } else { -start })
+  bowed.settle(
+    wind.scale(@push_moment),
+    if side == :left { start } else { -start },
+    @survey.purpose.max_steps,
+  )
 }
 
 spec fn Trial.is_balanced(self, from: Direction, tilt: Vector) -> Bool {
