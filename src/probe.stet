@@ -5,7 +5,7 @@ import ./reserve
 import ./site { Rope, Wind }
 import ./strain { Strain }
 import ./survey { Survey }
-import ./trial { Direction, Fault, Side, Stay, Trial, Weather }
+import ./trial { Direction, Fault, Side, Stay, Sweep, Trial, Weather }
 
 // One wind, at one corner of the ropes' ranges. In a wind of the reserve, the pole only has to stay
 // up.
@@ -24,8 +24,7 @@ pub fn few(wind: Wind) -> List<Probe> {
 
 // The coarse sweep of each wind that was asked for, and of the strongest gust of its reserve.
 pub fn strongest(wind: Wind) -> List<Probe> {
-  beyond = asked_for(wind).map(each => Weather { ..each, speed: reserve.top_gust(each.speed) })
-  sweeps(beyond, true) + sweeps(asked_for(wind), false)
+  sweeps(top_gusts(wind, :coarse), true) + sweeps(asked_for(wind), false)
 }
 
 // Every wind that a layout is sized for.
@@ -40,9 +39,11 @@ pub fn all(wind: Wind) -> List<Probe> {
   sweeps(beyond, true) + sweeps(trial.weathers_up_to(wind.banners, wind.storm), false)
 }
 
-// The same, without the speeds between a calm and those asked for, which hardly ever decide.
+// The winds that a layout with ranges is sized for, without the speeds between a calm and those
+// asked for, which hardly ever decide.
 pub fn extremes(wind: Wind) -> List<Probe> {
   all(wind).filter(each => not (0 < each.weather.speed < wind.asked(each.weather.has_banners)))
+    + sweeps(top_gusts(wind, :fine), true)
 }
 
 // These winds with every rope tight, and with every rope loose.
@@ -56,6 +57,10 @@ fn asked_for(wind: Wind) -> List<Weather> {
     Weather { speed: wind.banners, has_banners: true },
     Weather { speed: wind.storm, has_banners: false },
   ]
+}
+
+fn top_gusts(wind: Wind, sweep: Sweep) -> List<Weather> {
+  asked_for(wind).map(each => Weather { ..each, speed: reserve.top_gust(each.speed), sweep })
 }
 
 fn sweeps(weathers: [Weather], is_reserve: Bool) -> List<Probe> {

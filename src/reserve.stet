@@ -22,7 +22,11 @@ pub fn keeps(survey: Survey, stays: [Stay], has_banners: Bool, limit: Speed) -> 
     if not stays_up(survey, stays, Weather { speed, has_banners }) { return false }
   }
 
-  true
+  // Let go from its lean limit, a pole may fall in only a sliver of directions, which moves with
+  // the tensions. The coarse sweep could miss that at every corner, and meet it in a mix between
+  // them.
+  survey.purpose != :ranged_plan
+    or stays_up(survey, stays, Weather { speed: top_gust(limit), has_banners, sweep: :fine })
 }
 
 // It has its reserve above both of the winds that were asked for.
