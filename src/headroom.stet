@@ -26,13 +26,20 @@ pub fn Clearance.allows(self, collar: Point, length: Int) -> Bool {
   @fences.all(each => each.allows(collar, length))
 }
 
+// Roughly the longest rope that's allowed, in microns.
+pub fn Clearance.reach(self, collar: Point) -> F64 {
+  var shortest = F64.infinity()
+  for each in @fences {
+    shortest = min(shortest, F64(each.bound(collar)) / F64(fence.unit))
+  }
+
+  shortest
+}
+
 // Roughly how much of its room to sag a rope uses, which is over 1 if it isn't allowed. A rope sags
 // as the square root of its length beyond the span, which is in meters.
 pub fn Clearance.share_used(self, collar: Point, span: F64, length: Int) -> F64 {
-  var room = F64.infinity()
-  for each in @fences {
-    room = min(room, F64(each.bound(collar)) / F64(fence.unit) - span * 1e6)
-  }
+  room = @reach(collar) - span * 1e6
 
   // A rope is at least a micron longer than its span, so half a micron can stand for no room.
   ((F64(length) - span * 1e6) / max(room, 0.5)).sqrt()

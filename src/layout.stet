@@ -83,7 +83,7 @@ fn Layout.add_ballast(edit self, survey: Survey, rest: Rest) {
 pub spec fn Layout.keeps_to(self, site: Site) -> Bool {
   3 <= @anchors.size <= site.rope.max_count and every i, anchor in @anchors {
     anchor.stay.spot < site.spots.size
-      and anchor.stay.tension >= 1
+      and site.rope.low_end(anchor.stay.tension) >= 1
       and anchor.stay.tension >= site.least_tension(site.spots[anchor.stay.spot].place)
       and site.rope.low_end(anchor.stay.tension)
         >= site.least_tension(site.spots[anchor.stay.spot].place)

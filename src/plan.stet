@@ -3,11 +3,24 @@ import ./contest
 import ./layout { Cost, Layout }
 import ./limits { Limits }
 import ./mixes { Mix }
+import ./peaks
 import ./search
 import ./survey { Survey }
 import ./trial { Fault, Stay }
 
 pub data Plan { layout: Layout, limits: Limits, checked: List<Mix> }
+
+// With the plan's sandbags, its limits are safe at its own tensions, at every corner of its ranges,
+// and in each other mix that it lists.
+pub spec fn Plan.covers_its_mixes(self, survey: Survey) -> Bool {
+  every mix: Mix {
+    if mix == @layout.stays()
+        or mixes.is_corner(mix, survey.site.rope, @layout.stays())
+        or @checked.has(mix) {
+      mix.size == @layout.anchors.size and @limits.are_safe(@layout.set_to(mix), survey)
+    }
+  }
+}
 
 // How many of the layouts that were tried broke each rule.
 pub data NoLayout { rejected: Map<Fault, Int> }
@@ -19,54 +32,84 @@ pub fn make(survey: Survey) -> Plan {
   }
 
   claim if succeeds { result.limits.are_safe(result.layout, survey) }
-  claim if succeeds {
-    every mix: Mix {
-      if result.checked.has(mix) or mixes.is_corner(mix, survey.site.rope, result.layout.stays()) {
-        result.limits.are_safe(result.layout.set_to(mix), survey)
-      }
-    }
-  }
-
+  claim if succeeds { result.covers_its_mixes(survey) }
   claim if succeeds { result.layout.keeps_to(survey.site) }
 
-  chosen = choose(survey)
-  if not chosen.fits(survey.site) { panic("the search keeps to the site's limits") }
-  checked = mixes.to_check(survey, chosen.stays())
-  layouts = checked.map(mix => chosen.set_to(mix))
-  var found = Limits.highest(layouts[0], survey) else panic("it stands in a calm")
-  if layouts.size > 1 {
-    found = Limits.shared_by(layouts, survey, found) else panic("it stands in a calm")
+  // The ballast was sized for the site's winds. But a mix that's only found at the limits could
+  // still break a rule in those, and then the next best layout is taken.
+  var ruled_out = List<List<Stay>>()
+  loop {
+    chosen = choose(survey, ruled_out)
+    if not chosen.fits(survey.site) { panic("the search keeps to the site's limits") }
+    if with_limits(survey, chosen) is some(made) and made.limits.reach(survey.site.wind) {
+      return made
+    }
+
+    ruled_out.push(chosen.stays())
+  }
+}
+
+// Returns none if some mix breaks a rule in a calm.
+fn with_limits(survey: Survey, chosen: Layout) -> Plan? {
+  claim if result is some(made) {
+    identical(made.layout, chosen) and made.covers_its_mixes(survey)
   }
 
-  if not found.reach(survey.site.wind) { panic("the ballast was sized for these winds") }
-  Plan { layout: chosen, limits: found, checked }
+  stays = chosen.stays()
+  var checked = mixes.to_check(survey, stays)
+
+  // The tightest corner usually sets the limits, which saves trying the others in stronger winds.
+  var found = try Limits.highest(chosen.set_to(checked[0]), survey)
+  if checked.size == 1 { return Plan { layout: chosen, limits: found, checked } }
+  loop {
+    invariant every mix: Mix {
+      if mix == stays or mixes.is_corner(mix, survey.site.rope, stays) { checked.has(mix) }
+    }
+
+    layouts = checked.map(mix => chosen.set_to(mix))
+    found = try Limits.shared_by(layouts, survey, found)
+    prove every i, mix in checked {
+      mix.size == chosen.anchors.size
+        and identical(layouts[i], chosen.set_to(mix))
+        and found.are_safe(layouts[i], survey)
+    }
+
+    prove every mix in checked { found.are_safe(chosen.set_to(mix), survey) }
+    hardest = peaks.find(survey, stays, found.take_down, found.bare_limit)
+    inside = hardest.filter(mix => not checked.has(mix))
+    if inside.is_empty() { return Plan { layout: chosen, limits: found, checked } }
+    checked += inside
+  }
 }
 
 // Tuning nearly always does as well as stepping through the tensions, but it draws them by chance.
 // So both are run, and no site gets a worse layout than stepping gives it. With a tolerance that
 // would take too long, so stepping is only run before a site is refused.
-fn choose(survey: Survey) -> Layout {
-  claim if stepped(survey) returns floor {
+fn choose(survey: Survey, ruled_out: [List<Stay>]) -> Layout {
+  claim if stepped(survey, ruled_out) returns floor {
     succeeds and (if survey.site.rope.tolerance == 0 { result.bags() <= floor.bags() })
   }
 
-  tuned = cheapest(survey, contest.finalists(survey)) else return stepped(survey)
+  tuned =
+    cheapest(survey, contest.finalists(survey), ruled_out) else return stepped(survey, ruled_out)
   if survey.site.rope.tolerance > 0 { return tuned }
-  other = stepped(survey) catch _ { return tuned }
+  other = stepped(survey, ruled_out) catch _ { return tuned }
   if tuned.cost() < other.cost() { tuned } else { other }
 }
 
 // The quick search only sweeps the extremes, and coarsely, so each finalist is sized again in full.
-fn stepped(survey: Survey) -> Layout {
+fn stepped(survey: Survey, ruled_out: [List<Stay>]) -> Layout {
   quick = search.search(survey).finalists.map(finalist => finalist.stays())
-  if cheapest(survey, quick) is some(found) { return found }
+  if cheapest(survey, quick, ruled_out) is some(found) { return found }
   findings = search.search_thoroughly(survey)
-  findings.finalists.first() else fail NoLayout { rejected: findings.rejected }
+  findings.finalists.first_where(found => not ruled_out.has(found.stays()))
+    else fail NoLayout { rejected: findings.rejected }
 }
 
-fn cheapest(survey: Survey, candidates: [List<Stay>]) -> Layout? {
+fn cheapest(survey: Survey, candidates: [List<Stay>], ruled_out: [List<Stay>]) -> Layout? {
   var best: Layout? = none
   for stays in candidates {
+    if ruled_out.has(stays) { continue }
     to_beat = best.map(found => found.cost())
     sized = search.sized_in_full(survey, stays, to_beat) catch _ { continue }
     if sized is some(better) { best = better }

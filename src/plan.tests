@@ -1,5 +1,5 @@
 import ./reserve
-import ./samples { rigging, square, surveyed, top_heavy }
+import ./samples { inner_peak, rigging, square, surveyed, top_heavy }
 import ./tensions
 import ./trial { Weather }
 
@@ -16,6 +16,22 @@ test "a plan's limits are the last speeds that it withstands" {
     speed: plan.limits.bare_limit + 1,
     has_banners: false,
   })
+}
+
+test "a peak inside the ranges lowers a limit that every corner reaches" {
+  (yard, rigged) = (surveyed(inner_peak), rigging([(20, 61), (26, 99), (19, 99), (23, 99)]))
+  at_corners = mixes.to_check(yard, rigged.stays()).map(mix => rigged.set_to(mix))
+  expect Limits.shared_by(at_corners, yard, limits.greatest)?.take_down == 35
+  expect with_limits(yard, rigged)?.limits.take_down == 34
+}
+
+test "a layout that's ruled out gives way to another" {
+  set_time_limit(120s)
+  yard = surveyed(
+    square.replace("banners=36 storm=54", "banners=9 storm=9") + "anchor lawn -7,0 friction=0.9\n"
+  )
+  best = choose(yard, []).stays()
+  expect choose(yard, [best]).stays() != best
 }
 
 test "the bare pole needs its reserve too" {

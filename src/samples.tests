@@ -64,6 +64,22 @@ pub const wire = """
 
   """
 
+// At 20, 26, 19 and 23 kg, rope a pulls hardest when b is in the middle of its range.
+pub const inner_peak = """
+  pole height=6 collar=4.3 diameter=0.1 weight=400
+  lamp height=5.75 area=0.2 weight=21
+  banner height=5.1 area=1.6 weight=1
+  banner height=4.2 area=0.9 weight=1
+  rope stretch=0.3 at=200 safe-load=2000 diameter=0.012 weight=0.5 tolerance=30
+  wind banners=35 storm=40
+  sandbag weight=5.052
+  anchor a -2.58,-2.71 friction=0.3
+  anchor b 9.75,-5.58 friction=0.3
+  anchor c 2.9,8.91 friction=0.5
+  anchor d -4.75,1.44 friction=0.5
+
+  """
+
 // Takes the tension and the bags for each of a site's first spots.
 pub fn rigging(anchors: [(Int, Size)]) -> Layout {
   Layout {

@@ -4,7 +4,8 @@ import parallel
 import ./anchor_sets { AnchorSet }
 import ./ballast { Pull }
 import ./layout { Cost, Layout }
-import ./mixes
+import ./mixes { Mix }
+import ./peaks
 import ./reserve
 import ./survey { Survey }
 import ./tensions
@@ -164,9 +165,18 @@ fn Findings.keep(edit self, take found: Layout) {
 }
 
 pub fn sized_in_full(survey: Survey, stays: [Stay], to_beat: Cost?) -> Layout? {
+  tried = mixes.to_check(survey, stays)
+  sized = try sized_for_mixes(survey, stays, tried, to_beat)
+
+  // Few layouts get this far, so the peaks are looked for last.
+  hardest = peaks.find(survey, stays, survey.site.wind.banners, survey.site.wind.storm)
+  inside = hardest.filter(mix => not tried.has(mix))
+  if inside.is_empty() { sized } else { sized_for_mixes(survey, stays, inside + tried, to_beat) }
+}
+
+fn sized_for_mixes(survey: Survey, stays: [Stay], tried: [Mix], to_beat: Cost?) -> Layout? {
   wind = survey.site.wind
   weathers = trial.weathers_up_to(wind.banners, wind.storm)
-  tried = mixes.to_check(survey, stays)
   sized = try layout.ballasted(survey, stays, tried, weathers, to_beat)
   if not tried.all(mix => reserve.keeps_for_site(survey, mix)) { fail Fault.no_reserve }
   sized

@@ -1,4 +1,4 @@
-import ./samples { rigging, square, surveyed, top_heavy, with_tolerance }
+import ./samples { inner_peak, rigging, square, surveyed, top_heavy, with_tolerance }
 
 fn best_of(text: Str) -> Layout {
   search(surveyed(text)).finalists.first() else panic("there's a layout")
@@ -83,6 +83,13 @@ test "a layout is sized for the corners of its ranges, and fails if one of them 
   barely = rigging([(97, 0), (32, 0), (160, 0)]).stays()
   expect sized_in_full(surveyed(top_heavy), barely, none) is not none
   expect sized_in_full(surveyed(with_tolerance(top_heavy, 10)), barely, none) fails :no_reserve
+}
+
+test "a layout is sized for a peak inside its ranges" {
+  (yard, stays) = (surveyed(inner_peak), rigging([(20, 0), (26, 0), (19, 0), (23, 0)]).stays())
+  at_corners = sized_for_mixes(yard, stays, mixes.to_check(yard, stays), none)
+  expect at_corners.map(found => found.anchors[0].bags) == 61
+  expect sized_in_full(yard, stays, none).map(found => found.anchors[0].bags) == 62
 }
 
 type Tension = Int where 1 <= it <= 250
