@@ -4,6 +4,7 @@
 Set SITES to draw more of them.
 """
 import functools
+import itertools
 import math
 import multiprocessing
 import os
@@ -12,7 +13,7 @@ import re
 import subprocess
 
 import catenary
-from model import LEAN_MARGIN, Mast, Wind, is_over_path
+from model import LEAN_MARGIN, Mast, Wind, is_over_path, least_tension
 from sites import drawn, site_text
 
 ALLOWANCE = 1 / math.cos(math.radians(2.5))
@@ -27,21 +28,15 @@ def is_rounded(printed, value, step, up):
     return least - error <= float(printed) <= least + step + error
 
 
-class Audit:
-    """One printed plan, and the model's pole rigged as it says."""
+class Rigging:
+    """The model's pole, with a tension for each anchor's name, their bags, and the limits printed."""
 
-    def __init__(self, site, text):
-        self.site, self.text = site, text
+    def __init__(self, site, tensions, bags, limits):
+        self.site, self.tensions, self.bags = site, tensions, bags
+        self.limits = limits  # with the banners up, and down
         self.seen = {f"{min(len(site[kind]), 2)} {kind}" for kind in ("lamps", "banners")}
-        speeds = [int(speed) for speed in re.findall(r"(\d+) km/h", text)]
-        self.limits = (speeds[-1], speeds[-2])  # with the banners up, and down
-        if site["banners"]:
-            assert speeds[0] == speeds[-1], "the table is for another wind"
-        self.rows = re.findall(r"^(\w+) +(\S+) +(\S+) m +(\S+) m +(\d+) kg +(\d+)$", text, re.M)
-        self.names = [row[0] for row in self.rows]
-        self.bags = [int(row[5]) for row in self.rows]
-        self.tensions = {row[0]: int(row[4]) for row in self.rows}
-        self.mast = Mast(site, self.tensions)
+        self.names = list(tensions)
+        self.mast = Mast(site, tensions)
         self.rest = functools.cache(self.mast.rest)
 
     def worst(self, measure, speeds):
@@ -116,17 +111,66 @@ class Audit:
                     if is_over_path(complex(x, y), site["path"]):
                         assert z >= site["headroom"], f"{name} really hangs at {z} m in {wind}"
 
+
+class Audit(Rigging):
+    """One printed plan, and the model's pole rigged as it says."""
+
+    def __init__(self, site, text):
+        self.text = text
+        speeds = [int(speed) for speed in re.findall(r"(\d+) km/h", text)]
+        if site["banners"]:
+            assert speeds[0] == speeds[-1], "the table is for another wind"
+        self.rows = re.findall(
+            r"^(\w+) +(\S+) +(\S+) m +(\S+) m +(\d+) kg(?: +(\d+)-(\d+) kg)? +(\d+)$", text, re.M
+        )
+        tensions, bags = {row[0]: int(row[4]) for row in self.rows}, [int(row[7]) for row in self.rows]
+        super().__init__(site, tensions, bags, (speeds[-1], speeds[-2]))
+        self.ranges = [(int(row[5] or row[4]), int(row[6] or row[4])) for row in self.rows]
+        self.corners = [self]
+        if site.get("tolerance"):
+            self.corners = [self.set_to(mix) for mix in itertools.product(*self.ranges)]
+
+    def set_to(self, mix):
+        return Rigging(self.site, dict(zip(self.names, mix)), self.bags, self.limits)
+
+    def worst_corner(self, measure, speeds):
+        return max(corner.worst(measure, speeds) for corner in self.corners)
+
+    def check_all(self):
+        self.check_rules()
+        self.check_real_ropes()
+        self.check_ranges()
+        self.check_rigging()
+        self.check_obstacles()
+        self.check_compass()
+        self.check_extremes()
+
+    def check_ranges(self):
+        """Tries mixes that aren't whole kilograms, as well as corners."""
+        percent, rng = self.site.get("tolerance", 0), random.Random(0)
+        advice = "upright.\nMeasure them each day, and keep each within its range.\n"
+        assert (advice in self.text) == ("Range" in self.text) == (percent > 0)
+        for (name, tension), ends in zip(self.tensions.items(), self.ranges):
+            assert ends == (tension * (100 - percent) // 100, -(-tension * (100 + percent) // 100))
+            assert ends[0] >= least_tension(self.site, name), f"{name} may be too loose"
+
+        if percent > 0:
+            inside = [self.set_to([rng.uniform(*ends) for ends in self.ranges]) for _ in range(2)]
+            for mix in [self.corners[0], self.corners[-1], rng.choice(self.corners[1:-1]), *inside]:
+                mix.check_rules()
+                mix.check_real_ropes()
+
     def check_rigging(self):
         site = self.site
         assert 3 <= len(set(self.names)) == len(self.names) <= site["max_count"]
-        for i, (name, place, cut, tight, _, _) in enumerate(self.rows):
-            rope = self.mast.ropes[i]
+        for i, (name, place, cut, tight, *_) in enumerate(self.rows):
+            rope = self.corners[0].mast.ropes[i]  # at the low end of its range
             assert tuple(map(float, place.split(","))) == rope.anchor[:2], f"{name} is misplaced"
             needed = rope.length + site["knots"]
             assert needed <= float(cut) < needed + 0.1, f"{name} is cut wrong"
             assert tight == f"{rope.span:.2f}", f"{name}'s tight length"
 
-            ballast = self.worst(lambda rest: rest.ballasts[i], site["winds"])
+            ballast = self.worst_corner(lambda rest: rest.ballasts[i], site["winds"])
             most = site["spots"][name][2]
             assert self.bags[i] == math.ceil(ballast / site["bag"]) <= most, f"{name}'s bags"
 
@@ -172,7 +216,7 @@ class Audit:
             ("load sideways", 1, lambda rest: rest.sideways),
         ]
         for figure, (title, step, measure) in zip(printed.groups(), figures):
-            worst = self.worst(measure, self.limits)
+            worst = self.worst_corner(measure, self.limits)
             assert is_rounded(figure, worst, step, up=True), f"the worst {title} is {worst}"
 
 
@@ -188,12 +232,7 @@ def audit(title, site):
     try:
         assert run.returncode == 0, run.stderr
         plan = Audit(site, run.stdout)
-        plan.check_rules()
-        plan.check_real_ropes()
-        plan.check_rigging()
-        plan.check_obstacles()
-        plan.check_compass()
-        plan.check_extremes()
+        plan.check_all()
     except AssertionError as error:
         raise AssertionError(f"{title}: {error}\n{site_text(site)}\n\n{run.stdout}") from error
     return plan.seen

@@ -5,6 +5,7 @@ and hang over the path as catenaries. Level vectors are complex numbers, east + 
 """
 import math
 from collections import namedtuple
+from fractions import Fraction
 
 DIAMETER, PATH_WIDTH = 0.012, 1.5
 PULL_MARGIN, LEAN_MARGIN = 1.02, 1.1
@@ -86,6 +87,14 @@ def is_over_path(point, path, margin=0):
     return False
 
 
+def least_tension(site, name):
+    """A rope of weight W across a span S sags by W × S / (8 × T), which may be collar / 8."""
+    weight, collar, x, y = (
+        Fraction(str(number)) for number in (site["rope_weight"], site["collar"], *site["spots"][name][0])
+    )
+    return math.ceil(weight * (x * x + y * y + collar * collar) / collar)
+
+
 class Mast:
     def __init__(self, site, tensions):
         """`tensions` has the initial tension for each anchor's name."""
@@ -162,6 +171,7 @@ class Mast:
         for (span, tension, lift, slide), friction in zip(pulls(tilt), self.frictions):
             drag = abs(push) * DIAMETER * span / 2
             up, along = PULL_MARGIN * lift + drag, PULL_MARGIN * abs(slide) + drag
+            up, along = (math.ceil(1000 * pull) / 1000 for pull in (up, along))  # whole grams
             tensions.append(tension)
             peaks.append(PULL_MARGIN * tension + drag + site["rope_weight"] * span / 2)
             ballasts.append(site["safety"] * (up + along / friction))
