@@ -1,7 +1,7 @@
 # Notes
 
 ## Open questions
-None.
+- Are the daily readings taken with the pole held upright? `--check` gives each rope its length as if they were, as a plan's ranges do. On a pole that's been let go, the ropes have already evened out by leaning it, so the readings can look right while it leans. Nothing in a `rigged` line shows that.
 
 ## Rules that must always hold
 1. No rope comes below the headroom anywhere over the procession path, however the pole leans or the rope sags.
@@ -31,13 +31,15 @@ The owner has settled these:
 - The sandbags, wind limits, worst figures and load on the hinge cover every mix. Cut lengths are for the low ends, and the compass table is for the printed tensions.
 - `--check` judges just the rigged ropes, by a plan's rules and margins. Readings are exact, and `tolerance`, `max-bags` and `max-count` don't apply.
 - The search has no cutoff by the clock, so the same site always gets the same plan.
-- The search needn't be perfect. If the chosen spots' `max-bags` are cut to what a plan uses, or `safe-load` to its worst load, at most one drawn site in a hundred is refused, or has its total change by more than both one bag and a tenth.
+- The search needn't be perfect, with a `tolerance` or without. If the chosen spots' `max-bags` are cut to what a plan uses, or `safe-load` to its worst load, at most one drawn site in a hundred is refused, or has its total change by more than both one bag and a tenth.
 - The example takes under 2 seconds. 30 spots with 4 ropes take under 10 seconds for a plan, and under 30 for a refusal. With a `tolerance`, each may take three times as long.
 
 And these are the program's own:
 - A rope is refused if it could reach the headroom in any shape, so one that would only just clear as it really hangs may be refused too.
 - A path's ends and corners are rounded, with a radius of half its width. With no path, a plan is still made, and says that headroom wasn't checked.
 - Every whole km/h is tried from 72 directions, with 0.1% more push to cover the directions between them. The winds that were asked for, and the printed limits, are also tried every quarter of a degree. The ballast, the worst figures and the load on the hinge include that 0.1%.
+- With a `tolerance`, a plan's strongest wind of rule 6 is tried every quarter of a degree too.
+- A pole that's very slow to settle counts as having no stable rest. `--check` and plans with a `tolerance` wait 25 times as long for it as exact plans do, so `--check` can give higher limits than an exact plan did.
 - Before a site is refused, its most promising sets of anchors are tuned, and each set of anchors is tried with its tightest rope at every whole kilogram up to 150, and in steps of 1% above that. Sets of four or more are also tried with some ropes eased to a quarter. The counts in a refusal are from those steps, and a layout that breaks several rules counts under one of them.
 - Anchors have to surround the pole, with every gap under 180°.
 - In each wind the pole is let go from its lean limit on both sides, across the wind. It has to settle safely both times.

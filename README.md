@@ -1,39 +1,40 @@
 # guyropes
 
-Chooses anchors and rope tensions for a temporary lighting mast. It solves the hinged pole's lean in winds from all round the compass, and prints rope lengths, the sandbags for each anchor, and the wind speed at which the banners should come down.
+Chooses anchors and rope tensions for a temporary lighting mast. It solves the hinged pole's lean in winds from all round the compass, and prints rope lengths, the sandbags for each anchor, and the wind speed at which the banners should come down. With `--check`, it judges the mast as it's been rigged.
 
     stet build
     tmp/main examples/courtyard.txt
 
 That prints:
 
-    Take the banners down before gusts pass 36 km/h.
+    Take the banners down before gusts pass 35 km/h.
     Without them, the mast holds in gusts up to 60 km/h. Keep everyone away above that.
 
-    Anchor  Place  Cut length  Tight length  Tension  Sandbags
-    neem    -2,-7      12.5 m       10.45 m    35 kg         7
-    tulsi   6,3        12.1 m       10.06 m    27 kg         8
-    bell    -4,7       13.0 m       11.01 m    25 kg         8
+    Anchor   Place   Cut length  Tight length  Tension     Range  Sandbags
+    kitchen  4,-6.5      12.7 m       10.70 m    19 kg  15-23 kg         8
+    tulsi    6,3         12.1 m       10.06 m    19 kg  15-23 kg         8
+    hall     -8,2.5      13.3 m       11.25 m    26 kg  20-32 kg         8
 
-    Bring 23 sandbags of 25 kg and 37.6 m of rope, with 2 m of each length for knots.
+    Bring 24 sandbags of 25 kg and 38.1 m of rope, with 2 m of each length for knots.
     Set the tensions at the anchors, in still air, with the pole upright.
+    Measure them each day, and keep each within its range.
 
     Every rope clears the procession path, even when it's slack.
     Left out, as a rope from there would be too low over the path: gate.
 
-    Lean and rope tensions at 36 km/h, with everything up:
-    Wind from  Lean   neem  tulsi   bell
-    N          0.2°  18 kg  33 kg  46 kg
-    NE         0.2°  19 kg  54 kg  25 kg
-    E          0.4°  34 kg  61 kg   7 kg
-    SE         0.4°  53 kg  51 kg   2 kg
-    S          0.2°  57 kg  23 kg   7 kg
-    SW         0.3°  57 kg   3 kg  28 kg
-    W          0.5°  51 kg   3 kg  53 kg
-    NW         0.3°  29 kg  11 kg  56 kg
+    Lean and rope tensions at 35 km/h, with everything up:
+    Wind from  Lean  kitchen  tulsi   hall
+    N          0.7°     2 kg  56 kg  48 kg
+    NE         0.4°     7 kg  56 kg  25 kg
+    E          0.2°    24 kg  41 kg  11 kg
+    SE         0.2°    44 kg  18 kg  13 kg
+    S          0.6°    57 kg   4 kg  33 kg
+    SW         0.7°    51 kg   1 kg  54 kg
+    W          0.3°    19 kg   3 kg  49 kg
+    NW         0.4°     2 kg  28 kg  50 kg
 
-    At worst, the pole leans 0.6° and a rope carries 64 kg.
-    The hinge and its base must take 135 kg down and 8 kg sideways.
+    At worst, the pole leans 1.0° and a rope carries 64 kg.
+    The hinge and its base must take 133 kg down and 8 kg sideways.
     The pole's own strength wasn't checked.
 
 It reads standard input if no file is named. It exits with 0 for a plan, 1 if it finds no safe layout (and says why), 2 if the site can't be read, and 3 if the output was lost. A closed pipe ends it with 141.
@@ -46,27 +47,60 @@ Start from [examples/courtyard.txt](examples/courtyard.txt). Lengths are in mete
 | `pole height= collar= diameter= weight= [max-lean=3]` | one | The ropes are tied at the height `collar`. The lean is in degrees. |
 | `lamp height= area= weight=` | any | Anything that stays up. The height is that of its middle, and the area is in m². |
 | `banner height= area= weight=` | any | The same, for what comes down in a wind. |
-| `rope stretch= at= safe-load= diameter= weight= [knots=2] [max-count=4]` | one | It stretches `stretch` percent under a pull of `at`. `safe-load` is its working load, not its breaking load. The weight is for one meter. `knots` is added to each length, and at most `max-count` ropes are used. |
+| `rope stretch= at= safe-load= diameter= weight= [knots=2] [max-count=4] [tolerance=0]` | one | It stretches `stretch` percent under a pull of `at`. `safe-load` is its working load, not its breaking load. The weight is for one meter. `knots` is added to each length, and at most `max-count` ropes are used. `tolerance` is how far off a tension may be, as a whole percent from 0 to 50. |
 | `wind banners= storm=` | one | The gusts to stand with the banners up, and with them down. |
 | `sandbag weight= [safety=1.5]` | one | Each anchor's pull is multiplied by `safety`. |
 | `anchor NAME PLACE friction= [max-bags=]` | three or more | A spot where an anchor may go. `friction` is the pull that drags a bag over that ground, divided by the bag's weight. Measure it wet. |
 | `path width= headroom= PLACE PLACE …` | any | The center line of a procession path. Add to its width if piles of bags need room beside it. |
+| `rigged NAME tension= bags=` | at most one for each anchor | A rope that's up, for `--check`. Both numbers are whole, from 0 to 100,000. Planning refuses a mistake in these lines, and otherwise ignores them. |
+
+## Ranges
+Nobody can set or keep an exact tension. With a `tolerance`, each rope gets a range, from its tension less that percent, rounded down, to its tension plus that percent, rounded up. It may be anywhere in that range, whatever the others are. The sandbags, wind limits, worst figures and load on the hinge are for the worst mix. Cut lengths are for the low ends, and the compass table is for the printed tensions.
+
+There are too many mixes to try them all. Every run gives all its checks to these:
+- The printed tensions.
+- Every corner, which has each rope at one end of its range. Three ropes have 8 corners, and four have 16.
+- Any mix inside the ranges that's found to be harder than the corners, which is rare. For the lean, each load on the hinge, and each rope's load, ballast and headroom, the program starts at the hardest corner in the winds of the printed limits. It then moves one rope at a time by 1, 2, 4… kg for as long as that makes the figure worse.
+
+## Checking a rigged mast
+Add a line to the site for each rope that's up, with the tension that you measure at its anchor in still air:
+
+    rigged bell tension=33 bags=9
+    rigged neem tension=47 bags=7
+    rigged tulsi tension=36 bags=8
+
+With those in the example, `tmp/main --check SITE` prints:
+
+    Take the banners down before gusts pass 28 km/h.
+    Without them, the mast holds in gusts up to 47 km/h. Keep everyone away above that.
+    It doesn't stand the winds asked for:
+      neem needs more sandbags: 9 in all.
+      tulsi needs more sandbags: 9 in all.
+
+It judges just those ropes, by a plan's rules and margins. Each reading is taken as exact, and as made with the pole held upright. `tolerance`, `max-bags` and `max-count` don't apply. A mast that breaks a rule in a calm gets no limits, but "The mast isn't safe even in still air. Keep everyone away." It exits with 0 if the mast stands the site's winds, 1 if it doesn't, and 2 if there's no `rigged` line.
+
+Only the first of these kinds of reason that applies is given, so check again after mending it:
+1. Ropes that are under their least tension.
+2. A pole that can fall.
+3. A pole that leans too far, and ropes that can hang too low, are overloaded or need more sandbags.
 
 ## The search
 Every set of anchors is tried at a few tensions, and the most promising sets then have theirs tuned. There's no cutoff by the clock, so the same site always gets the same plan.
 
-The time grows quickly with `max-count`. On four cores, the example takes 0.7 seconds. 30 spots with 4 ropes take up to 4 seconds for a plan and 8 for a refusal, and with 6 ropes, half a minute or more. One core takes nearly four times as long. `PROGRAM=tmp/main slow/speed.py` times it.
+The time grows quickly with `max-count`. On four cores and with no `tolerance`, the example takes 0.7 seconds. 30 spots with 4 ropes take up to 4 seconds for a plan and 8 for a refusal, and with 6 ropes, half a minute or more. With a `tolerance`, every corner has to be tried, so each further rope doubles the work for a set of anchors. The example then takes 2 to 3 seconds, and 30 spots with 4 ropes take up to 7 for a plan and 12 for a refusal. One core takes nearly four times as long. `PROGRAM=tmp/main slow/speed.py` times it.
 
-The search doesn't try every tension, so it can miss a cheaper layout, or refuse a site where one only just works. To see how often, test/cuts.py plans drawn sites, cuts a limit to exactly what each plan needs, and plans them again. Of 1,000 sites, 626 had a plan: 400 with three ropes, 203 with four and 23 with five.
+The search doesn't try every tension, so it can miss a cheaper layout, or refuse a site where one only just works. To see how often, test/cuts.py plans drawn sites, cuts a limit to exactly what each plan needs, and plans them again. Of 1,000 sites, 626 had a plan: 400 with three ropes, 203 with four and 23 with five. Of 600 with a `tolerance` from 1 to 50, 338 had a plan: 223 with three ropes, 101 with four and 14 with five.
 
 | Cut | Refused | Total changed by more than both one bag and a tenth | Total changed at all |
 |-|-|-|-|
 | The chosen spots' `max-bags`, to what the plan uses | 0 of 626 | 0 | 1 |
 | `safe-load`, to the printed worst load | 0 of 626 | 0 | 2 |
+| `max-bags`, with a `tolerance` | 0 of 338 | 0 | 1 |
+| `safe-load`, with a `tolerance` | 1 of 338 | 0 | 1 |
 
-Other draws have had a rare miss, such as one refusal among some 400 plans. To measure it again, which takes about ten minutes:
+Other draws have had a rare miss, such as one refusal among some 400 plans. To measure it again, which takes about forty minutes:
 
-    SITES=1000 PROGRAM=tmp/main test/cuts.py
+    SITES=1000 RANGED_SITES=600 PROGRAM=tmp/main test/cuts.py
 
 ## What stands in the procession's way
 Bags and banners have no width in the site file, so there's one simple rule. A plan names the pole's foot, and each chosen anchor, that's inside any path or no more than 1 m from its edge. A path's ends and corners are rounded, and exactly 1 m counts.
@@ -83,23 +117,33 @@ The pole is taken to be rigid, on level ground, and the ropes to be springs that
 - For a given pull, the number of sandbags resists lifting and sliding together, with the safety factor, and one bag fewer wouldn't.
 - A rope of a given length, between its anchor and a given position of the collar, passes the headroom test only if it's too short to reach any point of the path below the headroom, whatever shape it hangs in.
 - A place counts as in the procession's way exactly when it's in a path or within 1 m of one. That a plan asks this of the pole and each chosen anchor, and names them, is only tested.
-- Tuning never loses the layout that trying a few tensions found, unless it has one with no more sandbags. That sites do as well as in earlier versions is only tested.
+- A range's ends are its tension less and plus the tolerance, rounded outward. Printing them is only tested.
+- With no `tolerance`, tuning never loses the layout that trying a few tensions found, unless it has one with no more sandbags. That sites do as well as in earlier versions is only tested.
 
 The first two stop at the pull and the length that they're given. Working those out takes floating point.
 
 **Checked on every run,** and proved never to be skipped for a plan that's printed:
-- The plan is for the site that was read. It has from 3 to `max-count` ropes, each to a different spot and set to at least its least tension, and no spot has more than its `max-bags`.
+- The plan is for the site that was read. It has from 3 to `max-count` ropes, each to a different spot and with its whole range at or above its least tension, and no spot has more than its `max-bags`.
 - Its wind limits are at least the winds that were asked for.
 - The pole has a stable rest within its lean limit, no rope is over its safe load, and every rope and anchor passes the two tests above. That's checked at every whole km/h up to each limit from 72 directions, and at the limit itself from 1,440.
 - The collar's position and the ropes' tensions, pulls and lengths in those checks are the ones that the formulas give for that rest's tilt and the site's measurements. Rounding never lowers a pull or shortens a rope.
 - At every whole km/h up to a tenth over each limit, from 72 directions, the pole still has a stable rest, at most 5° past its lean limit. Nothing else is checked in those winds, and they have no margin for the ropes' exact shape, which has brought a fall half a km/h sooner.
+- With a `tolerance`, all those winds are checked at the printed tensions and at every corner, with the plan's sandbags.
+
+The same winds are proved never to be skipped for a limit that `--check` gives, with just the ropes and bags of the `rigged` lines, each at or above its least tension. It passes a mast exactly when both limits reach the site's winds.
 
 **Only tested:**
 - That the formulas are right, and accurate enough in floating point. The proofs take the wind's directions and loads, the weights on the pole, the test of stability, the rounding of the collar, and a rope's sag and least tension from the code as they are. They repeat its formulas for the collar, the stretch and the pulls.
 - Winds between the directions and speeds that are checked. The checked winds push 0.1% harder, which covers a load that changes smoothly with the direction, and the 1,440 directions are for one that peaks as a rope goes slack. Neither is a proof, and a sharp peak could still be missed by a hair.
-- That sites get plans at all. A program that refused every site would meet the claims.
+- Mixes between the corners, and so that every reading within a plan's ranges passes `--check` with limits no lower. The search for harder mixes could miss one. Of 414 drawn layouts, two had a load that peaked inside the ranges, by at most 0.2%. Of some 7,000 sets of readings drawn for 173 plans with heavy poles, all passed.
+- That the limits from `--check` are the highest, and that its reasons and numbers of sandbags are right.
+- That sites get plans at all, and rigged masts pass. A program that refused every site would meet the claims.
 - Reading the site, the search, and the printed text, including the compass table, the worst figures and the load on the hinge.
 
 test/audit.py plans drawn sites, and checks each plan's printed figures against a separate model. It checks that the wind limits are safe, but not that they're the highest. It also tries each plan at bearings and speeds that the program doesn't check, and with ropes that hang as exact catenaries. To audit more sites, which takes about ten minutes:
 
     SITES=300 PROGRAM=tmp/main test/audit.py
+
+test/rigged.py does the same for sites with a `tolerance`. It then rigs each plan both within its ranges and far outside them, and compares what `--check` prints with the plan and the model. To try more sites, which takes about ten minutes:
+
+    SITES=70 PROGRAM=tmp/main test/rigged.py
