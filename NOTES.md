@@ -1,7 +1,7 @@
 # Notes
 
 ## Open questions
-- Are the daily readings taken with the pole held upright? `--check` gives each rope its length as if they were, as a plan's ranges do. On a pole that's been let go, the ropes have already evened out by leaning it, so the readings can look right while it leans. Nothing in a `rigged` line shows that.
+None.
 
 ## Rules that must always hold
 1. No rope comes below the headroom anywhere over the procession path, however the pole leans or the rope sags.
@@ -16,6 +16,7 @@
 10. Every safety rule holds at a plan's limits for any mix of tensions within its ranges.
 11. A mast with a plan's sandbags, and readings within its ranges, passes `--check` with limits no lower than the plan's.
 12. `--check` never gives a wind limit at or below which the rigged mast breaks a rule.
+13. Every plan that's printed has a rope to each spot that a `use` line names.
 
 ## Other rules
 The owner has settled these:
@@ -24,14 +25,14 @@ The owner has settled these:
 - In the winds of rule 6, the pole leans at most 5° past its limit. Only falling is checked there, and not loads or headroom.
 - A real rope isn't quite a parabola, so its pull is taken to be 2% more for the ballast and the safe load, and the lean a tenth more for its limit.
 - Headroom applies in a wind, even in the storm, and to slack ropes as well as tight ones.
-- The best layout has the fewest sandbags, then the fewest ropes, then the least lean.
+- The best layout has the fewest sandbags, then the fewest ropes, then the least lean. With `use` lines, it's the best of those that have every named spot, and those ropes count toward `max-count`.
 - The pole's own strength isn't checked, and every plan's last line says so.
 - What stands in or near a path only gets a warning, which changes neither the layout nor the exit code.
 - With no `tolerance`, tensions are exact. With one, each rope may be anywhere in its range, whatever the others are. A tension gives a rope its length as if the pole were held upright, so a mix needn't balance.
 - The sandbags, wind limits, worst figures and load on the hinge cover every mix. Cut lengths are for the low ends, and the compass table is for the printed tensions.
-- `--check` judges just the rigged ropes, by a plan's rules and margins. Readings are exact, and `tolerance`, `max-bags` and `max-count` don't apply.
+- `--check` judges just the rigged ropes, by a plan's rules and margins. Readings are exact and taken with the pole upright, and `tolerance`, `max-bags` and `max-count` don't apply. It refuses a mistake in the `use` lines, even that there are more than `max-count`, and otherwise ignores them.
 - The search has no cutoff by the clock, so the same site always gets the same plan.
-- The search needn't be perfect, with a `tolerance` or without. If the chosen spots' `max-bags` are cut to what a plan uses, or `safe-load` to its worst load, at most one drawn site in a hundred is refused, or has its total change by more than both one bag and a tenth.
+- The search needn't be perfect, with or without a `tolerance` or `use` lines. If the chosen spots' `max-bags` are cut to what a plan uses, or `safe-load` to its worst load, at most one drawn site in a hundred is refused, or has its total change by more than both one bag and a tenth.
 - The example takes under 2 seconds. 30 spots with 4 ropes take under 10 seconds for a plan, and under 30 for a refusal. With a `tolerance`, each may take three times as long.
 
 And these are the program's own:
@@ -41,6 +42,7 @@ And these are the program's own:
 - With a `tolerance`, a plan's strongest wind of rule 6 is tried every quarter of a degree too.
 - A pole that's very slow to settle counts as having no stable rest. `--check` and plans with a `tolerance` wait 25 times as long for it as exact plans do, so `--check` can give higher limits than an exact plan did.
 - Before a site is refused, its most promising sets of anchors are tuned, and each set of anchors is tried with its tightest rope at every whole kilogram up to 150, and in steps of 1% above that. Sets of four or more are also tried with some ropes eased to a quarter. The counts in a refusal are from those steps, and a layout that breaks several rules counts under one of them.
+- A `use` line never overrides a safety rule. If a rope from its spot would be too low over the path, the site gets no plan, with exit 1. A named rope may be set as loose as its least tension allows.
 - Anchors have to surround the pole, with every gap under 180°.
 - In each wind the pole is let go from its lean limit on both sides, across the wind. It has to settle safely both times.
 - Tensions are set at the anchor, in whole kilograms. Each printed one is within 1 kg of a set that balances with the pole upright.
