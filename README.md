@@ -17,7 +17,7 @@ That prints:
 
     Bring 24 sandbags of 25 kg and 38.1 m of rope, with 2 m of each length for knots.
     Set the tensions at the anchors, in still air, with the pole upright.
-    Measure them each day, and keep each within its range.
+    Measure them each day with the pole upright, and keep each within its range.
 
     Every rope clears the procession path, even when it's slack.
     Left out, as a rope from there would be too low over the path: gate.
@@ -63,7 +63,7 @@ There are too many mixes to try them all. Every run gives all its checks to thes
 - Any mix inside the ranges that's found to be harder than the corners, which is rare. For the lean, each load on the hinge, and each rope's load, ballast and headroom, the program starts at the hardest corner in the winds of the printed limits. It then moves one rope at a time by 1, 2, 4… kg for as long as that makes the figure worse.
 
 ## Checking a rigged mast
-Add a line to the site for each rope that's up, with the tension that you measure at its anchor in still air:
+Add a line to the site for each rope that's up, with the tension that you measure at its anchor in still air. Take each day's readings with the pole upright. A pole that's been let go evens its ropes out by leaning, so its readings can look right while it leans.
 
     rigged bell tension=33 bags=9
     rigged neem tension=47 bags=7

@@ -8,7 +8,7 @@ hall     -8,2.5      13.3 m       11.25 m    26 kg  20-32 kg         8
 
 Bring 24 sandbags of 25 kg and 38.1 m of rope, with 2 m of each length for knots.
 Set the tensions at the anchors, in still air, with the pole upright.
-Measure them each day, and keep each within its range.
+Measure them each day with the pole upright, and keep each within its range.
 
 Every rope clears the procession path, even when it's slack.
 Left out, as a rope from there would be too low over the path: gate.

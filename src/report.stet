@@ -47,7 +47,7 @@ fn rigging(survey: Survey, chosen: Plan) -> Text {
     column: List<Text> =
       ["Range"] + chosen.layout.anchors.map(anchor => range(survey.site.rope, anchor.stay))
     for i, edit row in rows { row.insert(row.size - 1, column[i]) }
-    advice += "Measure them each day, and keep each within its range.\n"
+    advice += "Measure them each day with the pole upright, and keep each within its range.\n"
   }
 
   rope = chosen.layout.anchors.sum(anchor => cut_decimeters(survey, anchor.stay)) / 10.0

@@ -148,7 +148,7 @@ class Audit(Rigging):
     def check_ranges(self):
         """Tries mixes that aren't whole kilograms, as well as corners."""
         percent, rng = self.site.get("tolerance", 0), random.Random(0)
-        advice = "upright.\nMeasure them each day, and keep each within its range.\n"
+        advice = "upright.\nMeasure them each day with the pole upright, and keep each within its range.\n"
         assert (advice in self.text) == ("Range" in self.text) == (percent > 0)
         for (name, tension), ends in zip(self.tensions.items(), self.ranges):
             assert ends == (tension * (100 - percent) // 100, -(-tension * (100 + percent) // 100))
