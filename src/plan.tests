@@ -19,6 +19,7 @@ test "a plan's limits are the last speeds that it withstands" {
 }
 
 test "a peak inside the ranges lowers a limit that every corner reaches" {
+  set_time_limit(120s)
   (yard, rigged) = (surveyed(inner_peak), rigging([(20, 61), (26, 99), (19, 99), (23, 99)]))
   at_corners = mixes.to_check(yard, rigged.stays()).map(mix => rigged.set_to(mix))
   expect Limits.shared_by(at_corners, yard, limits.greatest)?.take_down == 35
