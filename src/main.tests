@@ -288,6 +288,37 @@ test "the courtyard passes the check when it's rigged a little tight" with scena
   })
 }
 
+test "the check ignores a use line, even for a spot that has no rope" with scenarios {
+  site_text = courtyard.utf8_lossy() + """
+    rigged neem tension=46 bags=9
+    rigged tulsi tension=35 bags=9
+    rigged bell tension=32 bags=9
+    use kitchen
+    """
+  with_tool(() => {
+    expect run_command("--check", input: site_text) == judged(0, """
+      Take the banners down before gusts pass 37 km/h.
+      Without them, the mast holds in gusts up to 62 km/h. Keep everyone away above that.
+      It stands the winds asked for.
+
+      """)
+  })
+}
+
+test "planning and the check both refuse a mistake in the use lines" with scenarios {
+  arguments = each("", "--check")
+  site_text = courtyard.utf8_lossy() + "rigged neem tension=46 bags=9\n"
+  five = "use neem\nuse tulsi\nuse bell\nuse hall\nuse well\n"
+  with_tool(() => {
+    expect run_command(arguments, input: site_text + "use peepal\n")
+      == refused(2, "guyropes: line 27: there's no anchor peepal\n")
+    expect run_command(arguments, input: site_text + "use hall\nuse hall\n")
+      == refused(2, "guyropes: line 28: there's already a use line for hall\n")
+    expect run_command(arguments, input: site_text + five)
+      == refused(2, "guyropes: line 31: there are more use lines than max-count=4 allows\n")
+  })
+}
+
 test "ropes that are too tight lower the limits, and need more sandbags" with scenarios {
   site_text = courtyard.utf8_lossy() + """
     rigged bell tension=33 bags=9

@@ -91,6 +91,7 @@ pub data Site {
   spots: List<Spot>,
   legs: List<Leg>,
   rigged: List<Rigged>,
+  required: List<Size>,  // the spots that a plan has to use, in the order of their lines
 }
 
 // In whole kilograms. With any less, a rope could sag by more than an eighth of the collar's

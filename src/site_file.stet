@@ -5,7 +5,7 @@ import ./site {
 import ./statement { Mistake, Statement }
 
 const keywords: List<Text> = [
-  "pole", "lamp", "banner", "rope", "wind", "sandbag", "anchor", "path", "rigged",
+  "pole", "lamp", "banner", "rope", "wind", "sandbag", "anchor", "path", "rigged", "use",
 ]
 
 pub fn parse(text: Str) -> Site {
@@ -30,9 +30,11 @@ pub fn parse(text: Str) -> Site {
     spots: read_spots(each_of(statements, "anchor")),
     legs: each_of(statements, "path").flat_map(line => read_path(line)),
     rigged: [],
+    required: [],
   }
 
   found.rigged = read_rigging(each_of(statements, "rigged"), found.spots)
+  found.required = read_required(each_of(statements, "use"), found.spots, found.rope.max_count)
   found
 }
 
@@ -164,14 +166,41 @@ fn read_rigged(take line: Statement, spots: [Spot]) -> Rigged {
   [name] = line.take_words()
     else fail line.mistake("rigged needs one anchor's name, as in: rigged well tension=40 bags=8")
   rope = Rigged {
-    spot: spots.find_where(spot => spot.name == name)
-      else fail line.mistake("there's no anchor {name}"),
+    spot: find_spot(line, spots, name),
     tension: line.whole_number("tension", 0, 100_000),
     bags: line.whole_number("bags", 0, 100_000),
   }
 
   line.finish()
   rope
+}
+
+fn read_required(lines: [Statement], spots: [Spot], max_count: Int) -> List<Size> {
+  var required = List<Size>()
+  for line in lines {
+    spot = read_use(line, spots)
+    if required.has(spot) {
+      fail line.mistake("there's already a use line for {spots[spot].name}")
+    }
+
+    if required.size >= max_count {
+      fail line.mistake("there are more use lines than max-count={max_count} allows")
+    }
+
+    required.push(spot)
+  }
+
+  required
+}
+
+fn read_use(take line: Statement, spots: [Spot]) -> Size {
+  [name] = line.take_words() else fail line.mistake("use needs one anchor's name, as in: use well")
+  line.finish()
+  find_spot(line, spots, name)
+}
+
+fn find_spot(line: Statement, spots: [Spot], name: Str) -> Size {
+  spots.find_where(spot => spot.name == name) else fail line.mistake("there's no anchor {name}")
 }
 
 fn read_place(line: Statement, word: Str) -> Place {

@@ -43,6 +43,7 @@ test "every part of a site is read, and what's left out gets its default" {
       Leg { from: bend, to: Place { east: 9, north: 6 }, width: 3, headroom: 2.5 },
     ],
     rigged: [Rigged { spot: 0, tension: 47, bags: 7 }],
+    required: [],
   }
 }
 
@@ -88,6 +89,7 @@ const full = """
   anchor well 5,-2 friction=0.5 max-bags=20
   path width=3 headroom=2.5 -9,4 0,4
   rigged well tension=47 bags=7
+  use well
 
   """
 
@@ -191,6 +193,34 @@ test "a rigged line needs two whole numbers" {
   expect refusal(" bags=7", "") == "10: rigged needs bags="
   expect refusal("tension=47", "tension=47.5")
     == "10: tension= must be a whole number from 0 to 100000"
+}
+
+const more_anchors = """
+  anchor a 1,9 friction=1
+  anchor b 2,9 friction=1
+  anchor c 3,9 friction=1
+  anchor d 4,9 friction=1
+
+  """
+
+test "use lines name anchors from anywhere in the file, and keep their order" {
+  expect parse("use c\n{more_anchors}use मंडप  # by custom\n{sample}\nuse a").required == [2, 4, 0]
+}
+
+test "a use line needs the name of one anchor, which no other use line has" {
+  expect refusal("path", "use peepal\npath") == "9: there's no anchor peepal"
+  expect refusal("path", "use मंडप\nuse मंडप\npath") == "10: there's already a use line for मंडप"
+  expect refusal("path", each("use", "use मंडप मंडप", "use name=मंडप") + "\npath")
+    == "9: use needs one anchor's name, as in: use well"
+}
+
+test "there may be as many use lines as max-count, and no more" {
+  four = more_anchors + "use a\nuse b\nuse c\nuse d\n"
+  expect refusal("path", "{four}path") == "accepted"
+  expect refusal("path", "{four}use मंडप\npath")
+    == "17: there are more use lines than max-count=4 allows"
+  expect refusal("rope ", "{four}rope max-count=3 ")
+    == "12: there are more use lines than max-count=3 allows"
 }
 
 test "a damaged file is read or refused, without a panic" (position: u16, byte: u8) {
