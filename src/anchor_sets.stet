@@ -8,19 +8,24 @@ pub data AnchorSet { spots: List<Size>, even: List<F64> }
 // A batch is shared among the cores. Its size is fixed, so that no result depends on their number.
 const batch_size = 64
 
-// Passes on every set of usable spots that surrounds the pole, from three up to the number of
-// ropes.
+// Passes on every set of usable spots that has the required ones and surrounds the pole, from three
+// up to the number of ropes.
 pub fn for_each_batch(survey: Survey, handle: fn([AnchorSet])) {
+  required = survey.site.required
+  if required.any(spot => survey.is_blocked(spot)) { return }
+
   all = List.filled_by(survey.site.spots.size, spot => Size(spot))
   usable = tensions.counterclockwise(survey, all.filter(spot => not survey.is_blocked(spot)))
+  optional = usable.filter(spot => not required.has(spot))
   var batch = List<AnchorSet>()
-  for count in 3..=min(survey.site.rope.max_count, usable.size) {
-    var picks = List.filled_by(count, i => Int(i))
+  for count in max(3, required.size)..=min(survey.site.rope.max_count, usable.size) {
+    var picks = List.filled_by(count - required.size, i => Int(i))
     loop {
-      spots = picks.map(i => usable[i])
+      // Spots in the same direction go in the order of their anchor lines, whichever are required.
+      spots = tensions.counterclockwise(survey, (picks.map(i => optional[i]) + required).sorted())
       if tensions.balanced(survey, spots) is some(even) { batch.push(AnchorSet { spots, even }) }
       if batch.size == batch_size { handle(replace(edit batch, [])) }
-      if not advance(edit picks, usable.size) { break }
+      if not advance(edit picks, optional.size) { break }
     }
   }
 

@@ -34,6 +34,10 @@ pub fn Layout.set_to(self, mix: [Stay]) -> Layout {
   }
 }
 
+pub fn Layout.has_rope_to(self, spot: Size) -> Bool {
+  @anchors.any(anchor => anchor.stay.spot == spot)
+}
+
 pub fn Layout.bags(self) -> Int { @anchors.sum(anchor => anchor.bags) }
 
 pub fn Layout.cost(self) -> Cost { (@bags(), @anchors.size, @lean) }

@@ -25,7 +25,10 @@ import ./site
 //   sandbag weight=25 [safety=1.5]
 //   anchor NAME EAST,NORTH friction=0.5 [max-bags=20]
 //   path width=2 headroom=2.5 EAST,NORTH EAST,NORTH ...
+//   use NAME
 //   rigged NAME tension=47 bags=7
+//
+// A plan has a rope to each anchor that a use line names, and those count toward max-count.
 data Options {
   site: cli.File?,
   check: Bool,  // judge the ropes in the site's rigged lines, instead of planning

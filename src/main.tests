@@ -161,8 +161,9 @@ test "a site where the pole would only just stand is refused" with scenarios {
 }
 
 // The total that a site's plan says to bring.
-fn bags_planned(site_text: Str) -> Int {
-  result = run_command("", input: site_text)
+fn bags_planned(site_text: Str) -> Int { bags_in(run_command("", input: site_text)) }
+
+fn bags_in(result: CommandResult) -> Int {
   expect result.exit_code == 0
   (_, some(rest)) = result.stdout.cut_text("\nBring ") else panic("a plan has a total")
   rest.cut(' ').0.to_int() else panic("the total is a number")
@@ -260,6 +261,96 @@ test "a loose lean limit takes no more sandbags than a stricter one would" with 
     path width=2 headroom=2.5 -9.1,10.6 2.1,-1.4 2.3,13.8
     """
   with_tool(() => { expect bags_planned(site_text) <= 53 })
+}
+
+fn exact_courtyard() -> Text { courtyard.utf8_lossy().replace("tolerance=20", "") }
+
+fn as_asked(plan_text: [u8], names: Str) -> CommandResult {
+  line = "As you asked, the ropes include: {names}.\n"
+  CommandResult { stdout: plan_text.utf8_lossy().replace("for knots.\n", "for knots.\n{line}") }
+}
+
+test "naming a spot that the plan already has only adds a line" with scenarios {
+  with_tool(() => {
+    expect run_command("", input: exact_courtyard() + "use neem\n") == as_asked(exact_plan, "neem")
+  })
+}
+
+test "named spots are listed in the order of their use lines" with scenarios {
+  set_time_limit(120s)
+  with_tool(() => {
+    expect run_command("", input: "use hall\nuse kitchen\n" + courtyard.utf8_lossy())
+      == as_asked(courtyard_plan, "hall, kitchen")
+  })
+}
+
+test "a named spot gets a rope, even if that takes another sandbag" with scenarios {
+  site_text = exact_courtyard() + "use kitchen  # the socket is here\n"
+  stdout = """
+    Take the banners down before gusts pass 35 km/h.
+    Without them, the mast holds in gusts up to 60 km/h. Keep everyone away above that.
+
+    Anchor   Place   Cut length  Tight length  Tension  Sandbags
+    kitchen  4,-6.5      12.7 m       10.70 m    23 kg         8
+    tulsi    6,3         12.1 m       10.06 m    23 kg         8
+    hall     -8,2.5      13.3 m       11.25 m    32 kg         8
+
+    Bring 24 sandbags of 25 kg and 38.1 m of rope, with 2 m of each length for knots.
+    As you asked, the ropes include: kitchen.
+    Set the tensions at the anchors, in still air, with the pole upright.
+
+    Every rope clears the procession path, even when it's slack.
+    Left out, as a rope from there would be too low over the path: gate.
+
+    Lean and rope tensions at 35 km/h, with everything up:
+    Wind from  Lean  kitchen  tulsi   hall
+    N          0.6°     3 kg  56 kg  48 kg
+    NE         0.4°     9 kg  58 kg  28 kg
+    E          0.2°    28 kg  45 kg  16 kg
+    SE         0.2°    48 kg  22 kg  18 kg
+    S          0.5°    58 kg   5 kg  35 kg
+    SW         0.6°    51 kg   2 kg  54 kg
+    W          0.2°    21 kg   5 kg  51 kg
+    NW         0.3°     2 kg  28 kg  50 kg
+
+    At worst, the pole leans 0.7° and a rope carries 64 kg.
+    The hinge and its base must take 133 kg down and 8 kg sideways.
+    The pole's own strength wasn't checked.
+
+    """
+  with_tool(() => {
+    expect run_command("", input: site_text) == CommandResult { stdout }
+  })
+}
+
+test "a rope to the well, where the ground is slippery, takes at most 27 sandbags" with scenarios {
+  set_time_limit(120s)
+  site_text = courtyard.utf8_lossy() + "use well\n"
+  with_tool(() => {
+    result = run_command("", input: site_text)
+    expect result.stdout.contains("\nwell ") and bags_in(result) <= 27
+  })
+}
+
+test "a refusal ends with the named spots, which never override a safety rule" with scenarios {
+  with_tool(() => {
+    expect run_command("", input: exact_courtyard() + "use neem\nuse gate\n") == refused(1, """
+      No safe layout was found.
+      No set of up to 4 usable anchors surrounds the pole, with every gap under 180°.
+      Left out, as a rope from there would be too low over the path: gate.
+      Only layouts that include these were tried: neem, gate.
+
+      """)
+
+    weak = square.replace("safe-load=300", "safe-load=5")
+    expect run_command("", input: weak + "use west\nuse east\n") == refused(1, """
+      No safe layout was found.
+      Of the anchor sets and tensions that were tried:
+        25 put more than its safe load on a rope
+      Only layouts that include these were tried: west, east.
+
+      """)
+  })
 }
 
 test "planning refuses a mistake in a rigged line, and otherwise ignores it" with scenarios {
@@ -413,6 +504,7 @@ test "a site that can't be read exits with 2" with scenarios {
     expect run_command("", input: "\npole") == refused(2, "guyropes: line 2: pole needs height=\n")
     expect run_command("", input: [u8(0xff)]) == refused(2, "guyropes: the site isn't UTF-8 text\n")
     expect run_command("--help").stdout.contains("anchor NAME EAST,NORTH")
+    expect run_command("--help").stdout.contains("use NAME")
   })
 }
 

@@ -34,6 +34,11 @@ pub fn make(survey: Survey) -> Plan {
   claim if succeeds { result.limits.are_safe(result.layout, survey) }
   claim if succeeds { result.covers_its_mixes(survey) }
   claim if succeeds { result.layout.keeps_to(survey.site) }
+  claim if succeeds {
+    every spot in survey.site.required {
+      any anchor in result.layout.anchors { anchor.stay.spot == spot }
+    }
+  }
 
   // The ballast was sized for the site's winds. But a mix that's only found at the limits could
   // still break a rule in those, and then the next best layout is taken.
@@ -41,6 +46,10 @@ pub fn make(survey: Survey) -> Plan {
   loop {
     chosen = choose(survey, ruled_out)
     if not chosen.fits(survey.site) { panic("the search keeps to the site's limits") }
+    if not survey.site.required.all(spot => chosen.has_rope_to(spot)) {
+      panic("every set of anchors has the required spots")
+    }
+
     if with_limits(survey, chosen) is some(made) and made.limits.reach(survey.site.wind) {
       return made
     }

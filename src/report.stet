@@ -54,6 +54,7 @@ fn rigging(survey: Survey, chosen: Plan) -> Text {
   unicode.format_table(rows, List.filled_by(rows[0].size, i => if i < 2 { :left } else { :right }))
     + "\nBring {chosen.layout.bags()} sandbags of {plain(survey.site.sandbag.weight)} kg and "
     + "{rope.to_fixed(1)} m of rope, with {plain(survey.site.rope.knots)} m of each length for knots.\n"
+    + required_note(survey, "As you asked, the ropes include")
     + advice
 }
 
@@ -104,6 +105,13 @@ fn blocked_note(survey: Survey) -> Text {
   "Left out, as a rope from there would be too low over the path: {names.join(", ")}.\n"
 }
 
+fn required_note(survey: Survey, opening: Str) -> Text {
+  names =
+    survey.site.required.map(spot => printf.replace_control_chars(survey.site.spots[spot].name))
+  if names.is_empty() { return "" }
+  "{opening}: {names.join(", ")}.\n"
+}
+
 pub fn explain(survey: Survey, failure: NoLayout) -> Text {
   var text = "No safe layout was found.\n"
   if failure.rejected.is_empty() {
@@ -117,7 +125,7 @@ pub fn explain(survey: Survey, failure: NoLayout) -> Text {
     if failure.rejected.get(fault) is some(count) { text += "  {count} {fault.complaint}\n" }
   }
 
-  text + blocked_note(survey)
+  text + blocked_note(survey) + required_note(survey, "Only layouts that include these were tried")
 }
 
 pub fn describe_verdict(survey: Survey, verdict: Verdict) -> Text {
