@@ -21,8 +21,11 @@ pub fn for_each_batch(survey: Survey, handle: fn([AnchorSet])) {
   for count in max(3, required.size)..=min(survey.site.rope.max_count, usable.size) {
     var picks = List.filled_by(count - required.size, i => Int(i))
     loop {
+      var members = picks.map(i => optional[i])
+      members.extend(required)
+
       // Spots in the same direction go in the order of their anchor lines, whichever are required.
-      spots = tensions.counterclockwise(survey, (picks.map(i => optional[i]) + required).sorted())
+      spots = tensions.counterclockwise(survey, members.sorted())
       if tensions.balanced(survey, spots) is some(even) { batch.push(AnchorSet { spots, even }) }
       if batch.size == batch_size { handle(replace(edit batch, [])) }
       if not advance(edit picks, optional.size) { break }

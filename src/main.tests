@@ -332,6 +332,29 @@ test "a rope to the well, where the ground is slippery, takes at most 27 sandbag
   })
 }
 
+test "three named spots in nearly one direction share their side's ballast" with scenarios {
+  // Starting with next to no tension on the middle rope, the search needed 51 bags.
+  set_time_limit(120s)
+  site_text = """
+    pole height=8 collar=7.1 diameter=0.1 weight=92 max-lean=1
+    banner height=6 area=1.2 weight=1
+    banner height=4.9 area=2.5 weight=1
+    banner height=5.4 area=2.2 weight=1
+    rope stretch=4 at=200 safe-load=800 diameter=0.012 weight=0.1 max-count=5
+    wind banners=20 storm=56
+    sandbag weight=25
+    anchor bell -4.5,3.7 friction=0.5 max-bags=27
+    anchor neem -7.7,-7.1 friction=0.7 max-bags=24
+    anchor near 11.5,-3.8 friction=0.6 max-bags=11
+    anchor middle 12.27,-4.05 friction=0.6 max-bags=6
+    anchor far 13.71,-4.14 friction=0.6 max-bags=4
+    use near
+    use middle
+    use far
+    """
+  with_tool(() => { expect bags_planned(site_text) <= 30 })
+}
+
 test "a refusal ends with the named spots, which never override a safety rule" with scenarios {
   with_tool(() => {
     expect run_command("", input: exact_courtyard() + "use neem\nuse gate\n") == refused(1, """

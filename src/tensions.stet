@@ -1,8 +1,11 @@
 // Initial tensions that cancel, so that the pole stands upright in a calm. Each function takes
 // spots in counterclockwise order around the pole.
+import vectors { vec2 }
 import ./site { Place }
 import ./survey { Survey }
 import ./trial { Fault, Stay }
+
+const least_required_share = 0.1  // of the greatest tension. In trials, 0.25 did no better.
 
 pub fn counterclockwise(survey: Survey, spots: [Size]) -> List<Size> {
   spots.sorted_by(spot => survey.site.spots[spot].place.angle())
@@ -26,7 +29,40 @@ pub fn balanced(survey: Survey, spots: [Size]) -> List<F64>? {
     level_pulls[next] += share
   }
 
-  to_tensions(survey, spots, level_pulls)
+  shares = try to_tensions(survey, spots, level_pulls)
+
+  // That gives next to nothing to a rope between two close neighbors. The search would just do
+  // without such a rope, but it can't if the rope is required.
+  for i, spot in spots {
+    if spots.size > 3 and shares[i] < least_required_share and survey.site.required.has(spot) {
+      return to_tensions(survey, spots, equal_pulls(survey, spots))
+    }
+  }
+
+  shares
+}
+
+// A level pull of 1 on every rope, and more on the two neighbors that can cancel what's left over.
+fn equal_pulls(survey: Survey, spots: [Size]) -> List<F64> {
+  places = spots.map(spot => survey.site.spots[spot].place)
+  var net = vec2(0.0, 0.0)
+  for place in places { net += place.vector().normalize_or_zero() }
+
+  var pairs = List<List<F64>>()
+  for i, a in places {
+    next = (i + 1) % places.size
+    b = places[next]
+    if cross(a, b) == 0 { continue }
+    area = F64(cross(a, b)) / 1e6  // in square meters
+    var pulls = List.filled(places.size, 1.0)
+    pulls[i] += b.vector().cross(net) * a.vector().length() / area
+    pulls[next] += net.cross(a.vector()) * b.vector().length() / area
+    pairs.push(pulls)
+  }
+
+  // Any other pair would have to ease a rope.
+  pairs.max_by(pulls => pulls.min() else panic("there are ropes"))
+    else panic("the spots surround the pole")
 }
 
 // Ways to move tension among three neighbors without moving the pole. In each, the greatest change

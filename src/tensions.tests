@@ -3,8 +3,8 @@ import ./samples { square, surveyed }
 
 type Meters = Int where -4 <= it <= 4
 
-fn with_spots(places: [(Meters, Meters)]) -> Survey {
-  var text = square.replace("anchor", "#")
+fn with_spots(places: [(Meters, Meters)], more: Str = "") -> Survey {
+  var text = square.replace("anchor", "#") + more
   for i, (east, north) in places { text += "anchor a{i} {east},{north} friction=1\n" }
   surveyed(text)
 }
@@ -34,12 +34,20 @@ test "spots on one side, or in line with the pole, can't be balanced" {
   expect balanced(yard, all_spots(yard)) is none
 }
 
+test "a rope between two others in its direction gets a share only if it's required" {
+  places: List<(Meters, Meters)> = [(-3, -3), (2, 0), (3, 0), (4, 0), (-3, 3)]
+  (free, asked) = (with_spots(places), with_spots(places, "use a2\n"))
+  expect balanced(free, all_spots(free)).map(shares => shares[2]) == 0.0
+  found = balanced(asked, all_spots(asked)) else panic("they surround the pole")
+  expect cancels(asked, found) and found.all(share => share > 0.4)
+}
+
 test "tensions are found just when the spots surround the pole, and they cancel" (
   drawn: List<(Meters, Meters)>,
 ) {
   places = Set.of(drawn.filter(place => place != (0, 0))).keys()
   if places.size < 3 { return }
-  yard = with_spots(places)
+  yard = with_spots(places, each("", "use a0\nuse a1\nuse a2\n"))
 
   // If they don't surround it, a line through the pole and one of them has nothing on its left.
   surrounds = places.all(a => places.any(b => a.0 * b.1 - a.1 * b.0 > 0))
