@@ -43,6 +43,7 @@ And these are the program's own:
 - A pole that's very slow to settle counts as having no stable rest. `--check` and plans with a `tolerance` wait 25 times as long for it as exact plans do, so `--check` can give higher limits than an exact plan did.
 - Before a site is refused, its most promising sets of anchors are tuned, and each set of anchors is tried with its tightest rope at every whole kilogram up to 150, and in steps of 1% above that. Sets of four or more are also tried with some ropes eased to a quarter. The counts in a refusal are from those steps, and a layout that breaks several rules counts under one of them.
 - A `use` line never overrides a safety rule. If a rope from its spot would be too low over the path, the site gets no plan, with exit 1. A named rope may be set as loose as its least tension allows.
+- With a `tolerance`, each rope doubles the mixes to check. A site that names more than 56 spots has too many even to count, and gets no plan.
 - Anchors have to surround the pole, with every gap under 180°.
 - In each wind the pole is let go from its lean limit on both sides, across the wind. It has to settle safely both times.
 - Tensions are set at the anchor, in whole kilograms. Each printed one is within 1 kg of a set that balances with the pole upright.

@@ -1,4 +1,5 @@
 // Lists the sets of spots that a layout could use.
+import ./mixes
 import ./survey { Survey }
 import ./tensions
 
@@ -19,6 +20,7 @@ pub fn for_each_batch(survey: Survey, handle: fn([AnchorSet])) {
   optional = usable.filter(spot => not required.has(spot))
   var batch = List<AnchorSet>()
   for count in max(3, required.size)..=min(survey.site.rope.max_count, usable.size) {
+    if not mixes.can_count_corners(survey.site.rope, count) { break }
     var picks = List.filled_by(count - required.size, i => Int(i))
     loop {
       var members = picks.map(i => optional[i])

@@ -376,6 +376,20 @@ test "a refusal ends with the named spots, which never override a safety rule" w
   })
 }
 
+test "a site that names more ropes than could ever be checked with a tolerance is refused"
+    with scenarios {
+  var site_text = square.replace("rope ", "rope max-count=100 tolerance=20 ")
+  for i in 0..each(57, 100) {
+    site_text += "anchor a{i} {i - 20},9 friction=0.5\nuse a{i}\n"
+  }
+
+  with_tool(() => {
+    result = run_command("", input: site_text)
+    expect result.exit_code == 1
+    expect result.stderr.contains("too many mixes of tensions to check.\nOnly layouts that include")
+  })
+}
+
 test "planning refuses a mistake in a rigged line, and otherwise ignores it" with scenarios {
   with_tool(() => {
     expect run_command("", input: courtyard.utf8_lossy() + "rigged peepal tension=30 bags=8\n")

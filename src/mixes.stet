@@ -36,14 +36,18 @@ pub fn corners(rope: Rope, stays: [Stay]) -> List<Mix> {
 // The index of one of `corners`. It has a bit for each rope, which is set if it's at its low end.
 pub type Corner = Size
 
+// Whether each corner of so many ropes has an index. If not, they could never all be checked.
+pub fn can_count_corners(rope: Rope, ropes: Int) -> Bool { rope.tolerance == 0 or ropes <= 56 }
+
 pub fn corner_count(rope: Rope, ropes: Size) -> Size {
   if rope.tolerance == 0 { 1 } else { 1 << ropes }
 }
 
 pub fn at_corner(rope: Rope, stays: [Stay], corner: Corner) -> Mix {
-  var mix = copy stays
-  for i, edit stay in mix {
-    is_low = ((corner >> i) & 1) == 1
+  var mix = copy stays, bits = corner
+  for edit stay in mix {
+    is_low = (bits & 1) == 1
+    bits >>= 1
     stay.tension = if is_low { rope.low_end(stay.tension) } else { rope.high_end(stay.tension) }
   }
 

@@ -18,3 +18,8 @@ test "a corner's index finds it without listing the others" {
   expect List.filled_by(corner_count(rope, 3), corner => at_corner(rope, stays, corner))
     == corners(rope, stays)
 }
+
+test "exact tensions are their own corner, even with more ropes than a corner has bits" {
+  stays = List.filled_by(100, spot => Stay { spot, tension: 20 })
+  expect at_corner(surveyed(square).site.rope, stays, 0) == stays
+}

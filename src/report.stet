@@ -4,6 +4,7 @@ import unicode
 import ./behavior
 import ./inspection { Reason, Verdict }
 import ./limits { Limits }
+import ./mixes
 import ./obstacle
 import ./plan { NoLayout, Plan }
 import ./site { Number, Place, Rope }
@@ -114,7 +115,9 @@ fn required_note(survey: Survey, opening: Str) -> Text {
 
 pub fn explain(survey: Survey, failure: NoLayout) -> Text {
   var text = "No safe layout was found.\n"
-  if failure.rejected.is_empty() {
+  if not mixes.can_count_corners(survey.site.rope, survey.site.required.size) {
+    text += "With a tolerance, that many ropes have too many mixes of tensions to check.\n"
+  } else if failure.rejected.is_empty() {
     most = survey.site.rope.max_count
     text += "No set of up to {most} usable anchors surrounds the pole, with every gap under 180°.\n"
   } else {
