@@ -33,10 +33,12 @@ def timed(text):
 
 def measure(tolerance, times):
     text = (TOP / "examples/courtyard.txt").read_text()
-    _, example = timed(text.replace("tolerance=20", f"tolerance={tolerance}"))
+    text = text.replace("tolerance=20", f"tolerance={tolerance}")
+    example = max(timed(text + lines)[1] for lines in ("", "use well", "use steps\nuse bell"))
     runs = [
-        timed(site_text(thirty_spots(random.Random(seed), room) | limits | {"tolerance": tolerance}))
+        timed(site_text(thirty_spots(random.Random(seed), room) | limits | {"tolerance": tolerance, "use": use}))
         for seed in range(8)
+        for use in ([], ["a0", "a1"][: 1 + seed % 2])
         for room, limits in ((9999, {}), (6, {}), (9999, {"max_lean": 0.3}), (9999, {"safe_load": 50}))
     ]
     plan, refusal = (max(seconds for code, seconds in runs if code == wanted) for wanted in (0, 1))

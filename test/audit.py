@@ -141,6 +141,7 @@ class Audit(Rigging):
         self.check_real_ropes()
         self.check_ranges()
         self.check_rigging()
+        self.check_named_spots()
         self.check_obstacles()
         self.check_compass()
         self.check_extremes()
@@ -183,6 +184,12 @@ class Audit(Rigging):
             f"\nBring {sum(self.bags)} sandbags of {site['bag']} kg and {total:.1f} m of rope,"
             f" with {site['knots']} m of each length for knots.\n"
         ) in self.text, "the totals are wrong"
+
+    def check_named_spots(self):
+        asked = self.site.get("use", [])
+        assert set(asked) <= set(self.names), f"{asked} don't all have ropes"
+        line = f"for knots.\nAs you asked, the ropes include: {', '.join(asked)}.\n"
+        assert line in self.text if asked else "As you asked" not in self.text, f"{asked} were named"
 
     def check_obstacles(self):
         places = {"the pole": (0, 0)} | {name: self.site["spots"][name][0] for name in self.names}
@@ -227,6 +234,8 @@ def audit(title, site):
     )
     if run.returncode == 1:
         assert run.stderr.startswith("No safe layout"), run.stderr
+        ending = f"\nOnly layouts that include these were tried: {', '.join(site.get('use', []))}.\n"
+        assert run.stderr.endswith(ending) == ("use" in site), run.stderr
         return None
 
     try:
@@ -245,7 +254,7 @@ def main():
 
     planned = [title.split()[0] for title, seen in results.items() if seen is not None]
     print(f"audited {len(planned)} plans")
-    fewest = {"top-heavy": 1, "courtyard": 10, "varied": 5, "sagging": 5, "crowded": 5}
+    fewest = {"top-heavy": 1, "courtyard": 10, "varied": 5, "sagging": 5, "crowded": 5, "named": 3}
     for kind, least in fewest.items():
         assert planned.count(kind) >= least, f"too few plans for {kind} sites"
 

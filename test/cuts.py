@@ -2,8 +2,9 @@
 """Plans drawn sites, cuts their limits to what each plan needs, and plans them again.
 
 The first layout is still safe after a cut, and the second was safe before it. So a perfect search
-would find the same total both times. That's done with exact tensions, and then with a tolerance.
-Set SITES and RANGED_SITES to draw more of each.
+would find the same total both times. That's done with exact tensions, and then with a tolerance,
+and then both again with use lines. Set SITES, RANGED_SITES, NAMED_SITES and NAMED_RANGED_SITES to
+draw more of each.
 """
 import multiprocessing
 import os
@@ -12,7 +13,7 @@ import re
 import subprocess
 from collections import Counter, namedtuple
 
-from sites import crowded, ranged, site_text
+from sites import crowded, named, ranged, site_text
 
 Plan = namedtuple("Plan", "bags total worst_load")
 
@@ -56,24 +57,27 @@ def cut_load(site, first):
 CUTS = {"max-bags": cut_room, "safe-load": cut_load}
 
 
-def plans(seed, has_ranges):
+def plans(seed, has_ranges, has_names):
     """A site's plan, and its plan after each cut."""
     rng = random.Random(seed)
     site = ranged(crowded(rng), rng) if has_ranges else crowded(rng)
+    if has_names:
+        site = named(site, rng)
     first = plan(site)
-    if seed in EARLIER_TOTALS and not has_ranges:
+    if seed in EARLIER_TOTALS and not has_ranges and not has_names:
         assert first and first.total <= EARLIER_TOTALS[seed], f"site {seed} got worse: {first}"
     return first and {"none": first} | {name: plan(cut(site, first)) for name, cut in CUTS.items()}
 
 
-def measure(seeds, has_ranges, rope_counts):
+def measure(seeds, has_ranges, rope_counts, has_names=False):
     with multiprocessing.Pool() as pool:
-        results = pool.starmap(plans, [(seed, has_ranges) for seed in seeds], chunksize=1)
+        results = pool.starmap(plans, [(seed, has_ranges, has_names) for seed in seeds], chunksize=1)
     sites = {seed: found for seed, found in zip(seeds, results) if found}
 
     ropes = Counter(len(found["none"].bags) for found in sites.values())
     print(f"{len(sites)} plans, by their number of ropes: {dict(sorted(ropes.items()))}")
-    assert 2 * len(sites) >= len(seeds) and rope_counts <= set(ropes) <= {3, 4, 5}, "too few plans"
+    one_in = 4 if has_names else 2  # A spot that's named at random is often blocked or cramped.
+    assert one_in * len(sites) >= len(seeds) and rope_counts <= set(ropes) <= {3, 4, 5}, "too few plans"
 
     most_missed = 0
     for name in CUTS:
@@ -90,6 +94,10 @@ def main():
     measure(sorted(FIVE_ROPE_SEEDS.union(range(int(os.environ.get("SITES", 60))))), False, {3, 4, 5})
     print("With a tolerance:")
     measure(range(int(os.environ.get("RANGED_SITES", 10))), True, {3, 4})
+    print("With use lines:")
+    measure(range(int(os.environ.get("NAMED_SITES", 30))), False, {3, 4, 5}, has_names=True)
+    print("With use lines and a tolerance:")
+    measure(range(int(os.environ.get("NAMED_RANGED_SITES", 4))), True, {4, 5}, has_names=True)
 
 
 if __name__ == "__main__":

@@ -125,12 +125,29 @@ def ranged(site, rng):
     return site | {"tolerance": rng.choice([1, 5, 10, 20, 20, 30, 50])}
 
 
+def named(site, rng):
+    """Adds use lines, for up to three of the site's spots, or for one and some new ones beside it."""
+    if rng.random() < 0.5:
+        return site | {"use": rng.sample(list(site["spots"]), rng.choice([1, 1, 2, 2, 3]))}
+
+    name = rng.choice(list(site["spots"]))
+    place, friction, _ = site["spots"][name]
+    beside = {}
+    for i, farther in enumerate([1.2, 0.8][: rng.randint(1, 2)]):
+        at = complex(*place) * complex(farther, rng.choice([0, 0.03, 0.2]) * rng.uniform(-1, 1))
+        beside[f"b{i}"] = (round(at.real, 2), round(at.imag, 2)), friction, rng.choice([4, 6, 9999, 9999])
+    return site | {"spots": site["spots"] | beside, "use": [name, *beside], "max_count": 3 + len(beside)}
+
+
 def drawn(count):
     sites = {"top-heavy": TOP_HEAVY, "bannerless": TOP_HEAVY | {"banners": []}}
     sites |= {f"courtyard {seed}": courtyard(random.Random(seed)) for seed in range(count)}
     sites |= {f"varied {seed}": varied(random.Random(-1 - seed)) for seed in range(count * 2 // 3)}
     sites |= {f"sagging {seed}": sagging(random.Random(seed + 0.5)) for seed in range(count // 2)}
     sites |= {f"crowded {seed}": crowded(random.Random(seed)) for seed in range(count // 2)}
+    for seed in range(count // 2):
+        rng = random.Random(seed)
+        sites[f"named {seed}"] = named(crowded(rng), rng)
     return sites
 
 
@@ -152,4 +169,5 @@ def site_text(site):
         lines.append(f"path width={PATH_WIDTH} headroom={site['headroom']} {places}")
     for name, ((x, y), friction, most) in site["spots"].items():
         lines.append(f"anchor {name} {x},{y} friction={friction} max-bags={most}")
+    lines += [f"use {name}" for name in site.get("use", [])]
     return "\n".join(lines)
