@@ -52,7 +52,22 @@ Start from [examples/courtyard.txt](examples/courtyard.txt). Lengths are in mete
 | `sandbag weight= [safety=1.5]` | one | Each anchor's pull is multiplied by `safety`. |
 | `anchor NAME PLACE friction= [max-bags=]` | three or more | A spot where an anchor may go. `friction` is the pull that drags a bag over that ground, divided by the bag's weight. Measure it wet. |
 | `path width= headroom= PLACE PLACE …` | any | The center line of a procession path. Add to its width if piles of bags need room beside it. |
+| `use NAME` | at most one for each anchor, and `max-count` in all | The plan has to have a rope to this anchor. `--check` refuses a mistake in these lines, and otherwise ignores them. |
 | `rigged NAME tension= bags=` | at most one for each anchor | A rope that's up, for `--check`. Both numbers are whole, from 0 to 100,000. Planning refuses a mistake in these lines, and otherwise ignores them. |
+
+## Saying where a rope must go
+If a rope has to come down at a certain spot, for the lamps' cable or by custom, name that anchor on a line of its own, anywhere in the file:
+
+    use hall
+    use kitchen
+
+The plan has a rope to every spot that's named, even if that takes more sandbags. These ropes count toward `max-count`, and the program chooses the rest. The cable is taken to weigh nothing. This follows the "Bring…" line:
+
+    As you asked, the ropes include: hall, kitchen.
+
+A named rope keeps every safety rule, so naming a spot whose rope would be too low over the path leaves no plan. If the named spots are all on one side, try a higher `max-count`. A refusal ends with:
+
+    Only layouts that include these were tried: hall, kitchen.
 
 ## Ranges
 Nobody can set or keep an exact tension. With a `tolerance`, each rope gets a range, from its tension less that percent, rounded down, to its tension plus that percent, rounded up. It may be anywhere in that range, whatever the others are. The sandbags, wind limits, worst figures and load on the hinge are for the worst mix. Cut lengths are for the low ends, and the compass table is for the printed tensions.
@@ -85,11 +100,11 @@ Only the first of these kinds of reason that applies is given, so check again af
 3. A pole that leans too far, and ropes that can hang too low, are overloaded or need more sandbags.
 
 ## The search
-Every set of anchors is tried at a few tensions, and the most promising sets then have theirs tuned. There's no cutoff by the clock, so the same site always gets the same plan.
+Every set of anchors that has the named spots is tried at a few tensions, and the most promising sets then have theirs tuned. There's no cutoff by the clock, so the same site always gets the same plan.
 
-The time grows quickly with `max-count`. On four cores and with no `tolerance`, the example takes 0.7 seconds. 30 spots with 4 ropes take up to 4 seconds for a plan and 8 for a refusal, and with 6 ropes, half a minute or more. With a `tolerance`, every corner has to be tried, so each further rope doubles the work for a set of anchors. The example then takes 2 to 3 seconds, and 30 spots with 4 ropes take up to 7 for a plan and 12 for a refusal. One core takes nearly four times as long. `PROGRAM=tmp/main slow/speed.py` times it.
+The time grows quickly with `max-count`. On four cores and with no `tolerance`, the example takes about a second. 30 spots with 4 ropes take up to 5 seconds for a plan and 10 for a refusal, and with 6 ropes, half a minute or more. With a `tolerance`, every corner has to be tried, so each further rope doubles the work for a set of anchors. The example then takes about 3 seconds, or up to 5.6 with `use` lines that call for a fourth rope, and 30 spots with 4 ropes take up to 14 for a plan and 25 for a refusal. Naming very many spots is slow: 30 take half a minute with no `tolerance`, and 8 take a minute with one. One core takes nearly four times as long. `PROGRAM=tmp/main slow/speed.py` times it.
 
-The search doesn't try every tension, so it can miss a cheaper layout, or refuse a site where one only just works. To see how often, test/cuts.py plans drawn sites, cuts a limit to exactly what each plan needs, and plans them again. Of 1,000 sites, 626 had a plan: 400 with three ropes, 203 with four and 23 with five. Of 600 with a `tolerance` from 1 to 50, 338 had a plan: 223 with three ropes, 101 with four and 14 with five.
+The search doesn't try every tension, so it can miss a cheaper layout, or refuse a site where one only just works. To see how often, test/cuts.py plans drawn sites, cuts a limit to exactly what each plan needs, and plans them again. Of 1,000 sites, 626 had a plan: 400 with three ropes, 203 with four and 23 with five. Of 600 with a `tolerance` from 1 to 50, 338 had a plan: 223 with three ropes, 101 with four and 14 with five. With one to three `use` lines, 169 of 400 sites had a plan, and 30 of 100 with a `tolerance`. About half of those drawn name spots that are side by side.
 
 | Cut | Refused | Total changed by more than both one bag and a tenth | Total changed at all |
 |-|-|-|-|
@@ -97,10 +112,13 @@ The search doesn't try every tension, so it can miss a cheaper layout, or refuse
 | `safe-load`, to the printed worst load | 0 of 626 | 0 | 2 |
 | `max-bags`, with a `tolerance` | 0 of 338 | 0 | 1 |
 | `safe-load`, with a `tolerance` | 1 of 338 | 0 | 1 |
+| `max-bags`, with `use` lines | 1 of 169 | 0 | 0 |
+| `safe-load`, with `use` lines | 0 of 169 | 0 | 4 |
+| Either, with `use` lines and a `tolerance` | 0 of 30 | 0 | 0 |
 
-Other draws have had a rare miss, such as one refusal among some 400 plans. To measure it again, which takes about forty minutes:
+Other draws have had a rare miss, such as one refusal among some 400 plans. To measure it again, which takes about an hour:
 
-    SITES=1000 RANGED_SITES=600 PROGRAM=tmp/main test/cuts.py
+    SITES=1000 RANGED_SITES=600 NAMED_SITES=400 NAMED_RANGED_SITES=100 PROGRAM=tmp/main test/cuts.py
 
 ## What stands in the procession's way
 Bags and banners have no width in the site file, so there's one simple rule. A plan names the pole's foot, and each chosen anchor, that's inside any path or no more than 1 m from its edge. A path's ends and corners are rounded, and exactly 1 m counts.
@@ -124,6 +142,7 @@ The first two stop at the pull and the length that they're given. Working those 
 
 **Checked on every run,** and proved never to be skipped for a plan that's printed:
 - The plan is for the site that was read. It has from 3 to `max-count` ropes, each to a different spot and with its whole range at or above its least tension, and no spot has more than its `max-bags`.
+- It has a rope to each spot that a `use` line names. Reading those lines is only tested, and so is that the search tries every set of anchors that has them.
 - Its wind limits are at least the winds that were asked for.
 - The pole has a stable rest within its lean limit, no rope is over its safe load, and every rope and anchor passes the two tests above. That's checked at every whole km/h up to each limit from 72 directions, and at the limit itself from 1,440.
 - The collar's position and the ropes' tensions, pulls and lengths in those checks are the ones that the formulas give for that rest's tilt and the site's measurements. Rounding never lowers a pull or shortens a rope.
