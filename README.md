@@ -118,7 +118,8 @@ The search doesn't try every tension, so it can miss a cheaper layout, or refuse
 
 Other draws have had a rare miss, such as one refusal among some 400 plans. To measure it again, which takes about an hour:
 
-    SITES=1000 RANGED_SITES=600 NAMED_SITES=400 NAMED_RANGED_SITES=100 PROGRAM=tmp/main test/cuts.py
+    SITES=1000 RANGED_SITES=600 PROGRAM=tmp/main test/cuts.py
+    SITES=400 RANGED_SITES=100 PROGRAM=tmp/main slow/use_lines.py
 
 ## What stands in the procession's way
 Bags and banners have no width in the site file, so there's one simple rule. A plan names the pole's foot, and each chosen anchor, that's inside any path or no more than 1 m from its edge. A path's ends and corners are rounded, and exactly 1 m counts.
@@ -163,6 +164,6 @@ test/audit.py plans drawn sites, and checks each plan's printed figures against 
 
     SITES=300 PROGRAM=tmp/main test/audit.py
 
-test/rigged.py does the same for sites with a `tolerance`. It then rigs each plan both within its ranges and far outside them, and compares what `--check` prints with the plan and the model. To try more sites, which takes about ten minutes:
+slow/use_lines.py does the same for sites with `use` lines, and test/rigged.py for sites with a `tolerance`. The latter then rigs each plan both within its ranges and far outside them, and compares what `--check` prints with the plan and the model. To try more sites, which takes about ten minutes:
 
     SITES=70 PROGRAM=tmp/main test/rigged.py

@@ -254,7 +254,7 @@ def main():
 
     planned = [title.split()[0] for title, seen in results.items() if seen is not None]
     print(f"audited {len(planned)} plans")
-    fewest = {"top-heavy": 1, "courtyard": 10, "varied": 5, "sagging": 5, "crowded": 5, "named": 3}
+    fewest = {"top-heavy": 1, "courtyard": 10, "varied": 5, "sagging": 5, "crowded": 5}
     for kind, least in fewest.items():
         assert planned.count(kind) >= least, f"too few plans for {kind} sites"
 

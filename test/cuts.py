@@ -2,9 +2,8 @@
 """Plans drawn sites, cuts their limits to what each plan needs, and plans them again.
 
 The first layout is still safe after a cut, and the second was safe before it. So a perfect search
-would find the same total both times. That's done with exact tensions, and then with a tolerance,
-and then both again with use lines. Set SITES, RANGED_SITES, NAMED_SITES and NAMED_RANGED_SITES to
-draw more of each.
+would find the same total both times. That's done with exact tensions, and then with a tolerance.
+Set SITES and RANGED_SITES to draw more of each.
 """
 import multiprocessing
 import os
@@ -94,10 +93,6 @@ def main():
     measure(sorted(FIVE_ROPE_SEEDS.union(range(int(os.environ.get("SITES", 60))))), False, {3, 4, 5})
     print("With a tolerance:")
     measure(range(int(os.environ.get("RANGED_SITES", 10))), True, {3, 4})
-    print("With use lines:")
-    measure(range(int(os.environ.get("NAMED_SITES", 30))), False, {3, 4, 5}, has_names=True)
-    print("With use lines and a tolerance:")
-    measure(range(int(os.environ.get("NAMED_RANGED_SITES", 4))), True, {4, 5}, has_names=True)
 
 
 if __name__ == "__main__":

@@ -20,3 +20,8 @@ awk 'BEGIN {
 "$PROGRAM" site > out
 grep -q 'holds in gusts up to 300 km/h' out
 grep -q 'Every rope clears the procession path' out
+
+# Naming twelve spots leaves one set to try, of some 70 billion.
+{ sed '/^path/d; s/^rope/rope max-count=12/' site; seq -f 'use a%g' 0 11; } > named
+"$PROGRAM" named > out
+test "$(grep -cE '^a([0-9]|1[01]) ' out)" = 12

@@ -145,9 +145,6 @@ def drawn(count):
     sites |= {f"varied {seed}": varied(random.Random(-1 - seed)) for seed in range(count * 2 // 3)}
     sites |= {f"sagging {seed}": sagging(random.Random(seed + 0.5)) for seed in range(count // 2)}
     sites |= {f"crowded {seed}": crowded(random.Random(seed)) for seed in range(count // 2)}
-    for seed in range(count // 2):
-        rng = random.Random(seed)
-        sites[f"named {seed}"] = named(crowded(rng), rng)
     return sites
 
 
