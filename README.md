@@ -116,7 +116,7 @@ The search doesn't try every tension, so it can miss a cheaper layout, or refuse
 | `safe-load`, with `use` lines | 0 of 169 | 0 | 4 |
 | Either, with `use` lines and a `tolerance` | 0 of 30 | 0 | 0 |
 
-Other draws have had a rare miss, such as one refusal among some 400 plans. To measure it again, which takes about an hour:
+Other draws have had a rare miss, such as one refusal among some 400 plans. Sites with 15 to 30 spots, two `use` lines and `max-count=5` miss more often: 7 of 283, as REVIEWS.md shows. To measure it again, which takes about an hour:
 
     SITES=1000 RANGED_SITES=600 PROGRAM=tmp/main test/cuts.py
     SITES=400 RANGED_SITES=100 PROGRAM=tmp/main slow/use_lines.py
@@ -134,31 +134,34 @@ The pole is taken to be rigid, on level ground, and the ropes to be springs that
 ## How far it's checked
 **Proved,** in exact arithmetic:
 - For a given pull, the number of sandbags resists lifting and sliding together, with the safety factor, and one bag fewer wouldn't.
-- A rope of a given length, between its anchor and a given position of the collar, passes the headroom test only if it's too short to reach any point of the path below the headroom, whatever shape it hangs in.
-- A place counts as in the procession's way exactly when it's in a path or within 1 m of one. That a plan asks this of the pole and each chosen anchor, and names them, is only tested.
-- A range's ends are its tension less and plus the tolerance, rounded outward. Printing them is only tested.
-- With no `tolerance`, tuning never loses the layout that trying a few tensions found, unless it has one with no more sandbags. That sites do as well as in earlier versions is only tested.
-
-The first two stop at the pull and the length that they're given. Working those out takes floating point.
+- A rope of a given length, to a given position of the collar, passes the headroom test only if it's too short to reach below the headroom anywhere over the path, whatever shape it hangs in.
+- A place counts as in the procession's way exactly when it's in a path or within 1 m of one. That a plan asks this of the pole and each chosen anchor is only tested.
+- A range's ends are its tension less and plus the tolerance, rounded outward.
+- With no `tolerance`, tuning the tensions never makes the search choose a layout with more sandbags, or lose its only one. That sites do as well as in earlier versions is only tested.
 
 **Checked on every run,** and proved never to be skipped for a plan that's printed:
 - The plan is for the site that was read. It has from 3 to `max-count` ropes, each to a different spot and with its whole range at or above its least tension, and no spot has more than its `max-bags`.
-- It has a rope to each spot that a `use` line names. Reading those lines is only tested, and so is that the search tries every set of anchors that has them.
+- It has a rope to each spot that a `use` line names.
 - Its wind limits are at least the winds that were asked for.
-- The pole has a stable rest within its lean limit, no rope is over its safe load, and every rope and anchor passes the two tests above. That's checked at every whole km/h up to each limit from 72 directions, and at the limit itself from 1,440.
-- The collar's position and the ropes' tensions, pulls and lengths in those checks are the ones that the formulas give for that rest's tilt and the site's measurements. Rounding never lowers a pull or shortens a rope.
-- At every whole km/h up to a tenth over each limit, from 72 directions, the pole still has a stable rest, at most 5° past its lean limit. Nothing else is checked in those winds, and they have no margin for the ropes' exact shape, which has brought a fall half a km/h sooner.
+- At every whole km/h up to each limit, the pole has a stable rest within its lean limit. No rope is over its safe load or can reach below the headroom, and no anchor lifts or slides.
+- At every whole km/h up to a tenth over each limit, the pole still has a stable rest, at most 5° past its lean limit. Nothing else is checked in those winds.
 - With a `tolerance`, all those winds are checked at the printed tensions and at every corner, with the plan's sandbags.
 
 The same winds are proved never to be skipped for a limit that `--check` gives, with just the ropes and bags of the `rigged` lines, each at or above its least tension. It passes a mast exactly when both limits reach the site's winds.
 
+All these checks are on the mast as the program's formulas work it out, in floating point. Its pulls are then rounded up to grams, and its ropes' lengths to microns.
+
 **Only tested:**
-- That the formulas are right, and accurate enough in floating point. The proofs take the wind's directions and loads, the weights on the pole, the test of stability, the rounding of the collar, and a rope's sag and least tension from the code as they are. They repeat its formulas for the collar, the stretch and the pulls.
+- That the formulas are right, and accurate enough. That goes for the wind's loads, the weights on the pole, the test of stability, the collar's position, and each rope's stretch, sag, pull and least tension.
+- That real ropes behave like the formulas' parabolas. To allow for the difference, the checks up to each limit add 2% to a pull and a tenth to the lean, and that isn't always enough. With steep, heavy ropes, a finer model has needed 2.5% more ballast, and has leaned 2.4% past the lean limit. The winds over a limit have no such margin, and that model has fallen half a km/h sooner.
+- That each wind is tried from 72 directions, and each limit from 1,440. The proofs take the directions from the code as they are.
 - Winds between the directions and speeds that are checked. The checked winds push 0.1% harder, which covers a load that changes smoothly with the direction, and the 1,440 directions are for one that peaks as a rope goes slack. Neither is a proof, and a sharp peak could still be missed by a hair.
 - Mixes between the corners, and so that every reading within a plan's ranges passes `--check` with limits no lower. The search for harder mixes could miss one. Of 414 drawn layouts, two had a load that peaked inside the ranges, by at most 0.2%. Of some 7,000 sets of readings drawn for 173 plans with heavy poles, all passed.
 - That the limits from `--check` are the highest, and that its reasons and numbers of sandbags are right.
 - That sites get plans at all, and rigged masts pass. A program that refused every site would meet the claims.
-- Reading the site, the search, and the printed text, including the compass table, the worst figures and the load on the hinge.
+- The search, and so that it tries every set of anchors that has the named spots.
+- Reading the site, including its paths and its `use` and `rigged` lines.
+- The exit codes and all the printed text, including the ropes' lengths, the compass table, the worst figures and the load on the hinge.
 
 test/audit.py plans drawn sites, and checks each plan's printed figures against a separate model. It checks that the wind limits are safe, but not that they're the highest. It also tries each plan at bearings and speeds that the program doesn't check, and with ropes that hang as exact catenaries. To audit more sites, which takes about ten minutes:
 
