@@ -1,5 +1,61 @@
 # Reviews
 
+## 2027-01-08, at ab77d98
+A second review, of what the one below didn't try. The code is the same, so that one's bug and gaps still stand. There's one new bug, a wrong refusal. There was no panic.
+
+### Bug: with six named ropes and just enough room, safe sites are refused too often
+    pole height=7 collar=5.1 diameter=0.1 weight=125 max-lean=1
+    rope stretch=1.5 at=200 safe-load=800 diameter=0.012 weight=0.1 max-count=6
+    wind banners=32 storm=58
+    sandbag weight=25
+    banner height=6.1 area=2.3 weight=1
+    banner height=4.7 area=3.0 weight=1
+    anchor a0 7.6,3.4 friction=0.4 max-bags=2
+    anchor a1 3.1,9.4 friction=0.7 max-bags=6
+    anchor a2 -5.6,6.0 friction=0.6 max-bags=2
+    anchor a3 -7.8,-2.8 friction=0.6 max-bags=7
+    anchor a4 -3.4,-10.5 friction=0.3 max-bags=3
+    anchor a5 7.4,-7.6 friction=0.8 max-bags=5
+    use a0
+    use a1
+    use a2
+    use a3
+    use a4
+    use a5
+
+**The right answer** is a plan. With the six `max-bags` deleted, the program finds one of 25 bags that keeps to them all: a0 (2 kg, 2 bags), a1 (16, 6), a2 (2, 2), a3 (13, 7), a4 (3, 3) and a5 (11, 5). `--check` passes it.
+
+**The program** prints "No safe layout was found", and exits with 1. It does so without the `use` lines too.
+
+**Why it's a bug:** NOTES.md allows one miss in a hundred drawn sites, for any number of ropes. I drew `crowded` masts from test/sites.py, with six spots spread round the pole at 4 to 13 m, all named, `max-count=6`, no path and no tolerance. Cutting `max-bags` to the plan's got 18 of 1,134 refused, or 1.6%. `--check` passed the first layout of all 18. I picked this kind after seeing two misses, and counted only fresh draws. It's only a little over: a true rate of 1% would give as many about one time in 25. With five spots, all named, 0 of 274 missed, and with eight, 1 of 98.
+
+### Gaps, for the owner to decide
+1. **The sideways load on the hinge is for all the banners or none.** A banner above the collar cancels one below it, so taking them down one at a time can load the hinge more. The plan for this site says "4 kg sideways", up to 45 km/h. In that wind, test/model.py gives 15 kg with just the upper banner, and 13 with just the lower.
+
+       pole height=9 collar=5.5 diameter=0.1 weight=40
+       rope stretch=1.5 at=200 safe-load=350 diameter=0.012 weight=0.1
+       wind banners=45 storm=60
+       sandbag weight=25
+       lamp height=8.8 area=0.25 weight=10
+       banner height=7.5 area=3 weight=1
+       banner height=3.5 area=3 weight=1
+       anchor a 0,7 friction=0.5
+       anchor b 6,-3.5 friction=0.5
+       anchor c -6,-3.5 friction=0.5
+
+2. **Rule 6's reserve takes the anchors to stay put, and with `safety=1` they don't.** The example with `safety=1` gets a limit of 35 km/h, so it should stay up at 39. In test/catenary.py each anchor can drag by 37, and at 39 kitchen needs 151 kg and has 125. NOTES.md says that loads aren't checked there, but the plan doesn't.
+3. **The limits are for "gusts", but the wind is taken to be steady.** I gave the example's pole its inertia in test/model.py, with no damping but the air's, and raised the wind from half of 35 km/h to all of it. Over one second, kitchen needs 144 kg before the safety factor, and over half a second, 161. It has 200, so its factor of 1.5 becomes 1.39 or 1.24. It holds, but a low `safety` wouldn't. README.md names this gap, and the plan doesn't.
+4. **Nothing that's printed says that banners weren't checked against the procession.** In the example, lower the second banner to `height=1.8`, and make the path `path width=1 headroom=2.5 -9,1.6 9,1.6`. That hangs 1.5 m² at head height on a pole 1.1 m from the path, and the plan gives no warning. README.md names this gap too.
+5. **`--check` never says what to fence off.** Add `path width=1 headroom=2.5 7,3.5 12,6` to the example, with `use tulsi`, and the plan says to fence off tulsi. Rig the example's usual plan there, and `--check` passes it with no such line. So volunteers who move a rope to a spot beside the path aren't told.
+
+### What else was tried
+- 197 walled courtyards on a one-meter grid, half of them symmetric, for ties and for spots exactly opposite each other. Their 154 plans kept their totals with a stronger rope, with the chosen spots named, and with `max-bags` cut. With `max-lean=15`, one went from 65 bags to 72. Forty of the sites printed the same as they did before `use` lines were added.
+- Both of NOTES.md's cuts, with no miss, on 116 plans for narrow courtyards with a tolerance, 94 with a path that circles the pole, and 46 with 15 to 30 spots, `use` lines and a tolerance. Each that had ranges passed `--check` at ten mixes within them, with limits no lower.
+- 1,500 rigged masts. All 286 that lacked only sandbags passed with the numbers that `--check` asked for, and failed with one bag fewer. All 921 with limits passed when those were the site's winds, and failed with a storm 1 km/h faster.
+- 600 sites with numbers out to both ends of every range, planned and checked. Each exited with 0 or 1, within 30 s.
+- Repeated, misspelled and misplaced options, two files, and a folder.
+- Times, which were within NOTES.md's, for a ring of 30 equal spots with one-tonne blocks, wire, very stretchy rope or a path of 36 legs. With a tolerance, a plan took at most 13 s and a refusal 32 s.
+
 ## 2027-01-08, at a768e2f
 One bug, which costs sandbags and not safety. There was no panic, and no fall at or below a printed limit.
 
