@@ -26,7 +26,8 @@ The owner has settled these:
 - A real rope isn't quite a parabola, so its pull is taken to be 2% more for the ballast and the safe load, and the lean a tenth more for its limit.
 - Headroom applies in a wind, even in the storm, and to slack ropes as well as tight ones.
 - The best layout has the fewest sandbags, then the fewest ropes, then the least lean. With `use` lines, it's the best of those that have every named spot, and those ropes count toward `max-count`.
-- The pole's own strength isn't checked, and every plan's last line says so.
+- The pole's own strength isn't checked, and the last line of every plan and every `--check` says so.
+- Pass or fail, `--check` says that headroom wasn't checked if there's no path. If it gives wind limits, it gives the load on the hinge up to them, worked out as a plan's is.
 - What stands in or near a path only gets a warning, which changes neither the layout nor the exit code.
 - With no `tolerance`, tensions are exact. With one, each rope may be anywhere in its range, whatever the others are. A tension gives a rope its length as if the pole were held upright, so a mix needn't balance.
 - The sandbags, wind limits, worst figures and load on the hinge cover every mix. Cut lengths are for the low ends, and the compass table is for the printed tensions.
