@@ -91,8 +91,12 @@ With those in the example, `tmp/main --check SITE` prints:
     It doesn't stand the winds asked for:
       neem needs more sandbags: 9 in all.
       tulsi needs more sandbags: 9 in all.
+    The hinge and its base must take 141 kg down and 5 kg sideways.
+    The pole's own strength wasn't checked.
 
 It judges just those ropes, by a plan's rules and margins. Each reading is taken as exact, and as made with the pole held upright. `tolerance`, `max-bags` and `max-count` don't apply. A mast that breaks a rule in a calm gets no limits, but "The mast isn't safe even in still air. Keep everyone away." It exits with 0 if the mast stands the site's winds, 1 if it doesn't, and 2 if there's no `rigged` line.
+
+Pass or fail, it ends with a plan's warnings. It says that headroom wasn't checked if the site has no path. If there are limits, it gives the load on the hinge over every wind up to them, which tight ropes can take far past the plan's.
 
 Only the first of these kinds of reason that applies is given, so check again after mending it:
 1. Ropes that are under their least tension.

@@ -1,6 +1,7 @@
-// Words how a planned mast will behave in the wind, so that volunteers know what's normal.
+// Words how a mast will behave in the wind, so that volunteers know what's normal.
 import parallel
 import unicode
+import ./limits { Limits }
 import ./plan { Plan }
 import ./survey { Survey }
 import ./trial { Direction, Rest, Side, Stay, Trial, Weather }
@@ -15,7 +16,7 @@ pub fn describe(survey: Survey, chosen: Plan) -> Text {
 }
 
 fn rests(test_run: Trial, from: Direction) -> List<Rest> {
-  Side.all.map(side => test_run.rest(from, side) catch _ { panic("the plan withstands this wind") })
+  Side.all.map(side => test_run.rest(from, side) catch _ { panic("the mast withstands this wind") })
 }
 
 fn compass_table(survey: Survey, chosen: Plan) -> Text {
@@ -44,9 +45,9 @@ fn Worst.include(edit self, other: Worst) {
   @sideways = max(@sideways, other.sideways)
 }
 
-fn worst_for(survey: Survey, mix: [Stay], weathers: [Weather]) -> Worst {
+fn worst_for(survey: Survey, mix: [Stay], up_to: Limits) -> Worst {
   var worst = Worst {}
-  for weather in weathers {
+  for weather in trial.weathers_up_to(up_to.take_down, up_to.bare_limit) {
     test_run = Trial.new(survey, mix, weather)
     for from in 0..trial.directions by weather.sweep.spacing {
       for rest in rests(test_run, from) {
@@ -63,14 +64,21 @@ fn worst_for(survey: Survey, mix: [Stay], weathers: [Weather]) -> Worst {
 
 // The worst over every wind that the plan allows and every mix that was checked, rounded up.
 fn extremes(survey: Survey, chosen: Plan) -> Text {
-  weathers = trial.weathers_up_to(chosen.limits.take_down, chosen.limits.bare_limit)
   var worst = Worst {}
-  for found in parallel.map(chosen.checked, mix => worst_for(survey, mix, weathers)) {
+  for found in parallel.map(chosen.checked, mix => worst_for(survey, mix, chosen.limits)) {
     worst.include(found)
   }
 
-  Worst { lean, tension, down, sideways } = worst
-  degrees = ((lean * 10.0).ceil() / 10.0).to_fixed(1)
-  "At worst, the pole leans {degrees}° and a rope carries {tension.ceil()} kg.\n"
-    + "The hinge and its base must take {down.ceil()} kg down and {sideways.ceil()} kg sideways.\n"
+  degrees = ((worst.lean * 10.0).ceil() / 10.0).to_fixed(1)
+  "At worst, the pole leans {degrees}° and a rope carries {worst.tension.ceil()} kg.\n"
+    + worst.hinge_note()
+}
+
+// The limits have to be safe for these ropes.
+pub fn describe_hinge(survey: Survey, stays: [Stay], up_to: Limits) -> Text {
+  worst_for(survey, stays, up_to).hinge_note()
+}
+
+fn Worst.hinge_note(self) -> Text {
+  "The hinge and its base must take {@down.ceil()} kg down and {@sideways.ceil()} kg sideways.\n"
 }

@@ -60,7 +60,7 @@ pub fn judge(survey: Survey) -> Verdict {
 
 // The ropes are put in a plan's order, so that floating point adds up their pulls as a plan does,
 // whatever the order of their lines.
-fn as_rigged(survey: Survey) -> Layout {
+pub fn as_rigged(survey: Survey) -> Layout {
   claim is_permutation(
     result.anchors.map(each => site.Rigged {
       spot: each.stay.spot,

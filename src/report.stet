@@ -11,6 +11,9 @@ import ./site { Number, Place, Rope }
 import ./survey { Survey }
 import ./trial { Fault, Stay }
 
+const no_path_note = "No procession path was given, so headroom wasn't checked.\n"
+const strength_note = "The pole's own strength wasn't checked.\n"
+
 pub fn describe(survey: Survey, chosen: Plan) -> Text {
   sections = [
     wind_limits(survey, chosen.limits),
@@ -18,7 +21,7 @@ pub fn describe(survey: Survey, chosen: Plan) -> Text {
     path_note(survey, chosen),
     behavior.describe(survey, chosen),
   ]
-  sections.join("\n") + "The pole's own strength wasn't checked.\n"
+  sections.join("\n") + strength_note
 }
 
 fn wind_limits(survey: Survey, found: Limits) -> Text {
@@ -70,9 +73,7 @@ fn cut_decimeters(survey: Survey, stay: Stay) -> F64 {
 }
 
 fn path_note(survey: Survey, chosen: Plan) -> Text {
-  if survey.site.legs.is_empty() {
-    return "No procession path was given, so headroom wasn't checked.\n"
-  }
+  if survey.site.legs.is_empty() { return no_path_note }
 
   "Every rope clears the procession path, even when it's slack.\n"
     + blocked_note(survey)
@@ -132,6 +133,16 @@ pub fn explain(survey: Survey, failure: NoLayout) -> Text {
 }
 
 pub fn describe_verdict(survey: Survey, verdict: Verdict) -> Text {
+  var text = judgment(survey, verdict)
+  if survey.site.legs.is_empty() { text += no_path_note }
+  if verdict.limits is some(found) {
+    text += behavior.describe_hinge(survey, inspection.as_rigged(survey).stays(), found)
+  }
+
+  text + strength_note
+}
+
+fn judgment(survey: Survey, verdict: Verdict) -> Text {
   opening = verdict.limits.map(found => wind_limits(survey, found))
     else "The mast isn't safe even in still air. Keep everyone away.\n"
   if verdict.reasons.is_empty() { return opening + "It stands the winds asked for.\n" }

@@ -11,7 +11,7 @@ import re
 import subprocess
 from collections import Counter
 
-from audit import Audit, Rigging
+from audit import Audit, Rigging, is_rounded
 from model import LEAN_MARGIN, least_tension
 from sites import TOP_HEAVY, crowded, ranged, sagging, site_text, varied
 
@@ -24,13 +24,25 @@ def run(text, *flags):
 
 
 def check(site, ropes):
-    """Takes each rope's name, tension and bags. Returns the limits, if there are any, and the reasons."""
+    """Takes each rope's name, tension and bags. Returns the limits, if any, the reasons and the text."""
     lines = ["rigged {} tension={} bags={}".format(*rope) for rope in ropes]
     result = run("\n".join([site_text(site), *lines]), "--check")
     speeds = [int(speed) for speed in re.findall(r"(\d+) km/h", result.stdout)]
     reasons = re.findall(r"^  (.*)$", result.stdout, re.M)
     assert result.returncode == (1 if reasons else 0) and not result.stderr, result
-    return (speeds[0], speeds[-1]) if speeds else None, reasons
+    return (speeds[0], speeds[-1]) if speeds else None, reasons, result.stdout
+
+
+def check_warnings(site, mast, text):
+    """There's no mast if it got no limits."""
+    ending = "No procession path was given, so headroom wasn't checked.\n" * (not site["path"])
+    if mast:
+        down, sideways = re.search(r"(\d+) kg down and (\d+) kg sideways", text).groups()
+        assert is_rounded(down, mast.worst(lambda rest: rest.down, mast.limits), 1, up=True), text
+        assert is_rounded(sideways, mast.worst(lambda rest: rest.sideways, mast.limits), 1, up=True), text
+        ending += f"The hinge and its base must take {down} kg down and {sideways} kg sideways.\n"
+    ending += "The pole's own strength wasn't checked.\n"
+    assert re.split(r"asked for.\n(?:  .*\n)*", text)[1] == ending, text
 
 
 def rig_well(plan, rng):
@@ -38,7 +50,7 @@ def rig_well(plan, rng):
     mix = [rng.choice([*ends, rng.randint(*ends)]) for ends in plan.ranges]
     ropes = list(zip(plan.names, mix, plan.bags))
     rng.shuffle(ropes)
-    limits, reasons = check(plan.site, ropes)
+    limits, reasons, _ = check(plan.site, ropes)
     assert not reasons and limits[0] >= plan.limits[0] and limits[1] >= plan.limits[1], (ropes, limits)
 
 
@@ -69,15 +81,17 @@ def rig_badly(plan, rng):
         for (name, tension), bags in zip(plan.tensions.items(), plan.bags)
     ]
     rng.shuffle(ropes)
-    limits, reasons = check(site, ropes)
+    limits, reasons, text = check(site, ropes)
     expected = broken_rules(site, ropes, site["winds"])
     assert [each for each in reasons if "too low" not in each] == expected, (ropes, reasons, expected)
 
+    mast = None
     if limits:
         names, tensions, bags = zip(*ropes)
         mast = Rigging(site | {"winds": limits}, dict(zip(names, tensions)), bags, limits)
         mast.check_rules()
         mast.check_real_ropes()
+    check_warnings(site, mast, text)
     if not site["path"]:
         take_down, bare = limits or (-1, -1)
         assert broken_rules(site, ropes, (0, bare + 1)), (ropes, limits)
