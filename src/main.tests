@@ -359,8 +359,7 @@ test "a refusal ends with the named spots, which never override a safety rule" w
   with_tool(() => {
     expect run_command("", input: exact_courtyard() + "use neem\nuse gate\n") == refused(1, """
       No safe layout was found.
-      No set of up to 4 usable anchors surrounds the pole, with every gap under 180°.
-      Left out, as a rope from there would be too low over the path: gate.
+      A rope from these named spots would be too low over the path: gate.
       Only layouts that include these were tried: neem, gate.
 
       """)
@@ -371,6 +370,18 @@ test "a refusal ends with the named spots, which never override a safety rule" w
       Of the anchor sets and tensions that were tried:
         25 put more than its safe load on a rope
       Only layouts that include these were tried: west, east.
+
+      """)
+  })
+}
+
+test "a refusal blames the named spot whose rope would be too low" with scenarios {
+  site_text = courtyard.utf8_lossy() + "use kitchen\nuse gate\n"
+  with_tool(() => {
+    expect run_command("", input: site_text) == refused(1, """
+      No safe layout was found.
+      A rope from these named spots would be too low over the path: gate.
+      Only layouts that include these were tried: kitchen, gate.
 
       """)
   })
