@@ -17,6 +17,7 @@ None.
 11. A mast with a plan's sandbags, and readings within its ranges, passes `--check` with limits no lower than the plan's.
 12. `--check` never gives a wind limit at or below which the rigged mast breaks a rule.
 13. Every plan that's printed has a rope to each spot that a `use` line names.
+14. A site that's refused because a named spot's rope would be too low is told which spot.
 
 ## Other rules
 The owner has settled these:
@@ -43,7 +44,7 @@ And these are the program's own:
 - With a `tolerance`, a plan's strongest wind of rule 6 is tried every quarter of a degree too.
 - A pole that's very slow to settle counts as having no stable rest. `--check` and plans with a `tolerance` wait 25 times as long for it as exact plans do, so `--check` can give higher limits than an exact plan did.
 - Before a site is refused, its most promising sets of anchors are tuned, and each set of anchors is tried with its tightest rope at every whole kilogram up to 150, and in steps of 1% above that. Sets of four or more are also tried with some ropes eased to a quarter. The counts in a refusal are from those steps, and a layout that breaks several rules counts under one of them.
-- A `use` line never overrides a safety rule. If a rope from its spot would be too low over the path, the site gets no plan, with exit 1. A named rope may be set as loose as its least tension allows.
+- A `use` line never overrides a safety rule. If a rope from its spot would be too low over the path, the site gets no plan, with exit 1, and no other reason is given. A named rope may be set as loose as its least tension allows.
 - With a `tolerance`, each rope doubles the mixes to check. A site that names more than 56 spots has too many even to count, and gets no plan.
 - Anchors have to surround the pole, with every gap under 180°.
 - In each wind the pole is let go from its lean limit on both sides, across the wind. It has to settle safely both times.

@@ -65,7 +65,7 @@ The plan has a rope to every spot that's named, even if that takes more sandbags
 
     As you asked, the ropes include: hall, kitchen.
 
-A named rope keeps every safety rule, so naming a spot whose rope would be too low over the path leaves no plan. If the named spots are all on one side, try a higher `max-count`. A refusal ends with:
+A named rope keeps every safety rule, so naming a spot whose rope would be too low over the path leaves no plan. The refusal then lists those spots, after "A rope from these named spots would be too low over the path:". If the named spots are all on one side, try a higher `max-count`. A refusal ends with:
 
     Only layouts that include these were tried: hall, kitchen.
 

@@ -58,7 +58,7 @@ fn rigging(survey: Survey, chosen: Plan) -> Text {
   unicode.format_table(rows, List.filled_by(rows[0].size, i => if i < 2 { :left } else { :right }))
     + "\nBring {chosen.layout.bags()} sandbags of {plain(survey.site.sandbag.weight)} kg and "
     + "{rope.to_fixed(1)} m of rope, with {plain(survey.site.rope.knots)} m of each length for knots.\n"
-    + required_note(survey, "As you asked, the ropes include")
+    + spots_note(survey, "As you asked, the ropes include", survey.site.required)
     + advice
 }
 
@@ -107,15 +107,29 @@ fn blocked_note(survey: Survey) -> Text {
   "Left out, as a rope from there would be too low over the path: {names.join(", ")}.\n"
 }
 
-fn required_note(survey: Survey, opening: Str) -> Text {
-  names =
-    survey.site.required.map(spot => printf.replace_control_chars(survey.site.spots[spot].name))
+fn spots_note(survey: Survey, opening: Str, spots: [Size]) -> Text {
+  names = spots.map(spot => printf.replace_control_chars(survey.site.spots[spot].name))
   if names.is_empty() { return "" }
   "{opening}: {names.join(", ")}.\n"
 }
 
 pub fn explain(survey: Survey, failure: NoLayout) -> Text {
-  var text = "No safe layout was found.\n"
+  "No safe layout was found.\n"
+    + cause(survey, failure)
+    + spots_note(survey, "Only layouts that include these were tried", survey.site.required)
+}
+
+fn cause(survey: Survey, failure: NoLayout) -> Text {
+  too_low = survey.site.required.filter(spot => survey.is_blocked(spot))
+  if not too_low.is_empty() {
+    return spots_note(
+      survey,
+      "A rope from these named spots would be too low over the path",
+      too_low,
+    )
+  }
+
+  var text = ""
   if not mixes.can_count_corners(survey.site.rope, survey.site.required.size) {
     text += "With a tolerance, that many ropes have too many mixes of tensions to check.\n"
   } else if failure.rejected.is_empty() {
@@ -129,7 +143,7 @@ pub fn explain(survey: Survey, failure: NoLayout) -> Text {
     if failure.rejected.get(fault) is some(count) { text += "  {count} {fault.complaint}\n" }
   }
 
-  text + blocked_note(survey) + required_note(survey, "Only layouts that include these were tried")
+  text + blocked_note(survey)
 }
 
 pub fn describe_verdict(survey: Survey, verdict: Verdict) -> Text {
