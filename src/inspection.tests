@@ -1,5 +1,5 @@
 import ./plan
-import ./samples { square, surveyed, top_heavy }
+import ./samples { narrow_valley, square, surveyed, top_heavy }
 import ./site
 
 // Takes the tension and the bags for each of a site's first spots.
@@ -80,6 +80,12 @@ test "a pole that's slow to settle isn't taken to have fallen" {
     anchor c 1,5.21 friction=0.6
     """
   expect judged(text, [(each(5, 7, 15), 21), (3, 35), (3, 26)]).reasons == []
+}
+
+test "a pole that comes to rest in a narrow valley isn't taken to have fallen" {
+  verdict = judged(narrow_valley, [(222, 1000), (178, 1000), (each(43..=47), 1000)])
+  expect verdict.reasons == []
+  expect verdict.limits is some(found) and found.take_down >= 25 and found.bare_limit >= 51
 }
 
 test "bags that only hold in a calm give a limit of 0 km/h, and one fewer gives none" {

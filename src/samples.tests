@@ -34,6 +34,22 @@ pub const top_heavy = """
 
   """
 
+// Ropes a and b are nearly in line, so the pole rests in a long, narrow valley, with a ridge in it.
+pub const narrow_valley = """
+  pole height=12 collar=10.2 diameter=0.1 weight=400
+  lamp height=11.75 area=0.4 weight=4
+  banner height=9.9 area=1.3 weight=1
+  banner height=7.1 area=2.3 weight=1
+  banner height=7.2 area=1.5 weight=1
+  rope stretch=1.5 at=200 safe-load=2000 diameter=0.002 weight=0.001
+  wind banners=23 storm=44
+  sandbag weight=5
+  anchor a -3.56,-7.14 friction=0.7
+  anchor b 6.37,7.48 friction=0.7
+  anchor c -9.35,6.14 friction=0.7
+
+  """
+
 // These ropes are so stiff and thin that one's pull peaks sharply in the wind that slackens
 // another.
 pub const steel = """
