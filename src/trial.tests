@@ -1,4 +1,6 @@
-import ./samples { square, surveyed }
+import random
+import ./samples { narrow_valley, square, surveyed }
+import ./tensions
 
 // The fine sweep's allowance is too small to show in a calculation by hand.
 const breeze = Weather { speed: 36, has_banners: true, sweep: :fine }
@@ -206,4 +208,69 @@ test "a rest's condition is sound just when the rest is safe" (tension: Tension,
   }
 
   expect is_sound
+}
+
+// The plainest way to let a pole down: thousands of tiny moves, each the way that it's pushed.
+// Returns its lean, or none if that passes 30°.
+fn Trial.lean_if_lowered(self, from: Direction, side: Side) -> F64? {
+  mast = @bowed(from)
+  limit = F64(@survey.site.pole.max_lean).to_radians().sin()
+  var tilt = downwind(from).perpendicular().scale(if side == :left { limit } else { -limit })
+
+  // All the ropes together are less stiff than this, so no move passes a rest.
+  drag = mast.guys.sum(guy => {
+    mast.stiffness * (guy.anchor.length() * mast.collar).powi(2) / guy.unstretched.powi(3)
+  })
+
+  while tilt.length() < 0.5 {
+    collar = mast.collar_at(tilt)
+    var force = vectors.Vec3.of(downwind(from).scale(@push_moment), -mast.weight_moment)
+    for guy in mast.guys {
+      line = vectors.Vec3.of(guy.anchor, 0.0) - collar
+      force += line.scale(mast.collar * mast.tension(guy, line.length()) / line.length())
+    }
+
+    push = force.xy() - collar.xy().scale(force.z / collar.z)
+    if push.length() < 0.001 { return lean.degrees(tilt) }
+    tilt += push.scale(min(1.0 / drag, 0.0005 / push.length()))
+  }
+
+  none
+}
+
+// A heavy pole, with two of its three ropes nearly in line.
+fn draw_narrow_mast(seed: u64) -> (Survey, List<Stay>, Weather) {
+  var rng = random.new(seed)
+  yard = surveyed(
+    narrow_valley
+      .replace("weight=400", "weight={200 + rng.below(300)} max-lean={1 + rng.below(8)}")
+      .replace("b 6.37", "b {5 + rng.below(3)}.{rng.below(10)}")
+      .replace("c -9.35", "c -{4 + rng.below(8)}")
+  )
+  shares = tensions.balanced(yard, [0, 1, 2]) else panic("they surround the pole")
+  tightest = F64(100 + rng.below(200))
+  stays = tensions.to_stays(yard, [0, 1, 2], shares.map(share => share * tightest))
+  (yard, stays, Weather { speed: 15 + rng.below(20), has_banners: true })
+}
+
+test "a pole stands a wind, and keeps its lean limit, just if it does when it's let down slowly" {
+  set_time_limit(120s)
+  var seen = Set<(Bool, Bool)>()
+  for seed in 0..40 {
+    (yard, stays, weather) = draw_narrow_mast(u64(seed))
+    (test_run, limit) = (Trial.new(yard, stays, weather), F64(yard.site.pole.max_lean))
+    var worst = 0.0, stands = true, keeps_limit = true
+    for from in 0..directions by weather.sweep.spacing {
+      for side in Side.all {
+        worst = max(worst, test_run.lean_if_lowered(from, side) else 90.0)
+        stands = stands and test_run.stands(from, side)
+        keeps_limit = keeps_limit and test_run.condition(from, side)?.leans_too_far == false
+      }
+    }
+
+    expect (seed, stands, keeps_limit) == (seed, worst <= limit + 5.0, 1.1 * worst <= limit)
+    seen.add((stands, keeps_limit))
+  }
+
+  expect seen.has((true, true)) and seen.has((false, false))
 }
