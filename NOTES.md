@@ -42,12 +42,12 @@ And these are the program's own:
 - A path's ends and corners are rounded, with a radius of half its width. With no path, a plan is still made, and says that headroom wasn't checked.
 - Every whole km/h is tried from 72 directions, with 0.1% more push to cover the directions between them. The winds that were asked for, and the printed limits, are also tried every quarter of a degree. The ballast, the worst figures and the load on the hinge include that 0.1%.
 - With a `tolerance`, a plan's strongest wind of rule 6 is tried every quarter of a degree too.
-- A pole that's very slow to settle counts as having no stable rest. `--check` and plans with a `tolerance` wait 25 times as long for it as exact plans do, so `--check` can give higher limits than an exact plan did.
+- A pole that's very slow to settle counts as having no stable rest.
 - Before a site is refused, its most promising sets of anchors are tuned, and each set of anchors is tried with its tightest rope at every whole kilogram up to 150, and in steps of 1% above that. Sets of four or more are also tried with some ropes eased to a quarter. The counts in a refusal are from those steps, and a layout that breaks several rules counts under one of them.
 - A `use` line never overrides a safety rule. If a rope from its spot would be too low over the path, the site gets no plan, with exit 1, and no other reason is given. A named rope may be set as loose as its least tension allows.
 - With a `tolerance`, each rope doubles the mixes to check. A site that names more than 56 spots has too many even to count, and gets no plan.
 - Anchors have to surround the pole, with every gap under 180°.
-- In each wind the pole is let go from its lean limit on both sides, across the wind. It has to settle safely both times.
+- In each wind the pole is let go from its lean limit on both sides, across the wind. It has to settle safely both times. For a plan's limits and for `--check`, it only counts as falling or leaning too far if it does so when it's let down slowly. Most of the search skips that second look, and so do the counts in a refusal.
 - Tensions are set at the anchor, in whole kilograms. Each printed one is within 1 kg of a set that balances with the pole upright.
 - A rope's least tension is the one at which it would sag by an eighth of the collar's height, rounded up. So a long or heavy rope can't be left hand tight.
 - A range is never cut short at the least tension. The printed tension has to be high enough for its whole range.

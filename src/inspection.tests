@@ -1,5 +1,5 @@
 import ./plan
-import ./samples { narrow_valley, square, surveyed, top_heavy }
+import ./samples { narrow_valley, square, steel, surveyed, top_heavy }
 import ./site
 
 // Takes the tension and the bags for each of a site's first spots.
@@ -55,15 +55,21 @@ test "a pole that stands the site's winds without its reserve can fall" {
 }
 
 test "the site's winds get the fine sweep" {
-  // With rope c at 69 kg, the pole finds no rest in a wind of 20 km/h from 64.75°.
+  // The coarse sweep passes these bags at 38 km/h.
+  text = steel.replace("banners=45 storm=83", "banners=38 storm=38")
+  verdict = judged(text, [(73, 16), (47, 13), (28, 15), (6, 18)])
+  expect verdict.reasons == [:too_few_bags(0, 17)]
+  expect verdict.limits?.take_down == 37
+}
+
+test "a pole isn't taken to fall in a wind between two coarse directions, if it rests there" {
+  // Striding misses its rest in a wind of 20 km/h from 64.75°.
   text = top_heavy
     .replace("a -3.4", "a -3")
     .replace("c 2.2", "c 2")
     .replace("weight=90", "weight=140")
     .replace("banners=33 storm=59", "banners=20 storm=20")
-  verdict = judged(text, [(41, 99), (13, 99), (69, 99)])
-  expect verdict.reasons == [:can_fall]
-  expect verdict.limits?.take_down == 19
+  expect judged(text, [(41, 99), (13, 99), (69, 99)]).reasons == []
 }
 
 test "a pole that's slow to settle isn't taken to have fallen" {

@@ -19,9 +19,15 @@ pub data Mast {
   guys: List<Guy>,
 }
 
-const fallen_tilt = 0.9    // about 64 degrees
-const longest_step = 0.05  // short enough that a step doesn't jump over a rest
+const fallen_tilt = 0.9  // about 64 degrees
 const tolerance = 1e-11
+
+// Striding takes few steps, but one can cross a ridge that the pole never would, and so miss its
+// rest. Creeping keeps to the way that the pole goes if it's let down slowly.
+pub table Pace | longest_step: F64 {
+  striding     | 0.05
+  creeping     | 0.002
+}
 
 pub fn degrees(tilt: Vector) -> F64 { tilt.length().asin().to_degrees() }
 
@@ -65,13 +71,13 @@ fn Mast.straight_tension(self, guy: Guy, span: F64) -> F64 {
 
 // Lets the pole go from `start`, and returns where it stops, or none if it finds no stable rest.
 // `wind` is the sum of each level push on the pole times its height.
-pub fn Mast.settle(self, wind: Vector, start: Vector, max_steps: Int) -> Vector? {
+pub fn Mast.settle(self, wind: Vector, start: Vector, pace: Pace, max_steps: Int) -> Vector? {
   claim if result is some(tilt) { @is_stable_rest(wind, tilt) }
 
   var tilt = start, balance = @balance(wind, start)
   for _ in 0..max_steps {
     if balance.is_stable_rest() { return tilt }
-    (tilt, balance) = @advance(wind, tilt, balance)
+    (tilt, balance) = @advance(wind, tilt, balance, pace)
     if tilt.length() > fallen_tilt { return none }
   }
 
@@ -83,10 +89,16 @@ pub fn Mast.is_stable_rest(self, wind: Vector, tilt: Vector) -> Bool {
 }
 
 // Moves downhill, and backs up if that overshoots, as it does when a slack rope comes tight.
-fn Mast.advance(self, wind: Vector, tilt: Vector, balance: Balance) -> (Vector, Balance) {
+fn Mast.advance(
+  self,
+  wind: Vector,
+  tilt: Vector,
+  balance: Balance,
+  pace: Pace,
+) -> (Vector, Balance) {
   claim identical(result.1, @balance(wind, result.0))
 
-  step = balance.downhill()
+  step = balance.downhill(pace)
   near_level = 0.1 * balance.slope.dot(step).abs()
   var low = 0.0, high = 1.0, share = 1.0
   loop {
@@ -130,13 +142,22 @@ fn Balance.is_stable_rest(self) -> Bool {
   curvature.is_positive() and curvature.solve(@slope).length() < tolerance
 }
 
-// Newton's step would lead to an unstable balance as readily as to a stable one. So where the pole
-// is unstable, gravity's curvature is turned over, and the step falls away instead.
-fn Balance.downhill(self) -> Vector {
-  curvature = @ropes.plus(@gravity, -1.0)
-  bowl = if curvature.is_positive() { curvature } else { @ropes.plus(@gravity, 1.0) }
+fn Balance.downhill(self, pace: Pace) -> Vector {
+  (curvature, longest) = (@ropes.plus(@gravity, -1.0), pace.longest_step)
+  bowl = match pace {
+    // Newton's step would lead to an unstable balance as readily as to a stable one. So where the
+    // pole is unstable, gravity's curvature is turned over, and the step falls away instead.
+    :striding => if curvature.is_positive() { curvature } else { @ropes.plus(@gravity, 1.0) }
+
+    // This is an implicit step in time, against a drag that's the same in every direction.
+    :creeping => {
+      drag = max(-curvature.least(), 0.0) + @slope.length() / longest
+      curvature.plus(Symmetric { xx: 1.0, xy: 0.0, yy: 1.0 }, drag)
+    }
+  }
+
   step = -bowl.solve(@slope)
-  if step.length() > longest_step { step.scale(longest_step / step.length()) } else { step }
+  if step.length() > longest { step.scale(longest / step.length()) } else { step }
 }
 
 // A symmetric 2 by 2 matrix.
@@ -151,6 +172,9 @@ fn Symmetric.plus(self, other: Symmetric, times: F64) -> Symmetric {
 }
 
 fn Symmetric.determinant(self) -> F64 { @xx * @yy - @xy * @xy }
+
+// The lesser eigenvalue.
+fn Symmetric.least(self) -> F64 { (@xx + @yy) / 2.0 - vec2((@xx - @yy) / 2.0, @xy).length() }
 
 fn Symmetric.is_positive(self) -> Bool { @xx > 0.0 and @determinant() > 0.0 }
 

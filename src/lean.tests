@@ -15,7 +15,9 @@ fn Mast.tensions(self, tilt: Vector) -> List<F64> {
   @guys.map(guy => @tension(guy, @span(guy, tilt)))
 }
 
-fn Mast.let_go(self, wind: Vector, start: Vector) -> Vector? { @settle(wind, start, 200) }
+fn Mast.let_go(self, wind: Vector, start: Vector) -> Vector? {
+  @settle(wind, start, each(Pace.all), 200)
+}
 
 const cross = [0.0, 90.0, 180.0, 270.0]
 

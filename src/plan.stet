@@ -91,10 +91,17 @@ fn with_limits(survey: Survey, chosen: Layout) -> Plan? {
   }
 }
 
+// A hasty search can take a sound pole to have fallen, so it never has the last word on a refusal.
+fn choose(survey: Survey, ruled_out: [List<Stay>]) -> Layout {
+  sifted(survey.hasty(), ruled_out) catch refusal {
+    cheapest(survey, contest.finalists(survey), ruled_out) else fail refusal
+  }
+}
+
 // Tuning nearly always does as well as stepping through the tensions, but it draws them by chance.
 // So both are run, and no site gets a worse layout than stepping gives it. With a tolerance that
 // would take too long, so stepping is only run before a site is refused.
-fn choose(survey: Survey, ruled_out: [List<Stay>]) -> Layout {
+fn sifted(survey: Survey, ruled_out: [List<Stay>]) -> Layout {
   claim if stepped(survey, ruled_out) returns floor {
     succeeds and (if survey.site.rope.tolerance == 0 { result.bags() <= floor.bags() })
   }

@@ -92,7 +92,7 @@ test "a site gets its plan when one pair of ropes has to be much tighter than th
 }
 
 test "a site gets its plan when the cheapest layout fails only the fine sweep" {
-  // With rope c at 69 kg, the pole finds no rest in a wind from 64.75°.
+  // With rope c at 69 kg, a hasty search finds no rest in a wind from 64.75°.
   yard = surveyed(
     top_heavy
       .replace("a -3.4", "a -3")

@@ -1,4 +1,4 @@
-import ./samples { rigging, square, surveyed, top_heavy, with_tolerance }
+import ./samples { narrow_valley, rigging, square, surveyed, top_heavy, with_tolerance }
 
 test top_gust {
   1   => 2
@@ -25,24 +25,14 @@ test "in its reserve a pole may pass its lean limit, but not by more than 5°" {
 }
 
 test "with a tolerance, a fall between two coarse directions is found" {
-  text = """
-    pole height=12 collar=10.2 diameter=0.1 weight=400
-    lamp height=11.75 area=0.4 weight=4
-    banner height=9.9 area=1.3 weight=1
-    banner height=7.1 area=2.3 weight=1
-    banner height=7.2 area=1.5 weight=1
-    rope stretch=1.5 at=200 safe-load=2000 diameter=0.002 weight=0.001
-    wind banners=23 storm=44
-    sandbag weight=5
-    anchor a -3.56,-7.14 friction=0.7
-    anchor b 6.37,7.48 friction=0.7
-    anchor c -9.35,6.14 friction=0.7
-    """
+  // Let down from 8°, it falls in a wind of 26 km/h from 172.75°.
+  text = narrow_valley.replace("weight=400", "weight=479.1 max-lean=8")
+  stays = rigging([(222, 0), (178, 0), (45, 0)]).stays()
+  expect keeps(surveyed(text), stays, true, 23)
+  expect not keeps(surveyed(with_tolerance(text, 5)), stays, true, 23)
+}
 
-  // It falls in a wind from 115° with rope c at 45 kg, and from 114.75° with it at 46.
-  (inside, corner) =
-    (rigging([(222, 0), (178, 0), (45, 0)]), rigging([(222, 0), (178, 0), (46, 0)]))
-  expect not keeps(surveyed(text), inside.stays(), true, 23)
-  expect keeps(surveyed(text), corner.stays(), true, 23)
-  expect not keeps(surveyed(with_tolerance(text, 5)), corner.stays(), true, 23)
+test "a pole that rests in a narrow valley keeps its reserve in a plan" {
+  stays = rigging([(222, 0), (178, 0), (each(45, 46), 0)]).stays()
+  expect keeps(surveyed(with_tolerance(narrow_valley, each(0, 5))), stays, true, 23)
 }

@@ -3,19 +3,13 @@ import vectors { Vec3, vec3 }
 import ./headroom { Clearance }
 import ./site { Site }
 
-// A pole that's about to flip to its other rest moves very slowly, and counts as fallen if it
-// hasn't settled in `max_steps`. With 200, that can fail one mix and pass those on both sides of
-// it. Only exact plans keep that number, so that they stay as they've always been.
-pub table Purpose | max_steps: Int {
-  exact_plan      | 200
-  ranged_plan     | 5000
-  inspection      | 5000
-}
+pub type Purpose = exact_plan | ranged_plan | inspection
 
 pub type Survey {
   pub readonly site: Site,
   pub readonly clearances: List<Clearance>,
   pub readonly purpose: Purpose,
+  pub readonly is_hasty: Bool = false,
 }
   claim @clearances.size == @site.spots.size
   claim every i, clearance in @clearances {
@@ -34,6 +28,21 @@ pub fn Survey.for_inspection(site: Site) -> Survey {
   claim result.site == site
 
   Survey { ..Survey.new(site), purpose: :inspection }
+}
+
+// For sifting many layouts. A pole that seems to fall isn't let down again slowly, so a few sound
+// layouts are passed over.
+pub fn Survey.hasty(self) -> Survey {
+  claim result.site == @site
+
+  Survey { ..self, is_hasty: true }
+}
+
+// A pole that's about to flip to its other rest moves very slowly, and counts as fallen if it
+// hasn't settled in this many steps. With 200, that can fail one mix and pass those on both sides
+// of it.
+pub fn Survey.max_steps(self) -> Int {
+  if @is_hasty and @purpose == :exact_plan { 200 } else { 5000 }
 }
 
 // The distance from a spot to the collar of the upright pole.

@@ -191,13 +191,16 @@ fn Trial.settle(self, bowed: Mast, from: Direction, side: Side) -> Vector? {
     bowed.is_stable_rest(downwind(from).scale(@push_moment), tilt)
   }
 
-  wind = downwind(from)
-  start = wind.perpendicular().scale(F64(@survey.site.pole.max_lean).to_radians().sin())
-  bowed.settle(
-    wind.scale(@push_moment),
-    if side == :left { start } else { -start },
-    @survey.purpose.max_steps,
-  )
+  limit = F64(@survey.site.pole.max_lean)
+  toward = downwind(from)
+  across = toward.perpendicular().scale(limit.to_radians().sin())
+  (wind, start) = (toward.scale(@push_moment), if side == :left { across } else { -across })
+  quick = bowed.settle(wind, start, :striding, @survey.max_steps())
+  if @survey.is_hasty { return quick }
+  if quick is some(tilt) and lean.degrees(tilt) * lean_margin <= limit { return quick }
+
+  // The pole is only said to fall, or to lean too far, if it does when it's let down slowly.
+  bowed.settle(wind, start, :creeping, @survey.max_steps())
 }
 
 spec fn Trial.is_balanced(self, from: Direction, tilt: Vector) -> Bool {
