@@ -186,20 +186,17 @@ fn Trial.bowed(self, from: Direction) -> Mast {
   @mast.bowed_by(vectors.Vec3.of(downwind(from).scale(@rope_drag), -F64(@survey.site.rope.weight)))
 }
 
-fn Trial.settle(self, bowed: Mast, from: Direction, side: Side) -> Vector? {
+// If the pole seems to fall, or to lean by more than `allowed` degrees, it's let down again slowly.
+fn Trial.settle(self, bowed: Mast, from: Direction, side: Side, allowed: F64) -> Vector? {
   claim if result is some(tilt) {
     bowed.is_stable_rest(downwind(from).scale(@push_moment), tilt)
   }
 
-  limit = F64(@survey.site.pole.max_lean)
   toward = downwind(from)
-  across = toward.perpendicular().scale(limit.to_radians().sin())
+  across = toward.perpendicular().scale(F64(@survey.site.pole.max_lean).to_radians().sin())
   (wind, start) = (toward.scale(@push_moment), if side == :left { across } else { -across })
   quick = bowed.settle(wind, start, :striding, @survey.max_steps())
-  if @survey.is_hasty { return quick }
-  if quick is some(tilt) and lean.degrees(tilt) * lean_margin <= limit { return quick }
-
-  // The pole is only said to fall, or to lean too far, if it does when it's let down slowly.
+  if @survey.is_hasty or (quick is some(tilt) and lean.degrees(tilt) <= allowed) { return quick }
   bowed.settle(wind, start, :creeping, @survey.max_steps())
 }
 
@@ -209,7 +206,7 @@ spec fn Trial.is_balanced(self, from: Direction, tilt: Vector) -> Bool {
 
 // A pole counts as fallen if its ropes only catch it more than 5° past its lean limit.
 pub spec fn Trial.is_standing(self, from: Direction, side: Side) -> Bool {
-  @settle(@bowed(from), from, side) is some(tilt)
+  @settle(@bowed(from), from, side, F64(@survey.site.pole.max_lean) + 5.0) is some(tilt)
     and @is_balanced(from, tilt)
     and lean.degrees(tilt) <= F64(@survey.site.pole.max_lean) + 5.0
 }
@@ -217,7 +214,7 @@ pub spec fn Trial.is_standing(self, from: Direction, side: Side) -> Bool {
 pub fn Trial.stands(self, from: Direction, side: Side) -> Bool {
   claim result == @is_standing(from, side)
 
-  tilt = @settle(@bowed(from), from, side) else return false
+  tilt = @settle(@bowed(from), from, side, F64(@survey.site.pole.max_lean) + 5.0) else return false
   lean.degrees(tilt) <= F64(@survey.site.pole.max_lean) + 5.0
 }
 
@@ -226,7 +223,8 @@ pub fn Trial.rest(self, from: Direction, side: Side) -> Rest {
   claim if succeeds { @is_safe(from, result) }
 
   bowed = @bowed(from)
-  tilt = @settle(bowed, from, side) else fail Fault.unstable
+  tilt = @settle(bowed, from, side, F64(@survey.site.pole.max_lean) / lean_margin)
+    else fail Fault.unstable
   degrees = lean.degrees(tilt)
   if not (degrees * lean_margin <= F64(@survey.site.pole.max_lean)) { fail Fault.leans }
 
@@ -253,7 +251,9 @@ pub fn Trial.rest(self, from: Direction, side: Side) -> Rest {
 pub fn Trial.strain(self, from: Direction, side: Side) -> Strain {
   on = @survey.site
   bowed = @bowed(from)
-  tilt = @settle(bowed, from, side) else fail Fault.unstable
+
+  // The search measures a great many rests that lean too far, so those get no second look.
+  tilt = @settle(bowed, from, side, 90.0) else fail Fault.unstable
   collar = headroom.to_point(@mast.collar_at(tilt))
   var found = Strain { bags: [], lean: lean.degrees(tilt) * lean_margin / F64(on.pole.max_lean) }
   for i, stay in @stays {
@@ -271,7 +271,7 @@ pub fn Trial.strain(self, from: Direction, side: Side) -> Strain {
 pub fn Trial.condition(self, from: Direction, side: Side) -> Condition? {
   on = @survey.site
   bowed = @bowed(from)
-  tilt = try @settle(bowed, from, side)
+  tilt = try @settle(bowed, from, side, F64(on.pole.max_lean) / lean_margin)
   collar = headroom.to_point(@mast.collar_at(tilt))
   var ropes = List<RopeCondition>()
   for i, stay in @stays {
