@@ -355,6 +355,69 @@ test "three named spots in nearly one direction share their side's ballast" with
   with_tool(() => { expect bags_planned(site_text) <= 30 })
 }
 
+test "six named ropes get a plan when each spot has just enough room for its bags" with scenarios {
+  set_time_limit(120s)
+  site_text = """
+    pole height=7 collar=5.1 diameter=0.1 weight=125 max-lean=1
+    rope stretch=1.5 at=200 safe-load=800 diameter=0.012 weight=0.1 max-count=6
+    wind banners=32 storm=58
+    sandbag weight=25
+    banner height=6.1 area=2.3 weight=1
+    banner height=4.7 area=3.0 weight=1
+    anchor a0 7.6,3.4 friction=0.4 max-bags=2
+    anchor a1 3.1,9.4 friction=0.7 max-bags=6
+    anchor a2 -5.6,6.0 friction=0.6 max-bags=2
+    anchor a3 -7.8,-2.8 friction=0.6 max-bags=7
+    anchor a4 -3.4,-10.5 friction=0.3 max-bags=3
+    anchor a5 7.4,-7.6 friction=0.8 max-bags=5
+    use a0
+    use a1
+    use a2
+    use a3
+    use a4
+    use a5
+    """
+  with_tool(() => { expect bags_planned(site_text) <= 25 })
+}
+
+test "two named spots with little room don't hide the best of many others" with scenarios {
+  // With no max-bags, it gets a plan of 22 bags that keeps to them all.
+  set_time_limit(120s)
+  site_text = """
+    pole height=10 collar=7.5 diameter=0.1 weight=111 max-lean=3
+    rope stretch=0.3 at=200 safe-load=800 diameter=0.012 weight=0.1 knots=2 max-count=5 tolerance=0
+    wind banners=20 storm=24
+    sandbag weight=15 safety=1.5
+    lamp height=9.75 area=0.2 weight=22
+    banner height=5.1 area=2.6 weight=1
+    banner height=8.4 area=3.0 weight=1
+    banner height=6.6 area=2.9 weight=1
+    anchor a7 0.1,5.1 friction=0.4 max-bags=2
+    anchor a8 -1.6,10.6 friction=0.8 max-bags=5
+    anchor a11 -6.3,6.6 friction=0.8
+    anchor a12 -6.6,4.4 friction=0.7 max-bags=1
+    anchor a13 -5.1,1.6 friction=0.7
+    anchor a14 -7.3,0.5 friction=0.6
+    anchor a15 -8.7,-0.8 friction=0.6
+    anchor a16 -3.6,-1.3 friction=0.5
+    anchor a17 -9.0,-5.0 friction=0.5
+    anchor a18 -8.9,-7.3 friction=0.8 max-bags=6
+    anchor a20 -4.1,-8.8 friction=0.5
+    anchor a21 -1.1,-5.3 friction=0.8
+    anchor a22 -0.4,-6.5 friction=0.8
+    anchor a23 1.2,-9.1 friction=0.4
+    anchor a24 3.1,-9.5 friction=0.3
+    anchor a25 6.8,-9.4 friction=0.6
+    anchor a26 3.3,-3.1 friction=0.5
+    anchor a27 6.5,-4.1 friction=0.5
+    anchor a28 6.9,-3.0 friction=0.7 max-bags=8
+    anchor a29 5.5,-1.1 friction=0.5
+    use a12
+    use a7
+    """
+  with_tool(() => { expect bags_planned(site_text) <= 24 })
+}
+
 test "a refusal ends with the named spots, which never override a safety rule" with scenarios {
   with_tool(() => {
     expect run_command("", input: exact_courtyard() + "use neem\nuse gate\n") == refused(1, """
