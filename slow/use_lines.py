@@ -13,7 +13,7 @@ sys.path.append(str(Path(__file__).resolve().parent.parent / "test"))
 
 from audit import audit
 from cuts import measure
-from sites import crowded, named
+from sites import crowded, named, ranged
 
 
 def is_planned_and_audited(seed):
@@ -27,9 +27,12 @@ def main():
     print(f"audited {plans} plans")
     assert plans >= 10, "too few plans"
 
-    measure(range(int(os.environ.get("SITES", 30))), False, {3, 4, 5}, has_names=True)
+    # A spot that's named at random is often blocked or cramped, so fewer sites get a plan.
+    seeds = range(int(os.environ.get("SITES", 30)))
+    measure(lambda rng: named(crowded(rng), rng), seeds, {3, 4, 5}, one_in=4)
     print("With a tolerance:")
-    measure(range(int(os.environ.get("RANGED_SITES", 4))), True, {4, 5}, has_names=True)
+    seeds = range(int(os.environ.get("RANGED_SITES", 4)))
+    measure(lambda rng: named(ranged(crowded(rng), rng), rng), seeds, {4, 5}, one_in=4)
 
 
 if __name__ == "__main__":

@@ -56,27 +56,25 @@ def cut_load(site, first):
 CUTS = {"max-bags": cut_room, "safe-load": cut_load}
 
 
-def plans(seed, has_ranges, has_names):
+def plans(site):
     """A site's plan, and its plan after each cut."""
-    rng = random.Random(seed)
-    site = ranged(crowded(rng), rng) if has_ranges else crowded(rng)
-    if has_names:
-        site = named(site, rng)
     first = plan(site)
-    if seed in EARLIER_TOTALS and not has_ranges and not has_names:
-        assert first and first.total <= EARLIER_TOTALS[seed], f"site {seed} got worse: {first}"
     return first and {"none": first} | {name: plan(cut(site, first)) for name, cut in CUTS.items()}
 
 
-def measure(seeds, has_ranges, rope_counts, has_names=False):
+def measure(draw, seeds, rope_counts, one_in=2, earlier_totals={}):
+    """At least one site in `one_in` has to get a plan, and some plan to have each of `rope_counts`."""
+    drawn = [draw(random.Random(seed)) for seed in seeds]
     with multiprocessing.Pool() as pool:
-        results = pool.starmap(plans, [(seed, has_ranges, has_names) for seed in seeds], chunksize=1)
+        results = pool.map(plans, drawn, chunksize=1)
     sites = {seed: found for seed, found in zip(seeds, results) if found}
+    for seed in earlier_totals.keys() & seeds:
+        assert seed in sites and sites[seed]["none"].total <= earlier_totals[seed], f"site {seed} got worse"
 
     ropes = Counter(len(found["none"].bags) for found in sites.values())
     print(f"{len(sites)} plans, by their number of ropes: {dict(sorted(ropes.items()))}")
-    one_in = 4 if has_names else 2  # A spot that's named at random is often blocked or cramped.
-    assert one_in * len(sites) >= len(seeds) and rope_counts <= set(ropes) <= {3, 4, 5}, "too few plans"
+    allowed = set(range(3, max(site["max_count"] for site in drawn) + 1))
+    assert one_in * len(sites) >= len(seeds) and rope_counts <= set(ropes) <= allowed, "too few plans"
 
     most_missed = 0
     for name in CUTS:
@@ -90,9 +88,10 @@ def measure(seeds, has_ranges, rope_counts, has_names=False):
 
 
 def main():
-    measure(sorted(FIVE_ROPE_SEEDS.union(range(int(os.environ.get("SITES", 60))))), False, {3, 4, 5})
+    seeds = sorted(FIVE_ROPE_SEEDS.union(range(int(os.environ.get("SITES", 60)))))
+    measure(crowded, seeds, {3, 4, 5}, earlier_totals=EARLIER_TOTALS)
     print("With a tolerance:")
-    measure(range(int(os.environ.get("RANGED_SITES", 10))), True, {3, 4})
+    measure(lambda rng: ranged(crowded(rng), rng), range(int(os.environ.get("RANGED_SITES", 10))), {3, 4})
 
 
 if __name__ == "__main__":

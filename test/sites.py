@@ -83,12 +83,24 @@ def sagging(rng):
     }
 
 
+def rough_place(angle, radius):
+    return round(radius * math.cos(angle), 1), round(radius * math.sin(angle), 1)
+
+
+def ring(rng, count):
+    """Spots all round the pole, some with little room."""
+    return {
+        f"a{i}": (
+            rough_place(math.tau * (i + 0.8 * rng.random()) / count, rng.uniform(4, 13)),
+            rng.randint(3, 8) / 10,
+            rng.randint(5, 30) if rng.random() < 0.4 else 9999,
+        )
+        for i in range(count)
+    }
+
+
 def crowded(rng):
     """Three to five ropes, little room at some spots, and a path that bends near the pole."""
-
-    def place(angle, radius):
-        return round(radius * math.cos(angle), 1), round(radius * math.sin(angle), 1)
-
     height, count, banners = rng.randint(6, 12), rng.randint(4, 10), rng.randint(20, 45)
     return {
         "height": height,
@@ -108,15 +120,8 @@ def crowded(rng):
         "winds": (banners, banners + rng.randint(0, 40)),
         "bag": rng.choice([15, 25, 40]),
         "headroom": rng.choice([2.5, 2.5, 3.5]),
-        "path": [place(rng.uniform(0, math.tau), radius) for radius in (14, 2.5, 14)],
-        "spots": {
-            f"a{i}": (
-                place(math.tau * (i + 0.8 * rng.random()) / count, rng.uniform(4, 13)),
-                rng.randint(3, 8) / 10,
-                rng.randint(5, 30) if rng.random() < 0.4 else 9999,
-            )
-            for i in range(count)
-        },
+        "path": [rough_place(rng.uniform(0, math.tau), radius) for radius in (14, 2.5, 14)],
+        "spots": ring(rng, count),
         "rope_weight": 0.1, "knots": 2, "safety": 1.5,
     }
 
@@ -137,6 +142,16 @@ def named(site, rng):
         at = complex(*place) * complex(farther, rng.choice([0, 0.03, 0.2]) * rng.uniform(-1, 1))
         beside[f"b{i}"] = (round(at.real, 2), round(at.imag, 2)), friction, rng.choice([4, 6, 9999, 9999])
     return site | {"spots": site["spots"] | beside, "use": [name, *beside], "max_count": 3 + len(beside)}
+
+
+def six_named(rng):
+    site = crowded(rng) | {"path": [], "spots": ring(rng, 6), "max_count": 6}
+    return site | {"use": list(site["spots"])}
+
+
+def two_named_of_many(rng):
+    site = crowded(rng) | {"path": [], "spots": ring(rng, rng.randint(15, 30)), "max_count": 5}
+    return site | {"use": rng.sample(list(site["spots"]), 2)}
 
 
 def drawn(count):
