@@ -1,6 +1,6 @@
 // Initial tensions that cancel, so that the pole stands upright in a calm. Each function takes
 // spots in counterclockwise order around the pole.
-import vectors { vec2 }
+import vectors { Vec2, vec2 }
 import ./site { Place }
 import ./survey { Survey }
 import ./trial { Fault, Stay }
@@ -110,6 +110,41 @@ pub fn to_stays(survey: Survey, spots: [Size], kilograms: [F64]) -> List<Stay> {
     if kilograms[i] < F64(least - 1) { fail Fault.too_loose }
     Stay { spot: spots[i], tension: max(tension, least) }
   })
+}
+
+// Like to_stays, for tensions that needn't balance or be tight enough. They're moved until, when
+// rounded, each is within 1 kg of a set that balances. Returns none if that doesn't soon happen.
+pub fn to_nearby_stays(survey: Survey, spots: [Size], take kilograms: List<F64>) -> List<Stay>? {
+  on = survey.site
+  ways = spots.map(spot => on.spots[spot].place.vector().scale(1.0 / survey.span(spot)))
+  floors = spots.map(spot => F64(on.rope.least_above(on.least_tension(on.spots[spot].place))))
+  for i, edit tension in kilograms { tension = max(tension, floors[i]) }
+  for _ in 0..20 {
+    if nearly_cancels(ways, kilograms.map(tension => tension.round())) {
+      return to_stays(survey, spots, kilograms) catch _ { panic("none is under its floor") }
+    }
+
+    // Each rope in turn cancels half of what it could.
+    for i, way in ways {
+      surplus = net_pull(ways, kilograms).dot(way) / way.length_squared()
+      kilograms[i] = max(kilograms[i] - surplus / 2.0, floors[i])
+    }
+  }
+
+  none
+}
+
+// `ways` has each rope's level pull for 1 kg of tension.
+fn net_pull(ways: [Vec2<F64>], kilograms: [F64]) -> Vec2<F64> {
+  var net = vec2(0.0, 0.0)
+  for i, way in ways { net += way.scale(kilograms[i]) }
+  net
+}
+
+// The pulls that 1 kg or less on each rope can cancel fill a polygon, with sides along the ropes.
+fn nearly_cancels(ways: [Vec2<F64>], kilograms: [F64]) -> Bool {
+  net = net_pull(ways, kilograms)
+  ways.all(side => net.cross(side).abs() <= ways.sum(way => way.cross(side).abs()))
 }
 
 // Returns none if every pull is zero, as it is for spots that are all in one line with the pole.

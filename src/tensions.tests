@@ -60,3 +60,21 @@ test "tensions are found just when the spots surround the pole, and they cancel"
     expect cancels(yard, other) and other.all(tension => tension >= 0.0) and other.max() == 1.0
   }
 }
+
+const round_the_square: List<Size> = [2, 1, 0, 3]
+
+test "tensions that nearly balance are only rounded, and raised to their least" {
+  stays = to_nearby_stays(surveyed(square), round_the_square, [9.2, 2.0, 10.0, -4.0])
+  expect stays.map(found => found.map(stay => stay.tension)) == [9, 2, 10, 1]
+}
+
+test "any tensions are moved to within 1 kg of balancing, and none is left too loose" (
+  drawn: [i8; 4],
+) {
+  // On the square, opposite ropes balance when they're equal. This rope needs at least 7 kg.
+  yard = surveyed(square.replace("weight=0.07", "weight=0.5"))
+  stays = to_nearby_stays(yard, round_the_square, drawn.map(tension => F64(tension)))
+    else panic("it balances")
+  expect stays.all(stay => stay.tension >= 7)
+  for i in 0..2 { expect (stays[i].tension - stays[i + 2].tension).abs() <= 2 }
+}
