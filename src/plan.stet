@@ -5,8 +5,10 @@ import ./limits { Limits }
 import ./mixes { Mix }
 import ./peaks
 import ./search
+import ./site { Site }
 import ./survey { Survey }
 import ./trial { Fault, Stay }
+import ./tuner { Grain }
 
 pub data Plan { layout: Layout, limits: Limits, checked: List<Mix> }
 
@@ -91,11 +93,28 @@ fn with_limits(survey: Survey, chosen: Layout) -> Plan? {
   }
 }
 
-// A hasty search can take a sound pole to have fallen, so it never has the last word on a refusal.
+// A second contest, in whole kilograms, finds most of what the sifting misses. It takes about as
+// long again, so it's only held before a refusal, and for the sites that are missed most often.
 fn choose(survey: Survey, ruled_out: [List<Stay>]) -> Layout {
-  sifted(survey.hasty(), ruled_out) catch refusal {
-    cheapest(survey, contest.finalists(survey), ruled_out) else fail refusal
+  claim if sifted(survey.hasty(), ruled_out) returns floor {
+    succeeds and result.bags() <= floor.bags()
   }
+
+  first = sifted(survey.hasty(), ruled_out) catch refusal {
+    return tuned(survey, :whole, ruled_out) else fail refusal
+  }
+
+  if not is_often_missed(survey.site) { return first }
+  second = tuned(survey, :whole, ruled_out) else return first
+  if second.cost() < first.cost() { second } else { first }
+}
+
+fn is_often_missed(on: Site) -> Bool {
+  on.required.size >= 2 and on.rope.max_count >= 5 and on.rope.tolerance == 0
+}
+
+fn tuned(survey: Survey, grain: Grain, ruled_out: [List<Stay>]) -> Layout? {
+  cheapest(survey, contest.finalists(survey, grain), ruled_out)
 }
 
 // Tuning nearly always does as well as stepping through the tensions, but it draws them by chance.
@@ -106,11 +125,10 @@ fn sifted(survey: Survey, ruled_out: [List<Stay>]) -> Layout {
     succeeds and (if survey.site.rope.tolerance == 0 { result.bags() <= floor.bags() })
   }
 
-  tuned =
-    cheapest(survey, contest.finalists(survey), ruled_out) else return stepped(survey, ruled_out)
-  if survey.site.rope.tolerance > 0 { return tuned }
-  other = stepped(survey, ruled_out) catch _ { return tuned }
-  if tuned.cost() < other.cost() { tuned } else { other }
+  winner = tuned(survey, :smooth, ruled_out) else return stepped(survey, ruled_out)
+  if survey.site.rope.tolerance > 0 { return winner }
+  other = stepped(survey, ruled_out) catch _ { return winner }
+  if winner.cost() < other.cost() { winner } else { other }
 }
 
 // The quick search only sweeps the extremes, and coarsely, so each finalist is sized again in full.

@@ -84,21 +84,34 @@ pub fn measure(survey: Survey, stays: [Stay], probes: [Probe]) -> Strain? {
 // Tries these winds at every corner. Returns the hardest for each figure that they take past
 // `known`, or else the first in which the layout fails outright.
 pub fn hardest(survey: Survey, stays: [Stay], winds: [Probe], known: Strain) -> List<Probe> {
-  var worst = known.figures(), culprits = Map<Int, Probe>()
+  var found = Hardest { figures: known.figures() }
   for corner in 0..mixes.corner_count(survey.site.rope, stays.size) {
-    for_each_strain(survey, stays, winds.map(each => Probe { ..each, corner }), (probe, found) => {
-      for i, figure in found.figures() {
-        if figure > worst[i] {
-          worst[i] = figure
-          culprits[i] = probe
-        }
-      }
-    }) catch failure {
-      return [failure.probe]
-    }
+    probes = winds.map(each => Probe { ..each, corner })
+    found.try_in(survey, stays, probes) catch failure { return [failure.probe] }
   }
 
-  Set.of(culprits.values()).keys()
+  Set.of(found.culprits.values()).keys()
+}
+
+// The same for every figure, with each probe at just its own corner.
+pub fn deciding(survey: Survey, stays: [Stay], probes: [Probe]) -> List<Probe> {
+  var found = Hardest { figures: Strain.zero(stays.size).figures() }
+  found.try_in(survey, stays, probes) catch failure { return [failure.probe] }
+  found.culprits.values()
+}
+
+// The greatest that each figure has been, and the probe that took it there.
+data Hardest { figures: List<F64>, culprits: Map<Int, Probe> = Map() }
+
+fn Hardest.try_in(edit self, survey: Survey, stays: [Stay], probes: [Probe]) {
+  for_each_strain(survey, stays, probes, (probe, found) => {
+    for i, figure in found.figures() {
+      if figure > @figures[i] {
+        @figures[i] = figure
+        @culprits[i] = probe
+      }
+    }
+  })
 }
 
 data FailedIn { probe: Probe }

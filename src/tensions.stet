@@ -101,6 +101,23 @@ pub fn uneven(survey: Survey, spots: [Size], even: [F64]) -> List<List<F64>> {
   found
 }
 
+// Tensions that cancel with all but three ropes slack, in every way that they can.
+pub fn tripods(survey: Survey, spots: [Size]) -> List<List<F64>> {
+  var found = List<List<F64>>()
+  for a in 0..spots.size {
+    for b in a + 1..spots.size {
+      for c in b + 1..spots.size {
+        three = balanced(survey, [spots[a], spots[b], spots[c]]) else continue
+        var shares = List.filled(spots.size, 0.0)
+        for i, at in [a, b, c] { shares[at] = three[i] }
+        found.push(shares)
+      }
+    }
+  }
+
+  found
+}
+
 // No tension moves by more than 1 kg, or they'd no longer balance with the pole upright.
 pub fn to_stays(survey: Survey, spots: [Size], kilograms: [F64]) -> List<Stay> {
   on = survey.site

@@ -78,3 +78,12 @@ test "any tensions are moved to within 1 kg of balancing, and none is left too l
   expect stays.all(stay => stay.tension >= 7)
   for i in 0..2 { expect (stays[i].tension - stays[i + 2].tension).abs() <= 2 }
 }
+
+test "five ropes round the pole have five tripods, and each cancels" {
+  yard = with_spots([(4, 0), (1, 4), (-3, 2), (-3, -2), (1, -4)])
+  found = tripods(yard, all_spots(yard))
+  expect found.size == 5
+  for shares in found {
+    expect cancels(yard, shares) and shares.count(share => share > 0.0) == 3
+  }
+}

@@ -22,13 +22,18 @@ pub type Goal =
   | bags(penalty: F64)     // Ties go to the layout whose anchors are nearest to saving a bag.
   | cost                   // This is the order of layout.Cost, among layouts that keep the rules.
 
+// Where some ropes are only hand tight, how their tensions are rounded can decide a sandbag.
+pub type Grain =
+  | smooth  // New tensions are drawn from ones that balance exactly.
+  | whole   // They're drawn from the rounded ones, and single ropes are nudged by 1 kg.
+
 // Lower is better: how badly the rules are broken, then the ballast, the ropes and a tie-break.
 pub type Score = (F64, F64, Int, F64)
 
 data Attempt {
-  kilograms: List<F64>,  // These balance exactly, and the stays have them rounded.
+  kilograms: List<F64>,  // The stays have these rounded.
   stays: List<Stay>,
-  strain: Strain,  // in the tuner's first `probe_count` probes
+  strain: Strain,  // in at least the tuner's first `probe_count` probes
   probe_count: Size = 0,
 }
 
@@ -36,20 +41,31 @@ pub type Tuner {
   set: AnchorSet,
   probes: List<Probe>,
   goal: Goal,
+  grain: Grain,
   ranking: List<(Score, Attempt)> = [],  // best first, without those that failed outright
   tried: Set<List<Stay>> = Set(),
   rng: random.Rng = random.new(0),  // The seed is fixed, so a site always gets the same plan.
 }
 
-// Doubles the tensions together, for as long as that helps.
-pub fn Tuner.new(survey: Survey, set: AnchorSet, winds: [Probe], goal: Goal) -> Tuner {
+// Starts from these tensions, and doubles them for as long as that helps.
+pub fn Tuner.new(
+  survey: Survey,
+  set: AnchorSet,
+  start: [F64],
+  winds: [Probe],
+  goal: Goal,
+  grain: Grain,
+) -> Tuner {
   probes = probe.tight_and_loose(survey.site.rope, set.spots.size, winds)
-  var tuner = Tuner { set, probes, goal }, tightest = 1.0
-  while tightest < 2.0 * F64(survey.site.rope.safe_load) {
-    before = tuner.score()
-    tuner.attempt(survey, set.even.map(share => share * tightest))
-    if before is not none and tuner.score() == before { break }
-    tightest *= 2.0
+  var tuner = Tuner { set, probes, goal, grain }, kilograms = copy start
+  while kilograms.all(tension => tension < 2.0 * F64(survey.site.rope.safe_load)) {
+    (before, tried_before) = (tuner.score(), tuner.tried.size)
+    tuner.attempt(survey, kilograms)
+
+    // While every rope is being raised to its least tension, doubling tries nothing new.
+    is_repeat = grain == :whole and tuner.tried.size == tried_before
+    if before is not none and tuner.score() == before and not is_repeat { break }
+    for edit tension in kilograms { tension *= 2.0 }
   }
 
   tuner
@@ -78,6 +94,7 @@ pub fn Tuner.improve(
   moves = [@set.even] + tensions.shifts(survey, @set.spots)
   var checked = Set<List<Stay>>()
   for _ in 0..passes {
+    if @grain == :whole { @drop_idle_probes(survey) }
     for _ in 0..draws * (@set.spots.size - 2) { @attempt(survey, @draw(moves) else return) }
     for _ in 0..max_checks {
       stays = @best() else return
@@ -88,7 +105,15 @@ pub fn Tuner.improve(
   }
 }
 
-// Every move balances, and so does the difference between two attempts.
+// Keeps just the probes that decide the leaders' strains, which makes each draw quicker.
+fn Tuner.drop_idle_probes(edit self, survey: Survey) {
+  leaders = @ranking.first_items(leader_count).map(((_, leader)) => leader.stays)
+  deciding = leaders.flat_map(stays => probe.deciding(survey, stays, @probes))
+  @probes.retain(each => each.is_reserve or deciding.has(each))
+  for edit entry in @ranking { entry.1.probe_count = 0 }
+}
+
+// Every move balances, and so does the difference between two smooth attempts.
 fn Tuner.draw(edit self, moves: [List<F64>]) -> List<F64>? {
   leaders = min(leader_count, @ranking.size)
   if leaders == 0 { return none }
@@ -110,6 +135,12 @@ fn Tuner.draw(edit self, moves: [List<F64>]) -> List<F64>? {
     add_scaled(edit kilograms, moves[@rng.below(moves.size)], step * (2.0 * @rng.float() - 1.0))
   }
 
+  if @grain == :whole {
+    for _ in 0..2 {
+      kilograms[@rng.below(kilograms.size)] += F64(@rng.below(3) - 1)
+    }
+  }
+
   kilograms
 }
 
@@ -118,17 +149,27 @@ fn add_scaled(edit kilograms: [F64], change: [F64], times: F64) {
 }
 
 fn Tuner.attempt(edit self, survey: Survey, take kilograms: List<F64>) {
-  var stays = tensions.to_stays(survey, @set.spots, kilograms) catch _ { return }
+  stays = @rounded(survey, kilograms) else return
+  if not @tried.add(stays) { return }
+  if @grain == :whole { kilograms = stays.map(stay => F64(stay.tension)) }
+  @rank(survey, Attempt { kilograms, strain: Strain.zero(stays.size), stays })
+}
+
+fn Tuner.rounded(edit self, survey: Survey, kilograms: [F64]) -> List<Stay>? {
+  if @grain == :whole {
+    return tensions.to_nearby_stays(survey, @set.spots, kilograms)
+  }
+
+  stays = tensions.to_stays(survey, @set.spots, kilograms) catch _ { return none }
 
   // Some whole tensions are the nearest for very few draws. If the goal is the cost and nothing is
   // safe yet, rounding is blurred to give those a chance. It still moves no tension by over 1 kg.
   if @score() is some((broken, _, _, _)) and broken > 0.0 {
     blurred = kilograms.map(tension => tension + 0.5 * (@rng.float() - 0.5))
-    stays = tensions.to_stays(survey, @set.spots, blurred) catch _ { return }
+    return tensions.to_stays(survey, @set.spots, blurred) catch _ { return none }
   }
 
-  if not @tried.add(stays) { return }
-  @rank(survey, Attempt { kilograms, strain: Strain.zero(stays.size), stays })
+  stays
 }
 
 // Another probe can only add to a strain, so the other attempts needn't meet it until they lead.

@@ -2,10 +2,10 @@ import vectors
 import ./samples { square, surveyed, top_heavy, with_tolerance }
 import ./search
 
-fn tuner_for(yard: Survey) -> Tuner {
+fn tuner_for(yard: Survey, grain: Grain = :smooth) -> Tuner {
   spots = tensions.counterclockwise(yard, List.filled_by(yard.site.spots.size, i => i))
   even = tensions.balanced(yard, spots) else panic("they surround the pole")
-  Tuner.new(yard, AnchorSet { spots, even }, probe.few(yard.site.wind), :ballast(2.0))
+  Tuner.new(yard, AnchorSet { spots, even }, even, probe.few(yard.site.wind), :ballast(2.0), grain)
 }
 
 fn Tuner.is_safe(self, yard: Survey) -> Bool {
@@ -21,15 +21,18 @@ test "tensions that break a rule are tuned until they keep them all" {
       with_tolerance(top_heavy.replace("safe-load=800", "safe-load=260"), 15),
     )
   )
-  var tuner = tuner_for(yard)
+
+  // In whole kilograms there are more near misses, and a pass can only rule out a few.
+  (grain, passes) = each((Grain.smooth, 3), (Grain.whole, 4))
+  var tuner = tuner_for(yard, grain)
   expect not tuner.is_safe(yard)
-  tuner.improve(yard, :cost, 3, 300, probe.all(yard.site.wind))
+  tuner.improve(yard, :cost, passes, 300, probe.all(yard.site.wind))
   expect tuner.is_safe(yard)
 }
 
 test "a pole that falls at every tension leaves nothing to tune" {
   yard = surveyed(square.replace("weight=40", "weight=4000").replace("stretch=1 ", "stretch=40 "))
-  var tuner = tuner_for(yard)
+  var tuner = tuner_for(yard, each(Grain.all))
   tuner.improve(yard, :cost, 1, 10, probe.strongest(yard.site.wind))
   expect tuner.best() is none
 }
