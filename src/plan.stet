@@ -106,7 +106,7 @@ fn choose(survey: Survey, ruled_out: [List<Stay>]) -> Layout {
 
   if not is_often_missed(survey.site) { return first }
   second = tuned(survey, :whole, ruled_out) else return first
-  if second.cost() < first.cost() { second } else { first }
+  if second.bags() < first.bags() { second } else { first }
 }
 
 fn is_often_missed(on: Site) -> Bool {
