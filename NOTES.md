@@ -34,7 +34,7 @@ The owner has settled these:
 - The sandbags, wind limits, worst figures and load on the hinge cover every mix. Cut lengths are for the low ends, and the compass table is for the printed tensions.
 - `--check` judges just the rigged ropes, by a plan's rules and margins. Readings are exact and taken with the pole upright, and `tolerance`, `max-bags` and `max-count` don't apply. It refuses a mistake in the `use` lines, even that there are more than `max-count`, and otherwise ignores them.
 - The search has no cutoff by the clock, so the same site always gets the same plan.
-- The search needn't be perfect, with or without a `tolerance` or `use` lines. If the chosen spots' `max-bags` are cut to what a plan uses, or `safe-load` to its worst load, at most one drawn site in a hundred is refused, or has its total change by more than both one bag and a tenth.
+- The search needn't be perfect, with or without a `tolerance` or `use` lines. If the chosen spots' `max-bags` are cut to what a plan uses, or `safe-load` to its worst load, at most one drawn site in a hundred is refused, or has its total change by more than both one bag and a tenth. That also goes for sites with six named ropes, and for those with 15 to 30 spots, two `use` lines and `max-count=5`, each on their own.
 - The example takes under 2 seconds. 30 spots with 4 ropes take under 10 seconds for a plan, and under 30 for a refusal. With a `tolerance`, each may take three times as long.
 
 And these are the program's own:
@@ -44,6 +44,7 @@ And these are the program's own:
 - With a `tolerance`, a plan's strongest wind of rule 6 is tried every quarter of a degree too.
 - A pole that's very slow to settle counts as having no stable rest.
 - Before a site is refused, its most promising sets of anchors are tuned, and each set of anchors is tried with its tightest rope at every whole kilogram up to 150, and in steps of 1% above that. Sets of four or more are also tried with some ropes eased to a quarter. The counts in a refusal are from those steps, and a layout that breaks several rules counts under one of them.
+- The tensions are tuned a second time, in whole kilograms, before any refusal, and for a site with two or more `use` lines, a `max-count` of five or more and no `tolerance`. That layout is only taken if there's no other, or if it saves a sandbag.
 - A `use` line never overrides a safety rule. If a rope from its spot would be too low over the path, the site gets no plan, with exit 1, and no other reason is given. A named rope may be set as loose as its least tension allows.
 - With a `tolerance`, each rope doubles the mixes to check. A site that names more than 56 spots has too many even to count, and gets no plan.
 - Anchors have to surround the pole, with every gap under 180°.

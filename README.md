@@ -104,7 +104,7 @@ Only the first of these kinds of reason that applies is given, so check again af
 3. A pole that leans too far, and ropes that can hang too low, are overloaded or need more sandbags.
 
 ## The search
-Every set of anchors that has the named spots is tried at a few tensions, and the most promising sets then have theirs tuned. There's no cutoff by the clock, so the same site always gets the same plan.
+Every set of anchors that has the named spots is tried at a few tensions, and the most promising sets then have theirs tuned. That's done a second time, in whole kilograms and starting with some ropes slack, before any site is refused. It's also done for a site with two or more `use` lines, a `max-count` of five or more and no `tolerance`, which about doubles its time. There's no cutoff by the clock, so the same site always gets the same plan.
 
 The time grows quickly with `max-count`. On four cores and with no `tolerance`, the example takes about a second. 30 spots with 4 ropes take up to 5 seconds for a plan and 10 for a refusal, and with 6 ropes, half a minute or more. With a `tolerance`, every corner has to be tried, so each further rope doubles the work for a set of anchors. The example then takes about 3 seconds, or up to 5.6 with `use` lines that call for a fourth rope, and 30 spots with 4 ropes take up to 14 for a plan and 25 for a refusal. Naming very many spots is slow: 30 take half a minute with no `tolerance`, and 8 take a minute with one. One core takes nearly four times as long. `PROGRAM=tmp/main slow/speed.py` times it.
 
@@ -141,7 +141,7 @@ The pole is taken to be rigid, on level ground, and the ropes to be springs that
 - A rope of a given length, to a given position of the collar, passes the headroom test only if it's too short to reach below the headroom anywhere over the path, whatever shape it hangs in.
 - A place counts as in the procession's way exactly when it's in a path or within 1 m of one. That a plan asks this of the pole and each chosen anchor is only tested.
 - A range's ends are its tension less and plus the tolerance, rounded outward.
-- With no `tolerance`, tuning the tensions never makes the search choose a layout with more sandbags, or lose its only one. That sites do as well as in earlier versions is only tested.
+- With no `tolerance`, tuning the tensions never makes the search choose a layout with more sandbags, or lose its only one. Nor, with or without one, does the second tuning. That sites do as well as in earlier versions is only tested.
 
 **Checked on every run,** and proved never to be skipped for a plan that's printed:
 - The plan is for the site that was read. It has from 3 to `max-count` ropes, each to a different spot and with its whole range at or above its least tension, and no spot has more than its `max-bags`.
@@ -158,6 +158,7 @@ All these checks are on the mast as the program's formulas work it out, in float
 **Only tested:**
 - That the formulas are right, and accurate enough. That goes for the wind's loads, the weights on the pole, the test of stability, the collar's position, and each rope's stretch, sag, pull and least tension.
 - That real ropes behave like the formulas' parabolas. To allow for the difference, the checks up to each limit add 2% to a pull and a tenth to the lean, and that isn't always enough. With steep, heavy ropes, a finer model has needed 2.5% more ballast, and has leaned 2.4% past the lean limit. The winds over a limit have no such margin, and that model has fallen half a km/h sooner.
+- That the rest that's found is the one that the pole would reach. It's looked for in long steps, and again in short ones before a limit is lowered for a fall or a lean. On drawn masts with two ropes nearly in line, that passes and fails the same ones as a plain model that lets the pole down in tiny moves.
 - That each wind is tried from 72 directions, and each limit from 1,440. The proofs take the directions from the code as they are.
 - Winds between the directions and speeds that are checked. The checked winds push 0.1% harder, which covers a load that changes smoothly with the direction, and the 1,440 directions are for one that peaks as a rope goes slack. Neither is a proof, and a sharp peak could still be missed by a hair.
 - Mixes between the corners, and so that every reading within a plan's ranges passes `--check` with limits no lower. The search for harder mixes could miss one. Of 414 drawn layouts, two had a load that peaked inside the ranges, by at most 0.2%. Of some 7,000 sets of readings drawn for 173 plans with heavy poles, all passed.
