@@ -1,4 +1,5 @@
 # Reviews
+The two bugs below have been fixed, and `--check` now gives the warnings that it lacked. The owner has accepted the other gaps.
 
 ## 2027-01-08, at ab77d98
 A second review, of what the one below didn't try. The code is the same, so that one's bug and gaps still stand. There's one new bug, a wrong refusal. There was no panic.
