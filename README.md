@@ -106,7 +106,7 @@ Only the first of these kinds of reason that applies is given, so check again af
 ## The search
 Every set of anchors that has the named spots is tried at a few tensions, and the most promising sets then have theirs tuned. That's done a second time, in whole kilograms and starting with some ropes slack, before any site is refused. It's also done for a site with two or more `use` lines, a `max-count` of five or more and no `tolerance`, which about doubles its time. There's no cutoff by the clock, so the same site always gets the same plan.
 
-The time grows quickly with `max-count`. On four cores and with no `tolerance`, the example takes about a second. 30 spots with 4 ropes take up to 5 seconds for a plan and 10 for a refusal, and with 6 ropes, half a minute or more. With two `use` lines and 5 ropes, they take up to 7 seconds. With a `tolerance`, every corner has to be tried, so each further rope doubles the work for a set of anchors. The example then takes about 3 seconds, or up to 5.6 with `use` lines that call for a fourth rope, and 30 spots with 4 ropes take up to 14 for a plan and 25 for a refusal. Naming very many spots is slow: 30 take 45 seconds with no `tolerance`, and 8 take a minute with one. One core takes nearly four times as long. `PROGRAM=tmp/main slow/speed.py` times it.
+The time grows quickly with `max-count`. On four cores and with no `tolerance`, the example takes about a second. 30 spots with 4 ropes take up to 6 seconds for a plan and 15 for a refusal, and with 6 ropes, half a minute or more. With two `use` lines and 5 ropes, they take up to 7 seconds. With a `tolerance`, every corner has to be tried, so each further rope doubles the work for a set of anchors. The example then takes about 3 seconds, or up to 5.6 with `use` lines that call for a fourth rope, and 30 spots with 4 ropes take up to 14 for a plan and 28 for a refusal. A plan that only the second tuning finds takes as long as a refusal. Naming very many spots is slow: 30 take 45 seconds with no `tolerance`, and 8 take a minute with one. One core takes nearly four times as long. `PROGRAM=tmp/main slow/speed.py` times it.
 
 The search doesn't try every tension, so it can miss a cheaper layout, or refuse a site where one only just works. To see how often, test/cuts.py plans drawn sites, cuts a limit to exactly what each plan needs, and plans them again. Of 1,000 sites, 626 had a plan: 400 with three ropes, 203 with four and 23 with five. Of 600 with a `tolerance` from 1 to 50, 338 had a plan: 223 with three ropes, 101 with four and 14 with five. With one to three `use` lines, 169 of 400 sites had a plan, and 30 of 100 with a `tolerance`. About half of those drawn name spots that are side by side.
 
