@@ -32,6 +32,10 @@ expect_text err 'no such file or folder'
 expect_exit 3 sh -c '"$0" "$1" > /dev/full' "$PROGRAM" "$examples/courtyard.txt"
 expect_text err 'the output is incomplete'
 
+cat "$examples/courtyard.txt" "$examples/rigged.txt" > tight
+expect_exit 1 "$PROGRAM" --check < tight
+diff "$examples/rigged.out" out
+
 { cat "$examples/courtyard.txt"; echo 'rigged neem tension=40 bags=9'; } > rigged
 expect_exit 1 "$PROGRAM" --check rigged
 expect_text out 'The pole can fall.'
