@@ -4,6 +4,10 @@ import ./site_file
 import ./survey { Survey }
 import ./trial { Stay }
 
+const courtyard_file: [u8] = embed "../examples/courtyard.txt"
+pub const courtyard: Text = courtyard_file.utf8_lossy()
+pub const exact_courtyard: Text = courtyard.replace("tolerance=20", "")
+
 // The collar is 8 m up and each anchor is 6 m out, so every rope spans 10 m.
 pub const square = """
   pole height=10 collar=8 diameter=0.1 weight=40
@@ -94,6 +98,20 @@ pub const inner_peak = """
   anchor c 2.9,8.91 friction=0.5
   anchor d -4.75,1.44 friction=0.5
 
+  """
+
+// Each spot has room for just the bags that the best layout puts there.
+pub const just_enough_room = """
+  pole height=9 collar=5.7 diameter=0.15 weight=131
+  banner height=7.2 area=2.2 weight=1
+  rope stretch=10 at=200 safe-load=350 diameter=0.012 weight=0.1
+  wind banners=27 storm=65
+  sandbag weight=40
+  anchor south 0.1,-9 friction=0.8 max-bags=4
+  anchor east 4.8,1.4 friction=0.7 max-bags=4
+  anchor north 3.1,7.6 friction=0.6 max-bags=3
+  anchor west -6.8,1.8 friction=0.6 max-bags=5
+  path width=3 headroom=2.5 -3.6,13.5 -0.9,2.3 -7.3,-11.9
   """
 
 // Takes the tension and the bags for each of a site's first spots.
