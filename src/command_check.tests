@@ -5,30 +5,13 @@ import ./samples { courtyard, square }
 
 fn judged(exit_code: u8, stdout: Str) -> CommandResult { CommandResult { exit_code, stdout } }
 
-test "the courtyard passes the check when it's rigged a little tight" with scenarios {
+test "the courtyard passes when it's a little tight, even if a use line names a spot with no rope"
+    with scenarios {
   site_text = courtyard + """
     rigged neem tension=46 bags=9
     rigged tulsi tension=35 bags=9
     rigged bell tension=32 bags=9
-    """
-  with_tool(() => {
-    expect run_command("--check", input: site_text) == judged(0, """
-      Take the banners down before gusts pass 37 km/h.
-      Without them, the mast holds in gusts up to 62 km/h. Keep everyone away above that.
-      It stands the winds asked for.
-      The hinge and its base must take 148 kg down and 9 kg sideways.
-      The pole's own strength wasn't checked.
-
-      """)
-  })
-}
-
-test "the check ignores a use line, even for a spot that has no rope" with scenarios {
-  site_text = courtyard + """
-    rigged neem tension=46 bags=9
-    rigged tulsi tension=35 bags=9
-    rigged bell tension=32 bags=9
-    use kitchen
+    {each("", "use kitchen")}
     """
   with_tool(() => {
     expect run_command("--check", input: site_text) == judged(0, """

@@ -14,8 +14,7 @@ test "the example gets its plan" with scenarios {
   })
 }
 
-test "with no tolerance, the example gets the plan that it had before there were ranges"
-    with scenarios {
+test "with no tolerance, the example gets a plan with exact tensions" with scenarios {
   site_text = courtyard.replace("tolerance=20", each("", "tolerance=0"))
   with_tool(() => {
     expect run_command("", input: site_text) == CommandResult { stdout: exact_plan.utf8_lossy() }

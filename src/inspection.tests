@@ -1,5 +1,5 @@
 import ./plan
-import ./samples { narrow_valley, square, steel, surveyed, top_heavy }
+import ./samples { false_fall, narrow_valley, square, steel, surveyed, top_heavy }
 import ./site
 
 // Takes the tension and the bags for each of a site's first spots.
@@ -63,13 +63,7 @@ test "the site's winds get the fine sweep" {
 }
 
 test "a pole isn't taken to fall in a wind between two coarse directions, if it rests there" {
-  // Striding misses its rest in a wind of 20 km/h from 64.75°.
-  text = top_heavy
-    .replace("a -3.4", "a -3")
-    .replace("c 2.2", "c 2")
-    .replace("weight=90", "weight=140")
-    .replace("banners=33 storm=59", "banners=20 storm=20")
-  expect judged(text, [(41, 99), (13, 99), (69, 99)]).reasons == []
+  expect judged(false_fall, [(41, 99), (13, 99), (69, 99)]).reasons == []
 }
 
 test "a pole that's slow to settle isn't taken to have fallen" {

@@ -1,5 +1,5 @@
 import ./reserve
-import ./samples { inner_peak, rigging, square, surveyed, top_heavy }
+import ./samples { false_fall, inner_peak, rigging, square, surveyed, top_heavy }
 import ./tensions
 import ./trial { Weather }
 
@@ -91,16 +91,11 @@ test "a site gets its plan when one pair of ropes has to be much tighter than th
   expect make(yard).limits.take_down >= 36
 }
 
-test "a site gets its plan when the cheapest layout fails only the fine sweep" {
-  // With rope c at 69 kg, a hasty search finds no rest in a wind from 64.75°.
-  yard = surveyed(
-    top_heavy
-      .replace("a -3.4", "a -3")
-      .replace("c 2.2", "c 2")
-      .replace("weight=90", "weight=140")
-      .replace("banners=33 storm=59", "banners=20 storm=20")
-      .replace("safe-load=800", "safe-load=79")
-  )
+test "a site gets its plan when a hasty search takes its cheapest layout to fall" {
+  yard = surveyed(false_fall.replace("safe-load=800", "safe-load=79"))
+  seems_to_fall = rigging([(41, 0), (13, 0), (69, 0)]).stays()
+  expect search.sized_in_full(yard.hasty(), seems_to_fall, none) fails :unstable
+  expect search.sized_in_full(yard, seems_to_fall, none) is not none
   expect search.sized_in_full(yard, rigging([(42, 0), (13, 0), (70, 0)]).stays(), none) is not none
   expect make(yard).limits.take_down >= 20
 }

@@ -38,6 +38,14 @@ pub const top_heavy = """
 
   """
 
+// With its ropes at 41, 13 and 69 kg, this pole only seems to fall in a wind of 20 km/h from
+// 64.75°. Striding misses its rest there, and creeping finds it.
+pub const false_fall: Text = top_heavy
+  .replace("a -3.4", "a -3")
+  .replace("c 2.2", "c 2")
+  .replace("weight=90", "weight=140")
+  .replace("banners=33 storm=59", "banners=20 storm=20")
+
 // Ropes a and b are nearly in line, so the pole rests in a long, narrow valley, with a ridge in it.
 pub const narrow_valley = """
   pole height=12 collar=10.2 diameter=0.1 weight=400
