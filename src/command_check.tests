@@ -196,3 +196,66 @@ test "the check needs a rigged line, and one rope lets the pole fall" with scena
       """)
   })
 }
+
+test "bags that only hold in a calm give a limit of 0 km/h" with scenarios {
+  site_text = """
+    pole height=10 collar=8 diameter=0.1 weight=40
+    banner height=6 area=9 weight=2
+    rope stretch=1 at=200 safe-load=300 diameter=0.01 weight=0.07
+    wind banners=30 storm=54
+    sandbag weight=1 safety=10
+    anchor north 0,6 friction=0.5
+    anchor east 6,0 friction=0.5
+    anchor south 0,-6 friction=0.5
+    anchor west -6,0 friction=0.5
+    rigged north tension=50 bags=1026
+    rigged east tension=50 bags=1026
+    rigged south tension=50 bags=1026
+    rigged west tension=50 bags=1026
+    """
+  with_tool(() => {
+    expect run_command("--check", input: site_text) == judged(1, """
+      Take the banners down before gusts pass 0 km/h.
+      Without them, the mast holds in gusts up to 1 km/h. Keep everyone away above that.
+      It doesn't stand the winds asked for:
+        north needs more sandbags: 1766 in all.
+        east needs more sandbags: 1766 in all.
+        south needs more sandbags: 1766 in all.
+        west needs more sandbags: 1766 in all.
+      No procession path was given, so headroom wasn't checked.
+      The hinge and its base must take 205 kg down and 1 kg sideways.
+      The pole's own strength wasn't checked.
+
+      """)
+  })
+}
+
+test "a mast that can fall in the site's winds still gets the limits that it's safe for"
+    with scenarios {
+  site_text = """
+    pole height=9 collar=7.6 diameter=0.1 weight=45
+    rope stretch=3 at=200 safe-load=350 diameter=0.016 weight=0.115
+    wind banners=19 storm=36
+    sandbag weight=25
+    lamp height=9 area=0.2 weight=11
+    banner height=6.3 area=1.1 weight=1
+    anchor a 3.9,2.2 friction=0.5
+    anchor b -1.6,2.5 friction=0.5
+    anchor c 0.6,-2.5 friction=0.5
+    rigged c tension=78 bags=11
+    rigged a tension=16 bags=5
+    rigged b tension=66 bags=10
+    """
+  with_tool(() => {
+    expect run_command("--check", input: site_text) == judged(1, """
+      Take the banners down before gusts pass 23 km/h.
+      Without them, the mast holds in gusts up to 31 km/h. Keep everyone away above that.
+      It doesn't stand the winds asked for:
+        The pole can fall.
+      No procession path was given, so headroom wasn't checked.
+      The hinge and its base must take 217 kg down and 2 kg sideways.
+      The pole's own strength wasn't checked.
+
+      """)
+  })
+}

@@ -15,6 +15,8 @@ test "a site that can't be read exits with 2" with scenarios {
     expect run_command("", input: "") == refused(2, "guyropes: there's no pole line\n")
     expect run_command("", input: "\npole") == refused(2, "guyropes: line 2: pole needs height=\n")
     expect run_command("", input: [u8(0xff)]) == refused(2, "guyropes: the site isn't UTF-8 text\n")
+    expect run_command("", input: square + "anchor well 6.000,0 friction=0.4")
+      == refused(2, "guyropes: line 10: east is already at that place\n")
     expect run_command("--help").stdout.contains("anchor NAME EAST,NORTH")
     expect run_command("--help").stdout.contains("use NAME")
   })
