@@ -15,8 +15,8 @@ pub fn for_each_batch(survey: Survey, handle: fn([AnchorSet])) {
   required = survey.site.required
   if required.any(spot => survey.is_blocked(spot)) { return }
 
-  all = List.filled_by(survey.site.spots.size, spot => Size(spot))
-  usable = tensions.counterclockwise(survey, all.filter(spot => not survey.is_blocked(spot)))
+  clear = survey.site.all_spots().filter(spot => not survey.is_blocked(spot))
+  usable = tensions.counterclockwise(survey, clear)
   optional = usable.filter(spot => not required.has(spot))
   var batch = List<AnchorSet>()
   for count in max(3, required.size)..=min(survey.site.rope.max_count, usable.size) {

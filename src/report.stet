@@ -3,6 +3,7 @@ import printf
 import unicode
 import ./behavior
 import ./inspection { Reason, Verdict }
+import ./layout { Anchor, Layout }
 import ./limits { Limits }
 import ./mixes
 import ./obstacle
@@ -17,8 +18,8 @@ const strength_note = "The pole's own strength wasn't checked.\n"
 pub fn describe(survey: Survey, chosen: Plan) -> Text {
   sections = [
     wind_limits(survey, chosen.limits),
-    rigging(survey, chosen),
-    path_note(survey, chosen),
+    rigging(survey, chosen.layout),
+    path_note(survey, chosen.layout),
     behavior.describe(survey, chosen),
   ]
   sections.join("\n") + strength_note
@@ -30,40 +31,59 @@ fn wind_limits(survey: Survey, found: Limits) -> Text {
   "Take the banners down before gusts pass {found.take_down} km/h.\nWithout them, {limit}"
 }
 
-fn rigging(survey: Survey, chosen: Plan) -> Text {
-  var rows: List<List<Text>> = [
-    ["Anchor", "Place", "Cut length", "Tight length", "Tension", "Sandbags"],
-  ]
-  for anchor in chosen.layout.anchors {
-    spot = survey.site.spots[anchor.stay.spot]
-    rows.push([
-      spot.name,
-      "{plain(spot.place.east)},{plain(spot.place.north)}",
-      "{(cut_decimeters(survey, anchor.stay) / 10.0).to_fixed(1)} m",
-      "{survey.span(anchor.stay.spot).to_fixed(2)} m",
-      "{anchor.stay.tension} kg",
-      "{anchor.bags}",
-    ])
-  }
-
-  var advice = "Set the tensions at the anchors, in still air, with the pole upright.\n"
-  if survey.site.rope.tolerance > 0 {
-    column: List<Text> =
-      ["Range"] + chosen.layout.anchors.map(anchor => range(survey.site.rope, anchor.stay))
-    for i, edit row in rows { row.insert(row.size - 1, column[i]) }
-    advice += "Measure them each day with the pole upright, and keep each within its range.\n"
-  }
-
-  rope = chosen.layout.anchors.sum(anchor => cut_decimeters(survey, anchor.stay)) / 10.0
-  unicode.format_table(rows, List.filled_by(rows[0].size, i => if i < 2 { :left } else { :right }))
-    + "\nBring {chosen.layout.bags()} sandbags of {plain(survey.site.sandbag.weight)} kg and "
-    + "{rope.to_fixed(1)} m of rope, with {plain(survey.site.rope.knots)} m of each length for knots.\n"
+fn rigging(survey: Survey, chosen: Layout) -> Text {
+  rope_table(survey, chosen)
+    + "\n"
+    + totals(survey, chosen)
     + spots_note(survey, "As you asked, the ropes include", survey.site.required)
-    + advice
+    + advice(survey.site.rope)
 }
 
-fn range(rope: Rope, stay: Stay) -> Text {
-  "{rope.low_end(stay.tension)}-{rope.high_end(stay.tension)} kg"
+table Column   | heading: Str   | alignment: unicode.Align {
+  anchor       | "Anchor"       | :left
+  place        | "Place"        | :left
+  cut_length   | "Cut length"   | :right
+  tight_length | "Tight length" | :right
+  tension      | "Tension"      | :right
+  range        | "Range"        | :right
+  sandbags     | "Sandbags"     | :right
+}
+
+fn Column.cell(self, survey: Survey, anchor: Anchor) -> Text {
+  (stay, rope) = (anchor.stay, survey.site.rope)
+  spot = survey.site.spots[stay.spot]
+  match self {
+    :anchor => spot.name
+    :place => "{plain(spot.place.east)},{plain(spot.place.north)}"
+    :cut_length => "{(cut_decimeters(survey, stay) / 10.0).to_fixed(1)} m"
+    :tight_length => "{survey.span(stay.spot).to_fixed(2)} m"
+    :tension => "{stay.tension} kg"
+    :range => "{rope.low_end(stay.tension)}-{rope.high_end(stay.tension)} kg"
+    :sandbags => "{anchor.bags}"
+  }
+}
+
+fn rope_table(survey: Survey, chosen: Layout) -> Text {
+  columns = Column.all.filter(column => column != :range or survey.site.rope.has_ranges())
+  var rows: List<List<Text>> = [columns.map(column => copy column.heading)]
+  for anchor in chosen.anchors {
+    rows.push(columns.map(column => column.cell(survey, anchor)))
+  }
+
+  unicode.format_table(rows, columns.map(column => column.alignment))
+}
+
+fn totals(survey: Survey, chosen: Layout) -> Text {
+  meters = chosen.anchors.sum(anchor => cut_decimeters(survey, anchor.stay)) / 10.0
+  (bag, knots) = (plain(survey.site.sandbag.weight), plain(survey.site.rope.knots))
+  "Bring {chosen.bags()} sandbags of {bag} kg and {meters.to_fixed(1)} m of rope, "
+    + "with {knots} m of each length for knots.\n"
+}
+
+fn advice(rope: Rope) -> Text {
+  setting = "Set the tensions at the anchors, in still air, with the pole upright.\n"
+  if not rope.has_ranges() { return setting }
+  setting + "Measure them each day with the pole upright, and keep each within its range.\n"
 }
 
 // A rope is longest at the low end of its range.
@@ -72,7 +92,7 @@ fn cut_decimeters(survey: Survey, stay: Stay) -> F64 {
   (10.0 * (trial.unstretched_length(survey, eased) + F64(survey.site.rope.knots))).ceil()
 }
 
-fn path_note(survey: Survey, chosen: Plan) -> Text {
+fn path_note(survey: Survey, chosen: Layout) -> Text {
   if survey.site.legs.is_empty() { return no_path_note }
 
   "Every rope clears the procession path, even when it's slack.\n"
@@ -80,37 +100,33 @@ fn path_note(survey: Survey, chosen: Plan) -> Text {
     + obstacle_note(survey, chosen)
 }
 
-fn obstacle_note(survey: Survey, chosen: Plan) -> Text {
+fn obstacle_note(survey: Survey, chosen: Layout) -> Text {
   var names = List<Text>()
   if obstacle.is_in_the_way(Place { east: 0, north: 0 }, survey.site.legs) {
     names.push("the pole")
   }
 
-  for anchor in chosen.layout.anchors {
+  for anchor in chosen.anchors {
     spot = survey.site.spots[anchor.stay.spot]
-    if obstacle.is_in_the_way(spot.place, survey.site.legs) {
-      names.push(printf.replace_control_chars(spot.name))
-    }
+    if obstacle.is_in_the_way(spot.place, survey.site.legs) { names.push(spot.name) }
   }
 
-  if names.is_empty() { return "" }
-  "Fence off what stands in the path or within 1 m of it: {names.join(", ")}.\n"
+  names_note("Fence off what stands in the path or within 1 m of it", names)
 }
 
 fn blocked_note(survey: Survey) -> Text {
-  var names = List<Text>()
-  for i, spot in survey.site.spots {
-    if survey.is_blocked(i) { names.push(printf.replace_control_chars(spot.name)) }
-  }
-
-  if names.is_empty() { return "" }
-  "Left out, as a rope from there would be too low over the path: {names.join(", ")}.\n"
+  blocked = survey.site.all_spots().filter(spot => survey.is_blocked(spot))
+  spots_note(survey, "Left out, as a rope from there would be too low over the path", blocked)
 }
 
 fn spots_note(survey: Survey, opening: Str, spots: [Size]) -> Text {
-  names = spots.map(spot => printf.replace_control_chars(survey.site.spots[spot].name))
+  names_note(opening, spots.map(spot => survey.site.spots[spot].name))
+}
+
+// With no names, there's no note.
+fn names_note(opening: Str, names: [Text]) -> Text {
   if names.is_empty() { return "" }
-  "{opening}: {names.join(", ")}.\n"
+  "{opening}: {printf.replace_control_chars(names.join(", "))}.\n"
 }
 
 pub fn explain(survey: Survey, failure: NoLayout) -> Text {

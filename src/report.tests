@@ -50,3 +50,8 @@ test "a refusal gives a named spot that's too low, even if there are too many mi
   expect refusal(text, named).contains("found.\nA rope from these named spots")
   expect refusal(text, named).contains("path: low2.\nOnly layouts")
 }
+
+test "a list of names is safe to print, and an empty one gives no note" {
+  expect names_note("Mind", ["well", "ga\u{1b}te"]) == "Mind: well, ga\u{fffd}te.\n"
+  expect names_note("Mind", []) == ""
+}

@@ -43,6 +43,9 @@ pub data Rope {
   tolerance: Tolerance,
 }
 
+// Without ranges, the tensions are exact.
+pub fn Rope.has_ranges(self) -> Bool { @tolerance > 0 }
+
 // The ends of a tension's range, in whole kilograms.
 pub fn Rope.low_end(self, tension: Int) -> Int {
   claim 100 * result <= tension * (100 - @tolerance) < 100 * (result + 1)
@@ -93,6 +96,8 @@ pub data Site {
   rigged: List<Rigged>,
   required: List<Size>,  // the spots that a plan has to use, in the order of their lines
 }
+
+pub fn Site.all_spots(self) -> List<Size> { List.filled_by(@spots.size, spot => Size(spot)) }
 
 // In whole kilograms. With any less, a rope could sag by more than an eighth of the collar's
 // height. Much less would leave it on the ground, where a pull no longer says how long it is.
