@@ -122,7 +122,7 @@ fn for_each_strain(survey: Survey, stays: [Stay], probes: [Probe], handle: fn(Pr
     test_run = Trial.new(survey, mix, alike[0].weather)
     for probe in alike {
       if not probe.is_reserve {
-        handle(probe, test_run.strain(probe.from, probe.side) catch _ { fail FailedIn { probe } })
+        handle(probe, test_run.strain(probe.from, probe.side) else fail FailedIn { probe })
       } else if not test_run.stands(probe.from, probe.side) {
         fail FailedIn { probe }
       }

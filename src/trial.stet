@@ -21,6 +21,12 @@ const drag_coefficient = 1.3
 const pull_margin = 1.02
 pub const lean_margin = 1.1
 
+// A pole counts as fallen if its ropes only catch it more than this many degrees past its limit.
+const reserve_lean = 5.0
+
+// The search doesn't try to mend a layout that puts over this many times its safe load on a rope.
+const hopeless_overload = 4.0
+
 // Where the wind comes from, in quarters of a degree clockwise from the north.
 pub const directions = 1440
 pub type Direction = Int where 0 <= it < directions
@@ -75,6 +81,7 @@ pub data Rest {
 }
 
 pub data RopeAtRest {
+  span: F64,     // from its anchor to the collar
   tension: F64,  // at its middle
   peak: F64,     // no part of it carries more
   pull: Pull,
@@ -177,17 +184,28 @@ pub fn Trial.new(survey: Survey, stays: [Stay], weather: Weather) -> Trial {
   }
 }
 
-fn downwind(from: Direction) -> Vector {
+// Every rest needs its wind's direction several times, so these are worked out just once.
+const downwinds: List<Vector> = List.filled_by(directions, from => {
   angle = (360.0 * F64(from) / F64(directions)).to_radians()
   vec2(-angle.sin(), -angle.cos())
-}
+})
+
+fn downwind(from: Direction) -> Vector { downwinds[from] }
 
 fn Trial.bowed(self, from: Direction) -> Mast {
   @mast.bowed_by(vectors.Vec3.of(downwind(from).scale(@rope_drag), -F64(@survey.site.rope.weight)))
 }
 
-// If the pole seems to fall, or to lean by more than `allowed` degrees, it's let down again slowly.
-fn Trial.settle(self, bowed: Mast, from: Direction, side: Side, allowed: F64) -> Vector? {
+// A quick look for a rest can step over it. This says which of that look's answers are doubted, so
+// that the pole is let down again slowly.
+type Doubt = fall | fall_or_lean_over(degrees: F64)
+
+fn Doubt.applies_to(self, quick: Vector?) -> Bool {
+  tilt = quick else return true
+  self is :fall_or_lean_over(degrees) and lean.degrees(tilt) > degrees
+}
+
+fn Trial.settle(self, bowed: Mast, from: Direction, side: Side, doubt: Doubt) -> Vector? {
   claim if result is some(tilt) {
     bowed.is_stable_rest(downwind(from).scale(@push_moment), tilt)
   }
@@ -196,17 +214,34 @@ fn Trial.settle(self, bowed: Mast, from: Direction, side: Side, allowed: F64) ->
   across = toward.perpendicular().scale(F64(@survey.site.pole.max_lean).to_radians().sin())
   (wind, start) = (toward.scale(@push_moment), if side == :left { across } else { -across })
   quick = bowed.settle(wind, start, :striding, @survey.max_steps())
-  if @survey.is_hasty or (quick is some(tilt) and lean.degrees(tilt) <= allowed) { return quick }
+  if @survey.is_hasty or not doubt.applies_to(quick) { return quick }
   bowed.settle(wind, start, :creeping, @survey.max_steps())
+}
+
+// Where the pole has stopped, before its ropes are measured.
+data Pose { from: Direction, bowed: Mast, tilt: Vector, lean: F64 }
+
+// Returns none if the pole has no rest.
+fn Trial.let_go(self, from: Direction, side: Side, doubt: Doubt) -> Pose? {
+  claim if result is some(pose) {
+    identical(pose.bowed, @bowed(from))
+      and identical(pose.lean, lean.degrees(pose.tilt))
+      and @is_balanced(from, pose.tilt)
+  }
+
+  bowed = @bowed(from)
+  tilt = try @settle(bowed, from, side, doubt)
+  Pose { from, bowed, tilt, lean: lean.degrees(tilt) }
 }
 
 spec fn Trial.is_balanced(self, from: Direction, tilt: Vector) -> Bool {
   @bowed(from).is_stable_rest(downwind(from).scale(@push_moment), tilt)
 }
 
-// A pole counts as fallen if its ropes only catch it more than 5° past its lean limit.
+// This spells out the 5° of the reserve on purpose, so that a slip in `reserve_lean` fails a proof.
 pub spec fn Trial.is_standing(self, from: Direction, side: Side) -> Bool {
-  @settle(@bowed(from), from, side, F64(@survey.site.pole.max_lean) + 5.0) is some(tilt)
+  @settle(@bowed(from), from, side, :fall_or_lean_over(F64(@survey.site.pole.max_lean) + 5.0))
+      is some(tilt)
     and @is_balanced(from, tilt)
     and lean.degrees(tilt) <= F64(@survey.site.pole.max_lean) + 5.0
 }
@@ -214,54 +249,20 @@ pub spec fn Trial.is_standing(self, from: Direction, side: Side) -> Bool {
 pub fn Trial.stands(self, from: Direction, side: Side) -> Bool {
   claim result == @is_standing(from, side)
 
-  tilt = @settle(@bowed(from), from, side, F64(@survey.site.pole.max_lean) + 5.0) else return false
-  lean.degrees(tilt) <= F64(@survey.site.pole.max_lean) + 5.0
+  fallen = F64(@survey.site.pole.max_lean) + reserve_lean
+  @let_go(from, side, :fall_or_lean_over(fallen)) is some(pose) and pose.lean <= fallen
 }
 
 // Fails with the first rule that the rest breaks. It doesn't look at the ballast.
 pub fn Trial.rest(self, from: Direction, side: Side) -> Rest {
   claim if succeeds { @is_safe(from, result) }
 
-  bowed = @bowed(from)
-  tilt = @settle(bowed, from, side, F64(@survey.site.pole.max_lean) / lean_margin)
-    else fail Fault.unstable
-  degrees = lean.degrees(tilt)
-  if not (degrees * lean_margin <= F64(@survey.site.pole.max_lean)) { fail Fault.leans }
-
-  collar = headroom.to_point(@mast.collar_at(tilt))
-  var ropes = List<RopeAtRest>(), down = @weight, sideways = downwind(from).scale(@push)
-  for i, stay in @stays {
-    invariant ropes.size == i
-    invariant every j in 0..i {
-      @is_safe_rope(@stays[j], bowed.guys[j].bow, tilt, collar, ropes[j])
-    }
-
-    (rope, on_pole) = @rope_at(i, bowed.guys[i].bow, tilt, F64(@survey.site.rope.safe_load))
-    if not @survey.clearances[stay.spot].allows(collar, rope.length) { fail Fault.too_low }
-    ropes.push(rope)
-    down -= on_pole.z
-    sideways += on_pole.xy()
-  }
-
-  Rest { tilt, lean: degrees, collar, ropes, foot_down: down, foot_sideways: sideways.length() }
-}
-
-// Measures a rest whether or not it keeps the rules. It only fails if there's no rest, or if a rope
-// is hopelessly overloaded.
-pub fn Trial.strain(self, from: Direction, side: Side) -> Strain {
-  on = @survey.site
-  bowed = @bowed(from)
-
-  // The search measures a great many rests that lean too far, so those get no second look.
-  tilt = @settle(bowed, from, side, 90.0) else fail Fault.unstable
-  collar = headroom.to_point(@mast.collar_at(tilt))
-  var found = Strain { bags: [], lean: lean.degrees(tilt) * lean_margin / F64(on.pole.max_lean) }
-  for i, stay in @stays {
-    (rope, _) = @rope_at(i, bowed.guys[i].bow, tilt, 4.0 * F64(on.rope.safe_load))
-    span = bowed.span(bowed.guys[i], tilt)
-    found.bags.push(ballast.unrounded_bags(on.sandbag, on.spots[stay.spot].friction, rope.pull))
-    found.load = max(found.load, rope.peak / F64(on.rope.safe_load))
-    found.sag = max(found.sag, @survey.clearances[stay.spot].share_used(collar, span, rope.length))
+  pose = @let_go(from, side, @doubt_at_limit()) else fail Fault.unstable
+  if @leans_too_far(pose.lean) { fail Fault.leans }
+  found = @measure(pose)
+  for i, rope in found.ropes {
+    if @is_overloaded(rope) { fail Fault.overloaded }
+    if @is_too_low(found, i) { fail Fault.too_low }
   }
 
   found
@@ -269,45 +270,92 @@ pub fn Trial.strain(self, from: Direction, side: Side) -> Strain {
 
 // Judges a rest as `rest` does, but goes on past a broken rule. Returns none if there's no rest.
 pub fn Trial.condition(self, from: Direction, side: Side) -> Condition? {
-  on = @survey.site
-  bowed = @bowed(from)
-  tilt = try @settle(bowed, from, side, F64(on.pole.max_lean) / lean_margin)
-  collar = headroom.to_point(@mast.collar_at(tilt))
-  var ropes = List<RopeCondition>()
-  for i, stay in @stays {
-    (rope, _) = @rope_at(i, bowed.guys[i].bow, tilt, F64.infinity()) catch _ {
-      panic("a rope at rest has a finite load")
-    }
+  found = @measure(try @let_go(from, side, @doubt_at_limit()))
+  ropes = List.filled_by(found.ropes.size, i => RopeCondition {
+    is_too_low: @is_too_low(found, i),
+    is_overloaded: @is_overloaded(found.ropes[i]),
+    bags: ballast.bags_for(@survey.site.sandbag, @friction(i), found.ropes[i].pull),
+  })
 
-    ropes.push(RopeCondition {
-      is_too_low: not @survey.clearances[stay.spot].allows(collar, rope.length),
-      is_overloaded: rope.peak > F64(on.rope.safe_load),
-      bags: ballast.bags_for(on.sandbag, on.spots[stay.spot].friction, rope.pull),
-    })
+  Condition { leans_too_far: @leans_too_far(found.lean), ropes }
+}
+
+// Says how near a rest is to each limit, whether or not it keeps them. Returns none if there's no
+// rest, or if a rope is hopelessly overloaded.
+pub fn Trial.strain(self, from: Direction, side: Side) -> Strain? {
+  on = @survey.site
+
+  // The search measures a great many rests that lean too far, so those get no second look.
+  found = @measure(try @let_go(from, side, :fall))
+  var shares = Strain { bags: [], lean: found.lean * lean_margin / F64(on.pole.max_lean) }
+  for i, rope in found.ropes {
+    if rope.peak > hopeless_overload * F64(on.rope.safe_load) { return none }
+    clearance = @survey.clearances[@stays[i].spot]
+    shares.bags.push(ballast.unrounded_bags(on.sandbag, @friction(i), rope.pull))
+    shares.load = max(shares.load, rope.peak / F64(on.rope.safe_load))
+    shares.sag = max(shares.sag, clearance.share_used(found.collar, rope.span, rope.length))
   }
 
-  Condition { leans_too_far: lean.degrees(tilt) * lean_margin > F64(on.pole.max_lean), ropes }
+  shares
+}
+
+fn Trial.doubt_at_limit(self) -> Doubt {
+  :fall_or_lean_over(F64(@survey.site.pole.max_lean) / lean_margin)
+}
+
+fn Trial.leans_too_far(self, degrees: F64) -> Bool {
+  not (degrees * lean_margin <= F64(@survey.site.pole.max_lean))
+}
+
+fn Trial.is_overloaded(self, rope: RopeAtRest) -> Bool {
+  not (rope.peak <= F64(@survey.site.rope.safe_load))
+}
+
+fn Trial.is_too_low(self, rest: Rest, index: Size) -> Bool {
+  not @survey.clearances[@stays[index].spot].allows(rest.collar, rest.ropes[index].length)
+}
+
+fn Trial.friction(self, index: Size) -> site.Friction {
+  @survey.site.spots[@stays[index].spot].friction
+}
+
+// Works out the collar's place and each rope's load, without judging them.
+fn Trial.measure(self, pose: Pose) -> Rest {
+  claim identical(result.tilt, pose.tilt)
+    and identical(result.lean, pose.lean)
+    and result.collar == headroom.to_point(@mast.collar_at(pose.tilt))
+    and result.ropes.size == @stays.size
+    and every i, stay in @stays {
+      @follows_tilt(stay, pose.bowed.guys[i].bow, pose.tilt, result.ropes[i])
+    }
+
+  Pose { from, bowed, tilt, .. } = pose
+  var ropes = List<RopeAtRest>(), down = @weight, sideways = downwind(from).scale(@push)
+  ropes.reserve(@stays.size)
+  for i in 0..@stays.size {
+    invariant ropes.size == i
+    invariant every j in 0..i { @follows_tilt(@stays[j], bowed.guys[j].bow, tilt, ropes[j]) }
+
+    (rope, on_pole) = @rope_at(i, bowed.guys[i].bow, tilt)
+    ropes.push(rope)
+    down -= on_pole.z
+    sideways += on_pole.xy()
+  }
+
+  collar = headroom.to_point(@mast.collar_at(tilt))
+  Rest { tilt, lean: pose.lean, collar, ropes, foot_down: down, foot_sideways: sideways.length() }
 }
 
 // Also returns the rope's force on the pole.
-fn Trial.rope_at(
-  self,
-  index: Size,
-  bow: F64,
-  tilt: Vector,
-  max_load: F64,
-) -> (RopeAtRest, vectors.Vec3<F64>) {
+fn Trial.rope_at(self, index: Size, bow: F64, tilt: Vector) -> (RopeAtRest, vectors.Vec3<F64>) {
   require index < @stays.size
-  claim if succeeds { @follows_tilt(@stays[index], bow, tilt, result.0) }
-  claim if succeeds { result.0.peak <= max_load }
+  claim @follows_tilt(@stays[index], bow, tilt, result.0)
 
   guy = Guy { ..@mast.guys[index], bow }
   span = @mast.span(guy, tilt)
   tension = @mast.tension(guy, span)
   load = (F64(@survey.site.rope.weight) + @rope_drag) * span
   peak = tension * pull_margin + load / 2.0
-  if not (peak <= max_load) { fail Fault.overloaded }
-
   on_pole = (vectors.Vec3.of(guy.anchor, 0.0) - @mast.collar_at(tilt)).scale(tension / span)
 
   // The anchor's half of the wind on the rope could act in any direction, so it's added to both.
@@ -315,7 +363,7 @@ fn Trial.rope_at(
   most = on_pole.scale(pull_margin)
   pull = Pull { lift: to_grams(drag - most.z), slide: to_grams(drag + most.xy().length()) }
   length = headroom.to_length(@mast.hanging_length(guy, span, load))
-  (RopeAtRest { tension, peak, pull, length }, on_pole)
+  (RopeAtRest { span, tension, peak, pull, length }, on_pole)
 }
 
 pub fn to_grams(kilograms: F64) -> Grams {
