@@ -15,8 +15,8 @@ pub fn describe(survey: Survey, chosen: Plan) -> Text {
     + extremes(survey, chosen)
 }
 
-fn rests(test_run: Trial, from: Direction) -> List<Rest> {
-  Side.all.map(side => test_run.rest(from, side) catch _ { panic("the mast withstands this wind") })
+fn safe_rest(test_run: Trial, from: Direction, side: Side) -> Rest {
+  test_run.rest(from, side) catch _ { panic("the mast withstands this wind") }
 }
 
 fn compass_table(survey: Survey, chosen: Plan) -> Text {
@@ -26,7 +26,8 @@ fn compass_table(survey: Survey, chosen: Plan) -> Text {
   var rows: List<List<Text>> = [["Wind from", "Lean"]]
   for stay in stays { rows[0].push(survey.site.spots[stay.spot].name) }
   for i, point in compass {
-    rest = rests(test_run, i * trial.directions / compass.size).max_by(each => each.lean)
+    from = i * trial.directions / compass.size
+    rest = Side.all.map(side => safe_rest(test_run, from, side)).max_by(each => each.lean)
       else panic("there are two sides")
     var row: List<Text> = [point, "{rest.lean.to_fixed(1)}°"]
     for rope in rest.ropes { row.push("{rope.tension.ceil()} kg") }
@@ -47,17 +48,14 @@ fn Worst.include(edit self, other: Worst) {
 
 fn worst_for(survey: Survey, mix: [Stay], up_to: Limits) -> Worst {
   var worst = Worst {}
-  for weather in trial.weathers_up_to(up_to.take_down, up_to.bare_limit) {
-    test_run = Trial.new(survey, mix, weather)
-    for from in 0..trial.directions by weather.sweep.spacing {
-      for rest in rests(test_run, from) {
-        worst.lean = max(worst.lean, rest.lean * trial.lean_margin)
-        worst.down = max(worst.down, rest.foot_down)
-        worst.sideways = max(worst.sideways, rest.foot_sideways)
-        for rope in rest.ropes { worst.tension = max(worst.tension, rope.peak) }
-      }
-    }
-  }
+  weathers = trial.weathers_up_to(up_to.take_down, up_to.bare_limit)
+  trial.for_each_wind(survey, mix, weathers, (test_run, from, side) => {
+    rest = safe_rest(test_run, from, side)
+    worst.lean = max(worst.lean, rest.lean * trial.lean_margin)
+    worst.down = max(worst.down, rest.foot_down)
+    worst.sideways = max(worst.sideways, rest.foot_sideways)
+    for rope in rest.ropes { worst.tension = max(worst.tension, rope.peak) }
+  })
 
   worst
 }

@@ -4,7 +4,7 @@ import ./limits { Limits }
 import ./reserve
 import ./survey { Survey }
 import ./tensions
-import ./trial { Condition, RopeCondition, Side, Stay, Trial }
+import ./trial { Condition, Fault, RopeCondition, Stay }
 import ./site
 
 pub type Reason =
@@ -99,11 +99,11 @@ fn shortfalls(survey: Survey, stays: [Stay]) -> List<Reason> {
 // Over every wind that a plan would be sized for. Returns none if the pole has no rest in one.
 fn worst_condition(survey: Survey, stays: [Stay]) -> Condition? {
   var worst = Condition { leans_too_far: false, ropes: List.filled(stays.size, RopeCondition {}) }
-  for weather in trial.weathers_up_to(survey.site.wind.banners, survey.site.wind.storm) {
-    test_run = Trial.new(survey, stays, weather)
-    for from in 0..trial.directions by weather.sweep.spacing {
-      for side in Side.all { include(edit worst, try test_run.condition(from, side)) }
-    }
+  weathers = trial.weathers_up_to(survey.site.wind.banners, survey.site.wind.storm)
+  trial.for_each_wind(survey, stays, weathers, (test_run, from, side) => {
+    include(edit worst, test_run.condition(from, side) else fail Fault.unstable)
+  }) catch _ {
+    return none
   }
 
   worst

@@ -5,7 +5,7 @@ import ./ballast
 import ./mixes { Mix }
 import ./site { Rope, Speed }
 import ./survey { Survey }
-import ./trial { Rest, Side, Stay, Trial, Weather }
+import ./trial { Rest, Stay, Weather }
 
 // Returns the hardest mix for each figure in these two winds, or else one that breaks a rule. No
 // step of 1, 2, 4… kg in one rope makes the hardest any harder.
@@ -56,15 +56,12 @@ fn neighbors(rope: Rope, stays: [Stay], mix: [Stay]) -> List<Mix> {
 // Returns none if the mix breaks a rule.
 fn worst_figures(survey: Survey, mix: [Stay], weathers: [Weather]) -> List<F64>? {
   var worst = List<F64>()
-  for weather in weathers {
-    test_run = Trial.new(survey, mix, weather)
-    for from in 0..trial.directions by weather.sweep.spacing {
-      for side in Side.all {
-        found = figures(survey, mix, test_run.rest(from, side) catch _ { return none })
-        worst.grow_to(found.size, -F64.infinity())
-        for i, figure in found { worst[i] = max(worst[i], figure) }
-      }
-    }
+  trial.for_each_wind(survey, mix, weathers, (test_run, from, side) => {
+    found = figures(survey, mix, test_run.rest(from, side))
+    worst.grow_to(found.size, -F64.infinity())
+    for i, figure in found { worst[i] = max(worst[i], figure) }
+  }) catch _ {
+    return none
   }
 
   worst

@@ -124,14 +124,10 @@ test "three anchors get a plan even if the rope is only just strong enough" (ske
 
 fn greatest_pull(yard: Survey, stays: [Stay]) -> F64 {
   var greatest = 0.0
-  for weather in trial.weathers_up_to(yard.site.wind.banners, yard.site.wind.storm) {
-    test_run = trial.Trial.new(yard, stays, weather)
-    for from in 0..trial.directions by weather.sweep.spacing {
-      for side in trial.Side.all {
-        for rope in test_run.rest(from, side).ropes { greatest = max(greatest, rope.peak) }
-      }
-    }
-  }
+  weathers = trial.weathers_up_to(yard.site.wind.banners, yard.site.wind.storm)
+  trial.for_each_wind(yard, stays, weathers, (test_run, from, side) => {
+    for rope in test_run.rest(from, side).ropes { greatest = max(greatest, rope.peak) }
+  })
 
   greatest
 }

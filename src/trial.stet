@@ -184,6 +184,21 @@ pub fn Trial.new(survey: Survey, stays: [Stay], weather: Weather) -> Trial {
   }
 }
 
+// Passes on each wind of these weathers: every direction of its sweep, and both sides for each.
+pub fn for_each_wind<E>(
+  survey: Survey,
+  stays: [Stay],
+  weathers: [Weather],
+  handle: fn(Trial, Direction, Side) fails E,
+) {
+  for weather in weathers {
+    test_run = Trial.new(survey, stays, weather)
+    for from in 0..directions by weather.sweep.spacing {
+      for side in Side.all { handle(test_run, from, side) }
+    }
+  }
+}
+
 // Every rest needs its wind's direction several times, so these are worked out just once.
 const downwinds: List<Vector> = List.filled_by(directions, from => {
   angle = (360.0 * F64(from) / F64(directions)).to_radians()

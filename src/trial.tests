@@ -176,6 +176,20 @@ test "ballast is sized at every speed up to each limit, and finely at the limits
   ]
 }
 
+test "the walk over the winds takes each direction of each sweep once from each side" {
+  (yard, stays) = (surveyed(square), stays_at(5))
+  var winds = List<(u64, Int, Side)>()
+  for_each_wind(
+    yard,
+    stays,
+    [breeze, Weather { speed: 9, has_banners: false }],
+    (test_run, from, side) => { winds.push((test_run.push.bits(), from, side)) },
+  )
+
+  expect winds.size == 2 * (1440 + 72)
+  expect Set.of(winds).size == winds.size
+}
+
 test "a rest's condition has every rule that it breaks, and not just the first" {
   text =
     square.replace("weight=40", "weight=40 max-lean=0.1").replace("safe-load=300", "safe-load=41")
