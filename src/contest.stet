@@ -23,7 +23,7 @@ fn Round.winds(self, on: Site) -> List<Probe> {
   if self != :final { return probe.strongest(on.wind) }
 
   // With a tolerance, each wind is tried at every corner, so there's only time for the extremes.
-  if on.rope.tolerance == 0 { probe.all(on.wind) } else { probe.extremes(on.wind) }
+  if on.rope.has_ranges() { probe.extremes(on.wind) } else { probe.all(on.wind) }
 }
 
 // Returns the best first. They may all break a rule.

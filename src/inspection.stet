@@ -4,8 +4,12 @@ import ./limits { Limits }
 import ./reserve
 import ./survey { Survey }
 import ./tensions
-import ./trial { Condition, Fault, RopeCondition, Stay }
+import ./trial { Condition, Fault, RopeCondition, Stay, Sweep }
 import ./site
+
+// Readings are exact, whatever the site's tolerance, so the reserve is that of a plan with no
+// ranges.
+const reserve_sweep = Sweep.coarse
 
 pub type Reason =
   | too_loose(spot: Size, least: Int)
@@ -45,7 +49,7 @@ pub fn judge(survey: Survey) -> Verdict {
     return Verdict { limits: none, reasons: [:can_fall] }
   }
 
-  highest = Limits.highest(mast, survey)
+  highest = Limits.highest(mast, survey, reserve_sweep)
   if highest is some(found) and found.reach(survey.site.wind) {
     return Verdict { limits: highest, reasons: [] }
   }
@@ -81,7 +85,7 @@ pub fn as_rigged(survey: Survey) -> Layout {
 }
 
 fn shortfalls(survey: Survey, stays: [Stay]) -> List<Reason> {
-  if not reserve.keeps_for_site(survey, stays) { return [:can_fall] }
+  if not reserve.keeps_for_site(survey, stays, reserve_sweep) { return [:can_fall] }
   worst = worst_condition(survey, stays) else return [:can_fall]
 
   var reasons = List<Reason>()

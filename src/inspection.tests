@@ -1,5 +1,5 @@
 import ./plan
-import ./samples { false_fall, narrow_valley, square, steel, surveyed, top_heavy }
+import ./samples { false_fall, narrow_valley, square, steel, surveyed, top_heavy, with_tolerance }
 import ./site
 
 // Takes the tension and the bags for each of a site's first spots.
@@ -9,7 +9,7 @@ fn judged(text: Str, ropes: [(Int, Int)]) -> Verdict {
     ropes.size,
     i => "rigged {spots[i].name} tension={ropes[i].0} bags={ropes[i].1}\n",
   )
-  judge(Survey.for_inspection(surveyed(lines.join("") + text).site))
+  judge(surveyed(lines.join("") + text))
 }
 
 const fallen = Verdict { limits: none, reasons: [:can_fall] }
@@ -25,8 +25,8 @@ test "a mast that's rigged as its plan says gets the plan's limits, in any order
   })
 
   for _ in 0..2 {
-    expect as_rigged(Survey.for_inspection(yard)).anchors == made.layout.anchors
-    expect judge(Survey.for_inspection(yard)) == Verdict { limits: made.limits, reasons: [] }
+    expect as_rigged(Survey.new(yard)).anchors == made.layout.anchors
+    expect judge(Survey.new(yard)) == Verdict { limits: made.limits, reasons: [] }
     yard.rigged.reverse()
   }
 }
@@ -86,6 +86,15 @@ test "a pole that comes to rest in a narrow valley isn't taken to have fallen" {
   verdict = judged(narrow_valley, [(222, 1000), (178, 1000), (each(43..=47), 1000)])
   expect verdict.reasons == []
   expect verdict.limits is some(found) and found.take_down >= 25 and found.bare_limit >= 51
+}
+
+test "a tolerance doesn't change a verdict" {
+  // A plan with ranges would find that this pole can fall in its reserve, between two coarse winds.
+  text =
+    narrow_valley.replace("weight=400", "weight=479.1 max-lean=8").replace("storm=44", "storm=23")
+  ropes = [(222, 1000), (178, 1000), (45, 1000)]
+  expect judged(text, ropes).reasons == []
+  expect judged(with_tolerance(text, 5), ropes) == judged(text, ropes)
 }
 
 test "bags that only hold in a calm give a limit of 0 km/h, and one fewer gives none" {

@@ -4,7 +4,7 @@ import ./layout { Layout }
 import ./reserve
 import ./site { Speed, Wind }
 import ./survey { Survey }
-import ./trial { Weather }
+import ./trial { Sweep, Weather }
 
 pub data Limits {
   take_down: Speed,   // the strongest gust with the banners up
@@ -39,25 +39,37 @@ pub spec fn Limits.are_safe(self, rigged: Layout, survey: Survey) -> Bool {
     and holds_up_to(rigged, survey, false, @take_down)
 }
 
-// Returns none if the layout breaks a rule in a calm, with its banners or without.
-pub fn Limits.highest(rigged: Layout, survey: Survey, ceiling: Limits = greatest) -> Limits? {
+// Returns none if the layout breaks a rule in a calm, with its banners or without. `reserve_sweep`
+// is for the strongest wind of each limit's reserve.
+pub fn Limits.highest(
+  rigged: Layout,
+  survey: Survey,
+  reserve_sweep: Sweep,
+  ceiling: Limits = greatest,
+) -> Limits? {
   claim if result is some(found) { found.are_safe(rigged, survey) }
 
-  bare_limit = try wind_limit(rigged, survey, false, ceiling.bare_limit)
-  take_down = try wind_limit(rigged, survey, true, min(bare_limit, ceiling.take_down))
+  bare_limit = try wind_limit(rigged, survey, false, reserve_sweep, ceiling.bare_limit)
+  take_down =
+    try wind_limit(rigged, survey, true, reserve_sweep, min(bare_limit, ceiling.take_down))
   Limits { take_down, bare_limit }
 }
 
 // The highest that are safe for all of these. A limit gets checks that the speeds under it don't,
 // so when one layout lowers it, the others are tried again.
-pub fn Limits.shared_by(layouts: [Layout], survey: Survey, ceiling: Limits) -> Limits? {
+pub fn Limits.shared_by(
+  layouts: [Layout],
+  survey: Survey,
+  reserve_sweep: Sweep,
+  ceiling: Limits,
+) -> Limits? {
   claim if result is some(found) {
     every rigged in layouts { found.are_safe(rigged, survey) }
   }
 
   var common = ceiling
   loop {
-    reached = parallel.map(layouts, rigged => Limits.highest(rigged, survey, common))
+    reached = parallel.map(layouts, rigged => Limits.highest(rigged, survey, reserve_sweep, common))
     if reached.all(found => found == common) { return common }
     for found in reached {
       common.take_down = min(common.take_down, (try found).take_down)
@@ -68,7 +80,13 @@ pub fn Limits.shared_by(layouts: [Layout], survey: Survey, ceiling: Limits) -> L
 
 // Starts from the highest speed that the coarse sweep allows, and comes down until the slower
 // checks pass too.
-fn wind_limit(rigged: Layout, survey: Survey, has_banners: Bool, ceiling: Speed) -> Speed? {
+fn wind_limit(
+  rigged: Layout,
+  survey: Survey,
+  has_banners: Bool,
+  reserve_sweep: Sweep,
+  ceiling: Speed,
+) -> Speed? {
   claim if result is some(top) {
     top <= ceiling and is_safe_limit(rigged, survey, has_banners, top)
   }
@@ -79,7 +97,7 @@ fn wind_limit(rigged: Layout, survey: Survey, has_banners: Bool, ceiling: Speed)
   stands_as_asked = rigged.withstands(survey, asked)
   for speed in reverse 0..=highest {
     if speed >= asked.speed and not stands_as_asked { continue }
-    if not reserve.keeps(survey, stays, has_banners, speed) { continue }
+    if not reserve.keeps(survey, stays, has_banners, speed, reserve_sweep) { continue }
     if rigged.withstands(survey, Weather { speed, has_banners, sweep: :fine }) { return speed }
   }
 

@@ -14,13 +14,13 @@ test "rounding the ballast up buys a little more wind than was asked for" {
 test "a limit comes down until it holds between the coarse directions too" {
   (yard, rigged) = (surveyed(steel), rigging([(73, 16), (47, 13), (28, 15), (6, 18)]))
   expect top_speed(rigged, yard, true, 300) == 38
-  expect wind_limit(rigged, yard, true, 300) == 37
+  expect wind_limit(rigged, yard, true, :coarse, 300) == 37
 }
 
 test "a limit comes down until the pole has its reserve" {
   (yard, rigged) = (surveyed(top_heavy), rigging([(73, 8), (24, 6), (121, 11)]))
   expect top_speed(rigged, yard, true, 300) == 32
-  expect wind_limit(rigged, yard, true, 300) == 29
+  expect wind_limit(rigged, yard, true, :coarse, 300) == 29
   expect search.sized_in_full(yard, rigged.stays(), none) fails :unstable
   expect search.sized_in_full(
     yard,
@@ -33,12 +33,14 @@ test "layouts share the lower of each limit, and have none if one fails in a cal
   // Tight ropes run out of ballast, and loose ones let the pole lean.
   yard = surveyed(square.replace("weight=40", "weight=40 max-lean=0.3"))
   (tight, loose) = (rigging(List.filled(4, (35, 9))), rigging(List.filled(4, (5, 9))))
-  alone = [tight, loose].map(rigged => Limits.highest(rigged, yard) else panic("it stands"))
+  alone =
+    [tight, loose].map(rigged => Limits.highest(rigged, yard, :coarse) else panic("it stands"))
   expect alone[0] != alone[1]
-  expect Limits.shared_by([tight, loose], yard, greatest) == Limits {
+  expect Limits.shared_by([tight, loose], yard, :coarse, greatest) == Limits {
     take_down: min(alone[0].take_down, alone[1].take_down),
     bare_limit: min(alone[0].bare_limit, alone[1].bare_limit),
   }
 
-  expect Limits.shared_by([loose, rigging(List.filled(4, (99, 9)))], yard, greatest) is none
+  expect Limits.shared_by([loose, rigging(List.filled(4, (99, 9)))], yard, :coarse, greatest)
+    is none
 }

@@ -54,6 +54,21 @@ fn print(text: Str, exit_code: u8) -> u8 {
   exit_code
 }
 
+fn print_plan(yard: Survey) -> u8 {
+  chosen = plan.make(yard) catch failure {
+    io.print_error(report.explain(yard, failure).trim_end())
+    return 1
+  }
+
+  print(report.describe(yard, chosen), 0)
+}
+
+fn print_verdict(yard: Survey) -> u8 {
+  if yard.site.rigged.is_empty() { return report_error(2, "there's no rigged line") }
+  verdict = inspection.judge(yard)
+  print(report.describe_verdict(yard, verdict), if verdict.reasons.is_empty() { 0 } else { 1 })
+}
+
 fn main() -> u8 {
   // The plan that's printed is the one that was checked, for the site that was read.
   claim before report.describe(described, printed) {
@@ -79,20 +94,6 @@ fn main() -> u8 {
     })
   }
 
-  yard = if options.check { Survey.for_inspection(measured) } else { Survey.new(measured) }
-  if options.check {
-    if yard.site.rigged.is_empty() { return report_error(2, "there's no rigged line") }
-    verdict = inspection.judge(yard)
-    return print(
-      report.describe_verdict(yard, verdict),
-      if verdict.reasons.is_empty() { 0 } else { 1 },
-    )
-  }
-
-  chosen = plan.make(yard) catch failure {
-    io.print_error(report.explain(yard, failure).trim_end())
-    return 1
-  }
-
-  print(report.describe(yard, chosen), 0)
+  yard = Survey.new(measured)
+  if options.check { print_verdict(yard) } else { print_plan(yard) }
 }

@@ -37,10 +37,10 @@ pub fn corners(rope: Rope, stays: [Stay]) -> List<Mix> {
 pub type Corner = Size
 
 // Whether each corner of so many ropes has an index. If not, they could never all be checked.
-pub fn can_count_corners(rope: Rope, ropes: Int) -> Bool { rope.tolerance == 0 or ropes <= 56 }
+pub fn can_count_corners(rope: Rope, ropes: Int) -> Bool { ropes <= 56 or not rope.has_ranges() }
 
 pub fn corner_count(rope: Rope, ropes: Size) -> Size {
-  if rope.tolerance == 0 { 1 } else { 1 << ropes }
+  if rope.has_ranges() { 1 << ropes } else { 1 }
 }
 
 pub fn at_corner(rope: Rope, stays: [Stay], corner: Corner) -> Mix {

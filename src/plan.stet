@@ -4,6 +4,7 @@ import ./layout { Cost, Layout }
 import ./limits { Limits }
 import ./mixes { Mix }
 import ./peaks
+import ./reserve
 import ./search
 import ./site { Site }
 import ./survey { Survey }
@@ -67,10 +68,11 @@ fn with_limits(survey: Survey, chosen: Layout) -> Plan? {
   }
 
   stays = chosen.stays()
+  reserve_sweep = reserve.top_sweep_for(survey.site.rope)
   var checked = mixes.to_check(survey, stays)
 
   // The tightest corner usually sets the limits, which saves trying the others in stronger winds.
-  var found = try Limits.highest(chosen.set_to(checked[0]), survey)
+  var found = try Limits.highest(chosen.set_to(checked[0]), survey, reserve_sweep)
   if checked.size == 1 { return Plan { layout: chosen, limits: found, checked } }
   loop {
     invariant every mix: Mix {
@@ -78,7 +80,7 @@ fn with_limits(survey: Survey, chosen: Layout) -> Plan? {
     }
 
     layouts = checked.map(mix => chosen.set_to(mix))
-    found = try Limits.shared_by(layouts, survey, found)
+    found = try Limits.shared_by(layouts, survey, reserve_sweep, found)
     prove every i, mix in checked {
       mix.size == chosen.anchors.size
         and identical(layouts[i], chosen.set_to(mix))

@@ -1,4 +1,3 @@
-import ./reserve
 import ./samples { false_fall, inner_peak, rigging, square, surveyed, top_heavy }
 import ./tensions
 import ./trial { Weather }
@@ -22,7 +21,7 @@ test "a peak inside the ranges lowers a limit that every corner reaches" {
   set_time_limit(120s)
   (yard, rigged) = (surveyed(inner_peak), rigging([(20, 61), (26, 99), (19, 99), (23, 99)]))
   at_corners = mixes.to_check(yard, rigged.stays()).map(mix => rigged.set_to(mix))
-  expect Limits.shared_by(at_corners, yard, limits.greatest)?.take_down == 35
+  expect Limits.shared_by(at_corners, yard, :fine, limits.greatest)?.take_down == 35
   expect with_limits(yard, rigged)?.limits.take_down == 34
 }
 
@@ -39,7 +38,7 @@ test "the bare pole needs its reserve too" {
   yard = surveyed(top_heavy.replace("banners=33", "banners=10"))
   stays = rigging([(76, 0), (25, 0), (125, 0)]).stays()
   expect search.sized_in_full(yard, stays, none) fails :no_reserve
-  expect reserve.keeps(yard, make(yard).layout.stays(), false, 59)
+  expect reserve.keeps(yard, make(yard).layout.stays(), false, 59, :coarse)
 }
 
 test "a pole that falls when one rope goes slack gets a plan that keeps that rope tight" {

@@ -1,8 +1,8 @@
 // Ballast has a safety factor and rope has a working load, but a pole gives no warning before it
 // falls. So it also has to stay up in winds that are a tenth faster than a plan's limits.
-import ./site { Speed }
+import ./site { Rope, Speed }
 import ./survey { Survey }
-import ./trial { Direction, Gust, Side, Stay, Trial, Weather }
+import ./trial { Direction, Gust, Side, Stay, Sweep, Trial, Weather }
 
 pub fn top_gust(limit: Speed) -> Gust { limit + limit.ceil_div(10) }
 
@@ -15,24 +15,36 @@ pub spec fn is_kept(survey: Survey, stays: [Stay], has_banners: Bool, limit: Spe
   }
 }
 
-pub fn keeps(survey: Survey, stays: [Stay], has_banners: Bool, limit: Speed) -> Bool {
+// The sweep that a plan gives the strongest wind of its reserve. Let go from its lean limit, a pole
+// may fall in only a sliver of directions, which moves with the tensions. With ranges, the coarse
+// sweep could miss that at every corner, and meet it in a mix between them.
+pub fn top_sweep_for(rope: Rope) -> Sweep {
+  if rope.has_ranges() { :fine } else { :coarse }
+}
+
+// Every speed gets the coarse sweep, and the strongest gets `top_sweep` too.
+pub fn keeps(
+  survey: Survey,
+  stays: [Stay],
+  has_banners: Bool,
+  limit: Speed,
+  top_sweep: Sweep,
+) -> Bool {
   claim if result { is_kept(survey, stays, has_banners, limit) }
 
   for speed in limit + 1..=top_gust(limit) {
     if not stays_up(survey, stays, Weather { speed, has_banners }) { return false }
   }
 
-  // Let go from its lean limit, a pole may fall in only a sliver of directions, which moves with
-  // the tensions. The coarse sweep could miss that at every corner, and meet it in a mix between
-  // them.
-  survey.purpose != :ranged_plan
-    or stays_up(survey, stays, Weather { speed: top_gust(limit), has_banners, sweep: :fine })
+  top_sweep == :coarse
+    or stays_up(survey, stays, Weather { speed: top_gust(limit), has_banners, sweep: top_sweep })
 }
 
 // It has its reserve above both of the winds that were asked for.
-pub fn keeps_for_site(survey: Survey, stays: [Stay]) -> Bool {
+pub fn keeps_for_site(survey: Survey, stays: [Stay], top_sweep: Sweep) -> Bool {
   wind = survey.site.wind
-  keeps(survey, stays, true, wind.banners) and keeps(survey, stays, false, wind.storm)
+  keeps(survey, stays, true, wind.banners, top_sweep)
+    and keeps(survey, stays, false, wind.storm, top_sweep)
 }
 
 pub fn stays_up(survey: Survey, stays: [Stay], weather: Weather) -> Bool {

@@ -178,6 +178,7 @@ fn sized_for_mixes(survey: Survey, stays: [Stay], tried: [Mix], to_beat: Cost?) 
   wind = survey.site.wind
   weathers = trial.weathers_up_to(wind.banners, wind.storm)
   sized = try layout.ballasted(survey, stays, tried, weathers, to_beat)
-  if not tried.all(mix => reserve.keeps_for_site(survey, mix)) { fail Fault.no_reserve }
+  top_sweep = reserve.top_sweep_for(survey.site.rope)
+  if not tried.all(mix => reserve.keeps_for_site(survey, mix, top_sweep)) { fail Fault.no_reserve }
   sized
 }

@@ -3,12 +3,9 @@ import vectors { Vec3, vec3 }
 import ./headroom { Clearance }
 import ./site { Site }
 
-pub type Purpose = exact_plan | ranged_plan | inspection
-
 pub type Survey {
   pub readonly site: Site,
   pub readonly clearances: List<Clearance>,
-  pub readonly purpose: Purpose,
   pub readonly is_hasty: Bool = false,
 }
   claim @clearances.size == @site.spots.size
@@ -20,14 +17,7 @@ pub fn Survey.new(site: Site) -> Survey {
   claim result.site == site
 
   clearances = site.spots.map(spot => Clearance.new(site.legs, spot.place, site.pole.collar))
-  purpose: Purpose = if site.rope.tolerance == 0 { :exact_plan } else { :ranged_plan }
-  Survey { site, clearances, purpose }
-}
-
-pub fn Survey.for_inspection(site: Site) -> Survey {
-  claim result.site == site
-
-  Survey { ..Survey.new(site), purpose: :inspection }
+  Survey { site, clearances }
 }
 
 // For sifting many layouts. A pole that seems to fall isn't let down again slowly, so a few sound
@@ -42,7 +32,7 @@ pub fn Survey.hasty(self) -> Survey {
 // hasn't settled in this many steps. With 200, that can fail one mix and pass those on both sides
 // of it.
 pub fn Survey.max_steps(self) -> Int {
-  if @is_hasty and @purpose == :exact_plan { 200 } else { 5000 }
+  if @is_hasty and not @site.rope.has_ranges() { 200 } else { 5000 }
 }
 
 // The distance from a spot to the collar of the upright pole.
