@@ -49,7 +49,7 @@ fn Worst.include(edit self, other: Worst) {
 fn worst_for(survey: Survey, mix: [Stay], up_to: Limits) -> Worst {
   var worst = Worst {}
   weathers = trial.weathers_up_to(up_to.take_down, up_to.bare_limit)
-  trial.for_each_wind(survey, mix, weathers, (test_run, from, side) => {
+  trial.for_each_wind(survey, mix, weathers, :careful, (test_run, from, side) => {
     rest = safe_rest(test_run, from, side)
     worst.lean = max(worst.lean, rest.lean * trial.lean_margin)
     worst.down = max(worst.down, rest.foot_down)

@@ -2,6 +2,7 @@
 // is trusted: plan.stet checks whichever layout it offers.
 import parallel
 import ./anchor_sets { AnchorSet }
+import ./care { Care }
 import ./probe { Probe }
 import ./site { Site }
 import ./survey { Survey }
@@ -27,11 +28,11 @@ fn Round.winds(self, on: Site) -> List<Probe> {
 }
 
 // Returns the best first. They may all break a rule.
-pub fn finalists(survey: Survey, grain: Grain) -> List<List<Stay>> {
-  (hasty, few) = (survey.hasty(), probe.few(survey.site.wind))
+pub fn finalists(survey: Survey, grain: Grain, care: Care) -> List<List<Stay>> {
+  few = probe.few(survey.site.wind)
   var field = List<Tuner>()
   anchor_sets.for_each_batch(survey, batch => {
-    for found in parallel.map(batch, set => entrants(hasty, set, few, grain)) {
+    for found in parallel.map(batch, set => entrants(survey, set, few, grain)) {
       field.append(found)
     }
 
@@ -43,7 +44,7 @@ pub fn finalists(survey: Survey, grain: Grain) -> List<List<Stay>> {
     winds = round.winds(survey.site)
     draws = if grain == :smooth { round.smooth_draws } else { round.whole_draws }
     field.parallel_each((_, edit each) => {
-      each.improve(survey, round.goal, round.passes, draws, winds)
+      each.improve(survey, round.goal, round.passes, draws, winds, care)
     })
 
     keep_best(edit field, round.sets)
@@ -55,7 +56,8 @@ pub fn finalists(survey: Survey, grain: Grain) -> List<List<Stay>> {
 // A named rope is often best left slack, which is a long way from even tensions. So in whole
 // kilograms, a set also enters once for each three of its ropes that could hold the pole.
 fn entrants(survey: Survey, set: AnchorSet, winds: [Probe], grain: Grain) -> List<Tuner> {
-  var found: List<Tuner> = [Tuner.new(survey, set, set.even, winds, Round.first.goal, grain)]
+  care = Care.for_sifting(survey.site.rope)
+  var found: List<Tuner> = [Tuner.new(survey, set, set.even, winds, Round.first.goal, grain, care)]
   if grain == :smooth or set.spots.size == 3 { return found }
 
   // Three ropes seldom do with less tension than all of them need.
@@ -64,7 +66,7 @@ fn entrants(survey: Survey, set: AnchorSet, winds: [Probe], grain: Grain) -> Lis
   count = min(tripods.size, max_tripods)
   for i in 0..count {
     start = tripods[i * tripods.size / count].map(share => share * tightest)
-    found.push(Tuner.new(survey, set, start, winds, Round.first.goal, grain))
+    found.push(Tuner.new(survey, set, start, winds, Round.first.goal, grain, care))
   }
 
   found

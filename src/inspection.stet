@@ -104,7 +104,7 @@ fn shortfalls(survey: Survey, stays: [Stay]) -> List<Reason> {
 fn worst_condition(survey: Survey, stays: [Stay]) -> Condition? {
   var worst = Condition { leans_too_far: false, ropes: List.filled(stays.size, RopeCondition {}) }
   weathers = trial.weathers_up_to(survey.site.wind.banners, survey.site.wind.storm)
-  trial.for_each_wind(survey, stays, weathers, (test_run, from, side) => {
+  trial.for_each_wind(survey, stays, weathers, :careful, (test_run, from, side) => {
     include(edit worst, test_run.condition(from, side) else fail Fault.unstable)
   }) catch _ {
     return none

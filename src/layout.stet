@@ -1,6 +1,7 @@
 // A layout is a set of stays with their ballast. This module sizes the ballast, and has the check
 // that every printed plan has passed.
 import ./ballast
+import ./care { Care }
 import ./mixes { Mix }
 import ./site { Site }
 import ./survey { Survey }
@@ -51,6 +52,7 @@ pub fn ballasted(
   tried: [Mix],
   weathers: [Weather],
   to_beat: Cost?,
+  care: Care = :careful,
 ) -> Layout? {
   var layout = Layout { anchors: stays.map(stay => Anchor { stay, bags: 0 }), lean: 0.0 }
 
@@ -58,7 +60,7 @@ pub fn ballasted(
   for (first, end) in [(0, 60), (60, 240), (240, trial.directions)] {
     for weather in weathers {
       for mix in tried {
-        test_run = Trial.new(survey, mix, weather)
+        test_run = Trial.new(survey, mix, weather, care)
         for step in first..end by weather.sweep.spacing {
           // 29 shares no factor with 1440, so this takes each of the sweep's directions once. It
           // jumps around the compass to find a weak side early.

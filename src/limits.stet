@@ -29,7 +29,7 @@ pub spec fn is_safe_limit(rigged: Layout, survey: Survey, has_banners: Bool, top
   holds_up_to(rigged, survey, has_banners, top)
     and (if asked.speed <= top { rigged.withstands(survey, asked) })
     and rigged.withstands(survey, Weather { speed: top, has_banners, sweep: :fine })
-    and reserve.is_kept(survey, rigged.stays(), has_banners, top)
+    and reserve.is_kept(survey, rigged.stays(), has_banners, top, :careful)
 }
 
 pub spec fn Limits.are_safe(self, rigged: Layout, survey: Survey) -> Bool {

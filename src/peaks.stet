@@ -2,6 +2,7 @@
 // This module looks for such mixes, by climbing from the hardest corner for each figure.
 import parallel
 import ./ballast
+import ./care { Care }
 import ./mixes { Mix }
 import ./site { Rope, Speed }
 import ./survey { Survey }
@@ -9,7 +10,13 @@ import ./trial { Rest, Stay, Weather }
 
 // Returns the hardest mix for each figure in these two winds, or else one that breaks a rule. No
 // step of 1, 2, 4… kg in one rope makes the hardest any harder.
-pub fn find(survey: Survey, stays: [Stay], with_banners: Speed, without: Speed) -> List<Mix> {
+pub fn find(
+  survey: Survey,
+  stays: [Stay],
+  with_banners: Speed,
+  without: Speed,
+  care: Care = :careful,
+) -> List<Mix> {
   weathers = [
     Weather { speed: with_banners, has_banners: true },
     Weather { speed: without, has_banners: false },
@@ -18,7 +25,7 @@ pub fn find(survey: Survey, stays: [Stay], with_banners: Speed, without: Speed) 
   var hardest = List<(F64, Mix)>(), untried = mixes.corners(survey.site.rope, stays)
   var seen = Set.of(untried)
   loop {
-    for at, found in parallel.map(untried, mix => worst_figures(survey, mix, weathers)) {
+    for at, found in parallel.map(untried, mix => worst_figures(survey, mix, weathers, care)) {
       worst = found else return [untried[at]]
       hardest.grow_to(worst.size, (-F64.infinity(), untried[at]))
       for i, figure in worst {
@@ -54,9 +61,9 @@ fn neighbors(rope: Rope, stays: [Stay], mix: [Stay]) -> List<Mix> {
 }
 
 // Returns none if the mix breaks a rule.
-fn worst_figures(survey: Survey, mix: [Stay], weathers: [Weather]) -> List<F64>? {
+fn worst_figures(survey: Survey, mix: [Stay], weathers: [Weather], care: Care) -> List<F64>? {
   var worst = List<F64>()
-  trial.for_each_wind(survey, mix, weathers, (test_run, from, side) => {
+  trial.for_each_wind(survey, mix, weathers, care, (test_run, from, side) => {
     found = figures(survey, mix, test_run.rest(from, side))
     worst.grow_to(found.size, -F64.infinity())
     for i, figure in found { worst[i] = max(worst[i], figure) }

@@ -20,8 +20,8 @@ test "no mix is harder than those that are found, one of which is no corner" (pi
   }
 
   weathers = [Weather { speed: 35, has_banners: true }, Weather { speed: 40, has_banners: false }]
-  worst = found.map(mix => worst_figures(yard, mix, weathers) else panic("it's safe"))
-  for i, figure in worst_figures(yard, drawn, weathers) else panic("it's safe") {
+  worst = found.map(mix => worst_figures(yard, mix, weathers, :careful) else panic("it's safe"))
+  for i, figure in worst_figures(yard, drawn, weathers, :careful) else panic("it's safe") {
     expect worst.any(each => each[i] >= figure)
   }
 }

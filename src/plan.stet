@@ -1,4 +1,5 @@
 // Chooses a layout, and finds the winds that it's good for.
+import ./care { Care }
 import ./contest
 import ./layout { Cost, Layout }
 import ./limits { Limits }
@@ -98,16 +99,14 @@ fn with_limits(survey: Survey, chosen: Layout) -> Plan? {
 // A second contest, in whole kilograms, finds most of what the sifting misses. It takes about as
 // long again, so it's only held before a refusal, and for the sites that are missed most often.
 fn choose(survey: Survey, ruled_out: [List<Stay>]) -> Layout {
-  claim if sifted(survey.hasty(), ruled_out) returns floor {
-    succeeds and result.bags() <= floor.bags()
-  }
+  claim if sifted(survey, ruled_out) returns floor { succeeds and result.bags() <= floor.bags() }
 
-  first = sifted(survey.hasty(), ruled_out) catch refusal {
-    return tuned(survey, :whole, ruled_out) else fail refusal
+  first = sifted(survey, ruled_out) catch refusal {
+    return tuned(survey, :whole, ruled_out, :careful) else fail refusal
   }
 
   if not is_often_missed(survey.site) { return first }
-  second = tuned(survey, :whole, ruled_out) else return first
+  second = tuned(survey, :whole, ruled_out, :careful) else return first
   if second.bags() < first.bags() { second } else { first }
 }
 
@@ -115,8 +114,8 @@ fn is_often_missed(on: Site) -> Bool {
   on.required.size >= 2 and on.rope.max_count >= 5 and on.rope.tolerance == 0
 }
 
-fn tuned(survey: Survey, grain: Grain, ruled_out: [List<Stay>]) -> Layout? {
-  cheapest(survey, contest.finalists(survey, grain), ruled_out)
+fn tuned(survey: Survey, grain: Grain, ruled_out: [List<Stay>], care: Care) -> Layout? {
+  cheapest(survey, contest.finalists(survey, grain, care), ruled_out, care)
 }
 
 // Tuning nearly always does as well as stepping through the tensions, but it draws them by chance.
@@ -127,7 +126,8 @@ fn sifted(survey: Survey, ruled_out: [List<Stay>]) -> Layout {
     succeeds and (if survey.site.rope.tolerance == 0 { result.bags() <= floor.bags() })
   }
 
-  winner = tuned(survey, :smooth, ruled_out) else return stepped(survey, ruled_out)
+  winner = tuned(survey, :smooth, ruled_out, Care.for_sifting(survey.site.rope))
+    else return stepped(survey, ruled_out)
   if survey.site.rope.tolerance > 0 { return winner }
   other = stepped(survey, ruled_out) catch _ { return winner }
   if winner.cost() < other.cost() { winner } else { other }
@@ -136,18 +136,26 @@ fn sifted(survey: Survey, ruled_out: [List<Stay>]) -> Layout {
 // The quick search only sweeps the extremes, and coarsely, so each finalist is sized again in full.
 fn stepped(survey: Survey, ruled_out: [List<Stay>]) -> Layout {
   quick = search.search(survey).finalists.map(finalist => finalist.stays())
-  if cheapest(survey, quick, ruled_out) is some(found) { return found }
+  if cheapest(survey, quick, ruled_out, Care.for_sifting(survey.site.rope)) is some(found) {
+    return found
+  }
+
   findings = search.search_thoroughly(survey)
   findings.finalists.first_where(found => not ruled_out.has(found.stays()))
     else fail NoLayout { rejected: findings.rejected }
 }
 
-fn cheapest(survey: Survey, candidates: [List<Stay>], ruled_out: [List<Stay>]) -> Layout? {
+fn cheapest(
+  survey: Survey,
+  candidates: [List<Stay>],
+  ruled_out: [List<Stay>],
+  care: Care,
+) -> Layout? {
   var best: Layout? = none
   for stays in candidates {
     if ruled_out.has(stays) { continue }
     to_beat = best.map(found => found.cost())
-    sized = search.sized_in_full(survey, stays, to_beat) catch _ { continue }
+    sized = search.sized_in_full(survey, stays, to_beat, care) catch _ { continue }
     if sized is some(better) { best = better }
   }
 

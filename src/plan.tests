@@ -93,7 +93,7 @@ test "a site gets its plan when one pair of ropes has to be much tighter than th
 test "a site gets its plan when a hasty search takes its cheapest layout to fall" {
   yard = surveyed(false_fall.replace("safe-load=800", "safe-load=79"))
   seems_to_fall = rigging([(41, 0), (13, 0), (69, 0)]).stays()
-  expect search.sized_in_full(yard.hasty(), seems_to_fall, none) fails :unstable
+  expect search.sized_in_full(yard, seems_to_fall, none, :hasty) fails :unstable
   expect search.sized_in_full(yard, seems_to_fall, none) is not none
   expect search.sized_in_full(yard, rigging([(42, 0), (13, 0), (70, 0)]).stays(), none) is not none
   expect make(yard).limits.take_down >= 20
@@ -124,7 +124,7 @@ test "three anchors get a plan even if the rope is only just strong enough" (ske
 fn greatest_pull(yard: Survey, stays: [Stay]) -> F64 {
   var greatest = 0.0
   weathers = trial.weathers_up_to(yard.site.wind.banners, yard.site.wind.storm)
-  trial.for_each_wind(yard, stays, weathers, (test_run, from, side) => {
+  trial.for_each_wind(yard, stays, weathers, :careful, (test_run, from, side) => {
     for rope in test_run.rest(from, side).ropes { greatest = max(greatest, rope.peak) }
   })
 

@@ -1,5 +1,6 @@
 // A layout has to stand thousands of winds, but a handful decide its ballast and its limits. This
 // module finds those, so that the search can try many tensions in just them.
+import ./care { Care }
 import ./mixes { Corner }
 import ./reserve
 import ./site { Rope, Wind }
@@ -75,36 +76,50 @@ fn sweeps(weathers: [Weather], is_reserve: Bool) -> List<Probe> {
 }
 
 // Returns none if the layout fails outright in one of these winds.
-pub fn measure(survey: Survey, stays: [Stay], probes: [Probe]) -> Strain? {
+pub fn measure(survey: Survey, stays: [Stay], probes: [Probe], care: Care = :careful) -> Strain? {
   var worst = Strain.zero(stays.size)
-  for_each_strain(survey, stays, probes, (_, found) => worst.include(found)) catch _ { return none }
+  for_each_strain(survey, stays, probes, care, (_, found) => worst.include(found)) catch _ {
+    return none
+  }
+
   worst
 }
 
 // Tries these winds at every corner. Returns the hardest for each figure that they take past
 // `known`, or else the first in which the layout fails outright.
-pub fn hardest(survey: Survey, stays: [Stay], winds: [Probe], known: Strain) -> List<Probe> {
+pub fn hardest(
+  survey: Survey,
+  stays: [Stay],
+  winds: [Probe],
+  known: Strain,
+  care: Care = :careful,
+) -> List<Probe> {
   var found = Hardest { figures: known.figures() }
   for corner in 0..mixes.corner_count(survey.site.rope, stays.size) {
     probes = winds.map(each => Probe { ..each, corner })
-    found.try_in(survey, stays, probes) catch failure { return [failure.probe] }
+    found.try_in(survey, stays, probes, care) catch failure { return [failure.probe] }
   }
 
   Set.of(found.culprits.values()).keys()
 }
 
 // The same for every figure, with each probe at just its own corner.
-pub fn deciding(survey: Survey, stays: [Stay], probes: [Probe]) -> List<Probe> {
+pub fn deciding(
+  survey: Survey,
+  stays: [Stay],
+  probes: [Probe],
+  care: Care = :careful,
+) -> List<Probe> {
   var found = Hardest { figures: Strain.zero(stays.size).figures() }
-  found.try_in(survey, stays, probes) catch failure { return [failure.probe] }
+  found.try_in(survey, stays, probes, care) catch failure { return [failure.probe] }
   found.culprits.values()
 }
 
 // The greatest that each figure has been, and the probe that took it there.
 data Hardest { figures: List<F64>, culprits: Map<Int, Probe> = Map() }
 
-fn Hardest.try_in(edit self, survey: Survey, stays: [Stay], probes: [Probe]) {
-  for_each_strain(survey, stays, probes, (probe, found) => {
+fn Hardest.try_in(edit self, survey: Survey, stays: [Stay], probes: [Probe], care: Care) {
+  for_each_strain(survey, stays, probes, care, (probe, found) => {
     for i, figure in found.figures() {
       if figure > @figures[i] {
         @figures[i] = figure
@@ -116,10 +131,16 @@ fn Hardest.try_in(edit self, survey: Survey, stays: [Stay], probes: [Probe]) {
 
 data FailedIn { probe: Probe }
 
-fn for_each_strain(survey: Survey, stays: [Stay], probes: [Probe], handle: fn(Probe, Strain)) {
+fn for_each_strain(
+  survey: Survey,
+  stays: [Stay],
+  probes: [Probe],
+  care: Care,
+  handle: fn(Probe, Strain),
+) {
   for alike in probes.chunks_by(probe => (probe.weather, probe.corner)) {
     mix = mixes.at_corner(survey.site.rope, stays, alike[0].corner)
-    test_run = Trial.new(survey, mix, alike[0].weather)
+    test_run = Trial.new(survey, mix, alike[0].weather, care)
     for probe in alike {
       if not probe.is_reserve {
         handle(probe, test_run.strain(probe.from, probe.side) else fail FailedIn { probe })

@@ -3,6 +3,7 @@
 import parallel
 import ./anchor_sets { AnchorSet }
 import ./ballast { Pull }
+import ./care { Care }
 import ./layout { Cost, Layout }
 import ./mixes { Mix }
 import ./peaks
@@ -116,8 +117,9 @@ fn Findings.attempt(
 
 fn Effort.sized(self, survey: Survey, stays: [Stay], to_beat: Cost?) -> Layout? {
   if stays.any(stay => is_far_too_tight(survey, stay)) { fail Fault.too_many_bags }
-  rough = try sized_for_extremes(survey, stays, to_beat)
-  if self == :quick { rough } else { sized_in_full(survey, stays, to_beat) }
+  care = Care.for_sifting(survey.site.rope)
+  rough = try sized_for_extremes(survey, stays, to_beat, care)
+  if self == :quick { rough } else { sized_in_full(survey, stays, to_beat, care) }
 }
 
 // Whether the spot has no room for the bags that even half the tension would need, after allowing
@@ -136,7 +138,7 @@ fn is_far_too_tight(survey: Survey, stay: Stay) -> Bool {
 }
 
 // Tries only the strongest and the calmest weathers, which nearly always decide the ballast.
-fn sized_for_extremes(survey: Survey, stays: [Stay], to_beat: Cost?) -> Layout? {
+fn sized_for_extremes(survey: Survey, stays: [Stay], to_beat: Cost?, care: Care) -> Layout? {
   wind = survey.site.wind
   weathers = [
     Weather { speed: wind.banners, has_banners: true },
@@ -145,10 +147,10 @@ fn sized_for_extremes(survey: Survey, stays: [Stay], to_beat: Cost?) -> Layout? 
   ]
 
   corners = mixes.corners(survey.site.rope, stays)
-  sized = try layout.ballasted(survey, stays, corners, weathers, to_beat)
+  sized = try layout.ballasted(survey, stays, corners, weathers, to_beat, care)
   for (limit, has_banners) in [(wind.banners, true), (wind.storm, false)] {
     beyond = Weather { speed: reserve.top_gust(limit), has_banners }
-    if not corners.all(mix => reserve.stays_up(survey, mix, beyond)) { fail Fault.no_reserve }
+    if not corners.all(mix => reserve.stays_up(survey, mix, beyond, care)) { fail Fault.no_reserve }
   }
 
   sized
@@ -164,21 +166,39 @@ fn Findings.keep(edit self, take found: Layout) {
   @finalists.truncate(finalist_count)
 }
 
-pub fn sized_in_full(survey: Survey, stays: [Stay], to_beat: Cost?) -> Layout? {
+pub fn sized_in_full(
+  survey: Survey,
+  stays: [Stay],
+  to_beat: Cost?,
+  care: Care = :careful,
+) -> Layout? {
   tried = mixes.to_check(survey, stays)
-  sized = try sized_for_mixes(survey, stays, tried, to_beat)
+  sized = try sized_for_mixes(survey, stays, tried, to_beat, care)
 
   // Few layouts get this far, so the peaks are looked for last.
-  hardest = peaks.find(survey, stays, survey.site.wind.banners, survey.site.wind.storm)
+  hardest = peaks.find(survey, stays, survey.site.wind.banners, survey.site.wind.storm, care)
   inside = hardest.filter(mix => not tried.has(mix))
-  if inside.is_empty() { sized } else { sized_for_mixes(survey, stays, inside + tried, to_beat) }
+  if inside.is_empty() {
+    sized
+  } else {
+    sized_for_mixes(survey, stays, inside + tried, to_beat, care)
+  }
 }
 
-fn sized_for_mixes(survey: Survey, stays: [Stay], tried: [Mix], to_beat: Cost?) -> Layout? {
+fn sized_for_mixes(
+  survey: Survey,
+  stays: [Stay],
+  tried: [Mix],
+  to_beat: Cost?,
+  care: Care,
+) -> Layout? {
   wind = survey.site.wind
   weathers = trial.weathers_up_to(wind.banners, wind.storm)
-  sized = try layout.ballasted(survey, stays, tried, weathers, to_beat)
+  sized = try layout.ballasted(survey, stays, tried, weathers, to_beat, care)
   top_sweep = reserve.top_sweep_for(survey.site.rope)
-  if not tried.all(mix => reserve.keeps_for_site(survey, mix, top_sweep)) { fail Fault.no_reserve }
+  if not tried.all(mix => reserve.keeps_for_site(survey, mix, top_sweep, care)) {
+    fail Fault.no_reserve
+  }
+
   sized
 }

@@ -87,7 +87,7 @@ test "a layout is sized for the corners of its ranges, and fails if one of them 
 
 test "a layout is sized for a peak inside its ranges" {
   (yard, stays) = (surveyed(inner_peak), rigging([(20, 0), (26, 0), (19, 0), (23, 0)]).stays())
-  at_corners = sized_for_mixes(yard, stays, mixes.to_check(yard, stays), none)
+  at_corners = sized_for_mixes(yard, stays, mixes.to_check(yard, stays), none, :careful)
   expect at_corners.map(found => found.anchors[0].bags) == 61
   expect sized_in_full(yard, stays, none).map(found => found.anchors[0].bags) == 62
 }

@@ -3,11 +3,7 @@ import vectors { Vec3, vec3 }
 import ./headroom { Clearance }
 import ./site { Site }
 
-pub type Survey {
-  pub readonly site: Site,
-  pub readonly clearances: List<Clearance>,
-  pub readonly is_hasty: Bool = false,
-}
+pub type Survey { pub readonly site: Site, pub readonly clearances: List<Clearance> }
   claim @clearances.size == @site.spots.size
   claim every i, clearance in @clearances {
     clearance.anchor == @site.spots[i].place and clearance.legs() == @site.legs
@@ -18,21 +14,6 @@ pub fn Survey.new(site: Site) -> Survey {
 
   clearances = site.spots.map(spot => Clearance.new(site.legs, spot.place, site.pole.collar))
   Survey { site, clearances }
-}
-
-// For sifting many layouts. A pole that seems to fall isn't let down again slowly, so a few sound
-// layouts are passed over.
-pub fn Survey.hasty(self) -> Survey {
-  claim result.site == @site
-
-  Survey { ..self, is_hasty: true }
-}
-
-// A pole that's about to flip to its other rest moves very slowly, and counts as fallen if it
-// hasn't settled in this many steps. With 200, that can fail one mix and pass those on both sides
-// of it.
-pub fn Survey.max_steps(self) -> Int {
-  if @is_hasty and not @site.rope.has_ranges() { 200 } else { 5000 }
 }
 
 // The distance from a spot to the collar of the upright pole.

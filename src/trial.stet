@@ -4,6 +4,7 @@ part safe_rest
 import math { pi }
 import vectors { vec2 }
 import ./ballast { Grams, Pull }
+import ./care { Care }
 import ./fence { Point }
 import ./lean { Guy, Mast, Vector }
 import ./sag
@@ -95,6 +96,7 @@ pub data RopeCondition { is_too_low: Bool = false, is_overloaded: Bool = false, 
 pub type Trial {
   pub readonly survey: read Survey,
   pub readonly stays: [Stay],
+  care: Care,
   mast: Mast,   // before its ropes are bowed, which depends on the wind's direction
   weight: F64,  // all that stands on the foot
   push: F64,    // the wind's force on all that the pole carries
@@ -158,7 +160,7 @@ fn loads(survey: Survey, stays: [Stay], has_banners: Bool) -> List<Load> {
   all
 }
 
-pub fn Trial.new(survey: Survey, stays: [Stay], weather: Weather) -> Trial {
+pub fn Trial.new(survey: Survey, stays: [Stay], weather: Weather, care: Care = :careful) -> Trial {
   claim identical(result.survey, survey) and result.stays == stays
 
   carried = loads(survey, stays, weather.has_banners)
@@ -171,6 +173,7 @@ pub fn Trial.new(survey: Survey, stays: [Stay], weather: Weather) -> Trial {
   Trial {
     survey,
     stays,
+    care,
     mast: Mast {
       collar: F64(survey.site.pole.collar),
       stiffness: stiffness(survey.site.rope),
@@ -189,10 +192,11 @@ pub fn for_each_wind<E>(
   survey: Survey,
   stays: [Stay],
   weathers: [Weather],
+  care: Care,
   handle: fn(Trial, Direction, Side) fails E,
 ) {
   for weather in weathers {
-    test_run = Trial.new(survey, stays, weather)
+    test_run = Trial.new(survey, stays, weather, care)
     for from in 0..directions by weather.sweep.spacing {
       for side in Side.all { handle(test_run, from, side) }
     }
@@ -228,9 +232,9 @@ fn Trial.settle(self, bowed: Mast, from: Direction, side: Side, doubt: Doubt) ->
   toward = downwind(from)
   across = toward.perpendicular().scale(F64(@survey.site.pole.max_lean).to_radians().sin())
   (wind, start) = (toward.scale(@push_moment), if side == :left { across } else { -across })
-  quick = bowed.settle(wind, start, :striding, @survey.max_steps())
-  if @survey.is_hasty or not doubt.applies_to(quick) { return quick }
-  bowed.settle(wind, start, :creeping, @survey.max_steps())
+  quick = bowed.settle(wind, start, :striding, @care.max_steps)
+  if not (@care.looks_again and doubt.applies_to(quick)) { return quick }
+  bowed.settle(wind, start, :creeping, @care.max_steps)
 }
 
 // Where the pole has stopped, before its ropes are measured.

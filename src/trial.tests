@@ -183,6 +183,7 @@ test "the walk over the winds takes each direction of each sweep once from each 
     yard,
     stays,
     [breeze, Weather { speed: 9, has_banners: false }],
+    :careful,
     (test_run, from, side) => { winds.push((test_run.push.bits(), from, side)) },
   )
 

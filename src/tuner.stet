@@ -3,6 +3,7 @@
 // can find its way into a range of safe tensions that's just 1 kg wide.
 import random
 import ./anchor_sets { AnchorSet }
+import ./care { Care }
 import ./probe { Probe }
 import ./strain { Strain }
 import ./survey { Survey }
@@ -42,6 +43,7 @@ pub type Tuner {
   probes: List<Probe>,
   goal: Goal,
   grain: Grain,
+  care: Care,
   ranking: List<(Score, Attempt)> = [],  // best first, without those that failed outright
   tried: Set<List<Stay>> = Set(),
   rng: random.Rng = random.new(0),  // The seed is fixed, so a site always gets the same plan.
@@ -55,9 +57,10 @@ pub fn Tuner.new(
   winds: [Probe],
   goal: Goal,
   grain: Grain,
+  care: Care,
 ) -> Tuner {
   probes = probe.tight_and_loose(survey.site.rope, set.spots.size, winds)
-  var tuner = Tuner { set, probes, goal, grain }, kilograms = copy start
+  var tuner = Tuner { set, probes, goal, grain, care }, kilograms = copy start
   while kilograms.all(tension => tension < 2.0 * F64(survey.site.rope.safe_load)) {
     (before, tried_before) = (tuner.score(), tuner.tried.size)
     tuner.attempt(survey, kilograms)
@@ -85,8 +88,9 @@ pub fn Tuner.improve(
   passes: Int,
   draws: Int,
   winds: [Probe],
+  care: Care,
 ) {
-  @goal = goal
+  (@goal, @care) = (goal, care)
   for edit entry in @ranking { entry.0 = goal.score(survey, entry.1) }
   @ranking.sort_by(((score, _)) => score)
   @update_leaders(survey)
@@ -99,7 +103,7 @@ pub fn Tuner.improve(
     for _ in 0..max_checks {
       stays = @best() else return
       if not checked.add(stays) { break }
-      @probes.append(probe.hardest(survey, stays, winds, @ranking[0].1.strain))
+      @probes.append(probe.hardest(survey, stays, winds, @ranking[0].1.strain, @care))
       @update_leaders(survey)
     }
   }
@@ -108,7 +112,7 @@ pub fn Tuner.improve(
 // Keeps just the probes that decide the leaders' strains, which makes each draw quicker.
 fn Tuner.drop_idle_probes(edit self, survey: Survey) {
   leaders = @ranking.first_items(leader_count).map(((_, leader)) => leader.stays)
-  deciding = leaders.flat_map(stays => probe.deciding(survey, stays, @probes))
+  deciding = leaders.flat_map(stays => probe.deciding(survey, stays, @probes, @care))
   @probes.retain(each => each.is_reserve or deciding.has(each))
   for edit entry in @ranking { entry.1.probe_count = 0 }
 }
@@ -183,7 +187,7 @@ fn Tuner.update_leaders(edit self, survey: Survey) {
 
 // Tries an attempt in the probes that it hasn't met, and puts it in its place among the others.
 fn Tuner.rank(edit self, survey: Survey, take entry: Attempt) {
-  found = probe.measure(survey, entry.stays, @probes[entry.probe_count..]) else return
+  found = probe.measure(survey, entry.stays, @probes[entry.probe_count..], @care) else return
   entry.strain.include(found)
   entry.probe_count = @probes.size
   score = @goal.score(survey, entry)

@@ -5,7 +5,15 @@ import ./search
 fn tuner_for(yard: Survey, grain: Grain = :smooth) -> Tuner {
   spots = tensions.counterclockwise(yard, List.filled_by(yard.site.spots.size, i => i))
   even = tensions.balanced(yard, spots) else panic("they surround the pole")
-  Tuner.new(yard, AnchorSet { spots, even }, even, probe.few(yard.site.wind), :ballast(2.0), grain)
+  Tuner.new(
+    yard,
+    AnchorSet { spots, even },
+    even,
+    probe.few(yard.site.wind),
+    :ballast(2.0),
+    grain,
+    :careful,
+  )
 }
 
 fn Tuner.is_safe(self, yard: Survey) -> Bool {
@@ -26,14 +34,14 @@ test "tensions that break a rule are tuned until they keep them all" {
   (grain, passes) = each((Grain.smooth, 3), (Grain.whole, 4))
   var tuner = tuner_for(yard, grain)
   expect not tuner.is_safe(yard)
-  tuner.improve(yard, :cost, passes, 300, probe.all(yard.site.wind))
+  tuner.improve(yard, :cost, passes, 300, probe.all(yard.site.wind), :careful)
   expect tuner.is_safe(yard)
 }
 
 test "a pole that falls at every tension leaves nothing to tune" {
   yard = surveyed(square.replace("weight=40", "weight=4000").replace("stretch=1 ", "stretch=40 "))
   var tuner = tuner_for(yard, each(Grain.all))
-  tuner.improve(yard, :cost, 1, 10, probe.strongest(yard.site.wind))
+  tuner.improve(yard, :cost, 1, 10, probe.strongest(yard.site.wind), :careful)
   expect tuner.best() is none
 }
 
@@ -51,7 +59,7 @@ test "tensions still balance after a long way down a narrow valley" {
     anchor e -3.25,3.41 friction=0.6
     """)
   var tuner = tuner_for(yard)
-  tuner.improve(yard, :cost, 3, 1500, probe.strongest(yard.site.wind))
+  tuner.improve(yard, :cost, 3, 1500, probe.strongest(yard.site.wind), :careful)
   expect tuner.ranking.size > 100
   for (_, entry) in tuner.ranking {
     var net = vectors.vec2(0.0, 0.0)
