@@ -1,5 +1,5 @@
 import ./samples { rigging, square, steel, surveyed, top_heavy }
-import ./search
+import ./sizing
 
 test "rounding the ballast up buys a little more wind than was asked for" {
   // With light tensions an anchor needs 133.5 kg at 36 km/h, so its 150 kg last until 38 km/h.
@@ -21,12 +21,8 @@ test "a limit comes down until the pole has its reserve" {
   (yard, rigged) = (surveyed(top_heavy), rigging([(73, 8), (24, 6), (121, 11)]))
   expect top_speed(rigged, yard, true, 300) == 32
   expect wind_limit(rigged, yard, true, :coarse, 300) == 29
-  expect search.sized_in_full(yard, rigged.stays(), none) fails :unstable
-  expect search.sized_in_full(
-    yard,
-    rigging([(76, 0), (25, 0), (125, 0)]).stays(),
-    none,
-  ) fails :no_reserve
+  expect sizing.in_full(yard, rigged.stays(), none) fails :unstable
+  expect sizing.in_full(yard, rigging([(76, 0), (25, 0), (125, 0)]).stays(), none) fails :no_reserve
 }
 
 test "layouts share the lower of each limit, and have none if one fails in a calm" {

@@ -6,8 +6,9 @@ import ./limits { Limits }
 import ./mixes { Mix }
 import ./peaks
 import ./reserve
-import ./search
 import ./site { Site }
+import ./sizing
+import ./stepping
 import ./survey { Survey }
 import ./trial { Fault, Stay }
 import ./tuner { Grain }
@@ -115,7 +116,7 @@ fn is_often_missed(on: Site) -> Bool {
 }
 
 fn tuned(survey: Survey, grain: Grain, ruled_out: [List<Stay>], care: Care) -> Layout? {
-  cheapest(survey, contest.finalists(survey, grain, care), ruled_out, care)
+  sizing.cheapest(survey, contest.finalists(survey, grain, care), ruled_out, care)
 }
 
 // Tuning nearly always does as well as stepping through the tensions, but it draws them by chance.
@@ -135,29 +136,12 @@ fn sifted(survey: Survey, ruled_out: [List<Stay>]) -> Layout {
 
 // The quick search only sweeps the extremes, and coarsely, so each finalist is sized again in full.
 fn stepped(survey: Survey, ruled_out: [List<Stay>]) -> Layout {
-  quick = search.search(survey).finalists.map(finalist => finalist.stays())
-  if cheapest(survey, quick, ruled_out, Care.for_sifting(survey.site.rope)) is some(found) {
+  quick = stepping.search(survey).finalists.map(finalist => finalist.stays())
+  if sizing.cheapest(survey, quick, ruled_out, Care.for_sifting(survey.site.rope)) is some(found) {
     return found
   }
 
-  findings = search.search_thoroughly(survey)
+  findings = stepping.search_thoroughly(survey)
   findings.finalists.first_where(found => not ruled_out.has(found.stays()))
     else fail NoLayout { rejected: findings.rejected }
-}
-
-fn cheapest(
-  survey: Survey,
-  candidates: [List<Stay>],
-  ruled_out: [List<Stay>],
-  care: Care,
-) -> Layout? {
-  var best: Layout? = none
-  for stays in candidates {
-    if ruled_out.has(stays) { continue }
-    to_beat = best.map(found => found.cost())
-    sized = search.sized_in_full(survey, stays, to_beat, care) catch _ { continue }
-    if sized is some(better) { best = better }
-  }
-
-  best
 }

@@ -1,6 +1,7 @@
 import ./samples { false_fall, inner_peak, rigging, square, surveyed, top_heavy }
 import ./tensions
 import ./trial { Weather }
+import ./sizing
 
 test "a plan's limits are the last speeds that it withstands" {
   yard = surveyed(square)
@@ -37,7 +38,7 @@ test "a layout that's ruled out gives way to another" {
 test "the bare pole needs its reserve too" {
   yard = surveyed(top_heavy.replace("banners=33", "banners=10"))
   stays = rigging([(76, 0), (25, 0), (125, 0)]).stays()
-  expect search.sized_in_full(yard, stays, none) fails :no_reserve
+  expect sizing.in_full(yard, stays, none) fails :no_reserve
   expect reserve.keeps(yard, make(yard).layout.stays(), false, 59, :coarse)
 }
 
@@ -77,7 +78,7 @@ test "two cramped spots share a side's ballast, but only if max-count allows ano
 test "a site gets its plan when only a narrow range of tensions works" {
   // With rope c at 149 kg the pole has no reserve, and at 186 kg a rope is overloaded.
   yard = surveyed(top_heavy.replace("safe-load=800", "safe-load=200"))
-  expect search.sized_in_full(yard, rigging([(97, 0), (32, 0), (160, 0)]).stays(), none) is not none
+  expect sizing.in_full(yard, rigging([(97, 0), (32, 0), (160, 0)]).stays(), none) is not none
   expect make(yard).limits.take_down >= 33
 }
 
@@ -86,16 +87,16 @@ test "a site gets its plan when one pair of ropes has to be much tighter than th
   cramped = square.replace("north 0,6", "north 0,6 max-bags=6")
   yard = surveyed(cramped + "path width=1 headroom=3.1 -3,-9 -3,9")
   stays = rigging([(10, 0), (60, 0), (10, 0), (60, 0)]).stays()
-  expect search.sized_in_full(yard, stays, none) is not none
+  expect sizing.in_full(yard, stays, none) is not none
   expect make(yard).limits.take_down >= 36
 }
 
 test "a site gets its plan when a hasty search takes its cheapest layout to fall" {
   yard = surveyed(false_fall.replace("safe-load=800", "safe-load=79"))
   seems_to_fall = rigging([(41, 0), (13, 0), (69, 0)]).stays()
-  expect search.sized_in_full(yard, seems_to_fall, none, :hasty) fails :unstable
-  expect search.sized_in_full(yard, seems_to_fall, none) is not none
-  expect search.sized_in_full(yard, rigging([(42, 0), (13, 0), (70, 0)]).stays(), none) is not none
+  expect sizing.in_full(yard, seems_to_fall, none, :hasty) fails :unstable
+  expect sizing.in_full(yard, seems_to_fall, none) is not none
+  expect sizing.in_full(yard, rigging([(42, 0), (13, 0), (70, 0)]).stays(), none) is not none
   expect make(yard).limits.take_down >= 20
 }
 
@@ -112,7 +113,7 @@ test "three anchors get a plan even if the rope is only just strong enough" (ske
   for tightest in 1..=150 {
     kilograms = shares.map(share => (share * F64(tightest)).round().to_int_clamped(1, 150))
     stays = rigging(kilograms.map(tension => (tension, Size(0)))).stays()
-    _ = search.sized_in_full(yard, stays, none) catch _ { continue }
+    _ = sizing.in_full(yard, stays, none) catch _ { continue }
     weak = text.replace("safe-load=800", "safe-load={greatest_pull(yard, stays).ceil()}")
     expect make(surveyed(weak)).limits.take_down >= 20
     return

@@ -1,5 +1,5 @@
 import ./samples { rigging, square, surveyed, top_heavy, with_tolerance }
-import ./search
+import ./sizing
 
 type Tension = Int where 1 <= it <= 90
 
@@ -16,7 +16,7 @@ test "the strain agrees with the checks on the bags, and on whether a limit is b
   )
   stays = rigging([(north, 0), (east, 0), (north, 0), (east, 0)]).stays()
   found = measure(yard, stays, all(yard.site.wind)) else panic("it stands")
-  sized = search.sized_in_full(yard, stays, none) catch _ { none }
+  sized = sizing.in_full(yard, stays, none) catch _ { none }
   expect (sized is not none) == (found.lean <= 1.0 and found.load <= 1.0 and found.sag <= 1.0)
   if sized is some(safe) {
     expect found.bags.map(bags => bags.ceil()) == safe.anchors.map(anchor => F64(anchor.bags))
@@ -35,7 +35,7 @@ test "the hardest winds and corners need the ballast that the full check gives" 
   stays = rigging([(9, 0), (30, 0), (9, 0), (30, 0)]).stays()
   probes = hardest(yard, stays, strongest(yard.site.wind), Strain.zero(4))
   found = measure(yard, stays, probes) else panic("it stands")
-  sized = search.sized_in_full(yard, stays, none) else panic("there's nothing to beat")
+  sized = sizing.in_full(yard, stays, none) else panic("there's nothing to beat")
   expect found.bags.map(bags => bags.ceil()) == sized.anchors.map(anchor => F64(anchor.bags))
   expect (found.lean * 3.0 / trial.lean_margin).is_near(sized.lean, 1e-3)
 }

@@ -1,6 +1,6 @@
 import vectors
 import ./samples { square, surveyed, top_heavy, with_tolerance }
-import ./search
+import ./sizing
 
 fn tuner_for(yard: Survey, grain: Grain = :smooth) -> Tuner {
   spots = tensions.counterclockwise(yard, List.filled_by(yard.site.spots.size, i => i))
@@ -18,7 +18,7 @@ fn tuner_for(yard: Survey, grain: Grain = :smooth) -> Tuner {
 
 fn Tuner.is_safe(self, yard: Survey) -> Bool {
   stays = @best() else return false
-  (search.sized_in_full(yard, stays, none) catch _ { none }) is not none
+  (sizing.in_full(yard, stays, none) catch _ { none }) is not none
 }
 
 test "tensions that break a rule are tuned until they keep them all" {

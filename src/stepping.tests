@@ -75,23 +75,6 @@ test "refining the tensions lowers the cost, and keeps them balanced" {
   expect best.anchors[1].stay.tension == best.anchors[3].stay.tension
 }
 
-test "a layout is sized for the corners of its ranges, and fails if one of them does" {
-  stays = rigging(List.filled(4, (40, 0))).stays()
-  expect sized_in_full(surveyed(square), stays, none)?.bags() == 32
-  expect sized_in_full(surveyed(with_tolerance(square, 50)), stays, none)?.bags() == 44
-
-  barely = rigging([(97, 0), (32, 0), (160, 0)]).stays()
-  expect sized_in_full(surveyed(top_heavy), barely, none) is not none
-  expect sized_in_full(surveyed(with_tolerance(top_heavy, 10)), barely, none) fails :no_reserve
-}
-
-test "a layout is sized for a peak inside its ranges" {
-  (yard, stays) = (surveyed(inner_peak), rigging([(20, 0), (26, 0), (19, 0), (23, 0)]).stays())
-  at_corners = sized_for_mixes(yard, stays, mixes.to_check(yard, stays), none, :careful)
-  expect at_corners.map(found => found.anchors[0].bags) == 61
-  expect sized_in_full(yard, stays, none).map(found => found.anchors[0].bags) == 62
-}
-
 type Tension = Int where 1 <= it <= 250
 type Meters = Int where 1 <= it <= 12
 

@@ -5,9 +5,9 @@ import ./anchor_sets { AnchorSet }
 import ./ballast { Pull }
 import ./care { Care }
 import ./layout { Cost, Layout }
-import ./mixes { Mix }
-import ./peaks
+import ./mixes
 import ./reserve
+import ./sizing
 import ./survey { Survey }
 import ./tensions
 import ./trial { Fault, Stay, Weather }
@@ -119,7 +119,7 @@ fn Effort.sized(self, survey: Survey, stays: [Stay], to_beat: Cost?) -> Layout? 
   if stays.any(stay => is_far_too_tight(survey, stay)) { fail Fault.too_many_bags }
   care = Care.for_sifting(survey.site.rope)
   rough = try sized_for_extremes(survey, stays, to_beat, care)
-  if self == :quick { rough } else { sized_in_full(survey, stays, to_beat, care) }
+  if self == :quick { rough } else { sizing.in_full(survey, stays, to_beat, care) }
 }
 
 // Whether the spot has no room for the bags that even half the tension would need, after allowing
@@ -164,41 +164,4 @@ fn Findings.keep(edit self, take found: Layout) {
   @finalists.push(found)
   @finalists.sort_by(each => each.cost())
   @finalists.truncate(finalist_count)
-}
-
-pub fn sized_in_full(
-  survey: Survey,
-  stays: [Stay],
-  to_beat: Cost?,
-  care: Care = :careful,
-) -> Layout? {
-  tried = mixes.to_check(survey, stays)
-  sized = try sized_for_mixes(survey, stays, tried, to_beat, care)
-
-  // Few layouts get this far, so the peaks are looked for last.
-  hardest = peaks.find(survey, stays, survey.site.wind.banners, survey.site.wind.storm, care)
-  inside = hardest.filter(mix => not tried.has(mix))
-  if inside.is_empty() {
-    sized
-  } else {
-    sized_for_mixes(survey, stays, inside + tried, to_beat, care)
-  }
-}
-
-fn sized_for_mixes(
-  survey: Survey,
-  stays: [Stay],
-  tried: [Mix],
-  to_beat: Cost?,
-  care: Care,
-) -> Layout? {
-  wind = survey.site.wind
-  weathers = trial.weathers_up_to(wind.banners, wind.storm)
-  sized = try layout.ballasted(survey, stays, tried, weathers, to_beat, care)
-  top_sweep = reserve.top_sweep_for(survey.site.rope)
-  if not tried.all(mix => reserve.keeps_for_site(survey, mix, top_sweep, care)) {
-    fail Fault.no_reserve
-  }
-
-  sized
 }
