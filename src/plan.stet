@@ -1,6 +1,5 @@
 // Chooses a layout, and finds the winds that it's good for.
 import ./care { Care }
-import ./contest
 import ./layout { Cost, Layout }
 import ./limits { Limits }
 import ./mixes { Mix }
@@ -8,10 +7,11 @@ import ./peaks
 import ./reserve
 import ./site { Site }
 import ./sizing
+import ./smooth_tuning
 import ./stepping
 import ./survey { Survey }
 import ./trial { Fault, Stay }
-import ./tuner { Grain }
+import ./whole_tuning
 
 pub data Plan { layout: Layout, limits: Limits, checked: List<Mix> }
 
@@ -103,20 +103,16 @@ fn choose(survey: Survey, ruled_out: [List<Stay>]) -> Layout {
   claim if sifted(survey, ruled_out) returns floor { succeeds and result.bags() <= floor.bags() }
 
   first = sifted(survey, ruled_out) catch refusal {
-    return tuned(survey, :whole, ruled_out, :careful) else fail refusal
+    return whole_tuning.search(survey, ruled_out) else fail refusal
   }
 
   if not is_often_missed(survey.site) { return first }
-  second = tuned(survey, :whole, ruled_out, :careful) else return first
+  second = whole_tuning.search(survey, ruled_out) else return first
   if second.bags() < first.bags() { second } else { first }
 }
 
 fn is_often_missed(on: Site) -> Bool {
   on.required.size >= 2 and on.rope.max_count >= 5 and on.rope.tolerance == 0
-}
-
-fn tuned(survey: Survey, grain: Grain, ruled_out: [List<Stay>], care: Care) -> Layout? {
-  sizing.cheapest(survey, contest.finalists(survey, grain, care), ruled_out, care)
 }
 
 // Tuning nearly always does as well as stepping through the tensions, but it draws them by chance.
@@ -127,8 +123,7 @@ fn sifted(survey: Survey, ruled_out: [List<Stay>]) -> Layout {
     succeeds and (if survey.site.rope.tolerance == 0 { result.bags() <= floor.bags() })
   }
 
-  winner = tuned(survey, :smooth, ruled_out, Care.for_sifting(survey.site.rope))
-    else return stepped(survey, ruled_out)
+  winner = smooth_tuning.search(survey, ruled_out) else return stepped(survey, ruled_out)
   if survey.site.rope.tolerance > 0 { return winner }
   other = stepped(survey, ruled_out) catch _ { return winner }
   if winner.cost() < other.cost() { winner } else { other }

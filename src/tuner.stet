@@ -1,10 +1,13 @@
 // Improves the tensions for one set of anchors. It keeps those that it has tried, and draws new
 // ones near the best of them. A broken rule only worsens a score, by how badly it's broken, so this
 // can find its way into a range of safe tensions that's just 1 kg wide.
+//
+// smooth_tuning.stet and whole_tuning.stet each drive it, with their own way to round a draw.
 import random
 import ./anchor_sets { AnchorSet }
 import ./care { Care }
 import ./probe { Probe }
+import ./site { Rope }
 import ./strain { Strain }
 import ./survey { Survey }
 import ./tensions
@@ -23,10 +26,8 @@ pub type Goal =
   | bags(penalty: F64)     // Ties go to the layout whose anchors are nearest to saving a bag.
   | cost                   // This is the order of layout.Cost, among layouts that keep the rules.
 
-// Where some ropes are only hand tight, how their tensions are rounded can decide a sandbag.
-pub type Grain =
-  | smooth  // New tensions are drawn from ones that balance exactly.
-  | whole   // They're drawn from the rounded ones, and single ropes are nudged by 1 kg.
+// A change to each rope's tension that leaves the pole balanced.
+pub type Move = List<F64>
 
 // Lower is better: how badly the rules are broken, then the ballast, the ropes and a tie-break.
 pub type Score = (F64, F64, Int, F64)
@@ -39,39 +40,30 @@ data Attempt {
 }
 
 pub type Tuner {
-  set: AnchorSet,
+  pub readonly set: AnchorSet,
   probes: List<Probe>,
   goal: Goal,
-  grain: Grain,
   care: Care,
   ranking: List<(Score, Attempt)> = [],  // best first, without those that failed outright
-  tried: Set<List<Stay>> = Set(),
-  rng: random.Rng = random.new(0),  // The seed is fixed, so a site always gets the same plan.
+  pub readonly tried: Set<List<Stay>> = Set(),
+  pub rng: random.Rng = random.new(0),  // The seed is fixed, so a site always gets the same plan.
 }
 
-// Starts from these tensions, and doubles them for as long as that helps.
-pub fn Tuner.new(
-  survey: Survey,
-  set: AnchorSet,
-  start: [F64],
-  winds: [Probe],
-  goal: Goal,
-  grain: Grain,
-  care: Care,
-) -> Tuner {
-  probes = probe.tight_and_loose(survey.site.rope, set.spots.size, winds)
-  var tuner = Tuner { set, probes, goal, grain, care }, kilograms = copy start
-  while kilograms.all(tension => tension < 2.0 * F64(survey.site.rope.safe_load)) {
-    (before, tried_before) = (tuner.score(), tuner.tried.size)
-    tuner.attempt(survey, kilograms)
+// Every set of anchors gets a tuner, so each begins by sifting.
+pub fn Tuner.new(rope: Rope, set: AnchorSet, winds: [Probe], goal: Goal) -> Tuner {
+  probes = probe.tight_and_loose(rope, set.spots.size, winds)
+  Tuner { set, probes, goal, care: Care.for_sifting(rope) }
+}
 
-    // While every rope is being raised to its least tension, doubling tries nothing new.
-    is_repeat = grain == :whole and tuner.tried.size == tried_before
-    if before is not none and tuner.score() == before and not is_repeat { break }
+// The tensions for a tuner's first attempts: `start`, and then twice as much each time.
+pub fn doublings(rope: Rope, start: [F64]) -> List<List<F64>> {
+  var found = List<List<F64>>(), kilograms = copy start
+  while kilograms.all(tension => tension < 2.0 * F64(rope.safe_load)) {
+    found.push(kilograms)
     for edit tension in kilograms { tension *= 2.0 }
   }
 
-  tuner
+  found
 }
 
 pub fn Tuner.score(self) -> Score? { @ranking.first().map(((score, _)) => score) }
@@ -79,16 +71,18 @@ pub fn Tuner.score(self) -> Score? { @ranking.first().map(((score, _)) => score)
 // These may still break a rule.
 pub fn Tuner.best(self) -> List<Stay>? { @ranking.first().map(((_, leader)) => leader.stays) }
 
-// Each pass draws more tensions, and then checks the best so far in all of `winds`. Every rope
-// after the second adds a way to vary them, and so adds `draws` to a pass.
+// Every rope after the second adds a way to vary the tensions.
+pub fn Tuner.freedoms(self) -> Int { @set.spots.size - 2 }
+
+// Each pass has `draw_more` attempt more tensions, and then checks the best in all of `winds`.
 pub fn Tuner.improve(
   edit self,
   survey: Survey,
   goal: Goal,
   passes: Int,
-  draws: Int,
   winds: [Probe],
   care: Care,
+  draw_more: fn(edit Tuner, [Move]),
 ) {
   (@goal, @care) = (goal, care)
   for edit entry in @ranking { entry.0 = goal.score(survey, entry.1) }
@@ -98,8 +92,7 @@ pub fn Tuner.improve(
   moves = [@set.even] + tensions.shifts(survey, @set.spots)
   var checked = Set<List<Stay>>()
   for _ in 0..passes {
-    if @grain == :whole { @drop_idle_probes(survey) }
-    for _ in 0..draws * (@set.spots.size - 2) { @attempt(survey, @draw(moves) else return) }
+    draw_more(edit self, moves)
     for _ in 0..max_checks {
       stays = @best() else return
       if not checked.add(stays) { break }
@@ -110,15 +103,16 @@ pub fn Tuner.improve(
 }
 
 // Keeps just the probes that decide the leaders' strains, which makes each draw quicker.
-fn Tuner.drop_idle_probes(edit self, survey: Survey) {
+pub fn Tuner.drop_idle_probes(edit self, survey: Survey) {
   leaders = @ranking.first_items(leader_count).map(((_, leader)) => leader.stays)
   deciding = leaders.flat_map(stays => probe.deciding(survey, stays, @probes, @care))
   @probes.retain(each => each.is_reserve or deciding.has(each))
   for edit entry in @ranking { entry.1.probe_count = 0 }
 }
 
-// Every move balances, and so does the difference between two smooth attempts.
-fn Tuner.draw(edit self, moves: [List<F64>]) -> List<F64>? {
+// Returns tensions near a leader's, which balance if all the attempts do. Returns none if every
+// attempt has failed outright.
+pub fn Tuner.draw(edit self, moves: [Move]) -> List<F64>? {
   leaders = min(leader_count, @ranking.size)
   if leaders == 0 { return none }
   var kilograms = copy @ranking[min(@rng.below(leaders), @rng.below(leaders))].1.kilograms
@@ -139,12 +133,6 @@ fn Tuner.draw(edit self, moves: [List<F64>]) -> List<F64>? {
     add_scaled(edit kilograms, moves[@rng.below(moves.size)], step * (2.0 * @rng.float() - 1.0))
   }
 
-  if @grain == :whole {
-    for _ in 0..2 {
-      kilograms[@rng.below(kilograms.size)] += F64(@rng.below(3) - 1)
-    }
-  }
-
   kilograms
 }
 
@@ -152,28 +140,10 @@ fn add_scaled(edit kilograms: [F64], change: [F64], times: F64) {
   for i, edit tension in kilograms { tension += times * change[i] }
 }
 
-fn Tuner.attempt(edit self, survey: Survey, take kilograms: List<F64>) {
-  stays = @rounded(survey, kilograms) else return
+// Tries these stays, unless it has already. Later draws near them start from `kilograms`.
+pub fn Tuner.attempt(edit self, survey: Survey, take stays: List<Stay>, take kilograms: List<F64>) {
   if not @tried.add(stays) { return }
-  if @grain == :whole { kilograms = stays.map(stay => F64(stay.tension)) }
   @rank(survey, Attempt { kilograms, strain: Strain.zero(stays.size), stays })
-}
-
-fn Tuner.rounded(edit self, survey: Survey, kilograms: [F64]) -> List<Stay>? {
-  if @grain == :whole {
-    return tensions.to_nearby_stays(survey, @set.spots, kilograms)
-  }
-
-  stays = tensions.to_stays(survey, @set.spots, kilograms) catch _ { return none }
-
-  // Some whole tensions are the nearest for very few draws. If the goal is the cost and nothing is
-  // safe yet, rounding is blurred to give those a chance. It still moves no tension by over 1 kg.
-  if @score() is some((broken, _, _, _)) and broken > 0.0 {
-    blurred = kilograms.map(tension => tension + 0.5 * (@rng.float() - 0.5))
-    return tensions.to_stays(survey, @set.spots, blurred) catch _ { return none }
-  }
-
-  stays
 }
 
 // Another probe can only add to a strain, so the other attempts needn't meet it until they lead.

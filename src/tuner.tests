@@ -1,19 +1,29 @@
 import vectors
 import ./samples { square, surveyed, top_heavy, with_tolerance }
 import ./sizing
+import ./smooth_tuning
+import ./whole_tuning
 
-fn tuner_for(yard: Survey, grain: Grain = :smooth) -> Tuner {
-  spots = tensions.counterclockwise(yard, List.filled_by(yard.site.spots.size, i => i))
+type Tuning = smooth | whole
+
+fn Tuning.start(self, yard: Survey) -> Tuner {
+  spots = tensions.counterclockwise(yard, yard.site.all_spots())
   even = tensions.balanced(yard, spots) else panic("they surround the pole")
-  Tuner.new(
-    yard,
-    AnchorSet { spots, even },
-    even,
-    probe.few(yard.site.wind),
-    :ballast(2.0),
-    grain,
-    :careful,
-  )
+  (set, winds) = (AnchorSet { spots, even }, probe.few(yard.site.wind))
+  match self {
+    :smooth => smooth_tuning.start(yard, set, winds)
+    :whole => whole_tuning.start(yard, set, winds, even)
+  }
+}
+
+fn Tuning.tuned(self, yard: Survey, passes: Int, draws: Int, winds: [Probe]) -> Tuner {
+  var tuner = @start(yard)
+  tuner.improve(yard, :cost, passes, winds, :careful, (edit entrant, moves) => match self {
+    :smooth => smooth_tuning.draw_more(edit entrant, yard, moves, draws)
+    :whole => whole_tuning.draw_more(edit entrant, yard, moves, draws)
+  })
+
+  tuner
 }
 
 fn Tuner.is_safe(self, yard: Survey) -> Bool {
@@ -31,17 +41,14 @@ test "tensions that break a rule are tuned until they keep them all" {
   )
 
   // In whole kilograms there are more near misses, and a pass can only rule out a few.
-  (grain, passes) = each((Grain.smooth, 3), (Grain.whole, 4))
-  var tuner = tuner_for(yard, grain)
-  expect not tuner.is_safe(yard)
-  tuner.improve(yard, :cost, passes, 300, probe.all(yard.site.wind), :careful)
-  expect tuner.is_safe(yard)
+  (tuning, passes) = each((Tuning.smooth, 3), (Tuning.whole, 4))
+  expect not tuning.start(yard).is_safe(yard)
+  expect tuning.tuned(yard, passes, 300, probe.all(yard.site.wind)).is_safe(yard)
 }
 
 test "a pole that falls at every tension leaves nothing to tune" {
   yard = surveyed(square.replace("weight=40", "weight=4000").replace("stretch=1 ", "stretch=40 "))
-  var tuner = tuner_for(yard, each(Grain.all))
-  tuner.improve(yard, :cost, 1, 10, probe.strongest(yard.site.wind), :careful)
+  tuner = each(Tuning.all).tuned(yard, 1, 10, probe.strongest(yard.site.wind))
   expect tuner.best() is none
 }
 
@@ -58,8 +65,7 @@ test "tensions still balance after a long way down a narrow valley" {
     anchor d 6.36,-8.83 friction=0.3
     anchor e -3.25,3.41 friction=0.6
     """)
-  var tuner = tuner_for(yard)
-  tuner.improve(yard, :cost, 3, 1500, probe.strongest(yard.site.wind), :careful)
+  tuner = Tuning.smooth.tuned(yard, 3, 1500, probe.strongest(yard.site.wind))
   expect tuner.ranking.size > 100
   for (_, entry) in tuner.ranking {
     var net = vectors.vec2(0.0, 0.0)
