@@ -1,5 +1,4 @@
-// Gives every set of anchors a little tuning, and ever more to ever fewer of the best. Nothing here
-// is trusted: plan.stet checks whichever layout it offers.
+// Gives every set of anchors a little tuning, and ever more to ever fewer of the best.
 import parallel
 import ./anchor_sets { AnchorSet }
 import ./care { Care }

@@ -1,17 +1,13 @@
-// Chooses a layout, and finds the winds that it's good for.
-import ./care { Care }
-import ./layout { Cost, Layout }
+// Checks the layout that the search chooses, and finds the winds that it's good for. The claims
+// here are what every printed plan promises.
+import ./layout { Layout }
 import ./limits { Limits }
 import ./mixes { Mix }
 import ./peaks
 import ./reserve
-import ./site { Site }
-import ./sizing
-import ./smooth_tuning
-import ./stepping
+import ./search
 import ./survey { Survey }
-import ./trial { Fault, Stay }
-import ./whole_tuning
+import ./trial { Stay }
 
 pub data Plan { layout: Layout, limits: Limits, checked: List<Mix> }
 
@@ -26,9 +22,6 @@ pub spec fn Plan.covers_its_mixes(self, survey: Survey) -> Bool {
     }
   }
 }
-
-// How many of the layouts that were tried broke each rule.
-pub data NoLayout { rejected: Map<Fault, Int> }
 
 pub fn make(survey: Survey) -> Plan {
   claim if succeeds {
@@ -49,7 +42,7 @@ pub fn make(survey: Survey) -> Plan {
   // still break a rule in those, and then the next best layout is taken.
   var ruled_out = List<List<Stay>>()
   loop {
-    chosen = choose(survey, ruled_out)
+    chosen = search.choose(survey, ruled_out)
     if not chosen.fits(survey.site) { panic("the search keeps to the site's limits") }
     if not survey.site.required.all(spot => chosen.has_rope_to(spot)) {
       panic("every set of anchors has the required spots")
@@ -95,48 +88,4 @@ fn with_limits(survey: Survey, chosen: Layout) -> Plan? {
     if inside.is_empty() { return Plan { layout: chosen, limits: found, checked } }
     checked += inside
   }
-}
-
-// A second contest, in whole kilograms, finds most of what the sifting misses. It takes about as
-// long again, so it's only held before a refusal, and for the sites that are missed most often.
-fn choose(survey: Survey, ruled_out: [List<Stay>]) -> Layout {
-  claim if sifted(survey, ruled_out) returns floor { succeeds and result.bags() <= floor.bags() }
-
-  first = sifted(survey, ruled_out) catch refusal {
-    return whole_tuning.search(survey, ruled_out) else fail refusal
-  }
-
-  if not is_often_missed(survey.site) { return first }
-  second = whole_tuning.search(survey, ruled_out) else return first
-  if second.bags() < first.bags() { second } else { first }
-}
-
-fn is_often_missed(on: Site) -> Bool {
-  on.required.size >= 2 and on.rope.max_count >= 5 and on.rope.tolerance == 0
-}
-
-// Tuning nearly always does as well as stepping through the tensions, but it draws them by chance.
-// So both are run, and no site gets a worse layout than stepping gives it. With a tolerance that
-// would take too long, so stepping is only run before a site is refused.
-fn sifted(survey: Survey, ruled_out: [List<Stay>]) -> Layout {
-  claim if stepped(survey, ruled_out) returns floor {
-    succeeds and (if survey.site.rope.tolerance == 0 { result.bags() <= floor.bags() })
-  }
-
-  winner = smooth_tuning.search(survey, ruled_out) else return stepped(survey, ruled_out)
-  if survey.site.rope.tolerance > 0 { return winner }
-  other = stepped(survey, ruled_out) catch _ { return winner }
-  if winner.cost() < other.cost() { winner } else { other }
-}
-
-// The quick search only sweeps the extremes, and coarsely, so each finalist is sized again in full.
-fn stepped(survey: Survey, ruled_out: [List<Stay>]) -> Layout {
-  quick = stepping.search(survey).finalists.map(finalist => finalist.stays())
-  if sizing.cheapest(survey, quick, ruled_out, Care.for_sifting(survey.site.rope)) is some(found) {
-    return found
-  }
-
-  findings = stepping.search_thoroughly(survey)
-  findings.finalists.first_where(found => not ruled_out.has(found.stays()))
-    else fail NoLayout { rejected: findings.rejected }
 }

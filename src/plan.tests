@@ -1,7 +1,7 @@
 import ./samples { false_fall, inner_peak, rigging, square, surveyed, top_heavy }
+import ./sizing
 import ./tensions
 import ./trial { Weather }
-import ./sizing
 
 test "a plan's limits are the last speeds that it withstands" {
   yard = surveyed(square)
@@ -24,15 +24,6 @@ test "a peak inside the ranges lowers a limit that every corner reaches" {
   at_corners = mixes.to_check(yard, rigged.stays()).map(mix => rigged.set_to(mix))
   expect Limits.shared_by(at_corners, yard, :fine, limits.greatest)?.take_down == 35
   expect with_limits(yard, rigged)?.limits.take_down == 34
-}
-
-test "a layout that's ruled out gives way to another" {
-  set_time_limit(120s)
-  yard = surveyed(
-    square.replace("banners=36 storm=54", "banners=9 storm=9") + "anchor lawn -7,0 friction=0.9\n"
-  )
-  best = choose(yard, []).stays()
-  expect choose(yard, [best]).stays() != best
 }
 
 test "the bare pole needs its reserve too" {
@@ -66,7 +57,7 @@ test "the storm decides the ballast when it's the harder test" {
 test "two cramped spots share a side's ballast, but only if max-count allows another rope" {
   cramped =
     square.replace("east 6,0", "east 6,0 max-bags=4") + "anchor far 7,1 friction=0.5 max-bags=4\n"
-  expect make(surveyed(cramped)) fails NoLayout { .. }
+  expect make(surveyed(cramped)) fails search.NoLayout { .. }
 
   plan = make(surveyed(cramped.replace("weight=0.07", "weight=0.07 max-count=5")))
   expect plan.layout.anchors.map(anchor => Int(anchor.stay.spot)).sorted() == [0, 1, 2, 3, 4]

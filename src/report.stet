@@ -7,7 +7,8 @@ import ./layout { Anchor, Layout }
 import ./limits { Limits }
 import ./mixes
 import ./obstacle
-import ./plan { NoLayout, Plan }
+import ./plan { Plan }
+import ./search { NoLayout }
 import ./site { Number, Place, Rope }
 import ./survey { Survey }
 import ./trial { Fault, Stay }

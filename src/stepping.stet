@@ -1,5 +1,4 @@
-// Looks for cheap layouts by stepping through tensions in fixed proportions. Nothing here is
-// trusted: plan.stet checks whichever layout it offers.
+// Looks for cheap layouts by stepping through tensions in fixed proportions.
 import parallel
 import ./anchor_sets { AnchorSet }
 import ./ballast { Pull }
@@ -19,13 +18,30 @@ const fine_ratio = 1.01
 type Effort = quick | thorough
 
 // The best layouts so far, cheapest first, and how many others broke each rule.
-pub type Findings {
-  pub readonly finalists: List<Layout> = [],
-  pub readonly rejected: Map<Fault, Int> = Map(),
+type Findings {
+  finalists: List<Layout> = [],
+  rejected: Map<Fault, Int> = Map(),
   effort: Effort = :quick,
 }
 
-pub fn search(survey: Survey) -> Findings {
+// If there's no layout, `rejected` says how many broke each rule.
+pub data Outcome { best: Layout?, rejected: Map<Fault, Int> = Map() }
+
+pub fn search(survey: Survey, ruled_out: [List<Stay>]) -> Outcome {
+  // The quick search only sweeps the extremes, and coarsely, so each finalist is sized again in
+  // full.
+  quick = search_quickly(survey).finalists.map(finalist => finalist.stays())
+  best = sizing.cheapest(survey, quick, ruled_out, Care.for_sifting(survey.site.rope))
+  if best is not none { return Outcome { best } }
+
+  findings = search_thoroughly(survey)
+  Outcome {
+    best: findings.finalists.first_where(found => not ruled_out.has(found.stays())),
+    rejected: findings.rejected,
+  }
+}
+
+fn search_quickly(survey: Survey) -> Findings {
   var findings = shortlist(survey, :quick)
   rough = replace(edit findings.finalists, [])
   for found in rough { findings.keep(findings.refined(survey, found)) }
@@ -33,7 +49,7 @@ pub fn search(survey: Survey) -> Findings {
 }
 
 // Tries more tensions, and sizes each layout in full. It takes over ten times as long.
-pub fn search_thoroughly(survey: Survey) -> Findings { shortlist(survey, :thorough) }
+fn search_thoroughly(survey: Survey) -> Findings { shortlist(survey, :thorough) }
 
 fn shortlist(survey: Survey, effort: Effort) -> Findings {
   var findings = Findings { effort }

@@ -1,7 +1,7 @@
-import ./samples { inner_peak, rigging, square, surveyed, top_heavy, with_tolerance }
+import ./samples { square, surveyed }
 
 fn best_of(text: Str) -> Layout {
-  search(surveyed(text)).finalists.first() else panic("there's a layout")
+  search_quickly(surveyed(text)).finalists.first() else panic("there's a layout")
 }
 
 fn names(text: Str) -> List<Text> {
@@ -11,7 +11,7 @@ fn names(text: Str) -> List<Text> {
 
 test "no three corners of a square surround the pole, so all four are used" {
   expect names(square) == ["east", "north", "south", "west"]
-  findings = search(surveyed(square.replace("weight=0.07", "weight=0.07 max-count=3")))
+  findings = search_quickly(surveyed(square.replace("weight=0.07", "weight=0.07 max-count=3")))
   expect findings.finalists.is_empty() and findings.rejected.is_empty()
 }
 
@@ -30,7 +30,7 @@ test "ropes are tightened as far as it takes to meet the lean limit" {
 }
 
 test "when nothing works, the reasons are counted" {
-  findings = search(surveyed(square.replace("safe-load=300", "safe-load=30")))
+  findings = search_quickly(surveyed(square.replace("safe-load=300", "safe-load=30")))
   expect findings.finalists.is_empty()
   expect findings.rejected.keys() == [:overloaded]
 }
