@@ -76,6 +76,12 @@ pub fn stays_up(survey: Survey, stays: [Stay], weather: Weather, care: Care = :c
 
   test_run = Trial.new(survey, stays, weather, care)
   for from in 0..trial.directions {
+    invariant every earlier: Direction, side: Side {
+      if earlier < from and earlier % weather.sweep.spacing == 0 {
+        test_run.is_standing(earlier, side)
+      }
+    }
+
     if from % weather.sweep.spacing != 0 { continue }
     if not (test_run.stands(from, :left) and test_run.stands(from, :right)) { return false }
   }

@@ -278,8 +278,15 @@ pub fn Trial.rest(self, from: Direction, side: Side) -> Rest {
 
   pose = @let_go(from, side, @doubt_at_limit()) else fail Fault.unstable
   if @leans_too_far(pose.lean) { fail Fault.leans }
+  prove pose.lean * 1.1 <= F64(@survey.site.pole.max_lean)
+  prove pose.lean == pose.lean  // A NaN would have leaned too far.
+
   found = @measure(pose)
   for i, rope in found.ropes {
+    invariant every j in 0..i {
+      @is_safe_rope(@stays[j], pose.bowed.guys[j].bow, found.tilt, found.collar, found.ropes[j])
+    }
+
     if @is_overloaded(rope) { fail Fault.overloaded }
     if @is_too_low(found, i) { fail Fault.too_low }
   }
