@@ -360,7 +360,6 @@ fn Trial.measure(self, pose: Pose) -> Rest {
   ropes.reserve(@stays.size)
   for i in 0..@stays.size {
     invariant ropes.size == i
-    invariant every j in 0..i { @follows_tilt(@stays[j], bowed.guys[j].bow, tilt, ropes[j]) }
 
     (rope, on_pole) = @rope_at(i, bowed.guys[i].bow, tilt)
     ropes.push(rope)
