@@ -1,9 +1,7 @@
 #!/usr/bin/env python3
 """Holds the built program, $PROGRAM, to the times in NOTES.md. Run it on an idle machine."""
 import math
-import os
 import random
-import subprocess
 import sys
 import time
 from pathlib import Path
@@ -11,6 +9,7 @@ from pathlib import Path
 TOP = Path(__file__).resolve().parent.parent
 sys.path.append(str(TOP / "test"))
 
+import program
 from sites import crowded, site_text
 
 
@@ -25,10 +24,10 @@ def thirty_spots(rng, room):
 
 
 def timed(text):
+    """Returns whether the site gets a plan, and how many seconds its answer takes."""
     start = time.monotonic()
-    run = subprocess.run([os.environ["PROGRAM"]], input=text, capture_output=True, text=True)
-    assert run.returncode in (0, 1), run.stderr
-    return run.returncode, time.monotonic() - start
+    is_planned = program.answer(text).plan is not None
+    return is_planned, time.monotonic() - start
 
 
 def measure(tolerance, times):
@@ -41,7 +40,8 @@ def measure(tolerance, times):
         for use in ([], ["a0", "a1"][: 1 + seed % 2])
         for room, limits in ((9999, {}), (6, {}), (9999, {"max_lean": 0.3}), (9999, {"safe_load": 50}))
     ]
-    plan, refusal = (max(seconds for code, seconds in runs if code == wanted) for wanted in (0, 1))
+    plan = max(seconds for is_planned, seconds in runs if is_planned)
+    refusal = max(seconds for is_planned, seconds in runs if not is_planned)
     print(f"tolerance={tolerance}")
     print(f"the example: {example:.1f} s, slowest plan: {plan:.1f} s, slowest refusal: {refusal:.1f} s")
     assert example < 2 * times and plan < 10 * times and refusal < 30 * times

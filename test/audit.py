@@ -10,9 +10,9 @@ import multiprocessing
 import os
 import random
 import re
-import subprocess
 
 import catenary
+import program
 from model import LEAN_MARGIN, Mast, Wind, is_over_path, least_tension
 from sites import drawn, site_text
 
@@ -120,12 +120,10 @@ class Audit(Rigging):
         speeds = [int(speed) for speed in re.findall(r"(\d+) km/h", text)]
         if site["banners"]:
             assert speeds[0] == speeds[-1], "the table is for another wind"
-        self.rows = re.findall(
-            r"^(\w+) +(\S+) +(\S+) m +(\S+) m +(\d+) kg(?: +(\d+)-(\d+) kg)? +(\d+)$", text, re.M
-        )
-        tensions, bags = {row[0]: int(row[4]) for row in self.rows}, [int(row[7]) for row in self.rows]
+        self.rows = program.rope_table(text)
+        tensions, bags = {row.name: row.tension for row in self.rows}, [row.bags for row in self.rows]
         super().__init__(site, tensions, bags, (speeds[-1], speeds[-2]))
-        self.ranges = [(int(row[5] or row[4]), int(row[6] or row[4])) for row in self.rows]
+        self.ranges = [row.ends for row in self.rows]
         self.corners = [self]
         if site.get("tolerance"):
             self.corners = [self.set_to(mix) for mix in itertools.product(*self.ranges)]
@@ -179,7 +177,7 @@ class Audit(Rigging):
         net = sum(way * tension for way, tension in zip(outward, self.tensions.values()))
         assert abs(net) <= sum(map(abs, outward)), "the tensions don't balance, to within 1 kg each"
 
-        total = sum(float(row[2]) for row in self.rows)
+        total = sum(float(row.cut) for row in self.rows)
         assert (
             f"\nBring {sum(self.bags)} sandbags of {site['bag']} kg and {total:.1f} m of rope,"
             f" with {site['knots']} m of each length for knots.\n"
@@ -229,21 +227,17 @@ class Audit(Rigging):
 
 def audit(title, site):
     """Returns what the site's plan tested, or None if there's no plan."""
-    run = subprocess.run(
-        [os.environ["PROGRAM"]], input=site_text(site), capture_output=True, text=True
-    )
-    if run.returncode == 1:
-        assert run.stderr.startswith("No safe layout"), run.stderr
+    text, refusal = program.answer(site_text(site))
+    if refusal:
         ending = f"\nOnly layouts that include these were tried: {', '.join(site.get('use', []))}.\n"
-        assert run.stderr.endswith(ending) == ("use" in site), run.stderr
+        assert refusal.endswith(ending) == ("use" in site), refusal
         return None
 
     try:
-        assert run.returncode == 0, run.stderr
-        plan = Audit(site, run.stdout)
+        plan = Audit(site, text)
         plan.check_all()
     except AssertionError as error:
-        raise AssertionError(f"{title}: {error}\n{site_text(site)}\n\n{run.stdout}") from error
+        raise AssertionError(f"{title}: {error}\n{site_text(site)}\n\n{text}") from error
     return plan.seen
 
 

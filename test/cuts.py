@@ -9,10 +9,10 @@ import multiprocessing
 import os
 import random
 import re
-import subprocess
 from collections import Counter, namedtuple
 
-from sites import crowded, named, ranged, site_text
+import program
+from sites import crowded, ranged, site_text
 
 Plan = namedtuple("Plan", "bags total worst_load")
 
@@ -29,15 +29,12 @@ EARLIER_TOTALS = {
 
 def plan(site):
     """Returns None if the site is refused."""
-    run = subprocess.run(
-        [os.environ["PROGRAM"]], input=site_text(site), capture_output=True, text=True
-    )
-    if run.returncode == 1 and run.stderr.startswith("No safe layout"):
+    text, refusal = program.answer(site_text(site))
+    if refusal:
         return None
 
-    assert run.returncode == 0, f"{run.stderr}\n{site_text(site)}"
-    bags = {name: int(count) for name, count in re.findall(r"^(\w+) .* kg +(\d+)$", run.stdout, re.M)}
-    return Plan(bags, sum(bags.values()), int(re.search(r"carries (\d+) kg", run.stdout)[1]))
+    bags = {row.name: row.bags for row in program.rope_table(text)}
+    return Plan(bags, sum(bags.values()), int(re.search(r"carries (\d+) kg", text)[1]))
 
 
 def cut_room(site, first):

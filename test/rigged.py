@@ -8,9 +8,9 @@ import multiprocessing
 import os
 import random
 import re
-import subprocess
 from collections import Counter
 
+import program
 from audit import Audit, Rigging, is_rounded
 from model import LEAN_MARGIN, least_tension
 from sites import TOP_HEAVY, crowded, ranged, sagging, site_text, varied
@@ -19,14 +19,10 @@ from sites import TOP_HEAVY, crowded, ranged, sagging, site_text, varied
 SEEDS = {2, 4, 8, 41}
 
 
-def run(text, *flags):
-    return subprocess.run([os.environ["PROGRAM"], *flags], input=text, capture_output=True, text=True)
-
-
 def check(site, ropes):
     """Takes each rope's name, tension and bags. Returns the limits, if any, the reasons and the text."""
     lines = ["rigged {} tension={} bags={}".format(*rope) for rope in ropes]
-    result = run("\n".join([site_text(site), *lines]), "--check")
+    result = program.run("\n".join([site_text(site), *lines]), "--check")
     speeds = [int(speed) for speed in re.findall(r"(\d+) km/h", result.stdout)]
     reasons = re.findall(r"^  (.*)$", result.stdout, re.M)
     assert result.returncode == (1 if reasons else 0) and not result.stderr, result
@@ -102,19 +98,18 @@ def rig_badly(plan, rng):
 def audit(seed):
     rng = random.Random(seed)
     site = ranged((varied, crowded, sagging)[seed % 3](rng) if seed else TOP_HEAVY, rng)
-    planned = run(site_text(site))
-    if planned.returncode == 1:
+    text, refusal = program.answer(site_text(site))
+    if refusal:
         return []
 
     try:
-        assert planned.returncode == 0, planned.stderr
-        plan = Audit(site, planned.stdout)
+        plan = Audit(site, text)
         plan.check_all()
         for _ in range(20):
             rig_well(plan, rng)
         return ["plans", *(seen for _ in range(3) for seen in rig_badly(plan, rng))]
     except AssertionError as error:
-        raise AssertionError(f"site {seed}: {error}\n{site_text(site)}\n\n{planned.stdout}") from error
+        raise AssertionError(f"site {seed}: {error}\n{site_text(site)}\n\n{text}") from error
 
 
 def main():
