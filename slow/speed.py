@@ -1,6 +1,5 @@
 #!/usr/bin/env python3
 """Holds the built program, $PROGRAM, to the times in NOTES.md. Run it on an idle machine."""
-import math
 import random
 import sys
 import time
@@ -10,17 +9,7 @@ TOP = Path(__file__).resolve().parent.parent
 sys.path.append(str(TOP / "test"))
 
 import program
-from sites import crowded, site_text
-
-
-def thirty_spots(rng, room):
-    def spot(i):
-        angle, radius = math.tau * (i + 0.5 * rng.random()) / 30, rng.uniform(4, 13)
-        place = round(radius * math.cos(angle), 2), round(radius * math.sin(angle), 2)
-        return place, rng.randint(3, 8) / 10, room
-
-    # With no path, every spot is usable.
-    return crowded(rng) | {"max_count": 4, "path": [], "spots": {f"a{i}": spot(i) for i in range(30)}}
+from sites import site_text, thirty_spots
 
 
 def timed(text):

@@ -1,4 +1,8 @@
-"""The sites that audit.py and cuts.py plan. A lamp or a banner is its height, area and weight."""
+"""The sites that the Python scripts in test/ and slow/ plan.
+
+A lamp or a banner is its height, area and weight, and a spot is its place, friction and max-bags.
+Some scripts record what certain seeds' sites get, so keep the order in which numbers are drawn.
+"""
 import math
 import random
 
@@ -18,10 +22,26 @@ TOP_HEAVY = {
 }
 
 
-def courtyard(rng):
-    def place(angle, radius):
-        return round(radius * math.cos(angle), 2), round(radius * math.sin(angle), 2)
+def place(angle, radius, digits):
+    return round(radius * math.cos(angle), digits), round(radius * math.sin(angle), digits)
 
+
+def ring(rng, count, room, scatter, farthest, digits):
+    """Spots all round the pole, each within `scatter` of its share of the circle.
+
+    `room` draws a spot's max-bags.
+    """
+    return {
+        f"a{i}": (
+            place(math.tau * (i + scatter * rng.random()) / count, rng.uniform(4, farthest), digits),
+            rng.randint(3, 8) / 10,
+            room(),
+        )
+        for i in range(count)
+    }
+
+
+def courtyard(rng):
     height = rng.randint(7, 12)
     count = rng.randint(4, 8)
     return {
@@ -33,15 +53,8 @@ def courtyard(rng):
         "stretch": rng.choice([0.05, 1, 4]),
         "safe_load": rng.choice([150, 500]),
         "headroom": rng.choice([2, 2.5, 3]),
-        "path": [place(rng.uniform(0, math.tau), radius) for radius in (12, 2, 12)],
-        "spots": {
-            f"a{i}": (
-                place(math.tau * (i + rng.random()) / count, rng.uniform(4, 11)),
-                rng.randint(3, 8) / 10,
-                rng.randint(8, 30),
-            )
-            for i in range(count)
-        },
+        "path": [place(rng.uniform(0, math.tau), radius, 2) for radius in (12, 2, 12)],
+        "spots": ring(rng, count, lambda: rng.randint(8, 30), scatter=1, farthest=11, digits=2),
         "max_lean": 2, "rope_weight": 0.08, "knots": 2, "max_count": 5,
         "winds": (35, 55), "bag": 20, "safety": 1.5,
     }
@@ -83,20 +96,13 @@ def sagging(rng):
     }
 
 
-def rough_place(angle, radius):
-    return round(radius * math.cos(angle), 1), round(radius * math.sin(angle), 1)
+def cramped_ring(rng, count):
+    """Some of these spots have little room."""
 
+    def room():
+        return rng.randint(5, 30) if rng.random() < 0.4 else 9999
 
-def ring(rng, count):
-    """Spots all round the pole, some with little room."""
-    return {
-        f"a{i}": (
-            rough_place(math.tau * (i + 0.8 * rng.random()) / count, rng.uniform(4, 13)),
-            rng.randint(3, 8) / 10,
-            rng.randint(5, 30) if rng.random() < 0.4 else 9999,
-        )
-        for i in range(count)
-    }
+    return ring(rng, count, room, scatter=0.8, farthest=13, digits=1)
 
 
 def crowded(rng):
@@ -120,8 +126,8 @@ def crowded(rng):
         "winds": (banners, banners + rng.randint(0, 40)),
         "bag": rng.choice([15, 25, 40]),
         "headroom": rng.choice([2.5, 2.5, 3.5]),
-        "path": [rough_place(rng.uniform(0, math.tau), radius) for radius in (14, 2.5, 14)],
-        "spots": ring(rng, count),
+        "path": [place(rng.uniform(0, math.tau), radius, 1) for radius in (14, 2.5, 14)],
+        "spots": cramped_ring(rng, count),
         "rope_weight": 0.1, "knots": 2, "safety": 1.5,
     }
 
@@ -136,22 +142,28 @@ def named(site, rng):
         return site | {"use": rng.sample(list(site["spots"]), rng.choice([1, 1, 2, 2, 3]))}
 
     name = rng.choice(list(site["spots"]))
-    place, friction, _ = site["spots"][name]
+    spot, friction, _ = site["spots"][name]
     beside = {}
     for i, farther in enumerate([1.2, 0.8][: rng.randint(1, 2)]):
-        at = complex(*place) * complex(farther, rng.choice([0, 0.03, 0.2]) * rng.uniform(-1, 1))
+        at = complex(*spot) * complex(farther, rng.choice([0, 0.03, 0.2]) * rng.uniform(-1, 1))
         beside[f"b{i}"] = (round(at.real, 2), round(at.imag, 2)), friction, rng.choice([4, 6, 9999, 9999])
     return site | {"spots": site["spots"] | beside, "use": [name, *beside], "max_count": 3 + len(beside)}
 
 
 def six_named(rng):
-    site = crowded(rng) | {"path": [], "spots": ring(rng, 6), "max_count": 6}
+    site = crowded(rng) | {"path": [], "spots": cramped_ring(rng, 6), "max_count": 6}
     return site | {"use": list(site["spots"])}
 
 
 def two_named_of_many(rng):
-    site = crowded(rng) | {"path": [], "spots": ring(rng, rng.randint(15, 30)), "max_count": 5}
+    site = crowded(rng) | {"path": [], "spots": cramped_ring(rng, rng.randint(15, 30)), "max_count": 5}
     return site | {"use": rng.sample(list(site["spots"]), 2)}
+
+
+def thirty_spots(rng, room):
+    """With no path, every spot is usable."""
+    site = crowded(rng) | {"path": [], "max_count": 4}
+    return site | {"spots": ring(rng, 30, lambda: room, scatter=0.5, farthest=13, digits=2)}
 
 
 def drawn(count):
