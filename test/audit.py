@@ -28,6 +28,31 @@ def is_rounded(printed, value, step, up):
     return least - error <= float(printed) <= least + step + error
 
 
+def worst(rest_in, measure, speeds):
+    """The greatest that `measure` gets, in the winds that NOTES.md says are tried at `speeds`.
+
+    `rest_in` gives the pole's rest for a wind and a side.
+    """
+    found = []
+    for speed, has_banners in zip(speeds, (True, False)):
+
+        def at(quarter, allowance=1):
+            wind = Wind(speed, has_banners, quarter % 1440 / 4, allowance)
+            return max(measure(rest_in(wind, side)) for side in SIDES)
+
+        coarse = [at(20 * i, ALLOWANCE) for i in range(72)]
+        found += coarse
+
+        # Trying all 1,440 directions would be slow, so this climbs each of the highest peaks.
+        for i, value in enumerate(coarse):
+            if value >= max(coarse[i - 1], coarse[i - 71], 0.97 * max(coarse)):
+                peak = 20 * i
+                for step in (10, 5, 3, 2, 1):
+                    peak = max(peak - step, peak, peak + step, key=at)
+                found.append(at(peak))
+    return max(found)
+
+
 class Rigging:
     """The model's pole, with a tension for each anchor's name, their bags, and the limits printed."""
 
@@ -40,25 +65,8 @@ class Rigging:
         self.rest = functools.cache(self.mast.rest)
 
     def worst(self, measure, speeds):
-        """The greatest that `measure` gets, in the winds that NOTES.md says are tried at `speeds`."""
-        found = []
-        for speed, has_banners in zip(speeds, (True, False)):
-
-            def at(quarter, allowance=1):
-                wind = Wind(speed, has_banners, quarter % 1440 / 4, allowance)
-                return max(measure(self.safe_rest(wind, side)) for side in SIDES)
-
-            coarse = [at(20 * i, ALLOWANCE) for i in range(72)]
-            found += coarse
-
-            # Trying all 1,440 directions would be slow, so this climbs each of the highest peaks.
-            for i, value in enumerate(coarse):
-                if value >= max(coarse[i - 1], coarse[i - 71], 0.97 * max(coarse)):
-                    peak = 20 * i
-                    for step in (10, 5, 3, 2, 1):
-                        peak = max(peak - step, peak, peak + step, key=at)
-                    found.append(at(peak))
-        return max(found)
+        """Also checks that each rest that it looks at is safe."""
+        return worst(self.safe_rest, measure, speeds)
 
     @functools.cache
     def safe_rest(self, wind, side):

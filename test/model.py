@@ -1,7 +1,8 @@
 """A model of a rigged pole that shares no code with the program.
 
-It follows the rules in NOTES.md, so it can check each printed figure. Its ropes pull as parabolas do,
-and hang over the path as catenaries. Level vectors are complex numbers, east + north * 1j.
+It follows the rules in NOTES.md and README.md, so it can check each printed figure. Its ropes pull as
+parabolas do, and hang over the path as catenaries. Level vectors are complex numbers,
+east + north * 1j.
 """
 import math
 from collections import namedtuple

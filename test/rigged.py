@@ -3,6 +3,7 @@
 
 Set SITES to draw more of them.
 """
+import functools
 import math
 import multiprocessing
 import os
@@ -11,8 +12,8 @@ import re
 from collections import Counter
 
 import program
-from audit import Audit, Rigging, is_rounded
-from model import LEAN_MARGIN, least_tension
+from audit import Audit, Rigging, is_rounded, worst
+from model import LEAN_MARGIN, Mast, least_tension
 from sites import TOP_HEAVY, crowded, ranged, sagging, site_text, varied
 
 # Between them, these have three ropes and four, and break every rule in a wind.
@@ -52,18 +53,18 @@ def rig_well(plan, rng):
 
 def broken_rules(site, ropes, speeds):
     """The model's reasons. It has none for the headroom, which the program judges more strictly."""
-    mast = Rigging(site, {name: tension for name, tension, _ in ropes}, None, None)
-    mast.safe_rest = mast.rest
-    lean = mast.worst(lambda rest: rest.lean, speeds)
+    # This mast may well break the rules, so its rests are measured without a Rigging's checks.
+    rest_in = functools.cache(Mast(site, {name: tension for name, tension, _ in ropes}).rest)
+    lean = worst(rest_in, lambda rest: rest.lean, speeds)
     gusts = [speed + math.ceil(speed / 10) for speed in speeds]
-    if max(lean, mast.worst(lambda rest: rest.lean, gusts)) > site["max_lean"] + 5:
+    if max(lean, worst(rest_in, lambda rest: rest.lean, gusts)) > site["max_lean"] + 5:
         return ["The pole can fall."]
 
     reasons = ["The pole leans too far."] * (LEAN_MARGIN * lean > site["max_lean"])
     for i, (name, _, bags) in enumerate(ropes):
-        if mast.worst(lambda rest: rest.peaks[i], speeds) > site["safe_load"]:
+        if worst(rest_in, lambda rest: rest.peaks[i], speeds) > site["safe_load"]:
             reasons.append(f"{name} is overloaded.")
-        needed = math.ceil(mast.worst(lambda rest: rest.ballasts[i], speeds) / site["bag"])
+        needed = math.ceil(worst(rest_in, lambda rest: rest.ballasts[i], speeds) / site["bag"])
         if needed > bags:
             reasons.append(f"{name} needs more sandbags: {needed} in all.")
     return reasons
