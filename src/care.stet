@@ -3,7 +3,7 @@ import ./site { Rope }
 
 // A pole that's about to flip to its other rest moves very slowly, and counts as fallen if it
 // hasn't settled in `max_steps`. `looks_again` lets it down slowly if a quick look is in doubt.
-// Whatever is printed about a mast is worked out carefully, so that's every function's default.
+// Wind limits and verdicts are always worked out carefully, and only the searches ask for less.
 pub table Care | max_steps: Int | looks_again: Bool {
   careful      | 5000           | true
   brisk        | 5000           | false

@@ -19,6 +19,7 @@ pub fn choose(survey: Survey, ruled_out: [List<Stay>]) -> Layout {
     succeeds and result.bags() <= floor.bags()
   }
 
+  // The same goes for stepping's layout, wherever stepping runs.
   claim if stepping.search(survey, ruled_out).best is some(floor) {
     succeeds
       and (if survey.site.rope.tolerance == 0 or smooth_tuning.search(survey, ruled_out) is none {

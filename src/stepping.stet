@@ -28,8 +28,7 @@ type Findings {
 pub data Outcome { best: Layout?, rejected: Map<Fault, Int> = Map() }
 
 pub fn search(survey: Survey, ruled_out: [List<Stay>]) -> Outcome {
-  // The quick search only sweeps the extremes, and coarsely, so each finalist is sized again in
-  // full.
+  // The quick search only sweeps the extremes, and coarsely, so its finalists are sized again.
   quick = search_quickly(survey).finalists.map(finalist => finalist.stays())
   best = sizing.cheapest(survey, quick, ruled_out, Care.for_sifting(survey.site.rope))
   if best is not none { return Outcome { best } }

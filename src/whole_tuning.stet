@@ -1,6 +1,5 @@
-// The second tuning. Where some ropes are only hand tight, how their tensions are rounded can
-// decide a sandbag. So this draws new tensions from the rounded ones, and nudges single ropes by 1
-// kg.
+// The second tuning. Where some ropes are only hand tight, their rounding can decide a sandbag. So
+// this draws new tensions from the rounded ones, and nudges single ropes by 1 kg.
 import ./anchor_sets { AnchorSet }
 import ./contest { Round }
 import ./layout { Layout }
