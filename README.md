@@ -58,15 +58,15 @@ Start from a copy of the example. Lengths are in meters, weights and pulls in ki
 | Line | How many | Meaning |
 |-|-|-|
 | `pole height= collar= diameter= weight= [max-lean=3]` | one | The ropes are tied at the height `collar`. The lean is in degrees. |
-| `lamp height= area= weight=` | any | Anything that stays up. The height is that of its middle, and the area is in m². |
-| `banner height= area= weight=` | any | The same, for what comes down in a wind. |
+| `lamp height= area= weight=` | any | This is anything that stays up. The height is that of its middle, and the area is in m². |
+| `banner height= area= weight=` | any | This is like a lamp, but comes down in a wind. |
 | `rope stretch= at= safe-load= diameter= weight= [knots=2] [max-count=4] [tolerance=0]` | one | It stretches `stretch` percent under a pull of `at`. `safe-load` is its working load, not its breaking load. The weight is for one meter. `knots` is added to each length, and at most `max-count` ropes are used. `tolerance` is how far off a tension may be, as a whole percent from 0 to 50. |
-| `wind banners= storm=` | one | The gusts to stand with the banners up, and with them down. |
+| `wind banners= storm=` | one | These are the gusts to stand with the banners up, and with them down. |
 | `sandbag weight= [safety=1.5]` | one | Each anchor's pull is multiplied by `safety`. |
-| `anchor NAME PLACE friction= [max-bags=]` | three or more | A spot where an anchor may go. `friction` is the pull that drags a bag over that ground, divided by the bag's weight. Measure it wet. |
-| `path width= headroom= PLACE PLACE …` | any | The center line of a procession path. Add to its width if piles of bags need room beside it. |
+| `anchor NAME PLACE friction= [max-bags=]` | three or more | This is a spot where an anchor may go. `friction` is the pull that drags a bag over that ground, divided by the bag's weight. Measure it wet. |
+| `path width= headroom= PLACE PLACE …` | any | The places give the center line of a procession path. Add to its width if piles of bags need room beside it. |
 | `use NAME` | at most one for each anchor, and `max-count` in all | The plan has to have a rope to this anchor. `--check` refuses a mistake in these lines, and otherwise ignores them. |
-| `rigged NAME tension= bags=` | at most one for each anchor | A rope that's up, for `--check`. Both numbers are whole, from 0 to 100,000. Planning refuses a mistake in these lines, and otherwise ignores them. |
+| `rigged NAME tension= bags=` | at most one for each anchor | This is a rope that's up, for `--check`. Both numbers are whole, from 0 to 100,000. Planning refuses a mistake in these lines, and otherwise ignores them. |
 
 ### Allowing for tensions that aren't exact
 Nobody can set or keep an exact tension, so give the rope a `tolerance`, as the example does. Each rope then gets a range, from its tension less that percent, rounded down, to its tension plus that percent, rounded up. It may be anywhere in that range, whatever the others are. The sandbags, wind limits, worst figures and load on the hinge are for the worst mix of tensions. Cut lengths are for the low ends, and the compass table is for the printed tensions.
@@ -129,9 +129,9 @@ Whether the mast passes or fails, the check says that the pole's own strength wa
 These are **proved,** in exact arithmetic:
 - For a given pull, the number of sandbags resists lifting and sliding together, with the safety factor, and one bag fewer wouldn't.
 - A rope of a given length, to a given position of the collar, passes the headroom test only if it's too short to reach below the headroom anywhere over the path, whatever shape it hangs in.
-- A place counts as in the procession's way exactly when it's in a path or within 1 m of one. That a plan asks this of the pole and each chosen anchor is only tested.
+- A place counts as in the procession's way exactly when it's in a path or within 1 m of one. It's only tested that a plan asks this of the pole and each chosen anchor.
 - A range's ends are its tension less and plus the tolerance, rounded outward.
-- A site isn't refused if stepping or the first tuning finds a layout. The layout that's chosen never has more sandbags than the first tuning's, or, with no `tolerance`, than stepping's. That sites do as well as in earlier versions is only tested.
+- If the first tuning or stepping finds a layout (see [How the search works](#how-the-search-works)), the search chooses one. It has no more sandbags than the first tuning's, or, with no `tolerance`, than stepping's, and the second tuning never adds a sandbag. It's only tested that sites do as well as in earlier versions.
 
 These are **checked on every run,** and proved never to be skipped for a plan that's printed:
 - The plan is for the site that was read. It has from 3 to `max-count` ropes, each to a different spot and with its whole range at or above its least tension, and no spot has more than its `max-bags`.
@@ -139,24 +139,24 @@ These are **checked on every run,** and proved never to be skipped for a plan th
 - Its wind limits are at least the winds that were asked for.
 - At every whole km/h up to each limit, the pole has a stable rest within its lean limit. No rope is over its safe load or can reach below the headroom, and no anchor lifts or slides.
 - At every whole km/h up to a tenth over each limit, the pole still has a stable rest, at most 5° past its lean limit. Nothing else is checked in those winds.
-- With a `tolerance`, all those winds are checked at the printed tensions and at every corner, with the plan's sandbags.
+- With a `tolerance`, all those winds are checked at the printed tensions and at every corner of the ranges, with the plan's sandbags. A corner has each rope at one end of its range.
 
 The same winds are proved never to be skipped for a limit that `--check` gives, with just the ropes and bags of the `rigged` lines, each at or above its least tension. It passes a mast exactly when both limits reach the site's winds.
 
 All these checks are on the mast as the program's formulas work it out, in floating point. Its pulls are then rounded up to grams, and its ropes' lengths to microns.
 
-These are **only tested:**
-- That the formulas are right, and accurate enough. That goes for the wind's loads, the weights on the pole, the test of stability, the collar's position, and each rope's stretch, sag, pull and least tension.
-- That real ropes behave like the formulas' parabolas. To allow for the difference, the checks up to each limit add 2% to a pull and a tenth to the lean, and that isn't always enough. With steep, heavy ropes, a finer model has needed 2.5% more ballast, and has leaned 2.4% past the lean limit. The winds over a limit have no such margin, and that model has fallen half a km/h sooner.
-- That the rest that's found is the one that the pole would reach. It's looked for in long steps, and again in short ones before a limit is lowered for a fall or a lean. On drawn masts with two ropes nearly in line, that passes and fails the same ones as a plain model that lets the pole down in tiny moves.
-- That each wind is tried from 72 directions, and each limit from 1,440. The proofs take the directions from the code as they are.
-- Winds between the directions and speeds that are checked. The checked winds push 0.1% harder, which covers a load that changes smoothly with the direction, and the 1,440 directions are for one that peaks as a rope goes slack. Neither is a proof, and a sharp peak could still be missed by a hair.
-- Mixes between the corners, and so that every reading within a plan's ranges passes `--check` with limits no lower. The search for harder mixes could miss one. Of 414 drawn layouts, two had a load that peaked inside the ranges, by at most 0.2%. Of some 7,000 sets of readings drawn for 173 plans with heavy poles, all passed.
-- That the limits from `--check` are the highest, and that its reasons and numbers of sandbags are right.
-- That sites get plans at all, and rigged masts pass. A program that refused every site would meet the claims.
-- The search, and so that it tries every set of anchors that has the named spots.
-- Reading the site, including its paths and its `use` and `rigged` lines.
-- The exit codes and all the printed text, including the ropes' lengths, the compass table, the worst figures and the load on the hinge.
+These are **only tested,** and not proved:
+- The formulas are right, and accurate enough. That goes for the wind's loads, the weights on the pole, the test of stability, the collar's position, and each rope's stretch, sag, pull and least tension.
+- Real ropes behave like the formulas' parabolas. To allow for the difference, the checks up to each limit add 2% to a pull and a tenth to the lean, and that isn't always enough. With steep, heavy ropes, a finer model has needed 2.5% more ballast, and has leaned 2.4% past the lean limit. The winds over a limit have no such margin, and that model has fallen half a km/h sooner.
+- The rest that's found is the one that the pole would reach. It's looked for in long steps, and again in short ones before a limit is lowered for a fall or a lean. On drawn masts with two ropes nearly in line, that passes and fails the same ones as a plain model that lets the pole down in tiny moves.
+- Each wind is tried from 72 directions, and each limit from 1,440. The proofs take the directions from the code as they are.
+- The mast holds in winds between the directions and speeds that are checked. The checked winds push 0.1% harder, which covers a load that changes smoothly with the direction, and the 1,440 directions are for one that peaks as a rope goes slack. Neither is a proof, and a sharp peak could still be missed by a hair.
+- The mast holds for mixes between the corners, so every reading within a plan's ranges passes `--check` with limits no lower. The search for harder mixes could miss one. Of 414 drawn layouts, two had a load that peaked inside the ranges, by at most 0.2%. Of some 7,000 sets of readings drawn for 173 plans with heavy poles, all passed.
+- The limits from `--check` are the highest, and its reasons and numbers of sandbags are right.
+- Sites get plans at all, and rigged masts pass. A program that refused every site would meet the claims.
+- The search finds good layouts, and tries every set of anchors that has the named spots.
+- The site is read correctly, including its paths and its `use` and `rigged` lines.
+- The exit codes and all the printed text are right, including the ropes' lengths, the compass table, the worst figures and the load on the hinge.
 
 ## How the search works
 Every set of anchors that has the named spots is tried. There's no cutoff by the clock, so the same site always gets the same plan. There are three searches:
@@ -164,7 +164,7 @@ Every set of anchors that has the named spots is tried. There's no cutoff by the
 2. Stepping tightens each set's ropes together, step by step. It runs if there's no `tolerance`, or if nothing has been found yet.
 3. The second tuning works in whole kilograms, and starts with some ropes slack. It runs before any site is refused, and for a site with two or more `use` lines, a `max-count` of five or more and no `tolerance`. Its layout is taken only if there's no other, or if it saves a sandbag.
 
-With a `tolerance`, there are too many mixes of tensions to try them all. Every run gives all its checks to the printed tensions, and to every corner, which has each rope at one end of its range. It also looks for harder mixes inside the ranges, which are rare. For the lean, each load on the hinge, and each rope's load, ballast and headroom, it starts at the hardest corner in the winds of the printed limits. It then moves one rope at a time by 1, 2, 4… kg for as long as that makes the figure worse.
+With a `tolerance`, there are too many mixes of tensions to try them all. Every run gives all its checks to the printed tensions, and to every corner. It also looks for harder mixes inside the ranges, which are rare. For the lean, each load on the hinge, and each rope's load, ballast and headroom, it starts at the hardest corner in the winds of the printed limits. It then moves one rope at a time by 1, 2, 4… kg for as long as that makes the figure worse.
 
 ### How long it takes
 These times are for four cores, and one core takes nearly four times as long.
