@@ -172,8 +172,8 @@ These times are for four cores, and one core takes nearly four times as long.
 | Site | With no `tolerance` | With one |
 |-|-|-|
 | The example | about 1 s | about 3 s, or up to 6 s with `use` lines |
-| 30 spots and 4 ropes, for a plan | up to 6 s | up to 14 s |
-| 30 spots and 4 ropes, for a refusal | up to 15 s | up to 28 s |
+| 30 spots and 4 ropes, for a plan | up to 6 s | up to 17 s |
+| 30 spots and 4 ropes, for a refusal | up to 15 s | up to 35 s |
 
 A plan that only the second tuning finds may take as long as a refusal. The time also grows quickly with `max-count`. 30 spots take up to 7 seconds with two `use` lines and 5 ropes, and half a minute or more with 6 ropes. With a `tolerance`, each further rope doubles the work for a set of anchors. Naming very many spots is slow too: 30 take 45 seconds with no `tolerance`, and 8 take a minute with one.
 
